@@ -1,0 +1,48 @@
+# Notes
+
+## Open questions
+The brief doesn't settle these. Each says what the app does for now.
+
+- **Whose opinion counts when a chair changes hands?** Only that of whoever sits in it now, since what's awkward is personal. A former player's marks are hidden, and come back if they return to that chair.
+- **What if the arranger shortens a song that has been marked?** Marks past the new end are hidden, and come back if the song grows again, so a typo loses nothing. Marks belong to bar numbers, and don't move if bars are inserted or cut in the middle.
+- **Should a stretch still be suggested once the arranger has passed it on?** No. Both players' marks on those bars are about music that has changed, so they show as "Try again" until they're marked afresh.
+- **Is every idle player a fair receiver?** Yes. The app doesn't know the notes, so it's for the arranger to judge whether a cello line fits a violin.
+
+## Rules that always hold
+### Who may see and do what
+| Who | Sees | Does |
+|-|-|-|
+| A visitor | The welcome screen | Joins, or signs in |
+| Anyone who is signed in | Their own quartets. With an invitation's link, also its quartet's name, arranger and chair | Starts a quartet and becomes its arranger, or accepts an invitation |
+| A player | Their quartet's songs, players, marks and handovers | Marks their own part, or leaves |
+| The arranger | The same, and the invitations' links | Keeps the list of songs, invites and removes players, records what they've passed on, and renames or deletes the quartet. They may also take an empty chair |
+| The site's staff and admins | The list of accounts | Look after accounts. That gives them nothing in any quartet |
+
+### Marks
+1. Players can mark only their own parts. Nobody else can change their marks, not even the arranger, though deleting a song deletes its marks.
+2. A new range replaces the player's earlier opinion on just the bars that it covers.
+3. A player has at most one opinion of each bar.
+4. Nobody can mark a bar that the song doesn't have.
+
+### Handovers
+5. A suggested handover includes only bars that one player marked awkward and the receiving player marked idle.
+6. Every such bar is in a suggestion, unless it has been rewritten since, and each stretch is as long as it can be.
+7. Handovers are listed longest first.
+
+### Quartets
+8. Only the arranger can change the quartet, its songs or its invitations.
+9. A chair has at most one player, and a player has at most one chair in a quartet.
+10. Nobody is seated by someone else, and nobody but the arranger sits down without an invitation, which works once.
+11. Only the arranger can remove a player other than themselves.
+12. Nobody outside a quartet sees its songs or its marks.
+
+## Other rules
+- A song has 1 to 999 bars, counted from 1. A range includes both of its ends.
+- A bar that nobody has marked is neither comfortable nor idle.
+- Neighboring ranges with the same opinion make one stretch, even if they were marked separately.
+- If two players are idle while a third struggles, each gets a suggestion. Passing those bars to one withdraws the other's too.
+- Handovers of the same length go by their first bar, and then in score order. Across songs, they go in the order of the songs.
+- Songs are listed in the order of the wedding day, and then as they were added.
+- A range can have a note, which the whole quartet sees. It's replaced along with the opinion.
+- A player can undo their latest change to each song, once.
+- An invitation is a link for one chair. It lasts 14 days, and making a new one ends the old one.
