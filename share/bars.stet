@@ -1,0 +1,25 @@
+// Bar numbers, and ranges of them.
+
+pub const max_bars = 999
+
+pub type Bar = Int where 1 <= it <= max_bars, "Enter a number from 1 to 999."
+
+// A range that includes both of its ends, as a musician's does.
+pub data Bars { first: Bar, last: Bar }
+  where first <= last, "The last bar can't come before the first."
+
+// The range that has these two ends, in either order.
+pub fn between(one: Bar, other: Bar) -> Bars {
+  Bars { first: min(one, other), last: max(one, other) }
+}
+
+pub fn Bars.count(self) -> Int { @last - @first + 1 }
+
+pub fn Bars.has(self, bar: Int) -> Bool { @first <= bar <= @last }
+
+pub fn Bars.label(self) -> Text {
+  if @first == @last { "Bar {@first}" } else { "Bars {@first}–{@last}" }
+}
+
+expect between(16, 9).label() == "Bars 9–16" and between(16, 9).count() == 8
+expect between(4, 4).label() == "Bar 4" and between(4, 4).count() == 1

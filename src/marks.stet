@@ -1,0 +1,67 @@
+// One player's opinions of their part in one song.
+import ../share/bars { Bars }
+
+pub type Opinion = awkward | comfortable | idle
+
+pub type Note = Text where it.char_count() <= 140, "Keep the note to 140 characters."
+
+// What a player said about some bars. `revision` is the one that the song had reached by then.
+pub data Remark { opinion: Opinion, note: Note = "", revision: Int = 0 }
+
+pub data Mark { bars: Bars, remark: Remark }
+
+// The marks are in order and never overlap, so a bar has at most one opinion.
+pub data Marks { list: List<Mark> = [] } where is_in_order(list)
+
+fn is_in_order(list: [Mark]) -> Bool {
+  claim result == (every i in 0..list.size {
+    every j in i + 1..list.size { list[i].bars.last < list[j].bars.first }
+  })
+
+  for i in 1..list.size {
+    if list[i - 1].bars.last >= list[i].bars.first { return false }
+  }
+
+  true
+}
+
+// Whether the player has marked a range that includes `bar` with this remark.
+pub spec fn Marks.say(self, bar: Int, remark: Remark) -> Bool {
+  any mark in @list {
+    mark.bars.first <= bar <= mark.bars.last and mark.remark == remark
+  }
+}
+
+pub fn Marks.at(self, bar: Int) -> Remark? {
+  claim every remark: Remark { (result == remark) == @say(bar, remark) }
+
+  @list.first_where(mark => mark.bars.has(bar))?.remark
+}
+
+// Gives `bars` a new remark, or leaves them unmarked if that's none.
+pub fn Marks.replacing(self, bars: Bars, remark: Remark?) -> Marks {
+  // The new range replaces the earlier opinion on just the bars that it covers.
+  claim every bar: Int {
+    every said: Remark {
+      result.say(bar, said)
+        == (if bars.first <= bar <= bars.last { remark == said } else { @say(bar, said) })
+    }
+  }
+
+  var list = @list.filter_map(mark => mark.before(bars))
+  if remark is some(new_remark) { list.push(Mark { bars, remark: new_remark }) }
+  list.append(@list.filter_map(mark => mark.after(bars)))
+  Marks { list }
+}
+
+// The piece of this mark that comes before `bars`, if there is one.
+fn Mark.before(self, bars: Bars) -> Mark? {
+  if @bars.first >= bars.first { return none }
+  Mark { ..self, bars: Bars { first: @bars.first, last: min(@bars.last, bars.first - 1) } }
+}
+
+// The piece of this mark that comes after `bars`, if there is one.
+fn Mark.after(self, bars: Bars) -> Mark? {
+  if @bars.last <= bars.last { return none }
+  Mark { ..self, bars: Bars { first: max(@bars.first, bars.last + 1), last: @bars.last } }
+}
