@@ -1,0 +1,89 @@
+// Finds the stretches where the arranger could pass material from a struggling player to an idle
+// one.
+import ../share/bars { Bars }
+import ../share/parts { Part }
+import ./chart { Chart }
+import ./marks { Opinion }
+import ./runs { runs_of }
+
+pub data Handover { giver: Part, receiver: Part, bars: Bars }
+
+// This reads the saved ranges directly, so that the claims don't rest on how the chart is shaded.
+spec fn has_marked(chart: Chart, part: Part, bar: Int, opinion: Opinion) -> Bool {
+  any mark in chart.marks[Int(part)].list {
+    mark.bars.first <= bar <= mark.bars.last and mark.remark.opinion == opinion
+  }
+}
+
+spec fn is_passable(chart: Chart, giver: Part, receiver: Part, bar: Int) -> Bool {
+  1 <= bar <= chart.bar_count
+    and has_marked(chart, giver, bar, :awkward)
+    and has_marked(chart, receiver, bar, :idle)
+}
+
+// Every bar of the handover can be passed, and it couldn't be any longer.
+spec fn is_whole_stretch(chart: Chart, handover: Handover) -> Bool {
+  Handover { giver, receiver, bars } = handover
+  (every bar in bars.first..=bars.last { is_passable(chart, giver, receiver, bar) })
+    and not is_passable(chart, giver, receiver, bars.first - 1)
+    and not is_passable(chart, giver, receiver, bars.last + 1)
+}
+
+spec fn includes(handovers: [Handover], giver: Part, receiver: Part, bar: Int) -> Bool {
+  any it in handovers {
+    it.giver == giver and it.receiver == receiver and it.bars.has(bar)
+  }
+}
+
+pub fn suggest(chart: Chart) -> List<Handover> {
+  claim every handover in result { is_whole_stretch(chart, handover) }
+
+  // No chance is missed.
+  claim every giver: Part {
+    every receiver: Part {
+      every bar: Int {
+        if is_passable(chart, giver, receiver, bar) { includes(result, giver, receiver, bar) }
+      }
+    }
+  }
+
+  // The longest comes first.
+  claim every i in 1..result.size {
+    result[i - 1].bars.last - result[i - 1].bars.first >= result[i].bars.last - result[i].bars.first
+  }
+
+  // Nobody is given more to play in a bar where they're already busy, or is given their own music.
+  claim every handover in result {
+    handover.giver != handover.receiver
+      and (every bar in handover.bars.first..=handover.bars.last {
+        not has_marked(chart, handover.receiver, bar, :awkward)
+          and not has_marked(chart, handover.receiver, bar, :comfortable)
+      })
+  }
+
+  var found = List<Handover>()
+  for giver in Part.all {
+    for receiver in Part.all { found.append(between_parts(chart, giver, receiver)) }
+  }
+
+  found.sort_by(handover => (-handover.bars.count(), handover.bars.first))
+  found
+}
+
+fn between_parts(chart: Chart, giver: Part, receiver: Part) -> List<Handover> {
+  claim every handover in result { is_whole_stretch(chart, handover) }
+  claim every bar: Int {
+    if is_passable(chart, giver, receiver, bar) { includes(result, giver, receiver, bar) }
+  }
+
+  chances = List.filled_by(chart.bar_count, i => can_pass(chart, giver, receiver, i + 1))
+  runs_of(chances).filter(run => run.value).map(run => Handover { giver, receiver, bars: run.bars })
+}
+
+fn can_pass(chart: Chart, giver: Part, receiver: Part, bar: Int) -> Bool {
+  claim result == is_passable(chart, giver, receiver, bar)
+
+  1 <= bar <= chart.bar_count
+    and chart.shade(giver, bar) is :awkward
+    and chart.shade(receiver, bar) is :idle
+}
