@@ -1,9 +1,88 @@
 // Who may see and do what. Queries and mutations get their rows from these functions, and don't
 // test the user themselves.
+import calls
 import server/backend { User }
-import ./state { Quartet, State }
+import ../share/parts { Part }
+import ./state { Invitation, Quartet, State }
 
-// The user's quartets, by id, oldest first.
-pub fn quartets_of(db: State, user: User) -> List<(Text, Quartet)> {
-  db.quartets.all_with_key(it => it.arranger, user.id).to_list()
+// Someone who belongs to a quartet, as its arranger, as a player or as both. Only this module can
+// make one, so an export can't skip the check.
+pub check Viewer {
+  pub readonly user_id: Text,
+  pub readonly quartet_id: Text,
+  pub readonly quartet: Quartet,
+  pub readonly part: Part?,
 }
+
+// A stranger gets the same answer whether or not the quartet exists.
+pub fn viewer(db: State, user: User, quartet_id: Str) -> Viewer {
+  claim succeeds == belongs(db, user.id, quartet_id)
+
+  part = db.players.get((quartet_id, user.id))
+  if db.quartets.get(quartet_id) is some(quartet)
+      and (quartet.arranger_id == user.id or part is not none) {
+    return Viewer { user_id: user.id, quartet_id, quartet, part }
+  }
+
+  fail calls.not_found("You aren't in that quartet, or it has been deleted.")
+}
+
+spec fn belongs(db: State, user_id: Str, quartet_id: Str) -> Bool {
+  db.quartets.row(quartet_id) is some(quartet)
+    and (quartet.arranger_id == user_id or db.players.row((quartet_id, user_id)) is not none)
+}
+
+pub fn Viewer.is_arranger(self) -> Bool { @quartet.arranger_id == @user_id }
+
+// Like `viewer`, for what only the arranger may do.
+pub fn arranger(db: State, user: User, quartet_id: Str) -> Viewer {
+  found = viewer(db, user, quartet_id)
+  if not found.is_arranger() {
+    fail calls.forbidden("Only the quartet's arranger can do that.")
+  }
+
+  found
+}
+
+// The user's place in each of their quartets, oldest first.
+pub fn viewers(db: State, user: User) -> List<Viewer> {
+  var ids = db.quartets.all_with_key(it => it.arranger, user.id).keys()
+  for key in db.players.all_with_key(it => it.user, user.id).keys() {
+    if not ids.has(key.0) { ids.push(key.0) }
+  }
+
+  ids.sorted().map(id => viewer(db, user, id))
+}
+
+// ## Players
+
+// The id of whoever plays this part.
+pub fn Viewer.player_id(self, db: State, part: Part) -> Text? {
+  ((_, user_id), _) = try db.players.find(it => it.chair, (@quartet_id, part.name))
+  user_id
+}
+
+pub fn Viewer.may_remove(self, player_id: Str) -> Bool { @is_arranger() or player_id == @user_id }
+
+// Only the arranger sees an invitation, since its code lets anyone in.
+pub fn Viewer.invitation(self, db: State, part: Part) -> Invitation? {
+  if @is_arranger() { db.invitations.get((@quartet_id, part.name)) } else { none }
+}
+
+// What someone who has an invitation's code may know.
+pub data Offer { quartet_id: Text, quartet: Quartet, part: Part, own_part: Part? }
+
+pub fn offer(db: State, user: User, code: Str, now: Moment) -> Offer {
+  ((quartet_id, _), Invitation { part, .. }) =
+    db.invitations.find(it => it.code, code) else fail calls.not_found(used_invitation)
+  invitation = db.invitations.get((quartet_id, part.name)) else panic("its key has its part")
+  if now >= invitation.expires {
+    fail calls.forbidden("That invitation has expired. Ask the arranger for a new link.")
+  }
+
+  quartet = db.quartets.get(quartet_id) else panic("invitations are deleted with their quartet")
+  Offer { quartet_id, quartet, part, own_part: db.players.get((quartet_id, user.id)) }
+}
+
+const used_invitation =
+  "That invitation has been used or withdrawn. Ask the arranger if you need a new link."

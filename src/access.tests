@@ -4,6 +4,8 @@ import server/two_worlds
 import ./account { joined, signed_in }
 import ./main { play }
 import ./people { invited }
+import ./players { seat }
+import ./quartets
 
 // This fails if a user can see or change what's another's, or use what's only for staff. It finds
 // each export by itself.
@@ -12,6 +14,9 @@ test "each route keeps users apart" with scenarios {
   access_test.run(play, set_up_users, [
     :shared("/_calls/account/join"),
     :shared("/_calls/reset/*"),
+    // An invitation works for whoever has its link.
+    :shared_input("/_calls/players/invitation", "code"),
+    :shared_input("/_calls/players/accept", "code"),
   ])
 }
 
@@ -44,11 +49,19 @@ fn set_up_users(name: Str) -> Customer {
   expect signed_out.post("/_calls/sign_out", "").status() == 204
   ((clerk, _), (leaver, leaver_id)) =
     (invited("clerk-{name}", :staff), invited("left-{name}", :staff))
+  quartet_id = user.send(Server.quartets.start("{name} Quartet"))
+  (player, former_player) = (joined("player-{name}"), joined("former-{name}"))
+  seat(user, quartet_id, :viola, player)
+  former_id = seat(user, quartet_id, :cello, former_player)
+  user.send(Server.players.invite(quartet_id, :first_violin))
   Customer {
-    people: [user],
+    people: [copy user, player],
     staff: [copy admin, copy clerk],  // They may see every user's data.
     staff_only: ["/_calls/people/*"],
     refused: [(signed_out, "/_calls/account/my_name"), (clerk, only_for_admins)],
-    leavers: [(leaver, admin.new_call(Server.people.set_disabled(leaver_id, true)))],
+    leavers: [
+      (leaver, admin.new_call(Server.people.set_disabled(leaver_id, true))),
+      (former_player, user.new_call(Server.players.remove(quartet_id, former_id))),
+    ],
   }
 }

@@ -1,14 +1,40 @@
 // The quartets that someone belongs to. Whoever starts one is its arranger.
 import server/backend { Tx, User }
-import ./access
+import ../share/parts { Part }
+import ./access { Viewer }
+import ./account
+import ./players { Chair }
 import ./state { Quartet, State }
 
 pub type QuartetName = state.QuartetName
 
-pub data QuartetCard { key id: Text, name: Text }
+// A quartet, and the user's place in it.
+pub data Membership {
+  key id: Text,
+  name: QuartetName,
+  arranger: Text,
+  is_arranger: Bool,
+  part: Part?,
+  chairs: List<Chair>,
+}
 
-export query mine(user: User, db: State) -> List<QuartetCard> {
-  access.quartets_of(db, user).map(((id, quartet)) => QuartetCard { id, name: quartet.name })
+fn membership(db: State, viewer: Viewer) -> Membership {
+  Membership {
+    id: viewer.quartet_id,
+    name: viewer.quartet.name,
+    arranger: account.name_of(db, viewer.quartet.arranger_id),
+    is_arranger: viewer.is_arranger(),
+    part: viewer.part,
+    chairs: players.chairs_of(db, viewer),
+  }
+}
+
+export query mine(user: User, db: State) -> List<Membership> {
+  access.viewers(db, user).map(viewer => membership(db, viewer))
+}
+
+export query one(user: User, db: State, quartet_id: Text) -> Membership {
+  membership(db, access.viewer(db, user, quartet_id))
 }
 
 export mutation start(user: User, edit db: State, edit tx: Tx, name: QuartetName) -> Text {

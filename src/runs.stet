@@ -15,7 +15,9 @@ spec fn is_whole_run<T: Equal>(values: [T], run: Run<T>) -> Bool {
 pub fn runs_of<T: Equal + Copy + Owned>(values: [T]) -> List<Run<T>> {
   require values.size <= max_bars
   claim every run in result { is_whole_run(values, run) }
-  claim every bar in 1..=values.size { any run in result { run.bars.has(bar) } }
+  claim every bar in 1..=values.size {
+    any run in result { run.bars.has(bar) }
+  }
 
   var runs = List<Run<T>>(), first = 1
   for bar in 1..=values.size {

@@ -3,6 +3,7 @@
 import server/members
 import server/saved_state
 import server/store
+import ../share/parts { Part }
 import ./roles { Role }
 
 // A form shows the message that follows each `where`.
@@ -20,10 +21,38 @@ pub QuartetIndexes is store.Indexes<Text, Quartet> {
   fn add_keys(edit self, _id: Text, quartet: Quartet) { @arranger.add(quartet.arranger_id) }
 }
 
+pub data PlayerIndexes { user: store.Index<Text>, chair: store.Index<(Text, Text)> }
+
+pub PlayerIndexes is store.Indexes<(Text, Text), Part> {
+  fn add_keys(edit self, key: (Text, Text), part: Part) {
+    (quartet_id, user_id) = key
+    @user.add(user_id)
+    @chair.add_unique((quartet_id, part.name))  // A chair has at most one player.
+  }
+}
+
+// Whoever has the code may take the chair.
+pub data Invitation { part: Part, code: Text, expires: Moment }
+
+pub data InvitationIndexes { code: store.Index<Text> }
+
+pub InvitationIndexes is store.Indexes<(Text, Text), Invitation> {
+  fn add_keys(edit self, _key: (Text, Text), invitation: Invitation) {
+    @code.add_unique(invitation.code)
+  }
+}
+
 pub type State {
   // By user id. Show these to others, and not email addresses.
   pub names: store.Table<Text, UserName> = store.Table(),
   pub quartets: store.Table<Text, Quartet, store.InMemory, QuartetIndexes> = store.Table(),
+
+  // By quartet and user, so a player has at most one chair in a quartet.
+  pub players: store.Table<(Text, Text), Part, store.InMemory, PlayerIndexes> = store.Table(),
+
+  // By quartet and the part's name, so a chair has at most one invitation.
+  pub invitations: store.Table<(Text, Text), Invitation, store.InMemory, InvitationIndexes> =
+    store.Table(),
 }
 
 pub State is store.Tables
@@ -50,7 +79,7 @@ pub State is saved_state.Stored {
   // nothing is saved. state.tests breaks each one on purpose.
   fn rules(before: State, after: State, edit tx: saved_state.Tx) {
     // A new table won't compile until it's listed here. Give it a rule, or write `name: _`.
-    State { names, quartets } = after
+    State { names, quartets, players, invitations } = after
 
     only_own_name = names.all_changes(before.names, (member_id, _, _) => member_id == tx.user_id)
     tx.guard_rule(
@@ -65,5 +94,39 @@ pub State is saved_state.Stored {
 
     kept_quartets = tx.keeps_rule("only its arranger can change a quartet", only_own_quartets)
     proved require kept_quartets
+
+    seated_fairly = players.all_changes(before.players, (key, _, new_part) => {
+      (quartet_id, player_id) = key
+      part = new_part else return true
+      chair: (Text, Text) = (quartet_id, part.name)
+      used_invitation = before.invitations.get(chair) is some(invitation)
+        and tx.now < invitation.expires
+        and not invitations.has(chair)
+      player_id == tx.user_id and (used_invitation or before.is_arranger(quartet_id, tx.user_id))
+    })
+
+    kept_seating = tx.keeps_rule("a player sits down themselves, by invitation", seated_fairly)
+    proved require kept_seating
+
+    unseated_fairly = players.all_changes(before.players, (key, _, _) => {
+      (quartet_id, player_id) = key
+      player_id == tx.user_id or before.is_arranger(quartet_id, tx.user_id)
+    })
+
+    kept_unseating = tx.keeps_rule("only the arranger can remove another player", unseated_fairly)
+    proved require kept_unseating
+
+    only_arranger_invites = invitations.all_changes(before.invitations, (key, _, invitation) => {
+      (quartet_id, part_name) = key
+      is_used = invitation is none and players.get((quartet_id, tx.user_id))?.name == part_name
+      is_used or before.is_arranger(quartet_id, tx.user_id)
+    })
+
+    kept_invitations = tx.keeps_rule("only the arranger can invite players", only_arranger_invites)
+    proved require kept_invitations
   }
+}
+
+fn State.is_arranger(self, quartet_id: Str, user_id: Str) -> Bool {
+  @quartets.get(quartet_id) is some(quartet) and quartet.arranger_id == user_id
 }

@@ -1,11 +1,24 @@
 // These tests break each rule in `State.rules` on purpose. The mutations never do, so nothing else
 // would notice if a rule were weakened or removed.
 
-// Ann arranges for the quartet "q".
+// Ann arranges for the quartet "q", where Vi plays the viola. There's an invitation for the cello,
+// and one for the first violin that has expired.
 fn sample_state() -> State {
   var sample = State {}
   sample.quartets.insert("q", quartet_of("ann"))
+  sample.players.insert(("q", "vi"), :viola)
+  invite(edit sample, :cello, Moment.epoch() + 1h)
+  invite(edit sample, :first_violin, Moment.epoch())
   sample
+}
+
+fn invite(edit db: State, part: Part, expires: Moment) {
+  db.invitations.put(("q", part.name), Invitation { part, code: part.name, expires })
+}
+
+fn accept(edit db: State, player_id: Str, part: Part) {
+  db.invitations.remove(("q", part.name))
+  db.players.put(("q", player_id), part)
 }
 
 fn quartet_of(arranger_id: Str) -> Quartet { Quartet { name: "Linden", arranger_id } }
@@ -30,4 +43,24 @@ test "only its arranger can change a quartet" {
   expect not is_allowed("bo", db => db.quartets.put("new", quartet_of("ann")))
   expect not is_allowed("bo", db => db.quartets.put("q", quartet_of("bo")))
   expect not is_allowed("bo", Role.admin.rank(), db => db.quartets.remove("q"))
+}
+
+test "a player sits down themselves, by invitation" {
+  expect is_allowed("bo", db => accept(edit db, "bo", :cello))
+  expect is_allowed("ann", db => accept(edit db, "ann", :second_violin))
+  expect not is_allowed("ann", db => accept(edit db, "bo", :cello))
+  expect not is_allowed("bo", db => accept(edit db, "bo", each(:first_violin, :second_violin)))
+  expect not is_allowed("vi", db => accept(edit db, "vi", :second_violin))
+  expect not is_allowed("bo", db => db.players.put(("q", "bo"), :cello))  // It wasn't used up.
+}
+
+test "only the arranger can remove another player" {
+  expect is_allowed(each("ann", "vi"), db => db.players.remove(("q", "vi")))
+  expect not is_allowed("bo", db => db.players.remove(("q", "vi")))
+}
+
+test "only the arranger can invite players" {
+  expect is_allowed("ann", db => invite(edit db, :second_violin, Moment.epoch()))
+  expect not is_allowed("vi", db => invite(edit db, each(:second_violin, :viola), Moment.epoch()))
+  expect not is_allowed("vi", db => db.invitations.remove(("q", "cello")))
 }

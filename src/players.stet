@@ -1,0 +1,86 @@
+// A quartet's four chairs, and how players come to sit in them.
+import calls
+import server/backend { Now, Tx, User }
+import ../share/parts { Part }
+import ./access { Viewer }
+import ./account
+import ./state { Invitation, State }
+
+const invitation_lifetime = 14 * 24h
+
+pub data Player { id: Text, name: Text, is_you: Bool, may_remove: Bool }
+pub data Link { code: Text, expires: Moment }
+pub data Chair { key part: Part, player: Player?, link: Link? }
+
+pub fn chairs_of(db: State, viewer: Viewer) -> List<Chair> {
+  Part.all.map(part => Chair {
+    part,
+    player: viewer.player_id(db, part).map(id => Player {
+      id,
+      name: account.name_of(db, id),
+      is_you: id == viewer.user_id,
+      may_remove: viewer.may_remove(id),
+    }),
+    link: viewer.invitation(db, part).map(it => Link { code: it.code, expires: it.expires }),
+  })
+}
+
+// This replaces any earlier invitation for the chair.
+export mutation invite(user: User, edit db: State, edit tx: Tx, quartet_id: Text, part: Part) {
+  check_empty(db, access.arranger(db, user, quartet_id), part)
+  invitation = Invitation { part, code: tx.new_id(), expires: tx.now + invitation_lifetime }
+  db.invitations.put((quartet_id, part.name), invitation)
+}
+
+export mutation withdraw(user: User, edit db: State, quartet_id: Text, part: Part) {
+  check_empty(db, access.arranger(db, user, quartet_id), part)
+  db.invitations.remove((quartet_id, part.name))
+}
+
+pub data Welcome { quartet_name: Text, arranger: Text, part: Part, own_part: Part? }
+
+export query invitation(user: User, db: State, now: Now, code: Text) -> Welcome {
+  offer = access.offer(db, user, code, now)
+  Welcome {
+    quartet_name: offer.quartet.name,
+    arranger: account.name_of(db, offer.quartet.arranger_id),
+    part: offer.part,
+    own_part: offer.own_part,
+  }
+}
+
+// Returns the quartet's id.
+export mutation accept(user: User, edit db: State, edit tx: Tx, code: Text) -> Text {
+  offer = access.offer(db, user, code, tx.now)
+  sit_down(edit db, offer.quartet_id, user.id, offer.part)
+  offer.quartet_id
+}
+
+// For an arranger who also plays.
+export mutation take_chair(user: User, edit db: State, quartet_id: Text, part: Part) {
+  check_empty(db, access.arranger(db, user, quartet_id), part)
+  sit_down(edit db, quartet_id, user.id, part)
+}
+
+export mutation remove(user: User, edit db: State, quartet_id: Text, player_id: Text) {
+  if not access.viewer(db, user, quartet_id).may_remove(player_id) {
+    fail calls.forbidden("Only the quartet's arranger can remove another player.")
+  }
+
+  db.players.remove((quartet_id, player_id))
+}
+
+fn check_empty(db: State, viewer: Viewer, part: Part) {
+  if viewer.player_id(db, part) is some(id) {
+    fail calls.invalid("{account.name_of(db, id)} already plays the {part.in_words}.")
+  }
+}
+
+fn sit_down(edit db: State, quartet_id: Str, user_id: Str, part: Part) {
+  if db.players.get((quartet_id, user_id)) is some(own) {
+    fail calls.invalid("You already play the {own.in_words} in this quartet.")
+  }
+
+  db.invitations.remove((quartet_id, part.name))
+  db.players.insert((quartet_id, user_id), part)
+}

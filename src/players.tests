@@ -1,0 +1,104 @@
+import tasks
+import server/scenarios { TestClient, wait }
+import ./account { joined }
+import ./main { play }
+import ./quartets
+
+pub fn chair(client: TestClient, quartet_id: Str, part: Part) -> Chair {
+  copy client.send(Server.quartets.one(quartet_id)).chairs[Int(part)]
+}
+
+// Makes an invitation, and returns its code.
+pub fn new_code(arranger: TestClient, quartet_id: Str, part: Part) -> Text {
+  arranger.send(Server.players.invite(quartet_id, part))
+  chair(arranger, quartet_id, part).link?.code else panic("it has just been made")
+}
+
+// Has the arranger invite a player, who accepts. Returns the player's id.
+pub fn seat(
+  arranger: TestClient,
+  quartet_id: Str,
+  part: Part,
+  player: TestClient,
+) -> ignorable Text {
+  _ = player.send(Server.players.accept(new_code(arranger, quartet_id, part)))
+  chair(arranger, quartet_id, part).player?.id else panic("they've just sat down")
+}
+
+pub fn ann_and_her_quartet() -> (TestClient, Text) {
+  ann = joined("ann")
+  id = ann.send(Server.quartets.start("Linden Quartet"))
+  (ann, id)
+}
+
+test "when three people accept one invitation at once, one gets the chair" with scenarios {
+  play(() => {
+    simulate(only: [], () => {
+      (ann, id) = ann_and_her_quartet()
+      accepting = Server.players.accept(new_code(ann, id, :viola))
+      rivals = ["bo", "cy", "di"].map(name => joined(name))
+      replies = tasks.map_index(rivals.size, i => rivals[i].post_call(accepting))
+      expect replies.count(reply => reply.status() == 200) == 1
+      expect rivals.sum(rival => rival.send(Server.quartets.mine()).size) == 1
+    })
+  })
+}
+
+test "a link ends when it's replaced or withdrawn" with scenarios {
+  play(() => {
+    ((ann, id), bo) = (ann_and_her_quartet(), joined("bo"))
+    (first, second) = (new_code(ann, id, :viola), new_code(ann, id, :viola))
+    expect bo.send(Server.players.accept(first)) fails e and e.message.contains("or withdrawn")
+    expect bo.send(Server.players.invitation(second)).part is :viola
+    ann.send(Server.players.withdraw(id, :viola))
+    expect bo.send(Server.players.accept(second)) fails e and e.kind is :not_found
+  })
+}
+
+test "a link lasts 14 days" with scenarios {
+  play(() => {
+    ((ann, id), bo) = (ann_and_her_quartet(), joined("bo"))
+    code = new_code(ann, id, :viola)
+    wait(335h)
+    expect bo.send(Server.players.invitation(code)).arranger == "ann"
+    wait(1h)
+    expect bo.send(Server.players.accept(code)) fails e and e.message.contains("has expired")
+  })
+}
+
+test "a chair has one player, and a player has one chair" with scenarios {
+  play(() => {
+    ((ann, id), bo) = (ann_and_her_quartet(), joined("bo"))
+    seat(ann, id, :viola, bo)
+    taken = "bo already plays the viola."
+    expect ann.send(Server.players.invite(id, :viola)) fails e and e.message == taken
+    expect ann.send(Server.players.take_chair(id, :viola)) fails e and e.message == taken
+
+    code = new_code(ann, id, :cello)
+    expect bo.send(Server.players.accept(code)) fails e
+      and e.message == "You already play the viola in this quartet."
+    ann.send(Server.players.take_chair(id, :cello))
+    expect joined("cy").send(Server.players.accept(code)) fails e and e.kind is :not_found
+    expect ann.send(Server.quartets.mine()).map(it => it.part) == [some(Part.cello)]
+  })
+}
+
+test "a player can leave, but can't do the arranger's job or see a link" with scenarios {
+  play(() => {
+    ((ann, id), bo) = (ann_and_her_quartet(), joined("bo"))
+    (bo_id, cy_id) = (seat(ann, id, :viola, bo), seat(ann, id, :cello, joined("cy")))
+    _ = new_code(ann, id, :first_violin)
+    expect chair(bo, id, :first_violin).link is none
+    for call in [
+      Server.players.invite(id, :second_violin),
+      Server.players.withdraw(id, :first_violin),
+      Server.players.take_chair(id, :second_violin),
+      Server.players.remove(id, cy_id),
+    ] {
+      expect bo.send(call) fails e and e.message.starts_with("Only the quartet's arranger")
+    }
+
+    bo.send(Server.players.remove(id, bo_id))
+    expect bo.send(Server.quartets.one(id)) fails e and e.kind is :not_found
+  })
+}
