@@ -1,6 +1,7 @@
 import tasks
-import server/scenarios { TestClient, wait }
-import ./account { joined }
+import test_tabs { css, open_tab }
+import server/scenarios { TestClient, becomes_true, wait }
+import ./account { join_by_form, joined, signed_in }
 import ./main { play }
 import ./quartets
 
@@ -100,5 +101,51 @@ test "a player can leave, but can't do the arranger's job or see a link" with sc
 
     bo.send(Server.players.remove(id, bo_id))
     expect bo.send(Server.quartets.one(id)) fails e and e.kind is :not_found
+  })
+}
+
+// ## Through the page
+
+test "a newcomer follows the arranger's link, joins and sits down" with scenarios, test_tabs {
+  play(() => {
+    (ann, id) = ann_and_her_quartet()
+    desk = ann.open_tab("/quartets/{id}/players")
+    desk.click("Invite a player for Viola")
+    desk.click("Copy the link for Viola")
+    link = desk.copied() else ""
+    expect link.starts_with("http") and link == desk.value("Link for Viola")
+
+    tab = open_tab("/invitations/{link.cut_last('/').1 else ""}", browser: "phone")
+    join_by_form(tab, "vi")
+    expect tab.is_visible("ann has saved you a chair, to play the viola.")
+    tab.click("Take the chair")
+    tab.visit("/")
+    expect tab.is_visible("You play the viola, and ann arranges")
+    expect tab.texts(css("dd")) == ["Empty chair", "Empty chair", "vi", "Empty chair"]
+    expect becomes_true(2s, () => desk.is_visible("Remove vi"))
+  })
+}
+
+test "a player who is removed loses the screen that they had open" with scenarios, test_tabs {
+  play(() => {
+    ((ann, id), vi) = (ann_and_her_quartet(), joined("vi"))
+    seat(ann, id, :viola, vi)
+    (desk, tab) = (ann.open_tab("/quartets/{id}/players"), vi.open_tab("/quartets/{id}/players"))
+    expect tab.texts(css("li button")) == ["Give up your chair"]
+    desk.click("Remove vi")
+    desk.click("Remove")
+    expect becomes_true(5s, () => tab.has_text(css("h1"), "You aren't in that quartet"))
+  })
+}
+
+test "the arranger is told that a link has expired, and makes another" with scenarios, test_tabs {
+  play(() => {
+    (ann, id) = ann_and_her_quartet()
+    _ = new_code(ann, id, :cello)
+    wait(337h)
+    desk = signed_in("ann").open_tab("/quartets/{id}/players")
+    expect desk.is_visible("The link for this chair has expired.")
+    desk.click("New link for Cello")
+    expect desk.is_visible("Link for Cello")
   })
 }

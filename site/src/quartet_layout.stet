@@ -1,0 +1,22 @@
+import icons { Icon }
+import router
+import ../../src/account
+import ./layout { Frame, Layout }
+
+// Goes around the screens of one quartet.
+pub view QuartetLayout(quartet_id: Text, children: view()) at "/quartets/{quartet_id}" in Layout {
+  live name = await Server.account.my_name()
+  live section = router.segments().get(2) else "songs"
+
+  <Frame user_name={@name}>
+    view links() {
+      <nav>
+        <a href="/quartets/{quartet_id}/players" aria-current={if @section == "players" { "page" }}>
+          <Icon name={icons.users}/>
+          "Players"
+        </a>
+      </nav>
+    }
+    children()
+  </Frame>
+}
