@@ -2,7 +2,9 @@
 // test the user themselves.
 import calls
 import server/backend { User }
+import server/private_rows { Private, Reader }
 import ../share/parts { Part }
+import ./song { Song }
 import ./state { Invitation, Quartet, State }
 
 // Someone who belongs to a quartet, as its arranger, as a player or as both. Only this module can
@@ -12,16 +14,19 @@ pub check Viewer {
   pub readonly quartet_id: Text,
   pub readonly quartet: Quartet,
   pub readonly part: Part?,
+  reader: Reader,
 }
 
 // A stranger gets the same answer whether or not the quartet exists.
 pub fn viewer(db: State, user: User, quartet_id: Str) -> Viewer {
   claim succeeds == belongs(db, user.id, quartet_id)
+  claim if succeeds { result.reader.owner == quartet_id }
 
   part = db.players.get((quartet_id, user.id))
   if db.quartets.get(quartet_id) is some(quartet)
       and (quartet.arranger_id == user.id or part is not none) {
-    return Viewer { user_id: user.id, quartet_id, quartet, part }
+    reader = private_rows.read_as(quartet_id)
+    return Viewer { user_id: user.id, quartet_id, quartet, part, reader }
   }
 
   fail calls.not_found("You aren't in that quartet, or it has been deleted.")
@@ -86,3 +91,20 @@ pub fn offer(db: State, user: User, code: Str, now: Moment) -> Offer {
 
 const used_invitation =
   "That invitation has been used or withdrawn. Ask the arranger if you need a new link."
+
+// ## Songs
+
+// The quartet's songs, by id, oldest first.
+pub fn Viewer.songs(self, db: State) -> List<(Text, Song)> {
+  db.songs.all().under(@quartet_id).map(row => (row.key().1, @open(row.value())))
+}
+
+pub fn Viewer.song(self, db: State, song_id: Str) -> Song {
+  stored =
+    db.songs.get((@quartet_id, song_id)) else fail calls.not_found("That song has been deleted.")
+  @open(stored)
+}
+
+fn Viewer.open<T: Copy + Owned>(self, stored: Private<T>) -> T {
+  stored.read(@reader) else panic("a row's owner is the quartet in its key")
+}

@@ -6,6 +6,7 @@ import ./main { play }
 import ./people { invited }
 import ./players { seat }
 import ./quartets
+import ./songs { details_of }
 
 // This fails if a user can see or change what's another's, or use what's only for staff. It finds
 // each export by itself.
@@ -54,6 +55,7 @@ fn set_up_users(name: Str) -> Customer {
   seat(user, quartet_id, :viola, player)
   former_id = seat(user, quartet_id, :cello, former_player)
   user.send(Server.players.invite(quartet_id, :first_violin))
+  _ = user.send(Server.songs.add(quartet_id, details_of("{name} Waltz", 32)))
   Customer {
     people: [copy user, player],
     staff: [copy admin, copy clerk],  // They may see every user's data.

@@ -1,10 +1,12 @@
 // What the server saves, and the rules that it follows. Rows are held in memory, and each change is
 // synced to a log on disk before the reply is sent.
 import server/members
+import server/private_rows { Private }
 import server/saved_state
 import server/store
 import ../share/parts { Part }
 import ./roles { Role }
+import ./song { Song }
 
 // A form shows the message that follows each `where`.
 pub type UserName = Text
@@ -53,6 +55,9 @@ pub type State {
   // By quartet and the part's name, so a chair has at most one invitation.
   pub invitations: store.Table<(Text, Text), Invitation, store.InMemory, InvitationIndexes> =
     store.Table(),
+
+  // By quartet and song. Each row's owner is its quartet.
+  pub songs: store.Table<(Text, Text), Private<Song>> = store.Table(),
 }
 
 pub State is store.Tables
@@ -79,7 +84,7 @@ pub State is saved_state.Stored {
   // nothing is saved. state.tests breaks each one on purpose.
   fn rules(before: State, after: State, edit tx: saved_state.Tx) {
     // A new table won't compile until it's listed here. Give it a rule, or write `name: _`.
-    State { names, quartets, players, invitations } = after
+    State { names, quartets, players, invitations, songs } = after
 
     only_own_name = names.all_changes(before.names, (member_id, _, _) => member_id == tx.user_id)
     tx.guard_rule(
@@ -124,6 +129,14 @@ pub State is saved_state.Stored {
 
     kept_invitations = tx.keeps_rule("only the arranger can invite players", only_arranger_invites)
     proved require kept_invitations
+
+    only_own_songs = songs.all_changes(before.songs, (key, _, song) => {
+      (quartet_id, _) = key
+      before.is_arranger(quartet_id, tx.user_id) and (song is none or song?.owner == quartet_id)
+    })
+
+    kept_songs = tx.keeps_rule("only the arranger can change the songs", only_own_songs)
+    proved require kept_songs
   }
 }
 

@@ -1,5 +1,6 @@
 // These tests break each rule in `State.rules` on purpose. The mutations never do, so nothing else
 // would notice if a rule were weakened or removed.
+import ./songs { details_of }
 
 // Ann arranges for the quartet "q", where Vi plays the viola. There's an invitation for the cello,
 // and one for the first violin that has expired.
@@ -9,8 +10,11 @@ fn sample_state() -> State {
   sample.players.insert(("q", "vi"), :viola)
   invite(edit sample, :cello, Moment.epoch() + 1h)
   invite(edit sample, :first_violin, Moment.epoch())
+  sample.songs.insert(("q", "canon"), song_for("q"))
   sample
 }
+
+fn song_for(owner: Str) -> Private<Song> { Private(owner, Song { details: details_of("Air", 8) }) }
 
 fn invite(edit db: State, part: Part, expires: Moment) {
   db.invitations.put(("q", part.name), Invitation { part, code: part.name, expires })
@@ -63,4 +67,11 @@ test "only the arranger can invite players" {
   expect is_allowed("ann", db => invite(edit db, :second_violin, Moment.epoch()))
   expect not is_allowed("vi", db => invite(edit db, each(:second_violin, :viola), Moment.epoch()))
   expect not is_allowed("vi", db => db.invitations.remove(("q", "cello")))
+}
+
+test "only the arranger can change the songs" {
+  expect is_allowed("ann", db => db.songs.put(("q", "air"), song_for("q")))
+  expect not is_allowed("ann", db => db.songs.put(("q", "air"), song_for("another quartet")))
+  expect not is_allowed("vi", db => db.songs.put(("q", "air"), song_for("q")))
+  expect not is_allowed("vi", db => db.songs.remove(("q", "canon")))
 }

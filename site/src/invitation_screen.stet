@@ -19,7 +19,7 @@ view InvitationScreen(code: Text) at "/invitations/{code}" in HomeLayout {
         class="primary"
         on.click={
           quartet_id = await Server.players.accept(code)
-          router.replace("/quartets/{quartet_id}/players")
+          router.replace("/quartets/{quartet_id}")
         }
       >
         "Take the chair"

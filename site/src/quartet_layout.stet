@@ -11,6 +11,10 @@ pub view QuartetLayout(quartet_id: Text, children: view()) at "/quartets/{quarte
   <Frame user_name={@name}>
     view links() {
       <nav>
+        <a href="/quartets/{quartet_id}" aria-current={if @section == "songs" { "page" }}>
+          <Icon name={icons.list_music}/>
+          "Songs"
+        </a>
         <a href="/quartets/{quartet_id}/players" aria-current={if @section == "players" { "page" }}>
           <Icon name={icons.users}/>
           "Players"

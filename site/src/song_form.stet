@@ -1,0 +1,72 @@
+// The dialogs in which the arranger adds a song or edits one.
+import editing { Draft }
+import widgets/dialog
+import ../../share/occasions { Occasion }
+import ../../src/song { Details }
+import ../../src/songs { Listing }
+import ./layout { Field }
+
+pub view NewSongDialog(quartet_id: Text, on.close) {
+  var draft = Draft<Details>.blank()
+
+  <dialog.Dialog aria-label="New song" on.close={on.close()}>
+    <form
+      edits={edit @draft}
+      key={1}
+      on.submit={
+        _ = await Server.songs.add(quartet_id, form)
+        on.close()
+      }
+    >
+      <h2>"New song"</h2>
+      <SongFields song={edit @draft}/>
+      <footer>
+        <button type="button" on.click={on.close()}>"Cancel"</button>
+        <button class="primary">"Add"</button>
+      </footer>
+    </form>
+  </dialog.Dialog>
+}
+
+pub view EditSongDialog(quartet_id: Text, listing: Listing, on.close) {
+  var draft = Draft.of(listing.details)
+
+  <dialog.Dialog aria-label="Edit the song" on.close={on.close()}>
+    <form
+      edits={edit @draft}
+      key={listing.id}
+      on.submit={
+        await Server.songs.update(quartet_id, listing.id, form)
+        on.close()
+      }
+    >
+      <h2>"Edit the song"</h2>
+      <SongFields song={edit @draft}/>
+      if @draft.bar_count.value() is some(count) and count < listing.details.bar_count {
+        <p class="alert warning">
+          "Any marks after bar {count} will be hidden. They come back if you lengthen the song again."
+        </p>
+      }
+      <footer>
+        <button type="button" on.click={on.close()}>"Cancel"</button>
+        <button class="primary">"Save"</button>
+      </footer>
+    </form>
+  </dialog.Dialog>
+}
+
+view SongFields(edit song: Draft<Details>) {
+  <Field label="Title" value={edit @song.title} required autofocus autocomplete="off"/>
+  <Field label="Composer or artist" value={edit @song.composer} autocomplete="off"/>
+  <div class="columns" style.--column-width="9rem">
+    <Field label="Number of bars" inputmode="numeric" value={edit @song.bar_count} required/>
+    <div>
+      <label>
+        "Played for"
+        <select value={edit @song.occasion}>
+          for occasion in Occasion.all { <option value={occasion.name}>{occasion.title}</option> }
+        </select>
+      </label>
+    </div>
+  </div>
+}

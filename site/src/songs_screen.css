@@ -1,0 +1,2 @@
+.song { display: grid; padding-block: 0.4rem; overflow-wrap: anywhere }
+.song a { font: 600 1.1rem var(--font-heading) }
