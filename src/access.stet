@@ -5,7 +5,7 @@ import server/backend { User }
 import server/private_rows { Private, Reader }
 import ../share/parts { Part }
 import ./song { Song }
-import ./state { Invitation, Quartet, State }
+import ./state { Feedback, FeedbackKey, Invitation, Quartet, State }
 
 // Someone who belongs to a quartet, as its arranger, as a player or as both. Only this module can
 // make one, so an export can't skip the check.
@@ -44,6 +44,19 @@ pub fn arranger(db: State, user: User, quartet_id: Str) -> Viewer {
   found = viewer(db, user, quartet_id)
   if not found.is_arranger() {
     fail calls.forbidden("Only the quartet's arranger can do that.")
+  }
+
+  found
+}
+
+// Like `viewer`, for what only the player of `part` may do.
+pub fn player(db: State, user: User, quartet_id: Str, part: Part) -> Viewer {
+  claim succeeds
+    == (db.quartets.row(quartet_id) is not none and db.players.row((quartet_id, user.id)) == part)
+
+  found = viewer(db, user, quartet_id)
+  if found.part != part {
+    fail calls.forbidden("You can only mark your own part, and you don't play the {part.in_words}.")
   }
 
   found
@@ -103,6 +116,13 @@ pub fn Viewer.song(self, db: State, song_id: Str) -> Song {
   stored =
     db.songs.get((@quartet_id, song_id)) else fail calls.not_found("That song has been deleted.")
   @open(stored)
+}
+
+// What whoever now plays `part` has said about the song.
+pub fn Viewer.feedback(self, db: State, song_id: Str, part: Part) -> Feedback {
+  player_id = @player_id(db, part) else return Feedback {}
+  key: FeedbackKey = (@quartet_id, song_id, player_id, part.name)
+  @open(db.feedback.get(key) else return Feedback {})
 }
 
 fn Viewer.open<T: Copy + Owned>(self, stored: Private<T>) -> T {

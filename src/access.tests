@@ -1,8 +1,10 @@
 import server/access_test { Customer }
-import server/scenarios { anonymous }
+import server/scenarios { TestClient, anonymous }
 import server/two_worlds
+import ../share/parts { Part }
 import ./account { joined, signed_in }
 import ./main { play }
+import ./marking { Rehearsal }
 import ./people { invited }
 import ./players { seat }
 import ./quartets
@@ -21,9 +23,8 @@ test "each route keeps users apart" with scenarios {
   ])
 }
 
-// The test above lets a `:shared` route send anything. This one plays a scene twice, changing only
-// a secret, and fails if any route then sends an outsider something different. Copy it for each
-// thing that your app hides, such as a private title or a bid.
+// The test above lets a `:shared` route send anything. These play a scene twice, changing only a
+// secret, and fail if any route then sends an outsider something different.
 test "only staff can tell what a member's email address is" with scenarios {
   set_time_limit(5m)
   two_worlds.run(play, worlds => {
@@ -33,6 +34,18 @@ test "only staff can tell what a member's email address is" with scenarios {
       outsiders: [bo, anonymous()],
       () => admin.post_call(Server.people.invite("Ann", "ann@example.com", :member)),
       () => admin.post_call(Server.people.invite("Ann", "amy@example.com", :member)),
+    )
+  })
+}
+
+test "a stranger or a site admin can't tell what a player has marked" with scenarios {
+  set_time_limit(5m)
+  two_worlds.run(play, worlds => {
+    rehearsal = marking.rehearse(32)
+    _ = worlds.secretly(
+      owner: rehearsal.player(:viola),
+      outsiders: [joined("mal"), anonymous(), signed_in("admin")],
+      () => rehearsal.player(:viola).post_call(rehearsal.marking(:viola, 1, 8, :idle, "Bored")),
     )
   })
 }
@@ -50,20 +63,32 @@ fn set_up_users(name: Str) -> Customer {
   expect signed_out.post("/_calls/sign_out", "").status() == 204
   ((clerk, _), (leaver, leaver_id)) =
     (invited("clerk-{name}", :staff), invited("left-{name}", :staff))
-  quartet_id = user.send(Server.quartets.start("{name} Quartet"))
-  (player, former_player) = (joined("player-{name}"), joined("former-{name}"))
-  seat(user, quartet_id, :viola, player)
-  former_id = seat(user, quartet_id, :cello, former_player)
-  user.send(Server.players.invite(quartet_id, :first_violin))
-  _ = user.send(Server.songs.add(quartet_id, details_of("{name} Waltz", 32)))
+  (waltz, former_player) = (set_up_quartet(user, name), joined("former-{name}"))
+  former_id = seat(user, waltz.quartet_id, :second_violin, former_player)
   Customer {
-    people: [copy user, player],
-    staff: [copy admin, copy clerk],  // They may see every user's data.
+    people: [copy user, waltz.player(:viola), waltz.player(:cello)],
+    staff: [copy admin, copy clerk],
     staff_only: ["/_calls/people/*"],
     refused: [(signed_out, "/_calls/account/my_name"), (clerk, only_for_admins)],
     leavers: [
       (leaver, admin.new_call(Server.people.set_disabled(leaver_id, true))),
-      (former_player, user.new_call(Server.players.remove(quartet_id, former_id))),
+      (former_player, user.new_call(Server.players.remove(waltz.quartet_id, former_id))),
     ],
   }
+}
+
+// A quartet with two players, an open invitation and a song that has a handover.
+fn set_up_quartet(arranger: TestClient, name: Str) -> Rehearsal {
+  quartet_id = arranger.send(Server.quartets.start("{name} Quartet"))
+  song_id = arranger.send(Server.songs.add(quartet_id, details_of("{name} Waltz", 32)))
+  players = [anonymous(), anonymous(), joined("viola-{name}"), joined("cello-{name}")]
+  for part in [Part.viola, Part.cello] { seat(arranger, quartet_id, part, players[Int(part)]) }
+  arranger.send(Server.players.invite(quartet_id, :first_violin))
+
+  waltz = Rehearsal { ann: arranger, players, quartet_id, song_id }
+  waltz.mark(:viola, 1, 8, :idle, name)
+  waltz.mark(:cello, 1, 8, :awkward, name)
+  waltz.mark(:cello, 9, 12, :comfortable, name)
+  waltz.player(:cello).send(waltz.undoing(:cello))
+  waltz
 }

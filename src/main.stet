@@ -17,7 +17,7 @@ import ./people
 import ./routes
 import ./state { database }
 
-// Only a Viewer from access.viewer can look inside a saved song. This doesn't cover a copy of one.
+// Only a Viewer from access.viewer can look inside saved songs and marks.
 claim never uses private_rows.read_as except [access.viewer]
 
 fn main() {

@@ -2,22 +2,47 @@
 import calls { Edit, Seen }
 import server/backend { Tx, User }
 import server/private_rows { Private }
+import ../share/parts { Part }
 import ./access { Viewer }
+import ./chart { Chart, Stretch }
+import ./handovers { Handover }
 import ./song { Details, Song }
 import ./state { State }
 
 pub data Listing { key id: Text, details: Details }
 
-// The songs in the order of the wedding day.
-export query list(user: User, db: State, quartet_id: Text) -> List<Listing> {
-  songs = access.viewer(db, user, quartet_id).songs(db)
-  songs
-    .map(((id, song)) => Listing { id, details: song.details })
-    .sorted_by(listing => Int(listing.details.occasion))
+pub data Strip { key part: Part, stretches: List<Stretch> }
+
+// A song, with what the players think of it and what could be passed between them.
+pub data Report { listing: Listing, strips: List<Strip>, handovers: List<Handover> }
+
+pub fn chart_of(db: State, viewer: Viewer, song_id: Str, song: Song) -> Chart {
+  Chart {
+    bar_count: song.details.bar_count,
+    marks: Part.all.map(part => viewer.feedback(db, song_id, part).marks),
+  }
 }
 
-export query one(user: User, db: State, quartet_id: Text, song_id: Text) -> Listing {
-  Listing { id: song_id, details: access.viewer(db, user, quartet_id).song(db, song_id).details }
+fn report(db: State, viewer: Viewer, song_id: Str, song: Song) -> Report {
+  song_chart = chart_of(db, viewer, song_id, song)
+  Report {
+    listing: Listing { id: song_id, details: song.details },
+    strips: Part.all.map(part => Strip { part, stretches: song_chart.strip(part) }),
+    handovers: handovers.suggest(song_chart),
+  }
+}
+
+// The songs in the order of the wedding day.
+export query list(user: User, db: State, quartet_id: Text) -> List<Report> {
+  viewer = access.viewer(db, user, quartet_id)
+  var reports = viewer.songs(db).map(((id, song)) => report(db, viewer, id, song))
+  reports.sort_by(it => Int(it.listing.details.occasion))
+  reports
+}
+
+export query one(user: User, db: State, quartet_id: Text, song_id: Text) -> Report {
+  viewer = access.viewer(db, user, quartet_id)
+  report(db, viewer, song_id, viewer.song(db, song_id))
 }
 
 export mutation add(
@@ -51,6 +76,7 @@ export mutation delete(user: User, edit db: State, quartet_id: Text, seen: Seen<
   song = access.arranger(db, user, quartet_id).song(db, id)
   seen.check_unchanged(Listing { id, details: song.details })
   db.songs.remove((quartet_id, id))
+  for key in db.feedback.all().under((quartet_id, id)).keys() { db.feedback.remove(key) }
 }
 
 fn save(edit db: State, arranger: Viewer, song_id: Str, song: Song) {

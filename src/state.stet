@@ -5,6 +5,7 @@ import server/private_rows { Private }
 import server/saved_state
 import server/store
 import ../share/parts { Part }
+import ./marks { Marks }
 import ./roles { Role }
 import ./song { Song }
 
@@ -44,6 +45,12 @@ pub InvitationIndexes is store.Indexes<(Text, Text), Invitation> {
   }
 }
 
+// What one player thinks of their part in one song. `earlier` is what Undo goes back to.
+pub data Feedback { marks: Marks = Marks {}, earlier: Marks? = none }
+
+// The quartet, the song, the player and the part's name.
+pub type FeedbackKey = (Text, Text, Text, Text)
+
 pub type State {
   // By user id. Show these to others, and not email addresses.
   pub names: store.Table<Text, UserName> = store.Table(),
@@ -56,8 +63,9 @@ pub type State {
   pub invitations: store.Table<(Text, Text), Invitation, store.InMemory, InvitationIndexes> =
     store.Table(),
 
-  // By quartet and song. Each row's owner is its quartet.
-  pub songs: store.Table<(Text, Text), Private<Song>> = store.Table(),
+  // In these two, each row's owner is its quartet.
+  pub songs: store.Table<(Text, Text), Private<Song>> = store.Table(),  // by quartet and song
+  pub feedback: store.Table<FeedbackKey, Private<Feedback>> = store.Table(),
 }
 
 pub State is store.Tables
@@ -84,7 +92,7 @@ pub State is saved_state.Stored {
   // nothing is saved. state.tests breaks each one on purpose.
   fn rules(before: State, after: State, edit tx: saved_state.Tx) {
     // A new table won't compile until it's listed here. Give it a rule, or write `name: _`.
-    State { names, quartets, players, invitations, songs } = after
+    State { names, quartets, players, invitations, songs, feedback } = after
 
     only_own_name = names.all_changes(before.names, (member_id, _, _) => member_id == tx.user_id)
     tx.guard_rule(
@@ -137,6 +145,17 @@ pub State is saved_state.Stored {
 
     kept_songs = tx.keeps_rule("only the arranger can change the songs", only_own_songs)
     proved require kept_songs
+
+    only_own_part = feedback.all_changes(before.feedback, (key, _, row) => {
+      (quartet_id, song_id, player_id, part_name) = key
+      if not songs.has((quartet_id, song_id)) { return row is none }
+      player_id == tx.user_id
+        and before.players.get((quartet_id, player_id))?.name == part_name
+        and (row is none or row?.owner == quartet_id)
+    })
+
+    kept_marks = tx.keeps_rule("players can mark only their own parts", only_own_part)
+    proved require kept_marks
   }
 }
 

@@ -1,5 +1,6 @@
 // These tests break each rule in `State.rules` on purpose. The mutations never do, so nothing else
 // would notice if a rule were weakened or removed.
+import ./marks { marks_from }
 import ./songs { details_of }
 
 // Ann arranges for the quartet "q", where Vi plays the viola. There's an invitation for the cello,
@@ -11,7 +12,13 @@ fn sample_state() -> State {
   invite(edit sample, :cello, Moment.epoch() + 1h)
   invite(edit sample, :first_violin, Moment.epoch())
   sample.songs.insert(("q", "canon"), song_for("q"))
+  mark(edit sample, "vi", :viola)
   sample
+}
+
+fn mark(edit db: State, player_id: Str, part: Part, song_id: Str = "canon", marks: Str = "aa") {
+  feedback = Feedback { marks: marks_from(marks) }
+  db.feedback.put(("q", song_id, player_id, part.name), Private("q", feedback))
 }
 
 fn song_for(owner: Str) -> Private<Song> { Private(owner, Song { details: details_of("Air", 8) }) }
@@ -74,4 +81,21 @@ test "only the arranger can change the songs" {
   expect not is_allowed("ann", db => db.songs.put(("q", "air"), song_for("another quartet")))
   expect not is_allowed("vi", db => db.songs.put(("q", "air"), song_for("q")))
   expect not is_allowed("vi", db => db.songs.remove(("q", "canon")))
+}
+
+test "players can mark only their own parts" {
+  expect is_allowed("vi", db => mark(edit db, "vi", :viola, marks: "ii"))
+  expect not is_allowed("vi", db => mark(edit db, each("vi", "bo"), :cello))
+  expect not is_allowed("vi", db => mark(edit db, "vi", :viola, song_id: "no such song"))
+  expect not is_allowed(each("ann", "bo"), db => mark(edit db, "vi", :viola, marks: "ii"))
+  expect not is_allowed("ann", db => mark(edit db, "ann", :viola))
+}
+
+test "the arranger can only delete marks along with their song" {
+  key: FeedbackKey = ("q", "canon", "vi", "viola")
+  expect not is_allowed("ann", db => db.feedback.remove(key))
+  expect is_allowed("ann", db => {
+    db.songs.remove(("q", "canon"))
+    db.feedback.remove(key)
+  })
 }

@@ -15,7 +15,8 @@ view SongScreen(
   song_id: Text,
 ) at "/quartets/{quartet_id}/songs/{song_id}" in QuartetLayout {
   live quartet = await Server.quartets.one(quartet_id)
-  live listing = await Server.songs.one(quartet_id, song_id)
+  live report = await Server.songs.one(quartet_id, song_id)
+  live listing = @report.listing
 
   <title>{@listing.details.title}</title>
   <header>

@@ -10,7 +10,8 @@ import ./song_form { NewSongDialog }
 
 view SongsScreen(quartet_id: Text) at "/quartets/{quartet_id}" in QuartetLayout {
   live quartet = await Server.quartets.one(quartet_id)
-  live listings = await Server.songs.list(quartet_id)
+  live reports = await Server.songs.list(quartet_id)
+  live listings = @reports.map(report => report.listing)
   var is_adding = false
 
   <title>{@quartet.name}</title>
