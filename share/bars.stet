@@ -17,9 +17,17 @@ pub fn Bars.count(self) -> Int { @last - @first + 1 }
 
 pub fn Bars.has(self, bar: Int) -> Bool { @first <= bar <= @last }
 
+// The bars that are in both ranges, if there are any.
+pub fn Bars.overlap(self, other: Bars) -> Bars? {
+  (first, last) = (max(@first, other.first), min(@last, other.last))
+  if first <= last { Bars { first, last } } else { none }
+}
+
 pub fn Bars.label(self) -> Text {
   if @first == @last { "Bar {@first}" } else { "Bars {@first}–{@last}" }
 }
 
 expect between(16, 9).label() == "Bars 9–16" and between(16, 9).count() == 8
 expect between(4, 4).label() == "Bar 4" and between(4, 4).count() == 1
+expect between(1, 8).overlap(between(8, 12)) == between(8, 8)
+expect between(1, 8).overlap(between(9, 12)) is none

@@ -1,6 +1,7 @@
 // The four players' opinions of one song, lined up bar by bar.
 import ../share/bars { Bar, Bars }
 import ../share/parts { Part }
+import ../share/shades { Shade }
 import ./marks { Marks }
 import ./runs { runs_of }
 
@@ -8,9 +9,6 @@ import ./runs { runs_of }
 pub data Chart { bar_count: Bar, marks: List<Marks> } where marks.size == 4
 
 pub fn Chart.marks_of(self, part: Part) -> read Marks { @marks[Int(part)] }
-
-// How the chart shows one bar of one part.
-pub type Shade = awkward | comfortable | idle | unmarked
 
 pub fn Chart.shade(self, part: Part, bar: Int) -> Shade {
   remark = @marks_of(part).at(bar) else return :unmarked

@@ -35,6 +35,8 @@ pub fn Rehearsal.mark(self, part: Part, first: Int, last: Int, opinion: Opinion?
   @player(part).send(@marking(part, first, last, opinion, note))
 }
 
+pub fn Rehearsal.address(self) -> Text { "/quartets/{@quartet_id}/songs/{@song_id}" }
+
 pub fn Rehearsal.report(self) -> Report { @ann.send(Server.songs.one(@quartet_id, @song_id)) }
 
 // The part's strip as the arranger gets it, with a letter for each bar.

@@ -1,14 +1,17 @@
-// One song.
+// One song: its strip chart, and the handovers that follow from it.
 import calls
 import icons { Icon }
 import router
 import widgets/dialog
 import widgets/menus
+import ../../src/handovers { Handover }
 import ../../src/quartets
 import ../../src/song { Details }
-import ../../src/songs { Listing }
+import ../../src/songs { Listing, Strip }
+import ./handover_list { HandoverList }
 import ./quartet_layout { QuartetLayout }
 import ./song_form { EditSongDialog }
+import ./strip_chart { Legend, StripChart }
 
 view SongScreen(
   quartet_id: Text,
@@ -17,12 +20,53 @@ view SongScreen(
   live quartet = await Server.quartets.one(quartet_id)
   live report = await Server.songs.one(quartet_id, song_id)
   live listing = @report.listing
+  var picked: Handover? = none
+
+  // A handover that was picked may have gone since.
+  live outlined = @report.handovers.first_where(handover => handover == @picked)
 
   <title>{@listing.details.title}</title>
-  <header>
-    <hgroup><h1>{@listing.details.title}</h1><p>{subtitle(@listing.details)}</p></hgroup>
-    if @quartet.is_arranger { <SongMenu quartet_id={quartet_id} listing={@listing}/> }
-  </header>
+  <div class="song">
+    <div class="heading">
+      <hgroup><h1>{@listing.details.title}</h1><p>{subtitle(@listing.details)}</p></hgroup>
+      if @quartet.is_arranger { <SongMenu quartet_id={quartet_id} listing={@listing}/> }
+    </div>
+    <div class="panes">
+      <div class="stack">
+        <Legend/>
+        <StripChart report={@report} picked={@outlined}/>
+      </div>
+      <div class="stack">
+        <HandoverList handovers={@report.handovers} picked={edit @picked}/>
+        <PlayersNotes strips={@report.strips}/>
+      </div>
+    </div>
+  </div>
+}
+
+// A strip may be too short for its note, and a finger can't hover, so they're listed in full too.
+view PlayersNotes(strips: List<Strip>) {
+  live notes = strips
+    .flat_map(strip => strip.stretches.map(stretch => (strip.part, copy stretch)))
+    .filter(((_, stretch)) => not stretch.note.is_empty())
+    .sorted_by(((_, stretch)) => stretch.bars.first)
+
+  if not @notes.is_empty() {
+    <section class="stack" aria-label="Players' notes">
+      <h2>"Players' notes"</h2>
+      <ul class="list notes">
+        for i, note in @notes key i {
+          (part, stretch) = note
+          <li>
+            <div>
+              {stretch.note}
+              <small>"{part.title} · {stretch.bars.label()} · {stretch.shade.title}"</small>
+            </div>
+          </li>
+        }
+      </ul>
+    </section>
+  }
 }
 
 fn subtitle(details: Details) -> Text {

@@ -1,0 +1,21 @@
+.chart { display: grid; gap: 0.9rem; margin: 0; user-select: none; print-color-adjust: exact }
+.system { display: grid; grid-template-columns: 2.6rem minmax(0, 1fr); row-gap: 3px; break-inside: avoid }
+.ruler, .lane, .handover-lane { grid-column: 2; display: grid; grid-template-columns: repeat(var(--per-line), minmax(0, 1fr)) }
+.lane > *, .handover-lane > * { grid-row: 1; grid-column: var(--column) / span var(--span) }
+
+.ruler { font-size: 0.72rem; color: var(--muted-foreground); font-variant-numeric: tabular-nums }
+.ruler > span { padding-inline-start: 2px; white-space: nowrap; scroll-margin-block: 6rem 20rem }
+
+.part { grid-column: 1; align-self: center; font: italic 0.92rem var(--font-heading); white-space: nowrap }
+.lane { height: 1.7rem }
+.stretch { display: flex; align-items: center; min-width: 0; border-radius: 3px; margin-inline-end: 1px; font-size: 0.75rem }
+.stretch > span { position: relative; z-index: 1; margin-inline: 4px; padding-inline: 2px; border-radius: 2px; background-color: var(--fill); overflow: hidden; text-overflow: ellipsis; white-space: nowrap; pointer-events: none }
+.barlines { pointer-events: none; background: linear-gradient(to left, var(--barline) 1px, transparent 1px) 0 0 / calc(100% / var(--span)) 100% }
+.picked { pointer-events: none; z-index: 2; border-radius: 3px; outline: 2px solid var(--foreground) }
+
+.handover-lane { height: 5px }
+.chance { background: var(--chance); border-radius: 3px }
+
+.legend { display: flex; flex-wrap: wrap; gap: 0.3rem 1rem; margin: 0; padding: 0; font-size: 0.82rem; color: var(--muted-foreground) }
+.legend li { display: flex; align-items: center; gap: 0.4rem }
+.legend .chance { height: 5px }

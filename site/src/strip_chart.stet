@@ -1,0 +1,102 @@
+// The strip chart. Like a score, it has a line for each part, and wraps to fit the page.
+import ../../share/bars { Bars }
+import ../../share/parts { Part }
+import ../../share/shades { Shade }
+import ../../src/chart { Stretch }
+import ../../src/handovers { Handover }
+import ../../src/songs { Report, Strip }
+
+var window_width = Window.size().0
+
+task follow_window {
+  loop {
+    await Window.wait_for(["resize"])
+    @window_width = Window.size().0
+  }
+}
+
+// Phrases tend to come in eights, so lines do too.
+table bars_that_fit(width: Int) -> Int {
+  ..560  => 8
+  ..1200 => 16
+  else   => 32
+}
+
+// `picked` is the handover to outline.
+pub view StripChart(report: Report, picked: Handover?) {
+  live bar_count = report.listing.details.bar_count
+  live per_line = min(bars_that_fit(@window_width), max(16, @bar_count))
+
+  <figure class="chart" aria-label="Strip chart" style.--per-line={@per_line}>
+    for first in 1..=@bar_count by @per_line {
+      line = bars.between(first, min(first + @per_line - 1, @bar_count))
+      <div class="system">
+        <Ruler line={line}/>
+        for strip in report.strips {
+          <Lane strip={strip} line={line} picked={picked}/>
+        }
+        <HandoverLane handovers={report.handovers} line={line}/>
+      </div>
+    }
+  </figure>
+}
+
+view Ruler(line: Bars) {
+  <div class="ruler" aria-hidden="true">
+    for bar in line.first..=line.last {
+      <span id="bar-{bar}">if bar % 4 == 1 or bar == line.last { "{bar}" }</span>
+    }
+  </div>
+}
+
+view Lane(strip: Strip, line: Bars, picked: Handover?) {
+  <span class="part" aria-hidden="true">{strip.part.short_title}</span>
+  <div class="lane" data-part={strip.part.name}>
+    for stretch in strip.stretches key stretch.bars.first {
+      shown = stretch.bars.overlap(line) else continue
+      <Span
+        class="stretch shade-{stretch.shade.name}"
+        bars={shown}
+        line={line}
+        role="img"
+        aria-label={describe(strip.part, stretch)}
+        data-tip={describe(strip.part, stretch)}
+      >
+        if stretch.shade is not :unmarked and shown.count() >= 3 {
+          <span>if stretch.note.is_empty() { "{stretch.shade.title}" } else { "“{stretch.note}”" }</span>
+        }
+      </Span>
+    }
+    <Span class="barlines" bars={line} line={line} style.--count={line.count()}/>
+    if picked is some(handover) and (strip.part == handover.giver or strip.part == handover.receiver) {
+      if handover.bars.overlap(line) is some(shown) { <Span class="picked" bars={shown} line={line}/> }
+    }
+  </div>
+}
+
+// Underlines the bars that are in any handover.
+view HandoverLane(handovers: List<Handover>, line: Bars) {
+  <div class="handover-lane" aria-hidden="true">
+    for i, handover in handovers key i {
+      shown = handover.bars.overlap(line) else continue
+      <Span class="chance" bars={shown} line={line}/>
+    }
+  </div>
+}
+
+// A box over some of a line's bars.
+view Span(bars: Bars, line: Bars, children: view(), ...div) {
+  <div style.--column={bars.first - line.first + 1} style.--span={bars.count()} ...>children()</div>
+}
+
+fn describe(part: Part, stretch: Stretch) -> Text {
+  summary = "{part.title}, {stretch.bars.label().lower_ascii()}: {stretch.shade.title.lower_ascii()}"
+  if stretch.note.is_empty() { summary } else { "{summary}. “{stretch.note}”" }
+}
+
+pub view Legend() {
+  <ul class="legend" aria-label="Key">
+    for shade in Shade.all { <li><span class="swatch shade-{shade.name}"></span>{shade.title}</li> }
+    <li><span class="swatch chance"></span>"Could be handed over"</li>
+  </ul>
+}
