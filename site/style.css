@@ -7,7 +7,8 @@
   --font-heading: "Iowan Old Style", "Palatino Linotype", Palatino, Georgia, serif;
 }
 
-.brand { font-family: var(--font-heading) }
+.brand, h2 { font-family: var(--font-heading) }
+h2 { font-size: 1.25rem }
 
 .sign-in { width: 100%; max-width: 24rem; margin-inline: auto }
 .signed-out { visibility: hidden }

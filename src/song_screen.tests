@@ -24,7 +24,7 @@ pub fn listed_handovers(tab: BrowserTab) -> List<Text> { tab.texts(css(".handove
 pub fn strip_labels(tab: BrowserTab, part: Part) -> List<Text> {
   var labels = List<Text>()
   for line in 1..=tab.count(css(".system")) {
-    lane = ".system:nth-child({line}) [data-part={part.name}]"
+    lane = ".system:nth-of-type({line}) [data-part={part.name}]"
     for place in 1..=tab.count(css("{lane} .stretch")) {
       labels.push(tab.name_of(css("{lane} .stretch:nth-child({place})")))
     }

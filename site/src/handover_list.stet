@@ -17,10 +17,14 @@ pub view HandoverList(handovers: List<Handover>, edit picked: Handover?) {
       </p>
     }
     <ol class="handovers" tabindex="-1">
-      for handover in handovers key (handover.giver.name, handover.receiver.name, handover.bars.first) {
+      for handover in handovers
+          key (handover.giver.name, handover.receiver.name, handover.bars.first) {
         <li class.is-picked={@picked == handover}>
           <button class="plain" aria-pressed={@picked == handover} on.click={toggle(handover)}>
-            <span class="length"><b>{handover.bars.count()}</b>" {if handover.bars.count() == 1 { "bar" } else { "bars" }}"</span>
+            <span class="length">
+              <b>{handover.bars.count()}</b>
+              " {if handover.bars.count() == 1 { "bar" } else { "bars" }}"
+            </span>
             <span class="what">
               <strong>{handover.bars.label()}</strong>
               <Direction giver={handover.giver} receiver={handover.receiver}/>

@@ -17,7 +17,7 @@ view PlayersScreen(quartet_id: Text) at "/quartets/{quartet_id}/players" in Quar
   <title>"Players · {@quartet.name}"</title>
   <hgroup>
     <h1>"Players"</h1>
-    <p>"{@quartet.name}, arranged for by {@quartet.arranger}"</p>
+    <p>"{@quartet.arranger} arranges for {@quartet.name}."</p>
   </hgroup>
   <ul class="chairs">
     for chair in @quartet.chairs {

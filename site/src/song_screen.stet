@@ -5,13 +5,16 @@ import router
 import widgets/dialog
 import widgets/menus
 import ../../src/handovers { Handover }
+import ../../src/marking
 import ../../src/quartets
 import ../../src/song { Details }
 import ../../src/songs { Listing, Strip }
 import ./handover_list { HandoverList }
+import ./marking_bar { Marking }
 import ./quartet_layout { QuartetLayout }
+import ./selection { bar_selection }
 import ./song_form { EditSongDialog }
-import ./strip_chart { Legend, StripChart }
+import ./strip_chart { StripChart }
 
 view SongScreen(
   quartet_id: Text,
@@ -20,6 +23,8 @@ view SongScreen(
   live quartet = await Server.quartets.one(quartet_id)
   live report = await Server.songs.one(quartet_id, song_id)
   live listing = @report.listing
+  live can_undo = await Server.marking.can_undo(quartet_id, song_id)
+  live selection = bar_selection(@listing.details.bar_count)
   var picked: Handover? = none
 
   // A handover that was picked may have gone since.
@@ -32,10 +37,20 @@ view SongScreen(
       if @quartet.is_arranger { <SongMenu quartet_id={quartet_id} listing={@listing}/> }
     </div>
     <div class="panes">
-      <div class="stack">
-        <Legend/>
-        <StripChart report={@report} picked={@outlined}/>
-      </div>
+      if @quartet.part is some(part) {
+        <Marking
+          quartet_id={quartet_id}
+          song_id={song_id}
+          strip={@report.strips[Int(part)]}
+          bar_count={@listing.details.bar_count}
+          can_undo={@can_undo}
+          selection={@selection}
+        >
+          <StripChart report={@report} picked={@outlined} own_part={part} selection={@selection}/>
+        </Marking>
+      } else {
+        <StripChart report={@report} picked={@outlined} own_part={none} selection={@selection}/>
+      }
       <div class="stack">
         <HandoverList handovers={@report.handovers} picked={edit @picked}/>
         <PlayersNotes strips={@report.strips}/>

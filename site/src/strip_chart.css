@@ -1,4 +1,4 @@
-.chart { display: grid; gap: 0.9rem; margin: 0; user-select: none; print-color-adjust: exact }
+.chart { display: grid; gap: 0.9rem; margin: 0; outline: none; user-select: none; print-color-adjust: exact }
 .system { display: grid; grid-template-columns: 2.6rem minmax(0, 1fr); row-gap: 3px; break-inside: avoid }
 .ruler, .lane, .handover-lane { grid-column: 2; display: grid; grid-template-columns: repeat(var(--per-line), minmax(0, 1fr)) }
 .lane > *, .handover-lane > * { grid-row: 1; grid-column: var(--column) / span var(--span) }
@@ -19,3 +19,13 @@
 .legend { display: flex; flex-wrap: wrap; gap: 0.3rem 1rem; margin: 0; padding: 0; font-size: 0.82rem; color: var(--muted-foreground) }
 .legend li { display: flex; align-items: center; gap: 0.4rem }
 .legend .chance { height: 5px }
+
+/* The player's own strip is taller, since it's the one that they press. */
+.part.own { font-weight: 700; color: var(--primary-text) }
+.lane.own { height: 2.6rem }
+.cell { z-index: 3; cursor: pointer }
+.selected { pointer-events: none; z-index: 2; border-radius: 3px; outline: 3px solid var(--primary-text); background: color-mix(in srgb, var(--primary-text) 22%, transparent) }
+
+@media (hover: hover) {
+  .cell:hover { background: color-mix(in srgb, var(--primary-text) 18%, transparent) }
+}

@@ -5,6 +5,7 @@ import ../../share/shades { Shade }
 import ../../src/chart { Stretch }
 import ../../src/handovers { Handover }
 import ../../src/songs { Report, Strip }
+import ./selection { bar_selection }
 
 var window_width = Window.size().0
 
@@ -22,18 +23,21 @@ table bars_that_fit(width: Int) -> Int {
   else   => 32
 }
 
-// `picked` is the handover to outline.
-pub view StripChart(report: Report, picked: Handover?) {
+// `picked` is the handover to outline. Bars can only be selected in the strip of `own_part`.
+pub view StripChart(report: Report, picked: Handover?, own_part: Part?, selection: bar_selection) {
   live bar_count = report.listing.details.bar_count
   live per_line = min(bars_that_fit(@window_width), max(16, @bar_count))
 
-  <figure class="chart" aria-label="Strip chart" style.--per-line={@per_line}>
+  <figure class="chart" aria-label="Strip chart" tabindex="-1" style.--per-line={@per_line}>
+    <figcaption><Legend/></figcaption>
     for first in 1..=@bar_count by @per_line {
       line = bars.between(first, min(first + @per_line - 1, @bar_count))
       <div class="system">
         <Ruler line={line}/>
         for strip in report.strips {
-          <Lane strip={strip} line={line} picked={picked}/>
+          <Lane strip={strip} line={line} picked={picked} is_own={strip.part == own_part}>
+            if strip.part == own_part { <Cells line={line} selection={selection}/> }
+          </Lane>
         }
         <HandoverLane handovers={report.handovers} line={line}/>
       </div>
@@ -44,14 +48,16 @@ pub view StripChart(report: Report, picked: Handover?) {
 view Ruler(line: Bars) {
   <div class="ruler" aria-hidden="true">
     for bar in line.first..=line.last {
-      <span id="bar-{bar}">if bar % 4 == 1 or bar == line.last { "{bar}" }</span>
+      <span id="bar-{bar}">
+        if bar % 4 == 1 or bar == line.last { "{bar}" }
+      </span>
     }
   </div>
 }
 
-view Lane(strip: Strip, line: Bars, picked: Handover?) {
-  <span class="part" aria-hidden="true">{strip.part.short_title}</span>
-  <div class="lane" data-part={strip.part.name}>
+view Lane(strip: Strip, line: Bars, picked: Handover?, is_own: Bool, children: view()) {
+  <span class="part" class.own={is_own} aria-hidden="true">{strip.part.short_title}</span>
+  <div class="lane" class.own={is_own} data-part={strip.part.name}>
     for stretch in strip.stretches key stretch.bars.first {
       shown = stretch.bars.overlap(line) else continue
       <Span
@@ -63,15 +69,39 @@ view Lane(strip: Strip, line: Bars, picked: Handover?) {
         data-tip={describe(strip.part, stretch)}
       >
         if stretch.shade is not :unmarked and shown.count() >= 3 {
-          <span>if stretch.note.is_empty() { "{stretch.shade.title}" } else { "“{stretch.note}”" }</span>
+          <span>
+            if stretch.note.is_empty() { "{stretch.shade.title}" } else { "“{stretch.note}”" }
+          </span>
         }
       </Span>
     }
-    <Span class="barlines" bars={line} line={line} style.--count={line.count()}/>
-    if picked is some(handover) and (strip.part == handover.giver or strip.part == handover.receiver) {
-      if handover.bars.overlap(line) is some(shown) { <Span class="picked" bars={shown} line={line}/> }
+    <Span class="barlines" bars={line} line={line}/>
+    if picked is some(handover)
+        and (strip.part == handover.giver or strip.part == handover.receiver) {
+      if handover.bars.overlap(line) is some(shown) {
+        <Span class="picked" bars={shown} line={line}/>
+      }
     }
+    children()
   </div>
+}
+
+// A target over each of the line's bars. The keyboard has the marking bar's fields instead.
+view Cells(line: Bars, selection: bar_selection) {
+  if selection.range?.overlap(line) is some(shown) {
+    <Span class="selected" bars={shown} line={line}/>
+  }
+  for bar in line.first..=line.last {
+    <Span
+      class="cell"
+      bars={bars.between(bar, bar)}
+      line={line}
+      data-bar={bar}
+      on.click={selection.press(bar)}
+      on.pointerdown={if event.button == 0 and not event.touch { selection.begin_drag(bar) }}
+      on.pointerenter={selection.drag_to(bar)}
+    />
+  }
 }
 
 // Underlines the bars that are in any handover.
@@ -90,13 +120,16 @@ view Span(bars: Bars, line: Bars, children: view(), ...div) {
 }
 
 fn describe(part: Part, stretch: Stretch) -> Text {
-  summary = "{part.title}, {stretch.bars.label().lower_ascii()}: {stretch.shade.title.lower_ascii()}"
+  summary =
+    "{part.title}, {stretch.bars.label().lower_ascii()}: {stretch.shade.title.lower_ascii()}"
   if stretch.note.is_empty() { summary } else { "{summary}. “{stretch.note}”" }
 }
 
-pub view Legend() {
+view Legend() {
   <ul class="legend" aria-label="Key">
-    for shade in Shade.all { <li><span class="swatch shade-{shade.name}"></span>{shade.title}</li> }
+    for shade in Shade.all {
+      <li><span class="swatch shade-{shade.name}"></span>{shade.title}</li>
+    }
     <li><span class="swatch chance"></span>"Could be handed over"</li>
   </ul>
 }

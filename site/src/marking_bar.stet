@@ -1,0 +1,131 @@
+// The bar at the foot of a song's screen, with which a player marks their own part.
+import calls
+import icons { Icon }
+import widgets/shortcuts { Command }
+import ../../share/bars { Bars }
+import ../../src/marking
+import ../../src/marks { Note, Opinion }
+import ../../src/songs { Strip }
+import ./selection { bar_selection }
+
+type Shortcut = mark(Opinion) | deselect
+
+const commands: List<Command<Shortcut>> = [
+  Command { id: :mark(:awkward), label: "Awkward", keys: "a" },
+  Command { id: :mark(:comfortable), label: "Comfortable", keys: "c" },
+  Command { id: :mark(:idle), label: "Idle", keys: "i" },
+  Command { id: :deselect, label: "Deselect", keys: "escape" },
+]
+
+// It goes round the chart, which is its `children`, so that it hears the keys pressed there.
+pub view Marking(
+  quartet_id: Text,
+  song_id: Text,
+  strip: Strip,
+  bar_count: Int,
+  can_undo: Bool,
+  selection: bar_selection,
+  children: view(),
+) {
+  live decision = calls.deciding_on(strip.stretches)
+  var listener = shortcuts.Listener()
+  var note = ""
+  var last_saved = ""
+
+  action save(range: Bars, opinion: Opinion?, typed: Note) {
+    queue if running
+
+    await Server.marking.mark(quartet_id, song_id, strip.part, range, opinion, typed)
+    @last_saved = "{range.label()}: {opinion?.name else "cleared"}."
+
+    // On a slow connection, the player may have gone on to their next range.
+    if selection.range == range { selection.clear() }
+    if @note == typed { @note = "" }
+  }
+
+  fn mark(opinion: Opinion?) {
+    range = selection.range else return
+    save(range, opinion, Note.of(@note) else fail calls.invalid("Keep the note to 140 characters."))
+  }
+
+  fn hint() -> Text {
+    if selection.range is some(range) {
+      if selection.anchor is none { return "{range.label()}: how did it feel?" }
+      return "{range.label()}. Press another bar to make it a range."
+    }
+
+    if not selection.is_empty { return "Enter a range of bars from 1 to {bar_count}." }
+    if not @last_saved.is_empty() { return @last_saved }
+    "Press the first and last bars in your strip, or drag across them."
+  }
+
+  <div
+    class="stack"
+    on.keydown={match @listener.press(event, commands) {
+      some(:mark(opinion)) => mark(opinion)
+      some(:deselect) => selection.clear()
+      none => {}
+    }}
+  >
+    children()
+    <section class="marking" aria-label="Mark your part">
+      <div class="hint">
+        <strong>{strip.part.title}</strong>
+        <p role="status">{hint()}</p>
+        <button
+          class="small ghost"
+          disabled={not can_undo}
+          on.click={
+            await Server.marking.undo(quartet_id, song_id, strip.part, @decision.seen)
+            @last_saved = "Your last change has been undone."
+          }
+        >
+          <Icon name={icons.undo_2}/>
+          "Undo"
+        </button>
+      </div>
+      <div class="fields">
+        <input
+          aria-label="First bar"
+          placeholder="From"
+          inputmode="numeric"
+          value={selection.first_text}
+          on.input={selection.enter(value, selection.last_text)}
+        />
+        "–"
+        <input
+          aria-label="Last bar"
+          placeholder="To"
+          inputmode="numeric"
+          value={selection.last_text}
+          on.input={selection.enter(selection.first_text, value)}
+        />
+        <input
+          class="note"
+          aria-label="Note"
+          placeholder="A note, if you like"
+          maxlength="140"
+          value={edit @note}
+        />
+      </div>
+      <div class="opinions">
+        for command in commands key command.label {
+          :mark(opinion) = command.id else continue
+          <button
+            class="shade-{opinion.name}"
+            aria-keyshortcuts={command.keys}
+            data-tip="Mark as {opinion.name}"
+            data-tip-keys={command.keys.upper_ascii()}
+            disabled={selection.range is none}
+            on.click={mark(opinion)}
+          >
+            {command.label}
+          </button>
+        }
+        <button class="ghost" disabled={selection.range is none} on.click={mark(none)}>
+          "Clear"
+        </button>
+      </div>
+    </section>
+  </div>
+}

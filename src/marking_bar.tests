@@ -1,0 +1,110 @@
+// A player marks their part through the page.
+import test_tabs { BrowserTab, css }
+import server/scenarios { becomes_true, wait }
+import ./main { play }
+import ./marking { rehearse }
+import ./song_screen { drawn_bars }
+
+fn bar(number: Int) -> Text { css("[data-bar=\"{number}\"]") }
+
+fn mark_by_fields(tab: BrowserTab, first: Str, last: Str, opinion: Str) {
+  tab.type("First bar", first)
+  tab.type("Last bar", last)
+  tab.click(opinion)
+}
+
+test "a player types a range and a note, clears a bar, and undoes that" with scenarios, test_tabs {
+  play(() => {
+    canon = rehearse(8)
+    tab = canon.player(:viola).open_tab(canon.address())
+    expect tab.is_disabled("Awkward") and tab.is_disabled("Undo")
+    tab.type("Note", "High C")
+    mark_by_fields(tab, "2", "7", "Awkward")
+    expect tab.is_visible("Bars 2–7: awkward.") and tab.value("Note") == ""
+    expect tab.texts(css(".notes li")) == ["High C Viola · Bars 2–7 · Awkward"]
+
+    mark_by_fields(tab, "4", "", "Clear")
+    expect canon.letters(:viola) == ".aa.aaa."
+    tab.click("Undo")
+    expect canon.letters(:viola) == ".aaaaaa." and tab.is_disabled("Undo")
+  })
+}
+
+test "a player presses a range's ends in either order, and then a key" with scenarios, test_tabs {
+  play(() => {
+    canon = rehearse(8)
+    tab = canon.player(:cello).open_tab(canon.address())
+    tab.click(bar(6))
+    tab.click(bar(3))
+    expect tab.is_visible("Bars 3–6: how did it feel?")
+    tab.press("i")
+    tab.click(bar(8))
+    tab.press("c")
+    expect canon.letters(:cello) == "..iiii.c"
+
+    // Neither a letter in the note nor one after Escape marks anything.
+    tab.click(bar(1))
+    tab.press_in("Note", "a")
+    tab.press("escape")
+    tab.press_in(css(".chart"), "a")
+    expect canon.letters(:cello) == "..iiii.c" and tab.value("First bar") == ""
+  })
+}
+
+test "a drag can run from one line to the next, and ends when it's let go"
+    with scenarios, test_tabs {
+  play(() => {
+    canon = rehearse(40)
+    tab = canon.player(:viola).open_tab(canon.address())
+    tab.drag(bar(30), bar(35))
+    tab.hover(bar(38))
+    expect drawn_bars(tab, "[data-part=viola] .selected") == [(30, 32), (33, 35)]
+    tab.click("Idle")
+    expect canon.letters(:viola) == "{".".repeat(29)}iiiiii....."
+  })
+}
+
+test "a range that's backward or past the end is explained" with scenarios, test_tabs {
+  play(() => {
+    canon = rehearse(8)
+    tab = canon.player(:viola).open_tab(canon.address())
+    tab.type("First bar", "5")
+    tab.type("Last bar", each("4", "9"))
+    expect tab.is_visible("Enter a range of bars from 1 to 8.") and tab.is_disabled("Idle")
+  })
+}
+
+test "only a player's own strip can be pressed, and the arranger has none"
+    with scenarios, test_tabs {
+  play(() => {
+    canon = rehearse(8)
+    tab = canon.player(:second_violin).open_tab(canon.address())
+    expect tab.count(css(".cell")) == 8 and tab.count(css("[data-part=second_violin] .cell")) == 8
+    desk = canon.ann.open_tab(canon.address())
+    expect desk.count(css(".cell")) == 0 and not desk.is_visible("First bar")
+  })
+}
+
+test "marks are saved in order, whatever the network does" with scenarios, test_tabs {
+  play(() => {
+    canon = rehearse(8)
+    tab = canon.player(:viola).open_tab(canon.address())
+    tab.set_network(each(:lost_request(1), :lost_reply(1), :repeat(5s), :late_request(5s)))
+    mark_by_fields(tab, "1", "8", "Comfortable")
+    mark_by_fields(tab, "3", "4", "Awkward")
+    wait(45s)
+    expect canon.letters(:viola) == "ccaacccc"
+  })
+}
+
+test "a player whose mark is overtaken by a shorter song is told why" with scenarios, test_tabs {
+  play(() => {
+    canon = rehearse(8)
+    tab = canon.player(:viola).open_tab(canon.address())
+    tab.set_network(:late_request(1s))
+    mark_by_fields(tab, "5", "8", "Idle")
+    canon.resize_song(6)
+    expect becomes_true(5s, () => tab.has_text(css("body"), "This song ends at bar 6."))
+    expect canon.letters(:viola) == "......"
+  })
+}
