@@ -1,7 +1,8 @@
-// How the chart shows one bar of one part.
+// How the chart shows one bar of one part. `try_again` has been rewritten since it was marked.
 pub table Shade | title: Str {
   awkward       | "Awkward"
   comfortable   | "Comfortable"
   idle          | "Idle"
+  try_again     | "Try again"
   unmarked      | "Not marked"
 }

@@ -37,6 +37,7 @@ fieldset[name=code] { display: contents }
   background-image: radial-gradient(light-dark(#6f9fd6, #5585bb) 1px, transparent 1.4px);
   background-size: 6px 6px;
 }
+.shade-try_again { --fill: light-dark(#f1e8fb, #3b2d52); --ink: light-dark(#4d2a80, #e8dbfb); outline: 1px dashed light-dark(#8a5fc7, #a988dc); outline-offset: -1px }
 .shade-unmarked { --fill: var(--secondary); --ink: var(--muted-foreground) }
 
 .swatch { display: inline-block; flex: none; width: 1.1rem; height: 0.8rem; border-radius: 3px; print-color-adjust: exact }

@@ -8,6 +8,7 @@ import ./marking { Rehearsal }
 import ./people { invited }
 import ./players { seat }
 import ./quartets
+import ./rewrites
 import ./songs { details_of }
 
 // This fails if a user can see or change what's another's, or use what's only for staff. It finds
@@ -90,5 +91,6 @@ fn set_up_quartet(arranger: TestClient, name: Str) -> Rehearsal {
   waltz.mark(:cello, 1, 8, :awkward, name)
   waltz.mark(:cello, 9, 12, :comfortable, name)
   waltz.player(:cello).send(waltz.undoing(:cello))
+  arranger.send(rewrites.passing(waltz, :cello, :viola, 1, 2))
   waltz
 }

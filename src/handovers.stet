@@ -15,10 +15,24 @@ spec fn has_marked(chart: Chart, part: Part, bar: Int, opinion: Opinion) -> Bool
   }
 }
 
+// Whether the part's mark on this bar is older than a rewrite of it.
+spec fn is_outdated(chart: Chart, part: Part, bar: Int) -> Bool {
+  any mark in chart.marks[Int(part)].list {
+    mark.bars.first <= bar <= mark.bars.last
+      and (any rewrite in chart.rewrites {
+        rewrite.bars.first <= bar <= rewrite.bars.last
+          and (rewrite.giver == part or rewrite.receiver == part)
+          and rewrite.revision > mark.remark.revision
+      })
+  }
+}
+
 spec fn is_passable(chart: Chart, giver: Part, receiver: Part, bar: Int) -> Bool {
   1 <= bar <= chart.bar_count
     and has_marked(chart, giver, bar, :awkward)
     and has_marked(chart, receiver, bar, :idle)
+    and not is_outdated(chart, giver, bar)
+    and not is_outdated(chart, receiver, bar)
 }
 
 // Every bar of the handover can be passed, and it couldn't be any longer.
@@ -68,6 +82,19 @@ pub fn suggest(chart: Chart) -> List<Handover> {
 
   found.sort_by(handover => (-handover.bars.count(), handover.bars.first))
   found
+}
+
+// Whether the handover is one of the suggestions, or a piece of one.
+pub fn is_possible(chart: Chart, handover: Handover) -> Bool {
+  claim result == (every bar in handover.bars.first..=handover.bars.last {
+    is_passable(chart, handover.giver, handover.receiver, bar)
+  })
+
+  for bar in handover.bars.first..=handover.bars.last {
+    if not can_pass(chart, handover.giver, handover.receiver, bar) { return false }
+  }
+
+  true
 }
 
 fn between_parts(chart: Chart, giver: Part, receiver: Part) -> List<Handover> {

@@ -29,7 +29,8 @@ export mutation mark(
   }
 
   earlier = player.feedback(db, song_id, part).marks
-  marks = earlier.replacing(bars, opinion.map(it => Remark { opinion: it, note: note.trim() }))
+  remark = opinion.map(it => Remark { opinion: it, note: note.trim(), revision: song.revision })
+  marks = earlier.replacing(bars, remark)
   if marks != earlier {
     save(edit db, player, song_id, part, Feedback { marks, earlier })
   }

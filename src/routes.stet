@@ -8,6 +8,7 @@ import ./people
 import ./players
 import ./quartets
 import ./reset
+import ./rewrites
 import ./songs
 import ./state { database }
 
@@ -26,6 +27,7 @@ pub fn add(edit router: backend.Router) {
   players.add_routes(edit router)
   quartets.add_routes(edit router)
   reset.add_routes(edit router)
+  rewrites.add_routes(edit router)
   songs.add_routes(edit router)
   backend.add_sign_out(edit router, database)
   router.background(() => account_mail.send_codes(database))

@@ -1,6 +1,8 @@
 // A song, as the arranger has described it.
-import ../share/bars { Bar }
+import ../share/bars { Bar, Bars }
 import ../share/occasions { Occasion }
+import ../share/parts { Part }
+import ./marks { Note }
 
 pub type Title = Text
   where not it.is_blank() and it.char_count() <= 100, "Enter a title of up to 100 characters."
@@ -14,4 +16,8 @@ pub data Details {
   bar_count: Bar,
 }
 
-pub data Song { details: Details }
+// The arranger has passed these bars from one part to another, which made this revision.
+pub data Rewrite { key revision: Int, giver: Part, receiver: Part, bars: Bars, note: Note }
+
+// `revision` goes up with each rewrite and never goes back, so it orders rewrites and marks.
+pub data Song { details: Details, revision: Int = 0, rewrites: List<Rewrite> = [] }

@@ -6,20 +6,28 @@ import ../share/parts { Part }
 import ./access { Viewer }
 import ./chart { Chart, Stretch }
 import ./handovers { Handover }
-import ./song { Details, Song }
+import ./song { Details, Rewrite, Song }
 import ./state { State }
 
 pub data Listing { key id: Text, details: Details }
 
 pub data Strip { key part: Part, stretches: List<Stretch> }
 
+pub data ListedRewrite { rewrite: Rewrite, yet_to_try: List<Part> }
+
 // A song, with what the players think of it and what could be passed between them.
-pub data Report { listing: Listing, strips: List<Strip>, handovers: List<Handover> }
+pub data Report {
+  listing: Listing,
+  strips: List<Strip>,
+  handovers: List<Handover>,
+  rewrites: List<ListedRewrite>,
+}
 
 pub fn chart_of(db: State, viewer: Viewer, song_id: Str, song: Song) -> Chart {
   Chart {
     bar_count: song.details.bar_count,
     marks: Part.all.map(part => viewer.feedback(db, song_id, part).marks),
+    rewrites: song.rewrites,
   }
 }
 
@@ -29,6 +37,8 @@ fn report(db: State, viewer: Viewer, song_id: Str, song: Song) -> Report {
     listing: Listing { id: song_id, details: song.details },
     strips: Part.all.map(part => Strip { part, stretches: song_chart.strip(part) }),
     handovers: handovers.suggest(song_chart),
+    rewrites: song.rewrites.reversed()
+      .map(rewrite => ListedRewrite { rewrite, yet_to_try: song_chart.yet_to_try(rewrite) }),
   }
 }
 
@@ -79,6 +89,6 @@ export mutation delete(user: User, edit db: State, quartet_id: Text, seen: Seen<
   for key in db.feedback.all().under((quartet_id, id)).keys() { db.feedback.remove(key) }
 }
 
-fn save(edit db: State, arranger: Viewer, song_id: Str, song: Song) {
+pub fn save(edit db: State, arranger: Viewer, song_id: Str, song: Song) {
   db.songs.put((arranger.quartet_id, song_id), Private(arranger.quartet_id, song))
 }

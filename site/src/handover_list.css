@@ -6,4 +6,5 @@
 .length { display: grid; min-width: 2.4rem; justify-items: center; font-size: 0.72rem; line-height: 1.1; color: var(--muted-foreground) }
 .length b { font: 600 1.4rem/1.1 var(--font-heading); font-variant-numeric: lining-nums; color: var(--foreground) }
 .what { display: grid; gap: 0.2rem }
-.direction { font-size: 0.82rem; white-space: nowrap }
+.handovers .small { flex: none }
+.direction { font-size: 0.82rem }

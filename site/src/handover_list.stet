@@ -3,7 +3,12 @@ import ../../share/parts { Part }
 import ../../src/handovers { Handover }
 
 // Pressing one picks it, and pressing it again lets it go.
-pub view HandoverList(handovers: List<Handover>, edit picked: Handover?) {
+pub view HandoverList(
+  handovers: List<Handover>,
+  edit picked: Handover?,
+  may_pass_on: Bool,
+  on.pass_on: Handover,
+) {
   fn toggle(handover: Handover) {
     @picked = if @picked == handover { none } else { handover }
     if @picked is not none { Window.scroll_into_view("bar-{handover.bars.first}") }
@@ -30,6 +35,15 @@ pub view HandoverList(handovers: List<Handover>, edit picked: Handover?) {
               <Direction giver={handover.giver} receiver={handover.receiver}/>
             </span>
           </button>
+          if may_pass_on {
+            <button
+              class="small"
+              aria-label="Pass on {handover.bars.label().lower_ascii()} from {handover.giver.title} to {handover.receiver.title}"
+              on.click={on.pass_on(handover)}
+            >
+              "Pass on"
+            </button>
+          }
         </li>
       }
     </ol>

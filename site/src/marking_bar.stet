@@ -6,7 +6,7 @@ import ../../share/bars { Bars }
 import ../../src/marking
 import ../../src/marks { Note, Opinion }
 import ../../src/songs { Strip }
-import ./selection { bar_selection }
+import ./selecting { bar_selection }
 
 type Shortcut = mark(Opinion) | deselect
 

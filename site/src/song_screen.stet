@@ -12,7 +12,8 @@ import ../../src/songs { Listing, Strip }
 import ./handover_list { HandoverList }
 import ./marking_bar { Marking }
 import ./quartet_layout { QuartetLayout }
-import ./selection { bar_selection }
+import ./rewrite_views { PassOnDialog, RewriteList }
+import ./selecting { bar_selection }
 import ./song_form { EditSongDialog }
 import ./strip_chart { StripChart }
 
@@ -26,6 +27,7 @@ view SongScreen(
   live can_undo = await Server.marking.can_undo(quartet_id, song_id)
   live selection = bar_selection(@listing.details.bar_count)
   var picked: Handover? = none
+  var passing: Handover? = none
 
   // A handover that was picked may have gone since.
   live outlined = @report.handovers.first_where(handover => handover == @picked)
@@ -52,10 +54,24 @@ view SongScreen(
         <StripChart report={@report} picked={@outlined} own_part={none} selection={@selection}/>
       }
       <div class="stack">
-        <HandoverList handovers={@report.handovers} picked={edit @picked}/>
+        <HandoverList
+          handovers={@report.handovers}
+          picked={edit @picked}
+          may_pass_on={@quartet.is_arranger}
+          on.pass_on={@passing = value}
+        />
+        <RewriteList quartet={@quartet} report={@report}/>
         <PlayersNotes strips={@report.strips}/>
       </div>
     </div>
+    if @passing is some(handover) {
+      <PassOnDialog
+        quartet_id={quartet_id}
+        song_id={song_id}
+        handover={handover}
+        on.close={@passing = none}
+      />
+    }
   </div>
 }
 

@@ -5,7 +5,7 @@ import ../../share/shades { Shade }
 import ../../src/chart { Stretch }
 import ../../src/handovers { Handover }
 import ../../src/songs { Report, Strip }
-import ./selection { bar_selection }
+import ./selecting { bar_selection }
 
 var window_width = Window.size().0
 
@@ -94,6 +94,7 @@ view Cells(line: Bars, selection: bar_selection) {
   for bar in line.first..=line.last {
     <Span
       class="cell"
+      role="presentation"
       bars={bars.between(bar, bar)}
       line={line}
       data-bar={bar}
