@@ -16,8 +16,19 @@ pub data Details {
   bar_count: Bar,
 }
 
+pub type SectionName = Text
+  where not it.is_blank() and it.char_count() <= 16, "Enter a name of up to 16 characters."
+
+// A rehearsal letter, or a name such as "Chorus". It lasts until the next section begins.
+pub data Section { key id: Int, name: SectionName, first_bar: Bar }
+
 // The arranger has passed these bars from one part to another, which made this revision.
 pub data Rewrite { key revision: Int, giver: Part, receiver: Part, bars: Bars, note: Note }
 
 // `revision` goes up with each rewrite and never goes back, so it orders rewrites and marks.
-pub data Song { details: Details, revision: Int = 0, rewrites: List<Rewrite> = [] }
+pub data Song {
+  details: Details,
+  sections: List<Section> = [],
+  revision: Int = 0,
+  rewrites: List<Rewrite> = [],
+}

@@ -6,7 +6,7 @@ import ../share/parts { Part }
 import ./access { Viewer }
 import ./chart { Chart, Stretch }
 import ./handovers { Handover }
-import ./song { Details, Rewrite, Song }
+import ./song { Details, Rewrite, Section, Song }
 import ./state { State }
 
 pub data Listing { key id: Text, details: Details }
@@ -18,6 +18,7 @@ pub data ListedRewrite { rewrite: Rewrite, yet_to_try: List<Part> }
 // A song, with what the players think of it and what could be passed between them.
 pub data Report {
   listing: Listing,
+  sections: List<Section>,
   strips: List<Strip>,
   handovers: List<Handover>,
   rewrites: List<ListedRewrite>,
@@ -35,6 +36,7 @@ fn report(db: State, viewer: Viewer, song_id: Str, song: Song) -> Report {
   song_chart = chart_of(db, viewer, song_id, song)
   Report {
     listing: Listing { id: song_id, details: song.details },
+    sections: song.sections,
     strips: Part.all.map(part => Strip { part, stretches: song_chart.strip(part) }),
     handovers: handovers.suggest(song_chart),
     rewrites: song.rewrites.reversed()
@@ -79,6 +81,35 @@ export mutation update(
   song.details = change.over(song.details)
   save(edit db, arranger, song_id, song)
   song.details
+}
+
+export mutation set_sections(
+  user: User,
+  edit db: State,
+  quartet_id: Text,
+  song_id: Text,
+  change: Edit<List<Section>>,
+) -> List<Section> {
+  arranger = access.arranger(db, user, quartet_id)
+  var song = arranger.song(db, song_id)
+  song.sections = change.over(song.sections).sorted_by(section => section.first_bar)
+  check_sections(song)
+  save(edit db, arranger, song_id, song)
+  song.sections
+}
+
+fn check_sections(song: Song) {
+  for i, section in song.sections {
+    if section.first_bar > song.details.bar_count {
+      fail calls.invalid(
+        "{section.name} begins after the last bar, which is {song.details.bar_count}."
+      )
+    }
+
+    if i > 0 and song.sections[i - 1].first_bar == section.first_bar {
+      fail calls.invalid("Two sections begin at bar {section.first_bar}.")
+    }
+  }
 }
 
 export mutation delete(user: User, edit db: State, quartet_id: Text, seen: Seen<Listing>) {

@@ -20,6 +20,8 @@ test "a player can read the songs, but can't add, edit or delete one" with scena
     expect vi.send(Server.songs.add(id, canon)) fails e and e.message == refusal
     expect vi.send(Server.songs.update(id, song_id, Edit.of(canon, details_of("Canon", 8)))) fails e
       and e.message == refusal
+    expect vi.send(Server.songs.set_sections(id, song_id, Edit.of([], []))) fails e
+      and e.message == refusal
     expect vi.send(Server.songs.delete(id, Seen.of(Listing {
       id: song_id,
       details: canon,

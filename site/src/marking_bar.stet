@@ -56,7 +56,7 @@ pub view Marking(
 
     if not selection.is_empty { return "Enter a range of bars from 1 to {bar_count}." }
     if not @last_saved.is_empty() { return @last_saved }
-    "Press the first and last bars in your strip, or drag across them."
+    "Press a range's first and last bars in your strip."
   }
 
   <div
@@ -68,10 +68,13 @@ pub view Marking(
     }}
   >
     children()
-    <section class="marking" aria-label="Mark your part">
+    <div class="marking" role="group" aria-label="Mark your part">
       <div class="hint">
         <strong>{strip.part.title}</strong>
         <p role="status">{hint()}</p>
+        <button class="small ghost" on.click={selection.select(bars.between(1, bar_count))}>
+          "All bars"
+        </button>
         <button
           class="small ghost"
           disabled={not can_undo}
@@ -126,6 +129,6 @@ pub view Marking(
           "Clear"
         </button>
       </div>
-    </section>
+    </div>
   </div>
 }

@@ -1,20 +1,15 @@
 // One song: its strip chart, and the handovers that follow from it.
-import calls
-import icons { Icon }
-import router
-import widgets/dialog
-import widgets/menus
 import ../../src/handovers { Handover }
 import ../../src/marking
 import ../../src/quartets
 import ../../src/song { Details }
-import ../../src/songs { Listing, Strip }
+import ../../src/songs { Strip }
 import ./handover_list { HandoverList }
 import ./marking_bar { Marking }
 import ./quartet_layout { QuartetLayout }
 import ./rewrite_views { PassOnDialog, RewriteList }
 import ./selecting { bar_selection }
-import ./song_form { EditSongDialog }
+import ./song_menu { SongMenu }
 import ./strip_chart { StripChart }
 
 view SongScreen(
@@ -36,7 +31,9 @@ view SongScreen(
   <div class="song">
     <div class="heading">
       <hgroup><h1>{@listing.details.title}</h1><p>{subtitle(@listing.details)}</p></hgroup>
-      if @quartet.is_arranger { <SongMenu quartet_id={quartet_id} listing={@listing}/> }
+      if @quartet.is_arranger {
+        <SongMenu quartet_id={quartet_id} listing={@listing} sections={@report.sections}/>
+      }
     </div>
     <div class="panes">
       if @quartet.part is some(part) {
@@ -83,7 +80,7 @@ view PlayersNotes(strips: List<Strip>) {
     .sorted_by(((_, stretch)) => stretch.bars.first)
 
   if not @notes.is_empty() {
-    <section class="stack" aria-label="Players' notes">
+    <section aria-label="Players' notes">
       <h2>"Players' notes"</h2>
       <ul class="list notes">
         for i, note in @notes key i {
@@ -103,32 +100,4 @@ view PlayersNotes(strips: List<Strip>) {
 fn subtitle(details: Details) -> Text {
   facts = "{details.occasion.title} · {details.bar_count.with_noun("bar", "bars")}"
   if details.composer.is_blank() { facts } else { "{details.composer} · {facts}" }
-}
-
-view SongMenu(quartet_id: Text, listing: Listing) {
-  live decision = calls.deciding_on(listing)
-  var is_editing = false
-
-  action delete() {
-    skip if running
-
-    question = "Delete {listing.details.title}?"
-    detail = "Everyone's marks on it will be deleted too. This can't be undone."
-    if await dialog.confirm(question, detail, accept: "Delete", is_destructive: true) {
-      await Server.songs.delete(quartet_id, @decision.seen)
-      router.replace("/quartets/{quartet_id}")
-    }
-  }
-
-  <menus.Menu>
-    view label() {
-      <Icon name={icons.pencil}/>
-      "Edit"
-    }
-    <menus.MenuItem on.click={@is_editing = true}>"Title and length…"</menus.MenuItem>
-    <menus.MenuItem on.click={delete()}>"Delete the song…"</menus.MenuItem>
-  </menus.Menu>
-  if @is_editing {
-    <EditSongDialog quartet_id={quartet_id} listing={listing} on.close={@is_editing = false}/>
-  }
 }

@@ -1,7 +1,11 @@
 .chart { display: grid; gap: 0.9rem; margin: 0; outline: none; user-select: none; print-color-adjust: exact }
 .system { display: grid; grid-template-columns: 2.6rem minmax(0, 1fr); row-gap: 3px; break-inside: avoid }
-.ruler, .lane, .handover-lane { grid-column: 2; display: grid; grid-template-columns: repeat(var(--per-line), minmax(0, 1fr)) }
-.lane > *, .handover-lane > * { grid-row: 1; grid-column: var(--column) / span var(--span) }
+.sections, .ruler, .lane, .handover-lane { grid-column: 2; display: grid; grid-template-columns: repeat(var(--per-line), minmax(0, 1fr)) }
+.sections > *, .lane > *, .handover-lane > * { grid-row: 1; grid-column: var(--column) / span var(--span) }
+
+.sections > * { display: flex }
+.section { display: block; width: auto; min-height: 0; padding: 0.1rem 0.35rem; border: 1.5px solid currentColor; border-radius: 2px; font: 700 0.85rem/1.2 var(--font-heading); overflow: hidden; text-overflow: ellipsis; white-space: nowrap }
+button.section:hover { color: var(--primary-text) }
 
 .ruler { font-size: 0.72rem; color: var(--muted-foreground); font-variant-numeric: tabular-nums }
 .ruler > span { padding-inline-start: 2px; white-space: nowrap; scroll-margin-block: 6rem 20rem }

@@ -4,6 +4,7 @@ import ../../share/parts { Part }
 import ../../share/shades { Shade }
 import ../../src/chart { Stretch }
 import ../../src/handovers { Handover }
+import ../../src/song { Section }
 import ../../src/songs { Report, Strip }
 import ./selecting { bar_selection }
 
@@ -26,6 +27,7 @@ table bars_that_fit(width: Int) -> Int {
 // `picked` is the handover to outline. Bars can only be selected in the strip of `own_part`.
 pub view StripChart(report: Report, picked: Handover?, own_part: Part?, selection: bar_selection) {
   live bar_count = report.listing.details.bar_count
+  live sections = spans_of(report.sections, @bar_count)
   live per_line = min(bars_that_fit(@window_width), max(16, @bar_count))
 
   <figure class="chart" aria-label="Strip chart" tabindex="-1" style.--per-line={@per_line}>
@@ -33,6 +35,12 @@ pub view StripChart(report: Report, picked: Handover?, own_part: Part?, selectio
     for first in 1..=@bar_count by @per_line {
       line = bars.between(first, min(first + @per_line - 1, @bar_count))
       <div class="system">
+        <SectionNames
+          sections={@sections}
+          line={line}
+          may_select={own_part is not none}
+          on.select={selection.select(value)}
+        />
         <Ruler line={line}/>
         for strip in report.strips {
           <Lane strip={strip} line={line} picked={picked} is_own={strip.part == own_part}>
@@ -43,6 +51,38 @@ pub view StripChart(report: Report, picked: Handover?, own_part: Part?, selectio
       </div>
     }
   </figure>
+}
+
+// Each section's name and bars. One that begins after the song's end is left out.
+fn spans_of(sections: [Section], bar_count: Int) -> List<(Text, Bars)> {
+  shown = sections.filter(section => section.first_bar <= bar_count)
+  List.filled_by(shown.size, i => {
+    next_start = shown.get(i + 1)?.first_bar else bar_count + 1
+    (copy shown[i].name, bars.between(shown[i].first_bar, next_start - 1))
+  })
+}
+
+// A player can press a name to select its whole section.
+view SectionNames(sections: List<(Text, Bars)>, line: Bars, may_select: Bool, on.select: Bars) {
+  <div class="sections">
+    for section in sections key section.1.first {
+      (name, range) = section
+      if not line.has(range.first) { continue }
+      <Span bars={bars.between(range.first, min(range.last, line.last))} line={line}>
+        if may_select {
+          <button
+            class="section plain"
+            aria-label="Select {name}, {range.label().lower_ascii()}"
+            on.click={on.select(range)}
+          >
+            {name}
+          </button>
+        } else {
+          <span class="section" data-tip="{name}, {range.label().lower_ascii()}">{name}</span>
+        }
+      </Span>
+    }
+  </div>
 }
 
 view Ruler(line: Bars) {

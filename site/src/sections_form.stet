@@ -1,0 +1,67 @@
+// The dialog in which the arranger names a song's sections.
+import editing { Draft }
+import icons { Icon }
+import widgets/dialog
+import ../../src/song { Section }
+import ../../src/songs
+
+pub view SectionsDialog(quartet_id: Text, song_id: Text, sections: List<Section>, on.close) {
+  var draft = Draft.of(sections)
+
+  <dialog.Dialog aria-label="Sections" on.close={on.close()}>
+    <form
+      edits={edit @draft}
+      key={song_id}
+      on.submit={
+        await Server.songs.set_sections(quartet_id, song_id, form)
+        on.close()
+      }
+    >
+      <hgroup>
+        <h2>"Sections"</h2>
+        <p>
+          "Add the rehearsal letters from the parts, or names such as Chorus. A player can then select a whole section at once."
+        </p>
+      </hgroup>
+      for i, row in @draft {
+        <div class="section-row">
+          <div>
+            <input
+              aria-label="Name of section {i + 1}"
+              placeholder="Name"
+              value={edit @draft[i].name}
+              required
+              autofocus={row.name.text().is_empty()}
+            />
+          </div>
+          <div>
+            <input
+              aria-label="First bar of section {i + 1}"
+              placeholder="First bar"
+              inputmode="numeric"
+              value={edit @draft[i].first_bar}
+              required
+            />
+          </div>
+          <button
+            type="button"
+            class="icon ghost"
+            aria-label="Remove section {i + 1}"
+            on.click={_ = @draft.remove(i)}
+          >
+            <Icon name={icons.x}/>
+          </button>
+        </div>
+      }
+      <div>
+        <button type="button" on.click={@draft.add().id.set(Random.below(1 << 50))}>
+          <Icon name={icons.plus}/>"Add a section"
+        </button>
+      </div>
+      <footer>
+        <button type="button" on.click={on.close()}>"Cancel"</button>
+        <button class="primary">"Save"</button>
+      </footer>
+    </form>
+  </dialog.Dialog>
+}
