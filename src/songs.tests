@@ -62,8 +62,11 @@ test "songs are listed in the order of the day" with scenarios, test_tabs {
     add_by_form(tab, "Hornpipe", "74", "Recessional")
     add_by_form(tab, "Canon", "57", "Processional")
     add_by_form(tab, "Air", "36", "Recessional")
-    expect tab.texts(css("tbody tr"))
-      == ["Canon Processional 57", "Hornpipe Recessional 74", "Air Recessional 36"]
+    expect tab.texts(css("tbody tr")) == [
+      "Canon Processional 57 0 of 4 None",
+      "Hornpipe Recessional 74 0 of 4 None",
+      "Air Recessional 36 0 of 4 None",
+    ]
     expect tab.is_visible("3 songs")
   })
 }
