@@ -55,3 +55,20 @@ test "the small charts are drawn to scale" with scenarios, test_tabs {
     expect widths_in_bars(desk, ".workloads li:nth-child(3) .meter", 60.0) == ["7", "20", "2", "31"]
   })
 }
+
+test "handovers from all the songs are listed longest first" with scenarios, test_tabs {
+  play(() => {
+    canon = two_songs()
+    desk = canon.ann.open_tab("/quartets/{canon.quartet_id}")
+    desk.click(css("nav a", text: "Handovers"))
+    expect desk.texts(css("tbody tr")) == [
+      "Canon Bars 29–38 Violin I Viola 10 bars",
+      "Air Bars 4–9 Viola Cello 6 bars",
+      "Canon Bars 5–8 Violin I Viola 4 bars",
+      "Canon Bar 10 Violin I Violin II 1 bar",
+    ]
+
+    desk.click("Canon, bars 5–8, to Viola")
+    expect desk.texts(css(".is-picked strong")) == ["Bars 5–8"] and desk.count(css(".picked")) == 2
+  })
+}

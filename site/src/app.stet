@@ -4,6 +4,7 @@ import calls { CallError }
 import site
 import ./layout { NarrowLayout }
 import ./account_screen
+import ./handovers_screen
 import ./home_screen
 import ./invitation_screen
 import ./people_screen

@@ -1,20 +1,19 @@
 // One song's suggested handovers.
-import ../../share/parts { Part }
 import ../../src/handovers { Handover }
 
-// Pressing one picks it, and pressing it again lets it go.
+// Tells a handover from the song's others, and fits in an address.
+pub fn handover_id(handover: Handover) -> Text {
+  "{handover.giver.name}-{handover.receiver.name}-{handover.bars.first}"
+}
+
+// `picked` is the id of the one that the chart outlines, or is empty.
 pub view HandoverList(
   handovers: List<Handover>,
-  edit picked: Handover?,
+  edit picked: Text,
   may_pass_on: Bool,
   on.pass_on: Handover,
 ) {
-  fn toggle(handover: Handover) {
-    @picked = if @picked == handover { none } else { handover }
-    if @picked is not none { Window.scroll_into_view("bar-{handover.bars.first}") }
-  }
-
-  <section class="stack" aria-label="Handovers">
+  <section aria-label="Handovers">
     <hgroup><h2>"Handovers"</h2><p>"Longest first. Pick one to find it in the chart."</p></hgroup>
     if handovers.is_empty() {
       <p class="empty">
@@ -22,23 +21,21 @@ pub view HandoverList(
       </p>
     }
     <ol class="handovers" tabindex="-1">
-      for handover in handovers
-          key (handover.giver.name, handover.receiver.name, handover.bars.first) {
-        <li class.is-picked={@picked == handover}>
-          <button class="plain" aria-pressed={@picked == handover} on.click={toggle(handover)}>
-            <span class="length">
-              <b>{handover.bars.count()}</b>
-              " {if handover.bars.count() == 1 { "bar" } else { "bars" }}"
-            </span>
-            <span class="what">
-              <strong>{handover.bars.label()}</strong>
-              <Direction giver={handover.giver} receiver={handover.receiver}/>
-            </span>
+      for handover in handovers key handover_id(handover) {
+        Handover { giver, receiver, bars } = handover
+        is_picked = @picked == handover_id(handover)
+        <li class.is-picked={is_picked}>
+          <button
+            class="plain"
+            aria-pressed={is_picked}
+            on.click={@picked = if is_picked { "" } else { handover_id(handover) }}
+          >
+            <Summary handover={handover}/>
           </button>
           if may_pass_on {
             <button
               class="small"
-              aria-label="Pass on {handover.bars.label().lower_ascii()} from {handover.giver.title} to {handover.receiver.title}"
+              aria-label="Pass on {bars.label().lower_ascii()} from {giver.title} to {receiver.title}"
               on.click={on.pass_on(handover)}
             >
               "Pass on"
@@ -50,10 +47,17 @@ pub view HandoverList(
   </section>
 }
 
-pub view Direction(giver: Part, receiver: Part) {
-  <span class="direction">
-    <span class="chip shade-awkward">{giver.title}</span>
-    " to "
-    <span class="chip shade-idle">{receiver.title}</span>
+view Summary(handover: Handover) {
+  <span class="length">
+    <b>{handover.bars.count()}</b>
+    if handover.bars.count() == 1 { " bar " } else { " bars " }
+  </span>
+  <span class="what">
+    <strong>"{handover.bars.label()} "</strong>
+    <span class="direction">
+      <span class="chip shade-awkward">{handover.giver.title}</span>
+      " to "
+      <span class="chip shade-idle">{handover.receiver.title}</span>
+    </span>
   </span>
 }

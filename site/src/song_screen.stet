@@ -4,7 +4,7 @@ import ../../src/marking
 import ../../src/quartets
 import ../../src/song { Details }
 import ../../src/songs { Strip }
-import ./handover_list { HandoverList }
+import ./handover_list { HandoverList, handover_id }
 import ./marking_bar { Marking }
 import ./quartet_layout { QuartetLayout }
 import ./rewrite_views { PassOnDialog, RewriteList }
@@ -15,17 +15,23 @@ import ./strip_chart { StripChart }
 view SongScreen(
   quartet_id: Text,
   song_id: Text,
+  edit picked: Text = "",
 ) at "/quartets/{quartet_id}/songs/{song_id}" in QuartetLayout {
   live quartet = await Server.quartets.one(quartet_id)
   live report = await Server.songs.one(quartet_id, song_id)
   live listing = @report.listing
   live can_undo = await Server.marking.can_undo(quartet_id, song_id)
   live selection = bar_selection(@listing.details.bar_count)
-  var picked: Handover? = none
   var passing: Handover? = none
 
   // A handover that was picked may have gone since.
-  live outlined = @report.handovers.first_where(handover => handover == @picked)
+  live outlined = @report.handovers.first_where(handover => handover_id(handover) == @picked)
+
+  task show_picked {
+    restart on @picked
+
+    if @outlined is some(handover) { Window.scroll_into_view("bar-{handover.bars.first}") }
+  }
 
   <title>{@listing.details.title}</title>
   <div class="song">
