@@ -1,4 +1,5 @@
 // The quartets that someone belongs to. Whoever starts one is its arranger.
+import calls { Edit, Seen }
 import server/backend { Tx, User }
 import ../share/parts { Part }
 import ./access { Viewer }
@@ -41,4 +42,25 @@ export mutation start(user: User, edit db: State, edit tx: Tx, name: QuartetName
   id = tx.new_id()
   db.quartets.insert(id, Quartet { name, arranger_id: user.id })
   id
+}
+
+export mutation rename(
+  user: User,
+  edit db: State,
+  quartet_id: Text,
+  change: Edit<QuartetName>,
+) -> QuartetName {
+  quartet = access.arranger(db, user, quartet_id).quartet
+  name = change.over(quartet.name)
+  db.quartets.put(quartet_id, Quartet { ..quartet, name })
+  name
+}
+
+export mutation delete(user: User, edit db: State, quartet_id: Text, name: Seen<QuartetName>) {
+  name.check_unchanged(access.arranger(db, user, quartet_id).quartet.name)
+  _ = db.feedback.remove_range(:under(quartet_id))
+  _ = db.songs.remove_range(:under(quartet_id))
+  _ = db.invitations.remove_range(:under(quartet_id))
+  _ = db.players.remove_range(:under(quartet_id))
+  db.quartets.remove(quartet_id)
 }

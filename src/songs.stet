@@ -117,7 +117,7 @@ export mutation delete(user: User, edit db: State, quartet_id: Text, seen: Seen<
   song = access.arranger(db, user, quartet_id).song(db, id)
   seen.check_unchanged(Listing { id, details: song.details })
   db.songs.remove((quartet_id, id))
-  for key in db.feedback.all().under((quartet_id, id)).keys() { db.feedback.remove(key) }
+  _ = db.feedback.remove_range(:under((quartet_id, id)))
 }
 
 pub fn save(edit db: State, arranger: Viewer, song_id: Str, song: Song) {

@@ -157,6 +157,23 @@ pub State is saved_state.Stored {
     kept_marks = tx.keeps_rule("players can mark only their own parts", only_own_part)
     proved require kept_marks
   }
+
+  fn invariants(before: State, after: State, edit checks: saved_state.Checks) {
+    State { quartets, players, invitations, songs, feedback, .. } = after
+
+    no_marks_left = songs.all_changes(before.songs, (key, _, song) => {
+      song is not none or feedback.count_under(key) == 0
+    })
+
+    checks.guard_rule("a deleted song leaves no marks behind", no_marks_left)
+
+    nothing_left = quartets.all_changes(before.quartets, (id, _, quartet) => {
+      quartet is not none
+        or players.count_under(id) + invitations.count_under(id) + songs.count_under(id) == 0
+    })
+
+    checks.guard_rule("a deleted quartet leaves nothing behind", nothing_left)
+  }
 }
 
 fn State.is_arranger(self, quartet_id: Str, user_id: Str) -> Bool {

@@ -99,3 +99,8 @@ test "the arranger can only delete marks along with their song" {
     db.feedback.remove(key)
   })
 }
+
+test "nothing outlasts its song or its quartet" {
+  expect not is_allowed("ann", db => db.songs.remove(("q", "canon")))
+  expect not is_allowed("ann", db => db.quartets.remove("q"))
+}

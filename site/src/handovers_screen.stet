@@ -1,6 +1,6 @@
 // The suggested handovers in all of a quartet's songs, longest first.
-import extra/data_table { DataTable, FilterOption }
 import fields
+import extra/data_table { DataTable, FilterOption }
 import ../../share/parts { Part }
 import ../../src/quartets
 import ../../src/songs { Report }
@@ -15,7 +15,9 @@ view HandoversScreen(quartet_id: Text) at "/quartets/{quartet_id}/handovers" in 
   <title>"Handovers · {@quartet.name}"</title>
   <hgroup>
     <h1>"Handovers"</h1>
-    <p>"Every stretch where one of {@quartet.name} struggles while another is idle, longest first."</p>
+    <p>
+      "Every stretch where one of {@quartet.name} struggles while another is idle, longest first."
+    </p>
   </hgroup>
   if @rows.is_empty() {
     <p class="empty">"There's nothing to hand over in any song."</p>

@@ -30,7 +30,9 @@ pub view Workloads(chairs: List<Chair>, reports: List<Report>) {
   <ul class="workloads" aria-label="Bars in all the songs">
     for chair in chairs {
       <li class="card">
-        <p class="who"><em>{chair.part.title}</em>" "<span>{chair.player?.name else "Empty chair"}</span></p>
+        <p class="who">
+          <em>{chair.part.title}</em>" "<span>{chair.player?.name else "Empty chair"}</span>
+        </p>
         <div class="meter" aria-hidden="true">
           for shade in Shade.all if total(chair.part, shade) > 0 {
             <span class="shade-{shade.name}" style.flex-grow={total(chair.part, shade)}></span>

@@ -10,6 +10,7 @@ import ../../share/parts { Part }
 import ../../src/players { Link, Player }
 import ../../src/quartets { Membership }
 import ./quartet_layout { QuartetLayout }
+import ./quartet_settings { QuartetSettings }
 
 view PlayersScreen(quartet_id: Text) at "/quartets/{quartet_id}/players" in QuartetLayout {
   live quartet = await Server.quartets.one(quartet_id)
@@ -33,6 +34,7 @@ view PlayersScreen(quartet_id: Text) at "/quartets/{quartet_id}/players" in Quar
       </li>
     }
   </ul>
+  if @quartet.is_arranger { <QuartetSettings quartet={@quartet}/> }
 }
 
 view SeatedPlayer(quartet_id: Text, player: Player) {

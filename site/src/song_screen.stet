@@ -8,7 +8,7 @@ import ./handover_list { HandoverList, handover_id }
 import ./marking_bar { Marking }
 import ./quartet_layout { QuartetLayout }
 import ./rewrite_views { PassOnDialog, RewriteList }
-import ./selecting { bar_selection }
+import ./selecting
 import ./song_menu { SongMenu }
 import ./strip_chart { StripChart }
 
@@ -21,7 +21,7 @@ view SongScreen(
   live report = await Server.songs.one(quartet_id, song_id)
   live listing = @report.listing
   live can_undo = await Server.marking.can_undo(quartet_id, song_id)
-  live selection = bar_selection(@listing.details.bar_count)
+  live selection = selecting.bar_selection(@listing.details.bar_count)
   var passing: Handover? = none
 
   // A handover that was picked may have gone since.

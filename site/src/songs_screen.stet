@@ -1,7 +1,7 @@
 // A quartet's songs, in the order of the wedding day.
-import extra/data_table
 import fields
 import icons { Icon }
+import extra/data_table
 import ../../share/occasions { Occasion }
 import ../../share/parts { Part }
 import ../../src/quartets
@@ -33,7 +33,9 @@ view SongsScreen(quartet_id: Text) at "/quartets/{quartet_id}" in QuartetLayout 
   } else {
     <p class="empty">"{@quartet.arranger} hasn't listed any songs yet."</p>
   }
-  if @is_adding { <NewSongDialog quartet_id={quartet_id} on.close={@is_adding = false}/> }
+  if @is_adding {
+    <NewSongDialog quartet_id={quartet_id} on.close={@is_adding = false}/>
+  }
 }
 
 // `heard_from` counts the players who have marked anything, and `to_mark` the user's bars that
@@ -94,7 +96,9 @@ view SongTable(quartet_id: Text, reports: List<Report>, own_part: Part?) {
           <small class="muted">{row.composer}</small>
         </div>
         "occasion" => "{row.occasion.title}"
-        "chart" => <MiniChart strips={reports.first_where(it => it.listing.id == row.id)?.strips else []}/>
+        "chart" => <MiniChart
+          strips={reports.first_where(it => it.listing.id == row.id)?.strips else []}
+        />
         "heard_from" => "{row.heard_from} of 4"
         "to_mark" if row.to_mark == 0 => <span class="muted">"Done"</span>
         "to_mark" => <span class="badge primary">{row.to_mark.with_noun("bar", "bars")}</span>
