@@ -116,6 +116,7 @@ test "a newcomer follows the arranger's link, joins and sits down" with scenario
     expect link.starts_with("http") and link == desk.value("Link for Viola")
 
     tab = open_tab("/invitations/{link.cut_last('/').1 else ""}", browser: "phone")
+    expect tab.is_visible("Sign in or create an account to see your invitation.")
     join_by_form(tab, "vi")
     expect tab.is_visible("ann has saved you a chair, to play the viola.")
     tab.click("Take the chair")
