@@ -13,7 +13,7 @@ fn mark_by_fields(tab: BrowserTab, first: Str, last: Str, opinion: Str) {
   tab.click(opinion)
 }
 
-test "a player types a range and a note, clears a bar, and undoes that" with scenarios, test_tabs {
+test "a player types a range and a note, unmarks a bar, and undoes that" with scenarios, test_tabs {
   play(() => {
     canon = rehearse(8)
     tab = canon.player(:viola).open_tab(canon.address())
@@ -23,7 +23,7 @@ test "a player types a range and a note, clears a bar, and undoes that" with sce
     expect tab.is_visible("Bars 2–7: awkward.") and tab.value("Note") == ""
     expect tab.texts(css(".notes li")) == ["High C Viola · Bars 2–7 · Awkward"]
 
-    mark_by_fields(tab, "4", "", "Clear")
+    mark_by_fields(tab, "4", "", "Unmark")
     expect canon.letters(:viola) == ".aa.aaa."
     tab.click("Undo")
     expect canon.letters(:viola) == ".aaaaaa." and tab.is_disabled("Undo")

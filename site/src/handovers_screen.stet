@@ -16,7 +16,7 @@ view HandoversScreen(quartet_id: Text) at "/quartets/{quartet_id}/handovers" in 
   <hgroup>
     <h1>"Handovers"</h1>
     <p>
-      "Every stretch where one of {@quartet.name} struggles while another is idle, longest first."
+      "Every stretch where one player struggles while another is idle, longest first."
     </p>
   </hgroup>
   if @rows.is_empty() {

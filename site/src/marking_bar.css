@@ -12,7 +12,8 @@
 @media (width < 48rem) {
   .marking { bottom: calc(4rem + env(safe-area-inset-bottom)); margin-inline: -0.5rem; padding: 0.3rem 0.5rem 0.5rem; row-gap: 0.35rem }
   .hint p { font-size: 0.8rem }
-  .opinions button { padding-inline: 0.5rem }
+  .hint { gap: 0.2rem }
+  .hint button, .opinions button { padding-inline: 0.4rem }
 }
 
 @media print {

@@ -36,7 +36,7 @@ pub view Marking(
     queue if running
 
     await Server.marking.mark(quartet_id, song_id, strip.part, range, opinion, typed)
-    @last_saved = "{range.label()}: {opinion?.name else "cleared"}."
+    @last_saved = "{range.label()}: {opinion?.name else "unmarked"}."
 
     // On a slow connection, the player may have gone on to their next range.
     if selection.range == range { selection.clear() }
@@ -51,7 +51,7 @@ pub view Marking(
   fn hint() -> Text {
     if selection.range is some(range) {
       if selection.anchor is none { return "{range.label()}: how did it feel?" }
-      return "{range.label()}. Press another bar to make it a range."
+      return "{range.label()}. Press another for a range."
     }
 
     if not selection.is_empty { return "Enter a range of bars from 1 to {bar_count}." }
@@ -70,7 +70,7 @@ pub view Marking(
     children()
     <div class="marking" role="group" aria-label="Mark your part">
       <div class="hint">
-        <strong>{strip.part.title}</strong>
+        <strong class="wide-only">{strip.part.title}</strong>
         <p role="status">{hint()}</p>
         <button class="small ghost" on.click={selection.select(bars.between(1, bar_count))}>
           "All bars"
@@ -126,7 +126,7 @@ pub view Marking(
           </button>
         }
         <button class="ghost" disabled={selection.range is none} on.click={mark(none)}>
-          "Clear"
+          "Unmark"
         </button>
       </div>
     </div>

@@ -23,12 +23,14 @@ pub view SectionsDialog(quartet_id: Text, song_id: Text, sections: List<Section>
           "Add the rehearsal letters from the parts, or names such as Chorus. A player can then select a whole section at once."
         </p>
       </hgroup>
+      if not @draft.is_empty() {
+        <div class="section-row headings" aria-hidden="true"><span>"Name"</span><span>"First bar"</span></div>
+      }
       for i, row in @draft {
         <div class="section-row">
           <div>
             <input
               aria-label="Name of section {i + 1}"
-              placeholder="Name"
               value={edit @draft[i].name}
               required
               autofocus={row.name.text().is_empty()}
@@ -37,7 +39,6 @@ pub view SectionsDialog(quartet_id: Text, song_id: Text, sections: List<Section>
           <div>
             <input
               aria-label="First bar of section {i + 1}"
-              placeholder="First bar"
               inputmode="numeric"
               value={edit @draft[i].first_bar}
               required

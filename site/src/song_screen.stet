@@ -56,7 +56,7 @@ view SongScreen(
       } else {
         <StripChart report={@report} picked={@outlined} own_part={none} selection={@selection}/>
       }
-      <div class="stack">
+      <div class="findings" class.first={@quartet.part is none}>
         <HandoverList
           handovers={@report.handovers}
           picked={edit @picked}

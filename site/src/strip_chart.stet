@@ -73,6 +73,7 @@ view SectionNames(sections: List<(Text, Bars)>, line: Bars, may_select: Bool, on
           <button
             class="section plain"
             aria-label="Select {name}, {range.label().lower_ascii()}"
+            data-tip="Select {name}"
             on.click={on.select(range)}
           >
             {name}
