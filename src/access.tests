@@ -82,6 +82,7 @@ fn set_up_users(name: Str) -> Customer {
 fn set_up_quartet(arranger: TestClient, name: Str) -> Rehearsal {
   quartet_id = arranger.send(Server.quartets.start("{name} Quartet"))
   song_id = arranger.send(Server.songs.add(quartet_id, details_of("{name} Waltz", 32)))
+  _ = arranger.send(Server.songs.add(quartet_id, details_of("{name} Polka", 16)))
   players = [anonymous(), anonymous(), joined("viola-{name}"), joined("cello-{name}")]
   for part in [Part.viola, Part.cello] { seat(arranger, quartet_id, part, players[Int(part)]) }
   arranger.send(Server.players.invite(quartet_id, :first_violin))

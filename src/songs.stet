@@ -44,12 +44,20 @@ fn report(db: State, viewer: Viewer, song_id: Str, song: Song) -> Report {
   }
 }
 
-// The songs in the order of the wedding day.
+fn in_order_of_day(db: State, viewer: Viewer) -> List<(Text, Song)> {
+  viewer.songs(db).sorted_by(((_, song)) => Int(song.details.occasion))
+}
+
 export query list(user: User, db: State, quartet_id: Text) -> List<Report> {
   viewer = access.viewer(db, user, quartet_id)
-  var reports = viewer.songs(db).map(((id, song)) => report(db, viewer, id, song))
-  reports.sort_by(it => Int(it.listing.details.occasion))
-  reports
+  in_order_of_day(db, viewer).map(((id, song)) => report(db, viewer, id, song))
+}
+
+// The song that follows this one, so that a player can go through them all after a rehearsal.
+export query next(user: User, db: State, quartet_id: Text, song_id: Text) -> Listing? {
+  ordered = in_order_of_day(db, access.viewer(db, user, quartet_id))
+  place = try ordered.find_where(((id, _)) => id == song_id)
+  ordered.get(place + 1).map(((id, song)) => Listing { id, details: song.details })
 }
 
 export query one(user: User, db: State, quartet_id: Text, song_id: Text) -> Report {

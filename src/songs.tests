@@ -68,6 +68,14 @@ test "songs are listed in the order of the day" with scenarios, test_tabs {
       "Air Recessional 36 0 of 4 None",
     ]
     expect tab.is_visible("3 songs")
+
+    tab.click("Canon")
+    for title in ["Hornpipe", "Air"] {
+      tab.click("Next song")
+      expect tab.texts(css("h1")) == [title]
+    }
+
+    expect not tab.is_visible("Next song")
   })
 }
 

@@ -15,9 +15,7 @@ view HandoversScreen(quartet_id: Text) at "/quartets/{quartet_id}/handovers" in 
   <title>"Handovers · {@quartet.name}"</title>
   <hgroup>
     <h1>"Handovers"</h1>
-    <p>
-      "Every stretch where one player struggles while another is idle, longest first."
-    </p>
+    <p>"Every stretch where one player struggles while another is idle, longest first."</p>
   </hgroup>
   if @rows.is_empty() {
     <p class="empty">"There's nothing to hand over in any song."</p>

@@ -24,7 +24,9 @@ pub view SectionsDialog(quartet_id: Text, song_id: Text, sections: List<Section>
         </p>
       </hgroup>
       if not @draft.is_empty() {
-        <div class="section-row headings" aria-hidden="true"><span>"Name"</span><span>"First bar"</span></div>
+        <div class="section-row headings" aria-hidden="true">
+          <span>"Name"</span><span>"First bar"</span>
+        </div>
       }
       for i, row in @draft {
         <div class="section-row">

@@ -1,6 +1,7 @@
 .song { display: grid; gap: 1.5rem }
 .heading { display: flex; gap: 1rem; justify-content: space-between; align-items: start }
 .heading hgroup { min-width: 0; overflow-wrap: anywhere }
+.heading > .row { flex: none }
 .panes { display: grid; gap: 2rem; grid-template-columns: minmax(0, 1fr); align-items: start }
 .findings { display: grid; gap: 1.75rem }
 .notes { overflow-wrap: anywhere }

@@ -1,4 +1,5 @@
 // One song: its strip chart, and the handovers that follow from it.
+import icons { Icon }
 import ../../src/handovers { Handover }
 import ../../src/marking
 import ../../src/quartets
@@ -20,6 +21,7 @@ view SongScreen(
   live quartet = await Server.quartets.one(quartet_id)
   live report = await Server.songs.one(quartet_id, song_id)
   live listing = @report.listing
+  live next_song = await Server.songs.next(quartet_id, song_id)
   live can_undo = await Server.marking.can_undo(quartet_id, song_id)
   live selection = selecting.bar_selection(@listing.details.bar_count)
   var passing: Handover? = none
@@ -37,9 +39,22 @@ view SongScreen(
   <div class="song">
     <div class="heading">
       <hgroup><h1>{@listing.details.title}</h1><p>{subtitle(@listing.details)}</p></hgroup>
-      if @quartet.is_arranger {
-        <SongMenu quartet_id={quartet_id} listing={@listing} sections={@report.sections}/>
-      }
+      <div class="row">
+        if @quartet.is_arranger {
+          <SongMenu quartet_id={quartet_id} listing={@listing} sections={@report.sections}/>
+        }
+        if @next_song is some(next) {
+          <a
+            class="button ghost"
+            href="/quartets/{quartet_id}/songs/{next.id}"
+            aria-label="Next song"
+            data-tip={next.details.title}
+          >
+            <span class="wide-only">"Next song"</span>
+            <Icon name={icons.chevron_right}/>
+          </a>
+        }
+      </div>
     </div>
     <div class="panes">
       if @quartet.part is some(part) {

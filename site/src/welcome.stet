@@ -39,7 +39,9 @@ view Example() {
         <div>
           for i, stretch in stretches key i {
             (shade, length) = stretch
-            <div class="shade-{shade.name}" style.flex-grow={length}><span>{shade.title}</span></div>
+            <div class="shade-{shade.name}" style.flex-grow={length}>
+              <span>{shade.title}</span>
+            </div>
           }
         </div>
       }
