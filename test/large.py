@@ -1,0 +1,104 @@
+#!/usr/bin/env python3
+"""Runs the built server at the largest size that a quartet is likely to reach.
+
+That's 200 songs, and one more of 999 bars in which every bar differs from its neighbors.
+"""
+import json
+import os
+import re
+import subprocess
+import time
+import urllib.request
+import uuid
+
+PARTS = ["first_violin", "second_violin", "viola", "cello"]
+OPINIONS = ["awkward", "idle", "comfortable"]
+
+
+def wait_for(attempt):
+    for _ in range(300):
+        try:
+            if found := attempt():
+                return found
+        except OSError:
+            pass
+        time.sleep(0.1)
+    raise TimeoutError("the server didn't answer")
+
+
+def mailed_codes():
+    with open("server.log") as log:
+        return re.findall(r"mail: +(\w{4}-\w{4}-\w{4})", log.read())
+
+
+class Person:
+    def __init__(self, name):
+        self.browser = urllib.request.build_opener(urllib.request.HTTPCookieProcessor())
+        form = {"name": name, "email": f"{name}@example.com", "password": "a-long-password"}
+        earlier = len(mailed_codes())
+        self.call("account/join", **form, code=None)
+        self.call("account/join", **form, code=wait_for(lambda: mailed_codes()[earlier:])[0])
+
+    def call(self, export, **arguments):
+        headers = {"Content-Type": "application/json", "Idempotency-Key": str(uuid.uuid4())}
+        url = f"{os.environ['URL']}/_calls/{export}"
+        request = urllib.request.Request(url, json.dumps(arguments).encode(), headers)
+        with self.browser.open(request, timeout=30) as reply:
+            return json.loads(reply.read() or "null")
+
+    def timed_call(self, export, **arguments):
+        start = time.monotonic()
+        result = self.call(export, **arguments)
+        print(f"{export} took {(time.monotonic() - start) * 1000:.0f} ms")
+        return result
+
+
+def seat(arranger, quartet_id, place):
+    arranger.call("players/invite", quartet_id=quartet_id, part=PARTS[place])
+    chair = arranger.call("quartets/one", quartet_id=quartet_id)["chairs"][place]
+    player = Person(PARTS[place])
+    player.call("players/accept", code=chair["link"]["code"])
+    return player
+
+
+def add_marked_song(arranger, players, quartet_id, bar_count, length):
+    """Each range is awkward for one of the top three players, and idle for the one below."""
+    details = {"title": "Song", "composer": "", "occasion": "dinner", "bar_count": bar_count}
+    song_id = arranger.call("songs/add", quartet_id=quartet_id, details=details)
+    for place, player in enumerate(players[:3]):
+        for turn, first in enumerate(range(1, bar_count + 1, length)):
+            player.call(
+                "marking/mark",
+                quartet_id=quartet_id,
+                song_id=song_id,
+                part=PARTS[place],
+                bars={"first": first, "last": first + length - 1},
+                opinion=OPINIONS[(turn + place) % 3],
+                note="Watch the shift",
+            )
+    return song_id
+
+
+def check():
+    wait_for(lambda: urllib.request.urlopen(f"{os.environ['URL']}/healthz"))
+    ann = Person("ann")
+    quartet_id = ann.call("quartets/start", name="Linden Quartet")
+    players = [seat(ann, quartet_id, place) for place in range(3)]
+    for _ in range(200):
+        add_marked_song(ann, players, quartet_id, bar_count=120, length=40)
+    longest_id = add_marked_song(ann, players, quartet_id, bar_count=999, length=1)
+
+    longest = ann.timed_call("songs/one", quartet_id=quartet_id, song_id=longest_id)
+    assert [it["bars"]["first"] for it in longest["handovers"]] == list(range(1, 1000))
+    reports = ann.timed_call("songs/list", quartet_id=quartet_id)
+    assert [len(report["handovers"]) for report in reports] == [3] * 200 + [999]
+
+
+with open("server.log", "w") as log:
+    settings = {**os.environ, "SMTP": "log"}  # The codes to join are read from the log.
+    server = subprocess.Popen([os.environ["PROGRAM"]], env=settings, stdout=log, stderr=log)
+try:
+    check()
+finally:
+    server.terminate()
+    server.wait()
