@@ -42,12 +42,20 @@ test "only staff can tell what a member's email address is" with scenarios {
 test "a stranger or a site admin can't tell what a player has marked" with scenarios {
   set_time_limit(5m)
   two_worlds.run(play, worlds => {
-    rehearsal = marking.rehearse(32)
+    (rehearsal, outsiders) = (marking.rehearse(32), [joined("mal"), signed_in("admin")])
     _ = worlds.secretly(
       owner: rehearsal.player(:viola),
-      outsiders: [joined("mal"), anonymous(), signed_in("admin")],
+      outsiders: outsiders + [anonymous()],
       () => rehearsal.player(:viola).post_call(rehearsal.marking(:viola, 1, 8, :idle, "Bored")),
     )
+
+    Rehearsal { quartet_id, song_id, .. } = rehearsal
+    for outsider in outsiders {
+      expect outsider.send(Server.songs.one(quartet_id, song_id)) fails e and e.kind is :not_found
+      expect outsider.send(Server.songs.next(quartet_id, song_id)) fails e and e.kind is :not_found
+      expect outsider.send(Server.marking.can_undo(quartet_id, song_id)) fails e
+        and e.kind is :not_found
+    }
   })
 }
 
@@ -66,6 +74,10 @@ fn set_up_users(name: Str) -> Customer {
     (invited("clerk-{name}", :staff), invited("left-{name}", :staff))
   (waltz, former_player) = (set_up_quartet(user, name), joined("former-{name}"))
   former_id = seat(user, waltz.quartet_id, :second_violin, former_player)
+
+  // Each of these works only once, so the test has the others try it first.
+  waltz.player(:cello).send(waltz.undoing(:cello))
+  user.send(rewrites.passing(waltz, :cello, :viola, 1, 2))
   Customer {
     people: [copy user, waltz.player(:viola), waltz.player(:cello)],
     staff: [copy admin, copy clerk],
@@ -91,7 +103,5 @@ fn set_up_quartet(arranger: TestClient, name: Str) -> Rehearsal {
   waltz.mark(:viola, 1, 8, :idle, name)
   waltz.mark(:cello, 1, 8, :awkward, name)
   waltz.mark(:cello, 9, 12, :comfortable, name)
-  waltz.player(:cello).send(waltz.undoing(:cello))
-  arranger.send(rewrites.passing(waltz, :cello, :viola, 1, 2))
   waltz
 }

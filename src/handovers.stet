@@ -50,6 +50,9 @@ spec fn includes(handovers: [Handover], giver: Part, receiver: Part, bar: Int) -
 }
 
 pub fn suggest(chart: Chart) -> List<Handover> {
+  claim never panics
+
+  // A handover has only bars that its giver marked awkward and its receiver marked idle.
   claim every handover in result { is_whole_stretch(chart, handover) }
 
   // No chance is missed.

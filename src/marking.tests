@@ -156,6 +156,22 @@ test "a mark that's sent again after a restart doesn't replace a later one" with
   })
 }
 
+test "a mark is saved whole or not at all, even if the server crashes or its disk fails"
+    with scenarios {
+  play(() => {
+    canon = rehearse(6)
+    canon.mark(:viola, 1, 6, :idle)
+    same_call = canon.player(:viola).with_header("idempotency-key", "second-mark")
+    _ = simulate(() => same_call.post_call(canon.marking(:viola, 3, 4, :awkward)))
+    letters = canon.letters(:viola)
+    expect letters == "iiaaii" or letters == "iiiiii"
+
+    // The page sends it again, since it may have had no answer.
+    same_call.send(canon.marking(:viola, 3, 4, :awkward))
+    expect canon.letters(:viola) == "iiaaii"
+  })
+}
+
 test "a mark that arrives after its song was deleted is refused" with scenarios {
   play(() => {
     canon = rehearse(4)

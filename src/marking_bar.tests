@@ -64,6 +64,20 @@ test "a drag can run from one line to the next, and ends when it's let go"
   })
 }
 
+test "on a phone, a player taps a range's two ends" with scenarios, test_tabs {
+  play(() => {
+    canon = rehearse(12)
+    tab = canon.player(:viola).open_tab(canon.address())
+    tab.resize(360, 740)
+    for target in [bar(7), bar(10), "Awkward"] { tab.tap(target) }
+    expect canon.letters(:viola) == "......aaaa.."
+    for address in [canon.address(), "/quartets/{canon.quartet_id}"] {
+      tab.visit(address)
+      expect not tab.overflows_horizontally(css("html"))
+    }
+  })
+}
+
 test "a range that's backward or past the end is explained" with scenarios, test_tabs {
   play(() => {
     canon = rehearse(8)

@@ -40,6 +40,8 @@ pub fn Marks.at(self, bar: Int) -> Remark? {
 
 // Gives `bars` a new remark, or leaves them unmarked if that's none.
 pub fn Marks.replacing(self, bars: Bars, remark: Remark?) -> Marks {
+  claim never panics
+
   // The new range replaces the earlier opinion on just the bars that it covers.
   claim every bar: Int {
     every said: Remark {
