@@ -6,6 +6,7 @@ The brief doesn't settle these. Each says what the app does for now.
 - **Whose opinion counts when a chair changes hands?** Only that of whoever sits in it now, since what's awkward is personal. A former player's marks are hidden, and come back if they return to that chair.
 - **What if the arranger shortens a song that has been marked?** Marks past the new end are hidden, and come back if the song grows again, so a typo loses nothing. Marks belong to bar numbers, and don't move if bars are inserted or cut in the middle.
 - **Should a stretch still be suggested once the arranger has passed it on?** No. Both players' marks on those bars are about music that has changed, so they show as "Try again" until they're marked afresh.
+- **Can a quartet change its arranger?** No. Whoever starts it stays its arranger.
 - **Is every idle player a fair receiver?** Yes. The app doesn't know the notes, so it's for the arranger to judge whether a cello line fits a violin.
 
 ## Rules that always hold
@@ -30,7 +31,7 @@ The brief doesn't settle these. Each says what the app does for now.
 7. Handovers are listed longest first.
 
 ### Quartets
-8. Only the arranger can change the quartet, its songs or its invitations.
+8. Only the arranger can change the quartet or its songs, or invite a player.
 9. A chair has at most one player, and a player has at most one chair in a quartet.
 10. Nobody is seated by someone else, and nobody but the arranger sits down without an invitation, which works once.
 11. Only the arranger can remove a player other than themselves.
@@ -44,5 +45,9 @@ The brief doesn't settle these. Each says what the app does for now.
 - Handovers of the same length go by their first bar, and then in score order. Across songs, they go in the order of the songs.
 - Songs are listed in the order of the wedding day, and then as they were added.
 - A range can have a note, which the whole quartet sees. It's replaced along with the opinion.
-- A player can undo their latest change to each song, once.
+- A player can unmark bars, and can undo their latest change to each song, once.
+- The arranger can pass on all of a suggestion or a piece of it, but only while it's still suggested. If they take that back, the earlier marks count again.
+- A mark is fresh if it was saved after the bars were passed on.
+- A section, such as a rehearsal letter, lasts until the next begins. No two begin at the same bar, and one that's past the end of a shortened song is hidden.
+- "Marked by" counts the players who have marked any bar of the song. "Yours to mark" counts the bars that are unmarked or are to be tried again.
 - An invitation is a link for one chair. It lasts 14 days, and making a new one ends the old one.
