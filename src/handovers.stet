@@ -49,6 +49,29 @@ spec fn includes(handovers: [Handover], giver: Part, receiver: Part, bar: Int) -
   }
 }
 
+// The longer comes first, then the one that begins earlier, and then they go in score order.
+spec fn comes_before(one: Handover, other: Handover) -> Bool {
+  (length, other_length) = (one.bars.last - one.bars.first, other.bars.last - other.bars.first)
+  if length != other_length { return length > other_length }
+  if one.bars.first != other.bars.first { return one.bars.first < other.bars.first }
+  if one.giver != other.giver { return Int(one.giver) < Int(other.giver) }
+  Int(one.receiver) < Int(other.receiver)
+}
+
+// No bar is in two of the handovers from one player to another.
+spec fn has_no_repeats(handovers: [Handover]) -> Bool {
+  every i in 0..handovers.size {
+    every j in 0..handovers.size { i == j or are_apart(handovers[i], handovers[j]) }
+  }
+}
+
+spec fn are_apart(one: Handover, other: Handover) -> Bool {
+  one.giver != other.giver
+    or one.receiver != other.receiver
+    or one.bars.last < other.bars.first
+    or other.bars.last < one.bars.first
+}
+
 pub fn suggest(chart: Chart) -> List<Handover> {
   claim never panics
 
@@ -69,6 +92,10 @@ pub fn suggest(chart: Chart) -> List<Handover> {
     result[i - 1].bars.last - result[i - 1].bars.first >= result[i].bars.last - result[i].bars.first
   }
 
+  // Ties have just one order, and the arranger isn't told the same thing twice.
+  claim every i in 1..result.size { comes_before(result[i - 1], result[i]) }
+  claim has_no_repeats(result)
+
   // Nobody is given more to play in a bar where they're already busy, or is given their own music.
   claim every handover in result {
     handover.giver != handover.receiver
@@ -83,8 +110,13 @@ pub fn suggest(chart: Chart) -> List<Handover> {
     for receiver in Part.all { found.append(between_parts(chart, giver, receiver)) }
   }
 
-  found.sort_by(handover => (-handover.bars.count(), handover.bars.first))
+  found.sort_by(rank)
   found
+}
+
+fn rank(handover: Handover) -> (Int, Int, Int, Int) {
+  Handover { giver, receiver, bars } = handover
+  (-bars.count(), bars.first, Int(giver), Int(receiver))
 }
 
 // Whether the handover is one of the suggestions, or a piece of one.
@@ -102,6 +134,9 @@ pub fn is_possible(chart: Chart, handover: Handover) -> Bool {
 
 fn between_parts(chart: Chart, giver: Part, receiver: Part) -> List<Handover> {
   claim every handover in result { is_whole_stretch(chart, handover) }
+  claim every handover in result { handover.giver == giver and handover.receiver == receiver }
+  claim if giver == receiver { result.is_empty() }
+  claim has_no_repeats(result)
   claim every bar: Int {
     if is_passable(chart, giver, receiver, bar) { includes(result, giver, receiver, bar) }
   }

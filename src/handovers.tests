@@ -20,6 +20,9 @@ expect suggested(["aaaa....", "....iiii", "cccccccc", ""]) == []
 expect suggested(["..ii", "..ii", "ii..", "aaaa"])
   == ["1-2 Vc to Va", "3-4 Vc to Vn I", "3-4 Vc to Vn II"]
 
+expect suggested(["a", "i", "i", "a"])
+  == ["1-1 Vn I to Vn II", "1-1 Vn I to Va", "1-1 Vc to Vn II", "1-1 Vc to Va"]
+
 // Marks past the end of a song that has been shortened don't count.
 expect suggested(["iii", "", "", ".aaaaa"]) == ["2-3 Vc to Vn I"]
 

@@ -2,8 +2,9 @@
 import test_tabs { css }
 import server/scenarios
 import ./main { play }
-import ./marking { Rehearsal }
+import ./marking { Rehearsal, rehearse }
 import ./rewrites { passing }
+import ./song { Details }
 import ./song_screen { marked_canon }
 import ./songs { details_of }
 
@@ -70,5 +71,24 @@ test "handovers from all the songs are listed longest first" with scenarios, tes
 
     desk.click("Canon, bars 5–8, to Viola")
     expect desk.texts(css(".is-picked strong")) == ["Bars 5–8"] and desk.count(css(".picked")) == 2
+  })
+}
+
+test "handovers of one length go in the order of the songs, and then by their first bar"
+    with scenarios, test_tabs {
+  play(() => {
+    canon = rehearse(8)
+    prelude = Details { title: "Sarabande", occasion: :prelude, bar_count: 8 }
+    sarabande_id = canon.ann.send(Server.songs.add(canon.quartet_id, prelude))
+    sarabande = Rehearsal { ..canon, song_id: sarabande_id }
+    for song in [copy canon, copy sarabande] { song.mark(:viola, 1, 8, :idle) }
+    canon.mark(:first_violin, 4, 5, :awkward)
+    canon.mark(:cello, 1, 2, :awkward)
+    sarabande.mark(:cello, 7, 8, :awkward)
+    expect canon.ann.open_tab("/quartets/{canon.quartet_id}/handovers").texts(css("tbody tr")) == [
+      "Sarabande Bars 7–8 Cello Viola 2 bars",
+      "Canon Bars 1–2 Cello Viola 2 bars",
+      "Canon Bars 4–5 Violin I Viola 2 bars",
+    ]
   })
 }

@@ -19,6 +19,10 @@ pub fn runs_of<T: Equal + Copy + Owned>(values: [T]) -> List<Run<T>> {
     any run in result { run.bars.has(bar) }
   }
 
+  claim every i in 0..result.size {
+    every j in i + 1..result.size { result[i].bars.last < result[j].bars.first }
+  }
+
   var runs = List<Run<T>>(), first = 1
   for bar in 1..=values.size {
     if bar == values.size or values[bar] != values[bar - 1] {

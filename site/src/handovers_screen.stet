@@ -37,6 +37,8 @@ data HandoverRow {
 HandoverRow is fields.Fields
 
 fn rows_for(reports: [Report]) -> List<HandoverRow> {
+  claim every i in 1..result.size { result[i - 1].length >= result[i].length }
+
   rows = reports.flat_map(report => report.handovers.map(handover => HandoverRow {
     id: handover_id(handover),
     song_id: report.listing.id,
