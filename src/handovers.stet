@@ -2,30 +2,10 @@
 // one.
 import ../share/bars { Bars }
 import ../share/parts { Part }
-import ./chart { Chart }
-import ./marks { Opinion }
+import ./chart { Chart, has_marked, is_outdated }
 import ./runs { runs_of }
 
 pub data Handover { giver: Part, receiver: Part, bars: Bars }
-
-// This reads the saved ranges directly, so that the claims don't rest on how the chart is shaded.
-spec fn has_marked(chart: Chart, part: Part, bar: Int, opinion: Opinion) -> Bool {
-  any mark in chart.marks[Int(part)].list {
-    mark.bars.first <= bar <= mark.bars.last and mark.remark.opinion == opinion
-  }
-}
-
-// Whether the part's mark on this bar is older than a rewrite of it.
-spec fn is_outdated(chart: Chart, part: Part, bar: Int) -> Bool {
-  any mark in chart.marks[Int(part)].list {
-    mark.bars.first <= bar <= mark.bars.last
-      and (any rewrite in chart.rewrites {
-        rewrite.bars.first <= bar <= rewrite.bars.last
-          and (rewrite.giver == part or rewrite.receiver == part)
-          and rewrite.revision > mark.remark.revision
-      })
-  }
-}
 
 spec fn is_passable(chart: Chart, giver: Part, receiver: Part, bar: Int) -> Bool {
   1 <= bar <= chart.bar_count

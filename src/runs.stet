@@ -23,6 +23,13 @@ pub fn runs_of<T: Equal + Copy + Owned>(values: [T]) -> List<Run<T>> {
     every j in i + 1..result.size { result[i].bars.last < result[j].bars.first }
   }
 
+  claim every i in 1..result.size { result[i].bars.first == result[i - 1].bars.last + 1 }
+  claim if values.size > 0 {
+    result.size > 0
+      and result[0].bars.first == 1
+      and result[result.size - 1].bars.last == values.size
+  }
+
   var runs = List<Run<T>>(), first = 1
   for bar in 1..=values.size {
     if bar == values.size or values[bar] != values[bar - 1] {
