@@ -4,6 +4,7 @@ import calls
 import server/backend { User }
 import server/private_rows { Private, Reader }
 import ../share/parts { Part }
+import ./saved { is_empty_chair, plays, saved_feedback, saved_song }
 import ./song { Song }
 import ./state { Feedback, FeedbackKey, Invitation, Quartet, State }
 
@@ -32,7 +33,7 @@ pub fn viewer(db: State, user: User, quartet_id: Str) -> Viewer {
   fail calls.not_found("You aren't in that quartet, or it has been deleted.")
 }
 
-spec fn belongs(db: State, user_id: Str, quartet_id: Str) -> Bool {
+pub spec fn belongs(db: State, user_id: Str, quartet_id: Str) -> Bool {
   db.quartets.row(quartet_id) is some(quartet)
     and (quartet.arranger_id == user_id or db.players.row((quartet_id, user_id)) is not none)
 }
@@ -76,6 +77,8 @@ pub fn viewers(db: State, user: User) -> List<Viewer> {
 
 // The id of whoever plays this part.
 pub fn Viewer.player_id(self, db: State, part: Part) -> Text? {
+  claim every id: Text { (result == id) == plays(db, @quartet_id, id, part) }
+
   ((_, user_id), _) = try db.players.find(it => it.chair, (@quartet_id, part.name))
   user_id
 }
@@ -109,10 +112,23 @@ const used_invitation =
 
 // The quartet's songs, by id, oldest first.
 pub fn Viewer.songs(self, db: State) -> List<(Text, Song)> {
-  db.songs.all().under(@quartet_id).map(row => (row.key().1, @open(row.value())))
+  claim every found in result { saved_song(db, @quartet_id, found.0) == found.1 }
+  claim every id: Text {
+    if saved_song(db, @quartet_id, id) is not none {
+      any found in result { found.0 == id }
+    }
+  }
+
+  db.songs.all().under(@quartet_id).to_list().map(((key, stored)) => (key.1, @open(stored)))
 }
 
 pub fn Viewer.song(self, db: State, song_id: Str) -> Song {
+  claim if succeeds {
+    saved_song(db, @quartet_id, song_id) == result
+  } else {
+    saved_song(db, @quartet_id, song_id) is none
+  }
+
   stored =
     db.songs.get((@quartet_id, song_id)) else fail calls.not_found("That song has been deleted.")
   @open(stored)
@@ -120,6 +136,14 @@ pub fn Viewer.song(self, db: State, song_id: Str) -> Song {
 
 // What whoever now plays `part` has said about the song.
 pub fn Viewer.feedback(self, db: State, song_id: Str, part: Part) -> Feedback {
+  claim every id: Text {
+    if plays(db, @quartet_id, id, part) {
+      result == saved_feedback(db, @quartet_id, song_id, id, part)
+    }
+  }
+
+  claim if is_empty_chair(db, @quartet_id, part) { result == Feedback {} }
+
   player_id = @player_id(db, part) else return Feedback {}
   key: FeedbackKey = (@quartet_id, song_id, player_id, part.name)
   @open(db.feedback.get(key) else return Feedback {})

@@ -4,8 +4,9 @@ import server/backend { Tx, User }
 import server/private_rows { Private }
 import ../share/parts { Part }
 import ./access { Viewer }
-import ./chart { Chart, Stretch }
+import ./chart { Chart, Stretch, is_strip_of }
 import ./handovers { Handover }
+import ./saved { is_saved_chart, saved_song }
 import ./song { Details, Rewrite, Section, Song }
 import ./state { State }
 
@@ -24,7 +25,30 @@ pub data Report {
   rewrites: List<ListedRewrite>,
 }
 
+// Whether the report has the saved song, and is drawn from its players' saved marks.
+spec fn is_true_report(db: State, quartet_id: Str, shown: Report) -> Bool {
+  saved_song(db, quartet_id, shown.listing.id) is some(song)
+    and shown.listing.details == song.details
+    and shown.sections == song.sections
+    and (any song_chart: Chart {
+      is_saved_chart(db, quartet_id, shown.listing.id, song_chart)
+        and is_drawn_from(song_chart, shown)
+    })
+}
+
+spec fn is_drawn_from(song_chart: Chart, shown: Report) -> Bool {
+  shown.strips.size == 4
+    and (every part: Part {
+      shown.strips[Int(part)].part == part
+        and is_strip_of(song_chart, part, shown.strips[Int(part)].stretches)
+    })
+    and shown.handovers == handovers.suggest(song_chart)
+}
+
 pub fn chart_of(db: State, viewer: Viewer, song_id: Str, song: Song) -> Chart {
+  proved require saved_song(db, viewer.quartet_id, song_id) == song
+  claim is_saved_chart(db, viewer.quartet_id, song_id, result)
+
   Chart {
     bar_count: song.details.bar_count,
     marks: Part.all.map(part => viewer.feedback(db, song_id, part).marks),
@@ -33,6 +57,9 @@ pub fn chart_of(db: State, viewer: Viewer, song_id: Str, song: Song) -> Chart {
 }
 
 fn report(db: State, viewer: Viewer, song_id: Str, song: Song) -> Report {
+  proved require saved_song(db, viewer.quartet_id, song_id) == song
+  claim result.listing.id == song_id and is_true_report(db, viewer.quartet_id, result)
+
   song_chart = chart_of(db, viewer, song_id, song)
   Report {
     listing: Listing { id: song_id, details: song.details },
@@ -49,6 +76,19 @@ fn in_order_of_day(db: State, viewer: Viewer) -> List<(Text, Song)> {
 }
 
 export query list(user: User, db: State, quartet_id: Text) -> List<Report> {
+  claim succeeds == access.belongs(db, user.id, quartet_id)
+  claim if succeeds {
+    every shown in result { is_true_report(db, quartet_id, shown) }
+  }
+
+  claim if succeeds {
+    every id: Text {
+      if saved_song(db, quartet_id, id) is not none {
+        any shown in result { shown.listing.id == id }
+      }
+    }
+  }
+
   viewer = access.viewer(db, user, quartet_id)
   in_order_of_day(db, viewer).map(((id, song)) => report(db, viewer, id, song))
 }
@@ -61,6 +101,12 @@ export query next(user: User, db: State, quartet_id: Text, song_id: Text) -> Lis
 }
 
 export query one(user: User, db: State, quartet_id: Text, song_id: Text) -> Report {
+  claim succeeds
+    == (access.belongs(db, user.id, quartet_id) and saved_song(db, quartet_id, song_id) is not none)
+  claim if succeeds {
+    result.listing.id == song_id and is_true_report(db, quartet_id, result)
+  }
+
   viewer = access.viewer(db, user, quartet_id)
   report(db, viewer, song_id, viewer.song(db, song_id))
 }

@@ -1,0 +1,49 @@
+// What's saved, in the words that claims use. None of this runs, so it opens private rows freely.
+import server/private_rows
+import ../share/parts { Part }
+import ./chart { Chart }
+import ./song { Song }
+import ./state { Feedback, State }
+
+pub spec fn saved_song(db: State, quartet_id: Str, song_id: Str) -> Song? {
+  row = try db.songs.row((quartet_id, song_id))
+  row.read(private_rows.read_as(row.owner))
+}
+
+// What this person has said about this part of the song, whether or not they still play it.
+pub spec fn saved_feedback(
+  db: State,
+  quartet_id: Str,
+  song_id: Str,
+  player_id: Str,
+  part: Part,
+) -> Feedback {
+  row = db.feedback.row((quartet_id, song_id, player_id, part.name)) else return Feedback {}
+  row.read(private_rows.read_as(row.owner)) else Feedback {}
+}
+
+pub spec fn plays(db: State, quartet_id: Str, user_id: Str, part: Part) -> Bool {
+  db.players.row((quartet_id, user_id)) == part
+}
+
+pub spec fn is_empty_chair(db: State, quartet_id: Str, part: Part) -> Bool {
+  every id: Text { not plays(db, quartet_id, id, part) }
+}
+
+// Whether the chart has the song's bars and rewrites, and for each part the marks of whoever sits
+// in that chair now. An empty chair has none.
+pub spec fn is_saved_chart(db: State, quartet_id: Str, song_id: Str, chart: Chart) -> Bool {
+  saved_song(db, quartet_id, song_id) is some(song)
+    and chart.bar_count == song.details.bar_count
+    and chart.rewrites == song.rewrites
+    and (every part: Part {
+      every id: Text {
+        if plays(db, quartet_id, id, part) {
+          chart.marks[Int(part)] == saved_feedback(db, quartet_id, song_id, id, part).marks
+        }
+      }
+    })
+    and (every part: Part {
+      if is_empty_chair(db, quartet_id, part) { chart.marks[Int(part)].list.is_empty() }
+    })
+}
