@@ -7,8 +7,17 @@ import ../share/parts { Part }
 import ./access { Viewer }
 import ./chart { Stretch }
 import ./marks { Note, Opinion, Remark }
+import ./saved { plays, saved_feedback, saved_song }
 import ./songs
-import ./state { Feedback, State }
+import ./state { Feedback, FeedbackKey, State }
+
+// Whether all else is as it was, including the player's other songs and everyone else's marks.
+spec fn changes_only(before: State, after: State, own: FeedbackKey) -> Bool {
+  identical(after, State { ..before, feedback: after.feedback })
+    and (every key: FeedbackKey {
+      key == own or after.feedback.row(key) == before.feedback.row(key)
+    })
+}
 
 // With no opinion, the bars become unmarked. The page names the part that it's showing as the
 // player's, so that their marks can't land on another if they've changed chairs since.
@@ -22,6 +31,41 @@ export mutation mark(
   opinion: Opinion?,
   note: Note,
 ) {
+  spec was = saved_feedback(old db, quartet_id, song_id, user.id, part)
+  spec marked_song = saved_song(old db, quartet_id, song_id)
+
+  // A player can mark any bars that the song has, in their own part, and nothing else.
+  claim succeeds
+    == ((old db).quartets.row(quartet_id) is not none
+      and plays(old db, quartet_id, user.id, part)
+      and marked_song is some(it)
+      and bars.last <= it.details.bar_count)
+
+  // The range gets the new opinion, and every other bar keeps what it had.
+  claim if succeeds {
+    now = saved_feedback(db, quartet_id, song_id, user.id, part)
+    every bar: Int {
+      every said: Remark {
+        now.marks.say(bar, said)
+          == (if bars.first <= bar <= bars.last {
+            said.opinion == opinion
+              and said.note == note.trim()
+              and said.revision == marked_song?.revision
+          } else {
+            was.marks.say(bar, said)
+          })
+      }
+    }
+  }
+
+  // Undo goes back to just before the latest change.
+  claim if succeeds {
+    now = saved_feedback(db, quartet_id, song_id, user.id, part)
+    if now.marks == was.marks { now == was } else { now.earlier == was.marks }
+  }
+
+  claim changes_only(old db, db, (quartet_id, song_id, user.id, part.name))
+
   player = access.player(db, user, quartet_id, part)
   song = player.song(db, song_id)
   if bars.last > song.details.bar_count {
@@ -50,6 +94,14 @@ export mutation undo(
   part: Part,
   seen: Seen<List<Stretch>>,
 ) {
+  claim if succeeds {
+    now = saved_feedback(db, quartet_id, song_id, user.id, part)
+    now.marks == saved_feedback(old db, quartet_id, song_id, user.id, part).earlier
+      and now.earlier is none
+  }
+
+  claim changes_only(old db, db, (quartet_id, song_id, user.id, part.name))
+
   player = access.player(db, user, quartet_id, part)
   seen.check_unchanged(songs.chart_of(db, player, song_id, player.song(db, song_id)).strip(part))
   marks = player.feedback(db, song_id, part).earlier
@@ -58,6 +110,9 @@ export mutation undo(
 }
 
 fn save(edit db: State, player: Viewer, song_id: Str, part: Part, feedback: Feedback) {
+  claim saved_feedback(db, player.quartet_id, song_id, player.user_id, part) == feedback
+  claim changes_only(old db, db, (player.quartet_id, song_id, player.user_id, part.name))
+
   db.feedback.put(
     (player.quartet_id, song_id, player.user_id, part.name),
     Private(player.quartet_id, feedback),
