@@ -17,8 +17,13 @@ import ./people
 import ./routes
 import ./state { database }
 
-// Only a Viewer from access.viewer can look inside saved songs and marks.
-claim never uses private_rows.read_as except [access.viewer]
+// Only a Viewer from access.viewer can look inside saved songs and marks. The rules on saved data
+// look too, and send nothing.
+claim never uses private_rows.read_as except [
+  access.viewer,
+  state.State.rules,
+  state.State.invariants,
+]
 
 fn main() {
   system.private_file_modes()  // so that this machine's other users can't read what it saves

@@ -38,6 +38,12 @@ pub fn Marks.at(self, bar: Int) -> Remark? {
   @list.first_where(mark => mark.bars.has(bar))?.remark
 }
 
+pub fn Marks.is_up_to(self, revision: Int) -> Bool {
+  claim result == (every mark in @list { mark.remark.revision <= revision })
+
+  @list.all(mark => mark.remark.revision <= revision)
+}
+
 // Gives `bars` a new remark, or leaves them unmarked if that's none.
 pub fn Marks.replacing(self, bars: Bars, remark: Remark?) -> Marks {
   claim never panics

@@ -5,7 +5,6 @@ import server/backend { User }
 import ./access
 import ./handovers { Handover }
 import ./marks { Note }
-import ./song { Rewrite }
 import ./songs
 import ./state { State }
 
@@ -25,9 +24,7 @@ export mutation pass_on(
     )
   }
 
-  Handover { giver, receiver, bars } = handover
-  song.revision += 1
-  song.rewrites.push(Rewrite { revision: song.revision, giver, receiver, bars, note: note.trim() })
+  song.rewrite(handover.giver, handover.receiver, handover.bars, note.trim())
   songs.save(edit db, arranger, song_id, song)
 }
 
@@ -41,6 +38,6 @@ export mutation take_back(
 ) {
   arranger = access.arranger(db, user, quartet_id)
   var song = arranger.song(db, song_id)
-  song.rewrites.retain(rewrite => rewrite.revision != revision)
+  song.take_back(revision)
   songs.save(edit db, arranger, song_id, song)
 }

@@ -3,7 +3,7 @@ import server/private_rows
 import ../share/parts { Part }
 import ./chart { Chart }
 import ./song { Song }
-import ./state { Feedback, State }
+import ./state { Feedback, FeedbackKey, State }
 
 pub spec fn saved_song(db: State, quartet_id: Str, song_id: Str) -> Song? {
   row = try db.songs.row((quartet_id, song_id))
@@ -47,3 +47,19 @@ pub spec fn is_saved_chart(db: State, quartet_id: Str, song_id: Str, chart: Char
       if is_empty_chair(db, quartet_id, part) { chart.marks[Int(part)].list.is_empty() }
     })
 }
+
+// Whether every row of marks has its song, and none was made at a revision that's yet to come.
+pub spec fn no_mark_is_ahead(db: State) -> Bool {
+  every key: FeedbackKey {
+    if db.feedback.row(key) is some(row) {
+      saved_song(db, key.0, key.1) is some(song)
+        and row.read(private_rows.read_as(row.owner)) is some(feedback)
+        and (every mark in feedback.marks.list { mark.remark.revision <= song.revision })
+        and (if feedback.earlier is some(earlier) {
+          every mark in earlier.list { mark.remark.revision <= song.revision }
+        })
+    }
+  }
+}
+
+pub proof fn new_state_has_no_mark_ahead() { claim no_mark_is_ahead(State {}) }

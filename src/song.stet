@@ -1,4 +1,5 @@
 // A song, as the arranger has described it.
+import server/store
 import ../share/bars { Bar, Bars }
 import ../share/occasions { Occasion }
 import ../share/parts { Part }
@@ -26,9 +27,27 @@ pub data Section { key id: Int, name: SectionName, first_bar: Bar }
 pub data Rewrite { key revision: Int, giver: Part, receiver: Part, bars: Bars, note: Note }
 
 // `revision` goes up with each rewrite and never goes back, so it orders rewrites and marks.
-pub data Song {
-  details: Details,
-  sections: List<Section> = [],
-  revision: Int = 0,
-  rewrites: List<Rewrite> = [],
+pub type Song {
+  pub details: Details,
+  pub sections: List<Section> = [],
+  pub readonly revision: Int = 0,
+  pub readonly rewrites: List<Rewrite> = [],
+}
+  // No rewrite is ahead of the song, or a fresh mark would still show as "Try again".
+  claim every rewrite in @rewrites { rewrite.revision <= @revision }
+  // No two have the same revision, so taking one back leaves the others.
+  claim every i in 1..@rewrites.size { @rewrites[i - 1].revision < @rewrites[i].revision }
+
+pub Song is store.Row
+
+pub fn Song.new(details: Details) -> Song { Song { details } }
+
+// Records that the arranger has passed these bars on, as the next revision.
+pub fn Song.rewrite(edit self, giver: Part, receiver: Part, bars: Bars, note: Note) {
+  @revision += 1
+  @rewrites.push(Rewrite { revision: @revision, giver, receiver, bars, note })
+}
+
+pub fn Song.take_back(edit self, revision: Int) {
+  @rewrites.retain(rewrite => rewrite.revision != revision)
 }

@@ -119,7 +119,8 @@ export mutation add(
   details: Details,
 ) -> Text {
   id = tx.new_id()
-  save(edit db, access.arranger(db, user, quartet_id), id, Song { details })
+  if db.songs.has((quartet_id, id)) { panic("a new id isn't in use") }
+  save(edit db, access.arranger(db, user, quartet_id), id, Song(details))
   id
 }
 

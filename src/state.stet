@@ -7,6 +7,7 @@ import server/store
 import ../share/parts { Part }
 import ./marks { Marks }
 import ./roles { Role }
+import ./saved
 import ./song { Song }
 
 // A form shows the message that follows each `where`.
@@ -47,6 +48,12 @@ pub InvitationIndexes is store.Indexes<(Text, Text), Invitation> {
 
 // What one player thinks of their part in one song. `earlier` is what Undo goes back to.
 pub data Feedback { marks: Marks = Marks {}, earlier: Marks? = none }
+
+// Whether every mark was made at this revision or before, including those that Undo would bring
+// back.
+pub fn Feedback.is_up_to(self, revision: Int) -> Bool {
+  @marks.is_up_to(revision) and @earlier?.is_up_to(revision) != false
+}
 
 // The quartet, the song, the player and the part's name.
 pub type FeedbackKey = (Text, Text, Text, Text)
@@ -156,6 +163,22 @@ pub State is saved_state.Stored {
 
     kept_marks = tx.keeps_rule("players can mark only their own parts", only_own_part)
     proved require kept_marks
+
+    rewrites_are_new = songs.all_changes(before.songs, (_, old_row, new_row) => {
+      (some(old_song), some(new_song)) = (old_row, new_row) else return true
+      was = old_song.read(private_rows.read_as(old_song.owner)) else return false
+      now = new_song.read(private_rows.read_as(new_song.owner)) else return false
+      now.rewrites.all(it => it.revision > was.revision or was.rewrites.has(it))
+    })
+
+    kept_rewrites =
+      tx.keeps_rule("a rewrite takes a revision that hasn't been used", rewrites_are_new)
+    proved require kept_rewrites
+
+    // `invariants` guards this, and here it's proved that no mutation trips that guard.
+    if not tx.skips_proof {
+      proved require if saved.no_mark_is_ahead(before) { saved.no_mark_is_ahead(after) }
+    }
   }
 
   fn invariants(before: State, after: State, edit checks: saved_state.Checks) {
@@ -165,14 +188,41 @@ pub State is saved_state.Stored {
       song is not none or feedback.count_under(key) == 0
     })
 
-    checks.guard_rule("a deleted song leaves no marks behind", no_marks_left)
+    kept_no_marks = checks.keeps_rule("a deleted song leaves no marks behind", no_marks_left)
+    proved require kept_no_marks
 
     nothing_left = quartets.all_changes(before.quartets, (id, _, quartet) => {
       quartet is not none
         or players.count_under(id) + invitations.count_under(id) + songs.count_under(id) == 0
     })
 
-    checks.guard_rule("a deleted quartet leaves nothing behind", nothing_left)
+    kept_nothing = checks.keeps_rule("a deleted quartet leaves nothing behind", nothing_left)
+    proved require kept_nothing
+
+    // With the next rule, this makes a new rewrite newer than every mark, as "Try again" needs.
+    never_back = songs.all_changes(before.songs, (_, old_row, new_row) => {
+      (some(old_song), some(new_song)) = (old_row, new_row) else return true
+      was = old_song.read(private_rows.read_as(old_song.owner)) else return false
+      now = new_song.read(private_rows.read_as(new_song.owner)) else return false
+      now.revision >= was.revision
+    })
+
+    kept_revisions = checks.keeps_rule("a song's revision never goes back", never_back)
+    proved require kept_revisions
+
+    none_ahead = feedback.all_changes(before.feedback, (key, _, new_row) => {
+      (quartet_id, song_id, _, _) = key
+      row = new_row else return true
+      stored = songs.get((quartet_id, song_id)) else return false
+      song = stored.read(private_rows.read_as(stored.owner)) else return false
+      said = row.read(private_rows.read_as(row.owner)) else return false
+      said.is_up_to(song.revision)
+    })
+
+    checks.guard_rule("no mark is ahead of its song's revision", none_ahead)
+    proved require if saved.no_mark_is_ahead(before) and checks.have_passed() {
+      saved.no_mark_is_ahead(after)
+    }
   }
 }
 

@@ -1,6 +1,7 @@
 // These tests break each rule in `State.rules` on purpose. The mutations never do, so nothing else
 // would notice if a rule were weakened or removed.
-import ./marks { marks_from }
+import ../share/bars { between }
+import ./marks { Remark, marks_from }
 import ./songs { details_of }
 
 // Ann arranges for the quartet "q", where Vi plays the viola. There's an invitation for the cello,
@@ -21,7 +22,7 @@ fn mark(edit db: State, player_id: Str, part: Part, song_id: Str = "canon", mark
   db.feedback.put(("q", song_id, player_id, part.name), Private("q", feedback))
 }
 
-fn song_for(owner: Str) -> Private<Song> { Private(owner, Song { details: details_of("Air", 8) }) }
+fn song_for(owner: Str) -> Private<Song> { Private(owner, Song(details_of("Air", 8))) }
 
 fn invite(edit db: State, part: Part, expires: Moment) {
   db.invitations.put(("q", part.name), Invitation { part, code: part.name, expires })
@@ -36,11 +37,14 @@ fn quartet_of(arranger_id: Str) -> Quartet { Quartet { name: "Linden", arranger_
 
 // Returns whether the rules let `user_id` make this edit to the sample.
 fn is_allowed(user_id: Str, role: Int = 0, make_edit: fn(edit State)) -> Bool {
-  before = sample_state()
+  broken_rule(sample_state(), user_id, role, make_edit) is none
+}
+
+fn broken_rule(before: State, user_id: Str, role: Int = 0, make_edit: fn(edit State)) -> Text? {
   var after = copy before, tx = saved_state.fake_tx(user_id, Moment.epoch(), role)
   make_edit(edit after)
   saved_state.run_rules(before, after, edit tx)
-  tx.broken_rule is none
+  tx.broken_rule.map(it => Text(it.text()))
 }
 
 test "only staff can set someone else's name" {
@@ -103,4 +107,57 @@ test "the arranger can only delete marks along with their song" {
 test "nothing outlasts its song or its quartet" {
   expect not is_allowed("ann", db => db.songs.remove(("q", "canon")))
   expect not is_allowed("ann", db => db.quartets.remove("q"))
+}
+
+// Saves the Canon with a rewrite for each of `first_bars`, from that bar to the end.
+fn pass_on(edit db: State, first_bars: [Int], taken_back: Int? = none) {
+  var song = Song(details_of("Canon", 8))
+  for bar in first_bars { song.rewrite(:cello, :viola, between(bar, 8), "") }
+  if taken_back is some(revision) { song.take_back(revision) }
+  db.songs.put(("q", "canon"), Private("q", song))
+}
+
+// The sample at revision 2, where the second rewrite has been taken back.
+fn rewritten_state() -> State {
+  var sample = sample_state()
+  pass_on(edit sample, [1, 2], taken_back: 2)
+  sample
+}
+
+test "a song's revision never goes back" {
+  expect broken_rule(rewritten_state(), "ann", db => pass_on(edit db, [1, 2, 3], taken_back: 2))
+    is none
+  expect broken_rule(rewritten_state(), "ann", db => pass_on(edit db, [1]))
+    == "a song's revision never goes back"
+}
+
+test "a rewrite takes a revision that hasn't been used" {
+  expect broken_rule(rewritten_state(), "ann", db => pass_on(edit db, [1, 3]))
+    == "a rewrite takes a revision that hasn't been used"
+  expect broken_rule(rewritten_state(), "ann", db => pass_on(edit db, [3, 2], taken_back: 2))
+    == "a rewrite takes a revision that hasn't been used"
+}
+
+fn marks_at(revision: Int) -> Marks {
+  Marks {}.replacing(between(1, 2), Remark { opinion: :idle, revision })
+}
+
+test "no mark is ahead of its song's revision, even one that Undo would bring back" {
+  (revision, is_earlier) = (each(2, 3), each(false, true))
+  feedback = if is_earlier {
+    Feedback { earlier: marks_at(revision) }
+  } else {
+    Feedback { marks: marks_at(revision) }
+  }
+
+  broken = broken_rule(
+    rewritten_state(),
+    "vi",
+    db => db.feedback.put(("q", "canon", "vi", "viola"), Private("q", feedback)),
+  )
+  expect if revision == 2 {
+    broken is none
+  } else {
+    broken == "no mark is ahead of its song's revision"
+  }
 }
