@@ -5,9 +5,9 @@ import server/private_rows { Private }
 import ../share/bars { Bars }
 import ../share/parts { Part }
 import ./access { Viewer }
-import ./chart { Stretch }
+import ./chart { Chart, Stretch, is_outdated }
 import ./marks { Note, Opinion, Remark }
-import ./saved { plays, saved_feedback, saved_song }
+import ./saved { is_saved_chart, plays, saved_feedback, saved_song }
 import ./songs
 import ./state { Feedback, FeedbackKey, State }
 
@@ -54,6 +54,15 @@ export mutation mark(
           } else {
             was.marks.say(bar, said)
           })
+      }
+    }
+  }
+
+  // A player who has just marked some bars isn't asked to try them again.
+  claim if succeeds {
+    every chart_now: Chart {
+      if is_saved_chart(db, quartet_id, song_id, chart_now) {
+        every bar in bars.first..=bars.last { not is_outdated(chart_now, part, bar) }
       }
     }
   }

@@ -3,8 +3,11 @@
 import calls
 import server/backend { User }
 import ./access
+import ./chart { Chart, is_outdated }
 import ./handovers { Handover }
 import ./marks { Note }
+import ./saved { arranges, is_saved_chart, no_mark_is_ahead, saved_song }
+import ./song { Rewrite }
 import ./songs
 import ./state { State }
 
@@ -16,6 +19,28 @@ export mutation pass_on(
   handover: Handover,
   note: Note,
 ) {
+  // The arranger can pass on any bars that are still suggested, and no others.
+  claim every chart_then: Chart {
+    if is_saved_chart(old db, quartet_id, song_id, chart_then) {
+      succeeds
+        == (arranges(old db, quartet_id, user.id) and handovers.is_possible(chart_then, handover))
+    }
+  }
+
+  // Both players are then asked to try every one of those bars again.
+  claim if succeeds and no_mark_is_ahead(old db) {
+    every chart_now: Chart {
+      if is_saved_chart(db, quartet_id, song_id, chart_now) {
+        every bar in handover.bars.first..=handover.bars.last {
+          is_outdated(chart_now, handover.giver, bar)
+            and is_outdated(chart_now, handover.receiver, bar)
+        }
+      }
+    }
+  }
+
+  claim songs.changes_only(old db, db, (quartet_id, song_id))
+
   arranger = access.arranger(db, user, quartet_id)
   var song = arranger.song(db, song_id)
   if not handovers.is_possible(songs.chart_of(db, arranger, song_id, song), handover) {
@@ -36,6 +61,16 @@ export mutation take_back(
   song_id: Text,
   revision: Int,
 ) {
+  claim if succeeds {
+    saved_song(old db, quartet_id, song_id) is some(was)
+      and saved_song(db, quartet_id, song_id) is some(now)
+      and (every rewrite: Rewrite {
+        now.rewrites.has(rewrite) == (was.rewrites.has(rewrite) and rewrite.revision != revision)
+      })
+  }
+
+  claim songs.changes_only(old db, db, (quartet_id, song_id))
+
   arranger = access.arranger(db, user, quartet_id)
   var song = arranger.song(db, song_id)
   song.take_back(revision)

@@ -26,6 +26,10 @@ pub spec fn plays(db: State, quartet_id: Str, user_id: Str, part: Part) -> Bool 
   db.players.row((quartet_id, user_id)) == part
 }
 
+pub spec fn arranges(db: State, quartet_id: Str, user_id: Str) -> Bool {
+  db.quartets.row(quartet_id)?.arranger_id == user_id
+}
+
 pub spec fn is_empty_chair(db: State, quartet_id: Str, part: Part) -> Bool {
   every id: Text { not plays(db, quartet_id, id, part) }
 }

@@ -175,6 +175,15 @@ export mutation delete(user: User, edit db: State, quartet_id: Text, seen: Seen<
   _ = db.feedback.remove_range(:under((quartet_id, id)))
 }
 
+// Whether all but this song is as it was, including everyone's marks.
+pub spec fn changes_only(before: State, after: State, song_key: (Text, Text)) -> Bool {
+  identical(after, State { ..before, songs: after.songs })
+    and after.songs.differs_only_at(before.songs, song_key)
+}
+
 pub fn save(edit db: State, arranger: Viewer, song_id: Str, song: Song) {
+  claim saved_song(db, arranger.quartet_id, song_id) == song
+  claim changes_only(old db, db, (arranger.quartet_id, song_id))
+
   db.songs.put((arranger.quartet_id, song_id), Private(arranger.quartet_id, song))
 }
