@@ -62,3 +62,19 @@ test "a player marks the whole song, and then one section" with scenarios, test_
     expect canon.letters(:cello) == "cciiiicccc"
   })
 }
+
+test "two sections can't have the same id, which the page tells its rows apart by" with scenarios {
+  play(() => {
+    canon = rehearse(12)
+    twins = [("A", 1), ("B", 5), ("C", 9)].map(((name, first_bar)) => Section {
+      id: first_bar % 8,
+      name,
+      first_bar,
+    })
+
+    expect canon.ann.send(
+      Server.songs.set_sections(canon.quartet_id, canon.song_id, Edit.of([], twins))
+    ) fails e and e.message == "Two sections have the same id."
+    expect canon.report().sections.is_empty()
+  })
+}

@@ -51,3 +51,20 @@ pub fn Song.rewrite(edit self, giver: Part, receiver: Part, bars: Bars, note: No
 pub fn Song.take_back(edit self, revision: Int) {
   @rewrites.retain(rewrite => rewrite.revision != revision)
 }
+
+// Whether the sections are in order, begin within the song, and share neither a bar nor an id.
+pub fn Song.has_sound_sections(self) -> Bool {
+  claim result == (every i in 0..@sections.size {
+    @sections[i].first_bar <= @details.bar_count
+      and (every j in 0..i { @sections[j].first_bar < @sections[i].first_bar and @sections[j].id != @sections[i].id })
+  })
+
+  for i, section in @sections {
+    if section.first_bar > @details.bar_count { return false }
+    for earlier in @sections[..i] {
+      if earlier.first_bar >= section.first_bar or earlier.id == section.id { return false }
+    }
+  }
+
+  true
+}

@@ -154,6 +154,9 @@ export mutation set_sections(
 }
 
 fn check_sections(song: Song) {
+  proved require every i in 1..song.sections.size { song.sections[i - 1].first_bar <= song.sections[i].first_bar }
+  claim succeeds == song.has_sound_sections()
+
   for i, section in song.sections {
     if section.first_bar > song.details.bar_count {
       fail calls.invalid(
@@ -163,6 +166,10 @@ fn check_sections(song: Song) {
 
     if i > 0 and song.sections[i - 1].first_bar == section.first_bar {
       fail calls.invalid("Two sections begin at bar {section.first_bar}.")
+    }
+
+    if song.sections[..i].any(other => other.id == section.id) {
+      fail calls.invalid("Two sections have the same id.")
     }
   }
 }

@@ -175,6 +175,19 @@ pub State is saved_state.Stored {
       tx.keeps_rule("a rewrite takes a revision that hasn't been used", rewrites_are_new)
     proved require kept_rewrites
 
+    // Shortening a song leaves its sections alone, and only hides those that are past its end.
+    sound_sections = songs.all_changes(before.songs, (_, old_row, new_row) => {
+      new_song = new_row else return true
+      now = new_song.read(private_rows.read_as(new_song.owner)) else return false
+      is_unchanged = old_row is some(old_song)
+        and old_song.read(private_rows.read_as(old_song.owner))?.sections == now.sections
+      is_unchanged or now.has_sound_sections()
+    })
+
+    kept_sections =
+      tx.keeps_rule("sections are in order, distinct and within the song", sound_sections)
+    proved require kept_sections
+
     // `invariants` guards this, and here it's proved that no mutation trips that guard.
     if not tx.skips_proof {
       proved require if saved.no_mark_is_ahead(before) { saved.no_mark_is_ahead(after) }

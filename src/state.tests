@@ -2,6 +2,7 @@
 // would notice if a rule were weakened or removed.
 import ../share/bars { between }
 import ./marks { Remark, marks_from }
+import ./song { Section }
 import ./songs { details_of }
 
 // Ann arranges for the quartet "q", where Vi plays the viola. There's an invitation for the cello,
@@ -160,4 +161,29 @@ test "no mark is ahead of its song's revision, even one that Undo would bring ba
   } else {
     broken == "no mark is ahead of its song's revision"
   }
+}
+
+// Each section is given as its id and its first bar.
+fn put_sections(edit db: State, song_id: Str, bar_count: Int, sections: [(Int, Int)]) {
+  var song = Song(details_of("Canon", bar_count))
+  song.sections = sections.map(((id, first_bar)) => Section { id, name: "A", first_bar })
+  db.songs.put(("q", song_id), Private("q", song))
+}
+
+test "sections are in order, distinct and within the song" {
+  song_id = each("canon", "a new song")
+  expect is_allowed("ann", db => put_sections(edit db, song_id, 8, [(7, 1), (2, 8)]))
+  for last in [(3, 2), (3, 4), (3, 9), (1, 6)] {
+    expect broken_rule(sample_state(), "ann", db => put_sections(edit db, song_id, 8, [
+      (1, 1),
+      (2, 4),
+      last,
+    ])) == "sections are in order, distinct and within the song"
+  }
+}
+
+test "a song can be shortened past one of its sections" {
+  var sample = sample_state()
+  put_sections(edit sample, "canon", 8, [(1, 8)])
+  expect broken_rule(sample, "ann", db => put_sections(edit db, "canon", 4, [(1, 8)])) is none
 }
