@@ -56,7 +56,9 @@ pub fn Song.take_back(edit self, revision: Int) {
 pub fn Song.has_sound_sections(self) -> Bool {
   claim result == (every i in 0..@sections.size {
     @sections[i].first_bar <= @details.bar_count
-      and (every j in 0..i { @sections[j].first_bar < @sections[i].first_bar and @sections[j].id != @sections[i].id })
+      and (every j in 0..i {
+        @sections[j].first_bar < @sections[i].first_bar and @sections[j].id != @sections[i].id
+      })
   })
 
   for i, section in @sections {

@@ -118,9 +118,10 @@ export mutation add(
   quartet_id: Text,
   details: Details,
 ) -> Text {
+  arranger = access.arranger(db, user, quartet_id)
   id = tx.new_id()
   if db.songs.has((quartet_id, id)) { panic("a new id isn't in use") }
-  save(edit db, access.arranger(db, user, quartet_id), id, Song(details))
+  save(edit db, arranger, id, Song(details))
   id
 }
 
@@ -154,7 +155,10 @@ export mutation set_sections(
 }
 
 fn check_sections(song: Song) {
-  proved require every i in 1..song.sections.size { song.sections[i - 1].first_bar <= song.sections[i].first_bar }
+  proved require every i in 1..song.sections.size {
+    song.sections[i - 1].first_bar <= song.sections[i].first_bar
+  }
+
   claim succeeds == song.has_sound_sections()
 
   for i, section in song.sections {
