@@ -94,10 +94,10 @@ pub fn Viewer.invitation(self, db: State, part: Part) -> Invitation? {
 pub data Offer { quartet_id: Text, quartet: Quartet, part: Part, own_part: Part? }
 
 pub fn offer(db: State, user: User, code: Str, now: Moment) -> Offer {
-  ((quartet_id, _), Invitation { part, .. }) =
+  ((quartet_id, part_name), Invitation { part, expires, .. }) =
     db.invitations.find(it => it.code, code) else fail calls.not_found(used_invitation)
-  invitation = db.invitations.get((quartet_id, part.name)) else panic("its key has its part")
-  if now >= invitation.expires {
+  if part_name != part.name { panic("an invitation is saved under its own chair") }
+  if now >= expires {
     fail calls.forbidden("That invitation has expired. Ask the arranger for a new link.")
   }
 

@@ -4,6 +4,7 @@ import server/backend { Now, Tx, User }
 import ../share/parts { Part }
 import ./access { Viewer }
 import ./account
+import ./saved { plays }
 import ./state { Invitation, State }
 
 const invitation_lifetime = 14 * 24h
@@ -13,6 +14,10 @@ pub data Link { code: Text, expires: Moment }
 pub data Chair { key part: Part, player: Player?, link: Link? }
 
 pub fn chairs_of(db: State, viewer: Viewer) -> List<Chair> {
+  claim every chair in result {
+    chair.link is none or viewer.quartet.arranger_id == viewer.user_id
+  }
+
   Part.all.map(part => Chair {
     part,
     player: viewer.player_id(db, part).map(id => Player {
@@ -51,6 +56,17 @@ export query invitation(user: User, db: State, now: Now, code: Text) -> Welcome 
 
 // Returns the quartet's id.
 export mutation accept(user: User, edit db: State, edit tx: Tx, code: Text) -> Text {
+  // It takes an unexpired invitation's own code, seats the caller in that chair, and uses it up.
+  claim if succeeds {
+    any part: Part {
+      (old db).invitations.row((result, part.name)) is some(used)
+        and used.code == code
+        and (old tx).now < used.expires
+        and plays(db, result, user.id, part)
+        and db.invitations.row((result, part.name)) is none
+    }
+  }
+
   offer = access.offer(db, user, code, tx.now)
   sit_down(edit db, offer.quartet_id, user.id, offer.part)
   offer.quartet_id

@@ -5,6 +5,7 @@ import ../share/parts { Part }
 import ./access { Viewer }
 import ./account
 import ./players { Chair }
+import ./saved { arranges }
 import ./state { Quartet, State }
 
 pub type QuartetName = state.QuartetName
@@ -19,6 +20,12 @@ pub data Membership {
   chairs: List<Chair>,
 }
 
+// Whether the user is in this quartet, and is shown its links only if they're its arranger.
+spec fn is_fit_to_show(db: State, user_id: Str, shown: Membership) -> Bool {
+  access.belongs(db, user_id, shown.id)
+    and (every chair in shown.chairs { chair.link is none or arranges(db, shown.id, user_id) })
+}
+
 fn membership(db: State, viewer: Viewer) -> Membership {
   Membership {
     id: viewer.quartet_id,
@@ -31,10 +38,16 @@ fn membership(db: State, viewer: Viewer) -> Membership {
 }
 
 export query mine(user: User, db: State) -> List<Membership> {
+  claim if succeeds {
+    every shown in result { is_fit_to_show(db, user.id, shown) }
+  }
+
   access.viewers(db, user).map(viewer => membership(db, viewer))
 }
 
 export query one(user: User, db: State, quartet_id: Text) -> Membership {
+  claim if succeeds { is_fit_to_show(db, user.id, result) }
+
   membership(db, access.viewer(db, user, quartet_id))
 }
 

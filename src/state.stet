@@ -145,6 +145,14 @@ pub State is saved_state.Stored {
     kept_invitations = tx.keeps_rule("only the arranger can invite players", only_arranger_invites)
     proved require kept_invitations
 
+    // Otherwise accepting it would use up another chair's invitation, and it would work again.
+    under_own_chair = invitations.all_changes(before.invitations, (key, _, invitation) => {
+      invitation is none or invitation?.part.name == key.1
+    })
+
+    kept_chairs = tx.keeps_rule("an invitation is saved under its own chair", under_own_chair)
+    proved require kept_chairs
+
     only_own_songs = songs.all_changes(before.songs, (key, _, song) => {
       (quartet_id, _) = key
       before.is_arranger(quartet_id, tx.user_id) and (song is none or song?.owner == quartet_id)

@@ -81,6 +81,22 @@ test "only the arranger can invite players" {
   expect not is_allowed("vi", db => db.invitations.remove(("q", "cello")))
 }
 
+test "an invitation is saved under its own chair" {
+  misfiled = Invitation { part: :cello, code: "misfiled", expires: Moment.epoch() }
+  expect broken_rule(
+    sample_state(),
+    "ann",
+    db => db.invitations.put(("q", "second_violin"), misfiled),
+  ) == "an invitation is saved under its own chair"
+}
+
+test "the store refuses a second player in one chair" {
+  chairs = sample_state().players
+  expect chairs.has_conflict(("q", "bo"), :viola)
+  expect not chairs.has_conflict(("q", "bo"), :cello)
+    and not chairs.has_conflict(("other", "bo"), :viola)
+}
+
 test "only the arranger can change the songs" {
   expect is_allowed("ann", db => db.songs.put(("q", "air"), song_for("q")))
   expect not is_allowed("ann", db => db.songs.put(("q", "air"), song_for("another quartet")))
