@@ -1,6 +1,6 @@
 import calls { Edit, ExportCall }
 import tasks
-import server/scenarios { TestClient, kill, start }
+import server/scenarios { TestClient, kill, start, wait }
 import ../share/bars { between }
 import ./account { joined }
 import ./main { play }
@@ -130,10 +130,12 @@ test "Undo takes back the latest change that the player has seen, once" with sce
 }
 
 test "no mark is lost when everyone marks at once, on two devices each" with scenarios {
+  gap = 1ms * each(0..8)  // between one call's start and the next's
   play(() => {
     canon = rehearse(4)
     simulate(only: [], () => {
       _ = tasks.map_index(8, i => {
+        wait(gap * i)
         part = Part.all[i / 2]
         if i % 2 == 0 { canon.mark(part, 1, 2, :awkward) } else { canon.mark(part, 3, 4, :idle) }
       })

@@ -33,15 +33,18 @@ pub fn ann_and_her_quartet() -> (TestClient, Text) {
 }
 
 test "when three people accept one invitation at once, one gets the chair" with scenarios {
+  gap = 1ms * each(0..8)  // between one call's start and the next's
   play(() => {
-    simulate(only: [], () => {
-      (ann, id) = ann_and_her_quartet()
-      accepting = Server.players.accept(new_code(ann, id, :viola))
-      rivals = ["bo", "cy", "di"].map(name => joined(name))
-      replies = tasks.map_index(rivals.size, i => rivals[i].post_call(accepting))
-      expect replies.count(reply => reply.status() == 200) == 1
-      expect rivals.sum(rival => rival.send(Server.quartets.mine()).size) == 1
-    })
+    (ann, id) = ann_and_her_quartet()
+    accepting = Server.players.accept(new_code(ann, id, :viola))
+    rivals = ["bo", "cy", "di"].map(name => joined(name))
+    replies = simulate(only: [], () => tasks.map_index(rivals.size, i => {
+      wait(gap * i)
+      rivals[i].post_call(accepting)
+    }))
+
+    expect replies.count(reply => reply.status() == 200) == 1
+    expect rivals.sum(rival => rival.send(Server.quartets.mine()).size) == 1
   })
 }
 

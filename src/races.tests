@@ -1,0 +1,128 @@
+// Two calls that touch the same rows at the same time. Whichever is saved first, the other has to
+// go by what it saved.
+import calls { Edit, ExportCall }
+import tasks
+import server/scenarios { TestClient, wait }
+import ../share/parts { Part }
+import ./account { joined }
+import ./main { play }
+import ./marking { Rehearsal, rehearse }
+import ./players { ann_and_her_quartet, chair, new_code }
+import ./rewrites { passing }
+import ./songs { details_of }
+
+// How long the first call starts before the second, or after it if that's negative. A scene is only
+// tried in a few orders, and each of these gets its own. A call takes about 8 ms.
+fn each_lead() -> Duration { 2ms * each(-5..=5) }
+
+// Makes both calls, and returns whether each was accepted.
+fn race<A: Owned, B: Owned>(
+  lead: Duration,
+  first: (TestClient, ExportCall<A>),
+  second: (TestClient, ExportCall<B>),
+) -> (Bool, Bool) {
+  simulate(
+    only: [],
+    () => tasks.all(
+      () => is_accepted_after(max(0ms, 0ms - lead), first.0, first.1),
+      () => is_accepted_after(max(0ms, lead), second.0, second.1),
+    ),
+  )
+}
+
+fn is_accepted_after<T: Owned>(delay: Duration, client: TestClient, call: ExportCall<T>) -> Bool {
+  wait(delay)
+  status = client.post_call(call).status()
+  expect status < 500
+  status == 200
+}
+
+test "two overlapping ranges from two devices are saved one after the other" with scenarios {
+  lead = each_lead()
+  play(() => {
+    canon = rehearse(4)
+    vi = canon.player(:viola)
+    expect race(
+      lead,
+      (vi, canon.marking(:viola, 1, 3, :awkward)),
+      (vi, canon.marking(:viola, 2, 4, :idle)),
+    ) == (true, true)
+    both = canon.letters(:viola)
+    vi.send(canon.undoing(:viola))
+    expect (both, canon.letters(:viola)) is ("aiii", "aaa.") | ("aaai", ".iii")
+  })
+}
+
+test "a mark that races a handover either stops it, or counts as trying it" with scenarios {
+  lead = each_lead()
+  play(() => {
+    canon = rehearse(4)
+    canon.mark(:cello, 1, 4, :awkward)
+    canon.mark(:viola, 1, 4, :idle)
+    (is_passed, is_marked) = race(
+      lead,
+      (canon.ann, passing(canon, :cello, :viola, 1, 4)),
+      (canon.player(:viola), canon.marking(:viola, 1, 2, :comfortable)),
+    )
+    expect is_marked
+    if is_passed {
+      expect canon.letters(:viola) == "cctt" and canon.letters(:cello) == "tttt"
+    } else {
+      expect canon.letters(:viola) == "ccii" and canon.letters(:cello) == "aaaa"
+    }
+  })
+}
+
+test "the same bars aren't passed to two players at once" with scenarios {
+  lead = each_lead()
+  play(() => {
+    canon = rehearse(4)
+    canon.mark(:first_violin, 1, 4, :awkward)
+    for part in [Part.viola, Part.cello] { canon.mark(part, 1, 4, :idle) }
+    (to_viola, to_cello) = race(
+      lead,
+      (canon.ann, passing(canon, :first_violin, :viola, 1, 4)),
+      (canon.ann, passing(canon, :first_violin, :cello, 1, 4)),
+    )
+    expect to_viola != to_cello
+    expect canon.report().rewrites.map(it => it.rewrite.receiver)
+      == [if to_viola { Part.viola } else { Part.cello }]
+  })
+}
+
+test "a mark that races the shortening of its song is saved whole, or refused" with scenarios {
+  lead = each_lead()
+  play(() => {
+    canon = rehearse(4)
+    shortening = Server.songs.update(
+      canon.quartet_id,
+      canon.song_id,
+      Edit.of(details_of("Canon", 4), details_of("Canon", 2)),
+    )
+    (is_shortened, is_marked) = race(
+      lead,
+      (canon.ann, shortening),
+      (canon.player(:viola), canon.marking(:viola, 2, 4, :idle)),
+    )
+    expect is_shortened
+    canon.resize_song(4)
+    if is_marked {
+      expect canon.letters(:viola) == ".iii"
+    } else {
+      expect canon.letters(:viola) == "...."
+    }
+  })
+}
+
+test "a chair goes to its guest or to the arranger, and never to both" with scenarios {
+  lead = each_lead()
+  play(() => {
+    ((ann, id), bo) = (ann_and_her_quartet(), joined("bo"))
+    accepting = Server.players.accept(new_code(ann, id, :viola))
+    (is_bos, is_anns) = race(lead, (bo, accepting), (ann, Server.players.take_chair(id, :viola)))
+    expect is_bos != is_anns
+    viola = chair(ann, id, :viola)
+    expect viola.link is none
+    if is_bos { expect viola.player?.name == "bo" } else { expect viola.player?.name == "ann" }
+  })
+}
