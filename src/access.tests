@@ -74,6 +74,7 @@ fn set_up_users(name: Str) -> Customer {
     (invited("clerk-{name}", :staff), invited("left-{name}", :staff))
   (waltz, former_player) = (set_up_quartet(user, name), joined("former-{name}"))
   former_id = seat(user, waltz.quartet_id, :second_violin, former_player)
+  play_second_violin(user, name)
 
   // Each of these works only once, so the test has the others try it first.
   waltz.player(:cello).send(waltz.undoing(:cello))
@@ -104,4 +105,13 @@ fn set_up_quartet(arranger: TestClient, name: Str) -> Rehearsal {
   waltz.mark(:cello, 1, 8, :awkward, name)
   waltz.mark(:cello, 9, 12, :comfortable, name)
   waltz
+}
+
+// The first quartet has no chair to spare, so the arranger marks this part in another.
+fn play_second_violin(arranger: TestClient, name: Str) {
+  quartet_id = arranger.send(Server.quartets.start("{name} Strings"))
+  song_id = arranger.send(Server.songs.add(quartet_id, details_of("{name} Tango", 32)))
+  arranger.send(Server.players.take_chair(quartet_id, :second_violin))
+  tango = Rehearsal { ann: arranger, players: List.filled(4, arranger), quartet_id, song_id }
+  tango.mark(:second_violin, 5, 12, :idle, name)
 }
