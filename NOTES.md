@@ -37,6 +37,10 @@ The brief doesn't settle these. Each says what the app does for now.
 11. Only the arranger can remove a player other than themselves.
 12. Nobody outside a quartet sees its songs or its marks.
 
+### Rewrites and sections
+13. A song's revision never goes back, each rewrite takes a new one, and no mark or rewrite is ahead of it. "Try again" rests on this.
+14. Sections are saved in order and within the song, and no two share a first bar or an id.
+
 ## Other rules
 - A song has 1 to 999 bars, counted from 1. A range includes both of its ends.
 - A bar that nobody has marked is neither comfortable nor idle.
@@ -45,9 +49,9 @@ The brief doesn't settle these. Each says what the app does for now.
 - Handovers of the same length go by their first bar, and then in score order. Across songs, they go in the order of the songs.
 - Songs are listed in the order of the wedding day, and then as they were added.
 - A range can have a note, which the whole quartet sees. It's replaced along with the opinion.
-- A player can unmark bars, and can undo their latest change to each song, once.
+- A player can unmark bars, and can undo their latest change to each song, once. If the song has been shortened since, any marks that Undo brings back past its end are hidden.
 - The arranger can pass on all of a suggestion or a piece of it, but only while it's still suggested. If they take that back, the earlier marks count again.
 - A mark is fresh if it was saved after the bars were passed on.
-- A section, such as a rehearsal letter, lasts until the next begins. No two begin at the same bar, and one that's past the end of a shortened song is hidden.
+- A section, such as a rehearsal letter, lasts until the next begins. One that's past the end of a shortened song is hidden, and has to be moved or removed when the sections are next saved.
 - "Marked by" counts the players who have marked any bar of the song. "Yours to mark" counts the bars that are unmarked or are to be tried again.
-- An invitation is a link for one chair. It lasts 14 days, and making a new one ends the old one.
+- An invitation is a link for one chair. It lasts 14 days, and making a new one ends the old one. It works for whoever has it, even a player who was removed from another chair.

@@ -11,17 +11,42 @@ Create an account, with the code that `stet run` prints in place of mailing it, 
 [NOTES.md](NOTES.md) has the rules and the open questions. In src/, start with marks.stet and handovers.stet for the idea, state.stet for what's saved, and access.stet for who may do what. The page is in site/.
 
 ## What's proved
-- **A new range replaces a player's opinion on just the bars that it covers,** and a bar has at most one opinion. That's proved of the function that combines the ranges. That the server gives it the right range, and saves its answer, is only tested.
-- **A suggested handover has only bars that its giver marked awkward and its receiver marked idle,** within the song and not rewritten since. No such bar is left out, each stretch is as long as it can be, and a song's longest comes first. Fetching the four players' marks, the order of ties, that none is listed twice, and the list across all songs are only tested.
-- **Players can change only their own marks,** and only for the part that they play. Nobody else can change or remove them, except by deleting the song. This and the next two are proved for every mutation.
-- **Only the arranger can change the quartet or its songs,** make an invitation or remove another player.
-- **Nobody is seated by someone else,** and anyone but the arranger uses up an unexpired invitation for that chair. That they need its link is only tested.
-- **Saved songs and marks can only be opened through one check,** which passes just for that quartet's arranger and players. That no reply gives them away to anyone else is only tested.
+The proofs run from the saved rows to what a query returns, and from a mutation's arguments to what it saves. They take Stet's store and sign-in on trust. Apart from one claim about order, they stop short of the page. src/saved.stet has the words that they use for what's saved.
 
-Every save also checks that a chair has at most one player, and that a deleted song or quartet leaves nothing behind.
+**Marks**
+- **A new range replaces a player's opinion on just the bars that it covers,** and that's what is saved. Their other bars, their other songs and everyone else's marks stay as they were. A bar has at most one opinion.
+- **A mark is accepted just when** the player sits in that chair and the song has those bars.
+- **Undo restores the marks from before the latest change,** once, and changes nothing else. When it's accepted or refused is only tested.
+
+**The chart and the handovers**
+- **Each strip shows the saved marks of whoever sits in that chair now,** with their notes, from the first bar to the last with no gap or overlap. An empty chair shows none. That holds for one song and for the list, which leaves no song out, and everyone in the quartet gets an answer. The order of the songs is only tested.
+- **A suggested handover has only bars that its giver marked awkward and its receiver marked idle,** in those same marks, within the song and not rewritten since. No such bar is left out, each stretch is as long as it can be, and none is listed twice.
+- **A song's handovers come longest first,** then by their first bar, and then in score order. The list across all songs is sorted by length too. What's in its rows, and the order of its ties, are only tested.
+- **The arranger can pass on just the bars that are still suggested,** and both players are then asked to try every one of them again. A fresh mark never shows as "Try again", and taking back one rewrite leaves the others. Whom a rewrite is waiting for is proved of the function that works it out, and the list of rewrites in a reply is only tested.
+
+**For every mutation,** including any that's added later. Each save checks these again.
+- **Players can change only their own marks,** and only for the part that they play. Nobody else can change or remove them, except by deleting the song.
+- **Only the arranger can change the quartet or its songs,** make an invitation or remove another player.
+- **Nobody is seated by someone else,** and anyone but the arranger uses up an unexpired invitation for that chair. That they need its own code is proved of `players.accept`.
+- **A song's revision never goes back or is used twice,** and no mark is ahead of it. Nor is any rewrite, which a song's type rules out.
+- **Sections are saved in order and within the song,** and share neither a bar nor an id. That a good list is accepted is only tested.
+- **A deleted song or quartet leaves nothing behind.**
+
+**Privacy**
+- **Someone outside a quartet is refused just as an empty server would refuse them,** whatever it has saved. That includes a former player, and someone who only holds a link. It covers the 19 calls that name a quartet, which are listed by hand in src/privacy.stet.
+- **What a link shows doesn't depend on any song or mark.** A person's list of quartets has only their own, and only the arranger is sent the chairs' links there or in a single quartet.
+- **Saved songs and marks can only be opened through one check,** which passes just for that quartet's arranger and players, and by the rules on saved data.
+- That no other reply gives a secret away, such as one about the outsider's own quartet, is only tested. Nothing covers how long a reply takes.
+
+## What's checked as it runs
+Every save checks that a chair has at most one player, and that only staff set someone else's name. A new release doesn't start on saved rows in which a mark is ahead of its song.
 
 ## What's only tested
-Everything else, including all that the page shows, Undo, sections, and that a range has to end within its song. The tests read back the lists, the figures and where the chart draws each range. They also cover screens that are out of date, people who act at once, lost replies, crashes, expired links and strangers who call the server directly. test/large.py runs the built server with 200 songs and one of 999 bars.
+Everything else, including accounts and all that the page shows.
+- Scenes read back the lists, the figures and where the chart draws each range. They also cover screens that are out of date, lost replies, crashes, expired links and strangers who call the server directly.
+- Each race is tried at 8 or 11 distances between its calls, and in several orders at each: marks against each other, a mark against a handover or a shortened song, two handovers of the same bars, and rivals for one chair.
+- src/privacy.tests plays a scene with and without a song, an edit to one, a section, a rewrite or a mark, and compares all that a removed player and a link's holder are sent. It does the same for an invitation, where a seated player is an outsider too. src/access.tests does so for a mark, with a stranger, a site admin and a visitor. None of them completes a password reset.
+- test/large.py runs the built server with 200 songs and one of 999 bars.
 
 ## Stet's parts
 The page uses the look, data_table, dialog, toasts, menus, tooltips, shortcuts, icons and avatar. The chart is drawn by hand, since there's no part for charts. These might have fitted, and were left:
