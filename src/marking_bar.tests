@@ -122,3 +122,26 @@ test "a player whose mark is overtaken by a shorter song is told why" with scena
     expect canon.letters(:viola) == "......"
   })
 }
+
+// ## On a bad connection
+
+test "a mark that an outage stops is named, and can be sent again" with scenarios, test_tabs {
+  play(() => {
+    canon = rehearse(8)
+    tab = canon.player(:viola).open_tab(canon.address())
+    tab.set_network(:offline)
+    tab.type("Note", "High C")
+    mark_by_fields(tab, "1", "2", "Awkward")
+    tab.type("Note", "Bored")
+    mark_by_fields(tab, "5", "6", "Idle")
+    wait(40s)  // The page has given up on the first, and is still trying the second.
+    tab.set_network(:ok)
+    expect becomes_true(30s, () => canon.letters(:viola) == "....ii..")
+    expect tab.has_text(css("body"), "Not saved in Canon. Bars 1–2: awkward. “High C”")
+
+    tab.click("Send again")
+    expect canon.letters(:viola) == "aa..ii.." and not tab.is_visible("Send again")
+    expect tab.texts(css(".notes li"))
+      == ["High C Viola · Bars 1–2 · Awkward", "Bored Viola · Bars 5–6 · Idle"]
+  })
+}
