@@ -1,9 +1,13 @@
 // A player marks their part through the page.
 import test_tabs { BrowserTab, css }
 import server/scenarios { becomes_true, wait }
+import ../share/bars { between }
+import ../share/parts { Part }
+import ./account { sign_in_by_form }
 import ./main { play }
 import ./marking { rehearse }
 import ./song_screen { drawn_bars }
+import ./songs { details_of }
 
 fn bar(number: Int) -> Text { css("[data-bar=\"{number}\"]") }
 
@@ -143,5 +147,50 @@ test "a mark that an outage stops is named, and can be sent again" with scenario
     expect canon.letters(:viola) == "aa..ii.." and not tab.is_visible("Send again")
     expect tab.texts(css(".notes li"))
       == ["High C Viola · Bars 1–2 · Awkward", "Bored Viola · Bars 5–6 · Idle"]
+  })
+}
+
+type Trouble = outage(Duration) | shorter_song | ended_session
+
+test "whatever goes wrong, each mark is either saved or offered again with its note"
+    with scenarios, test_tabs {
+  trouble: Trouble =
+    each(:outage(10s), :outage(40s), :outage(70s), :outage(3m), :shorter_song, :ended_session)
+  moves_on = each(false, true)
+  play(() => {
+    canon = rehearse(8)
+    _ = canon.ann.send(Server.songs.add(canon.quartet_id, details_of("Air", 8)))
+    tab = canon.player(:viola).open_tab(canon.address())
+    tab.set_network(if trouble is :outage(_) { :offline } else { :late_request(1500ms) })
+    marks = [(7, "Leaps"), (1, "High C"), (4, "Too fast")]
+    for (first, note) in marks {
+      tab.type("Note", note)
+      mark_by_fields(tab, "{first}", "{first + 1}", "Awkward")
+    }
+
+    if moves_on { tab.click("Next song") }
+    match trouble {
+      :outage(length) => wait(length)
+      :shorter_song => canon.resize_song(4)
+      :ended_session => expect canon.player(:viola).post("/_calls/sign_out", "").status() == 204
+    }
+
+    if trouble is :outage(_) { tab.set_network(:ok) }
+    wait(1m)
+    if trouble is :ended_session { sign_in_by_form(tab, "vi", "a-password") }
+    saved = copy canon.report().strips[Int(Part.viola)].stretches
+    for (first, note) in marks {
+      range = between(first, first + 1)
+      is_saved = saved.any(it => it.bars == range and it.shade is :awkward and it.note == note)
+      expect is_saved != tab.has_text(css("body"), "{range.label()}: awkward. “{note}”")
+    }
+
+    canon.resize_song(8)
+    for _ in 0..tab.count(css(".toast")) {
+      wait(1s)
+      tab.click(css(".toast:last-of-type button", text: "Send again"))
+    }
+
+    expect canon.letters(:viola) == "aa.aa.aa"
   })
 }
