@@ -1,11 +1,12 @@
 // The bar at the foot of a song's screen, with which a player marks their own part.
-import calls
+import calls { CallError }
 import icons { Icon }
 import widgets/shortcuts { Command }
+import widgets/toasts
 import ../../share/bars { Bars }
 import ../../src/marking
 import ../../src/marks { Note, Opinion }
-import ../../src/songs { Strip }
+import ../../src/songs { Listing, Strip }
 import ./selecting { bar_selection }
 
 type Shortcut = mark(Opinion) | deselect
@@ -17,35 +18,60 @@ const commands: List<Command<Shortcut>> = [
   Command { id: :deselect, label: "Deselect", keys: "escape" },
 ]
 
+// What the player said with one press. With no opinion, they're unmarking the bars.
+data Entry { range: Bars, opinion: Opinion?, note: Note }
+
+fn Entry.summary(self) -> Text { "{@range.label()}: {@opinion?.name else "unmarked"}." }
+
+// It has all that they said, since they may be at another range or another song by now.
+fn failure_text(entry: Entry, song_title: Str, error: CallError) -> Text {
+  outcome = if error.kind is :uncertain { "Perhaps not saved" } else { "Not saved" }
+  quote = if entry.note.is_blank() { "" } else { " “{entry.note}”" }
+  "{outcome} in {song_title}. {entry.summary()}{quote} {error.message}"
+}
+
 // It goes round the chart, which is its `children`, so that it hears the keys pressed there.
 pub view Marking(
   quartet_id: Text,
-  song_id: Text,
+  song: Listing,
   strip: Strip,
-  bar_count: Int,
   can_undo: Bool,
   selection: bar_selection,
   children: view(),
 ) {
+  live bar_count = song.details.bar_count
   live decision = calls.deciding_on(strip.stretches)
   var listener = shortcuts.Listener()
   var note = ""
   var last_saved = ""
 
-  action save(range: Bars, opinion: Opinion?, typed: Note) {
+  action save(entry: Entry) {
     queue if running
 
-    await Server.marking.mark(quartet_id, song_id, strip.part, range, opinion, typed)
-    @last_saved = "{range.label()}: {opinion?.name else "unmarked"}."
+    Entry { range, opinion, note: typed } = entry
+    await Server.marking.mark(quartet_id, song.id, strip.part, range, opinion, typed) catch error {
+      offer_again(entry, error)
+      return
+    }
+
+    @last_saved = entry.summary()
 
     // On a slow connection, the player may have gone on to their next range.
     if selection.range == range { selection.clear() }
     if @note == typed { @note = "" }
   }
 
+  action offer_again(entry: Entry, error: CallError) {
+    overlap if running
+
+    text = failure_text(entry, song.details.title, error)
+    if await toasts.show_with_button(text, "Send again", kind: :error, duration: 0s) { save(entry) }
+  }
+
   fn mark(opinion: Opinion?) {
     range = selection.range else return
-    save(range, opinion, Note.of(@note) else fail calls.invalid("Keep the note to 140 characters."))
+    typed = Note.of(@note) else fail calls.invalid("Keep the note to 140 characters.")
+    save(Entry { range, opinion, note: typed })
   }
 
   fn hint() -> Text {
@@ -54,7 +80,7 @@ pub view Marking(
       return "{range.label()}. Press another for a range."
     }
 
-    if not selection.is_empty { return "Enter a range of bars from 1 to {bar_count}." }
+    if not selection.is_empty { return "Enter a range of bars from 1 to {@bar_count}." }
     if not @last_saved.is_empty() { return @last_saved }
     "Press a range's first and last bars in your strip."
   }
@@ -72,14 +98,14 @@ pub view Marking(
       <div class="hint">
         <strong class="wide-only">{strip.part.title}</strong>
         <p role="status">{hint()}</p>
-        <button class="small ghost" on.click={selection.select(bars.between(1, bar_count))}>
+        <button class="small ghost" on.click={selection.select(bars.between(1, @bar_count))}>
           "All bars"
         </button>
         <button
           class="small ghost"
           disabled={not can_undo}
           on.click={
-            await Server.marking.undo(quartet_id, song_id, strip.part, @decision.seen)
+            await Server.marking.undo(quartet_id, song.id, strip.part, @decision.seen)
             @last_saved = "Your last change has been undone."
           }
         >

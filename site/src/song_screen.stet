@@ -60,9 +60,8 @@ view SongScreen(
       if @quartet.part is some(part) {
         <Marking
           quartet_id={quartet_id}
-          song_id={song_id}
+          song={@listing}
           strip={@report.strips[Int(part)]}
-          bar_count={@listing.details.bar_count}
           can_undo={@can_undo}
           selection={@selection}
         >
