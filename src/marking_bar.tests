@@ -194,3 +194,33 @@ test "whatever goes wrong, each mark is either saved or offered again with its n
     expect canon.letters(:viola) == "aa.aa.aa"
   })
 }
+
+test "a bar that's pressed while the last is being saved begins a new range"
+    with scenarios, test_tabs {
+  play(() => {
+    canon = rehearse(8)
+    canon.mark(:viola, 1, 8, :comfortable)
+    tab = canon.player(:viola).open_tab(canon.address())
+    tab.set_network(:late_request(1500ms))
+    for (number, key) in [(2, "a"), (7, "i")] {
+      tab.click(bar(number))
+      tab.press(key)
+    }
+
+    wait(10s)
+    expect canon.letters(:viola) == "caccccic"
+  })
+}
+
+test "a note that's still being saved doesn't go on the next range too" with scenarios, test_tabs {
+  play(() => {
+    canon = rehearse(8)
+    tab = canon.player(:viola).open_tab(canon.address())
+    tab.set_network(:late_request(1500ms))
+    tab.type("Note", "High C")
+    mark_by_fields(tab, "1", "2", "Awkward")
+    mark_by_fields(tab, "5", "8", "Idle")
+    wait(10s)
+    expect tab.texts(css(".notes li")) == ["High C Viola · Bars 1–2 · Awkward"]
+  })
+}
