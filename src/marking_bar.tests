@@ -1,11 +1,12 @@
 // A player marks their part through the page.
 import test_tabs { BrowserTab, css }
 import server/scenarios { becomes_true, wait }
-import ../share/bars { between }
+import ../share/bars { Bars, between }
 import ../share/parts { Part }
 import ./account { sign_in_by_form }
 import ./main { play }
 import ./marking { rehearse }
+import ./marks { Opinion }
 import ./song_screen { drawn_bars }
 import ./songs { details_of }
 
@@ -222,5 +223,75 @@ test "a note that's still being saved doesn't go on the next range too" with sce
     mark_by_fields(tab, "5", "8", "Idle")
     wait(10s)
     expect tab.texts(css(".notes li")) == ["High C Viola · Bars 1–2 · Awkward"]
+  })
+}
+
+type ShortBar = Int where 1 <= it <= 8
+
+type Selecting =
+  | press_one(ShortBar)
+  | press_ends(ShortBar, ShortBar)
+  | type_first(ShortBar)
+  | type_ends(ShortBar, ShortBar)
+  | all_bars
+
+// Returns the range that a player would mean by it.
+fn select(tab: BrowserTab, selecting: Selecting) -> Bars {
+  match selecting {
+    :press_one(only) => {
+      tab.click(bar(only))
+      between(only, only)
+    }
+    :press_ends(one, other) => {
+      for end in [one, other] { tab.click(bar(end)) }
+      between(one, other)
+    }
+    :type_first(only) => {
+      tab.type("First bar", "{only}")
+      between(only, only)
+    }
+    :type_ends(one, other) => {
+      tab.type("First bar", "{min(one, other)}")
+      tab.type("Last bar", "{max(one, other)}")
+      between(one, other)
+    }
+    :all_bars => {
+      tab.click("All bars")
+      between(1, 8)
+    }
+  }
+}
+
+table button_for(opinion: Opinion?) -> Str {
+  some(:awkward)     => "Awkward"
+  some(:comfortable) => "Comfortable"
+  some(:idle)        => "Idle"
+  none               => "Unmark"
+}
+
+// Milliseconds before the player goes on. A save takes 1,900 here, and under 500 is a double press.
+type Pause = Int where 600 <= it <= 2200
+
+data Turn { selecting: Selecting, opinion: Opinion?, has_note: Bool, pause: Pause }
+
+// The violist uses the page, and the cellist sends the server what the violist means.
+test "the page saves what the player meant, however slow the connection" (turns: [Turn; 6])
+    with scenarios, test_tabs {
+  play(() => {
+    canon = rehearse(8)
+    tab = canon.player(:viola).open_tab(canon.address())
+    for i, turn in turns {
+      tab.set_network(:late_request(1900ms), optional: true)
+      range = select(tab, turn.selecting)
+      note = if turn.has_note { Text("Note {i}") } else { "" }
+      if turn.has_note { tab.type("Note", note) }
+      tab.click(button_for(turn.opinion))
+      canon.mark(:cello, range.first, range.last, turn.opinion, note)
+      wait(1ms * turn.pause)
+    }
+
+    wait(20s)
+    strips = canon.report().strips
+    expect strips[Int(Part.viola)].stretches == strips[Int(Part.cello)].stretches
   })
 }
