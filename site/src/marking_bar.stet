@@ -55,10 +55,6 @@ pub view Marking(
     }
 
     @last_saved = entry.summary()
-
-    // On a slow connection, the player may have gone on to their next range.
-    if selection.range == range { selection.clear() }
-    if @note == typed { @note = "" }
   }
 
   action offer_again(entry: Entry, error: CallError) {
@@ -71,6 +67,10 @@ pub view Marking(
   fn mark(opinion: Opinion?) {
     range = selection.range else return
     typed = Note.of(@note) else fail calls.invalid("Keep the note to 140 characters.")
+
+    // The player may begin their next range before this one has been saved.
+    selection.clear()
+    (@note, @last_saved) = ("", "")
     save(Entry { range, opinion, note: typed })
   }
 
@@ -81,6 +81,7 @@ pub view Marking(
     }
 
     if not selection.is_empty { return "Enter a range of bars from 1 to {@bar_count}." }
+    if save.running { return "Saving…" }
     if not @last_saved.is_empty() { return @last_saved }
     "Press a range's first and last bars in your strip."
   }
