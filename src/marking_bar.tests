@@ -226,6 +226,21 @@ test "a note that's still being saved doesn't go on the next range too" with sce
   })
 }
 
+test "Undo doesn't overtake the mark that it's meant for" with scenarios, test_tabs {
+  play(() => {
+    canon = rehearse(8)
+    canon.mark(:viola, 1, 8, :comfortable)
+    tab = canon.player(:viola).open_tab(canon.address())
+    tab.set_network(:late_request(1500ms))
+    mark_by_fields(tab, "1", "2", "Comfortable")
+    mark_by_fields(tab, "5", "8", "Idle")
+    expect becomes_true(10s, () => tab.is_enabled("Undo"))
+    tab.click("Undo")
+    wait(10s)
+    expect canon.letters(:viola) == "cccccccc"
+  })
+}
+
 type ShortBar = Int where 1 <= it <= 8
 
 type Selecting =
