@@ -287,7 +287,7 @@ table button_for(opinion: Opinion?) -> Str {
 // Milliseconds before the player goes on. A save takes 1,900 here, and under 500 is a double press.
 type Pause = Int where 600 <= it <= 2200
 
-data Turn { selecting: Selecting, opinion: Opinion?, has_note: Bool, pause: Pause }
+data Turn { selecting: Selecting, opinion: Opinion?, has_note: Bool, pause: Pause, undoes: Bool }
 
 // The violist uses the page, and the cellist sends the server what the violist means.
 test "the page saves what the player meant, however slow the connection" (turns: [Turn; 6])
@@ -303,6 +303,10 @@ test "the page saves what the player meant, however slow the connection" (turns:
       tab.click(button_for(turn.opinion))
       canon.mark(:cello, range.first, range.last, turn.opinion, note)
       wait(1ms * turn.pause)
+      if turn.undoes and tab.is_enabled("Undo") {
+        tab.click("Undo")
+        _ = canon.player(:cello).post_call(canon.undoing(:cello))
+      }
     }
 
     wait(20s)
