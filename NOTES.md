@@ -50,7 +50,7 @@ The brief doesn't settle these. Each says what the app does for now.
 - Songs are listed in the order of the wedding day, and then as they were added.
 - A range can have a note, which the whole quartet sees. It's replaced along with the opinion.
 - A mark that can't be saved is shown with its note until the player dismisses it or sends it again. Sent again, it counts as their newest range.
-- A player can unmark bars, and can undo their latest change to each song, once. If the song has been shortened since, any marks that Undo brings back past its end are hidden.
+- A player can unmark bars, and can undo their latest change to each song, once. Undo isn't offered while a mark is being saved. If the song has been shortened since, any marks that Undo brings back past its end are hidden.
 - The arranger can pass on all of a suggestion or a piece of it, but only while it's still suggested. If they take that back, the earlier marks count again.
 - A mark is fresh if it was saved after the bars were passed on.
 - A section, such as a rehearsal letter, lasts until the next begins. One that's past the end of a shortened song is hidden, and has to be moved or removed when the sections are next saved.

@@ -102,9 +102,10 @@ pub view Marking(
         <button class="small ghost" on.click={selection.select(bars.between(1, @bar_count))}>
           "All bars"
         </button>
+        // Until a mark has been saved, Undo would take back the one before it.
         <button
           class="small ghost"
-          disabled={not can_undo}
+          disabled={not can_undo or save.running}
           on.click={
             await Server.marking.undo(quartet_id, song.id, strip.part, @decision.seen)
             @last_saved = "Your last change has been undone."
