@@ -1,13 +1,15 @@
 #!/usr/bin/env python3
 """Runs the built server at the largest size that a quartet is likely to reach.
 
-That's 200 songs, and one more of 999 bars in which every bar differs from its neighbors.
+That's 200 songs, and one more of 999 bars in which every bar differs from its neighbors. It then
+checks that a long history of rewrites doesn't make such a song slow to read.
 """
 import json
 import os
 import re
 import subprocess
 import time
+import timeit
 import urllib.request
 import uuid
 
@@ -52,6 +54,9 @@ class Person:
         print(f"{export} took {(time.monotonic() - start) * 1000:.0f} ms")
         return result
 
+    def best_time(self, export, **arguments):
+        return min(timeit.repeat(lambda: self.call(export, **arguments), number=1, repeat=5))
+
 
 def seat(arranger, quartet_id, place):
     arranger.call("players/invite", quartet_id=quartet_id, part=PARTS[place])
@@ -61,10 +66,13 @@ def seat(arranger, quartet_id, place):
     return player
 
 
-def add_marked_song(arranger, players, quartet_id, bar_count, length):
-    """Each range is awkward for one of the top three players, and idle for the one below."""
+def add_song(arranger, quartet_id, bar_count):
     details = {"title": "Song", "composer": "", "occasion": "dinner", "bar_count": bar_count}
-    song_id = arranger.call("songs/add", quartet_id=quartet_id, details=details)
+    return arranger.call("songs/add", quartet_id=quartet_id, details=details)
+
+
+def mark_in_turns(players, quartet_id, song_id, bar_count, length):
+    """Each range is awkward for one of the top three players, and idle for the one below."""
     for place, player in enumerate(players[:3]):
         for turn, first in enumerate(range(1, bar_count + 1, length)):
             player.call(
@@ -76,7 +84,29 @@ def add_marked_song(arranger, players, quartet_id, bar_count, length):
                 opinion=OPINIONS[(turn + place) % 3],
                 note="Watch the shift",
             )
+
+
+def add_marked_song(arranger, players, quartet_id, bar_count, length):
+    song_id = add_song(arranger, quartet_id, bar_count)
+    mark_in_turns(players, quartet_id, song_id, bar_count, length)
     return song_id
+
+
+def rewrite_often(arranger, players, song, bars):
+    for _ in range(1000):
+        for player, part, opinion in zip(players, PARTS, ["awkward", "idle"]):
+            player.call("marking/mark", **song, part=part, bars=bars, opinion=opinion, note="")
+        handover = {"giver": PARTS[0], "receiver": PARTS[1], "bars": bars}
+        arranger.call("rewrites/pass_on", **song, handover=handover, note="")
+
+
+def check_history(arranger, players, quartet_id, longest_id):
+    song = {"quartet_id": quartet_id, "song_id": longest_id}
+    before = arranger.best_time("songs/one", **song)
+    rewrite_often(arranger, players, song, {"first": 1, "last": 999})
+    mark_in_turns(players, **song, bar_count=999, length=1)
+    after = arranger.best_time("songs/one", **song)
+    assert after < 10 * before, f"{before:.3f} s became {after:.3f} s"
 
 
 def check():
@@ -92,6 +122,7 @@ def check():
     assert [it["bars"]["first"] for it in longest["handovers"]] == list(range(1, 1000))
     reports = ann.timed_call("songs/list", quartet_id=quartet_id)
     assert [len(report["handovers"]) for report in reports] == [3] * 200 + [999]
+    check_history(ann, players, quartet_id, longest_id)
 
 
 with open("server.log", "w") as log:
