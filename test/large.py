@@ -92,7 +92,8 @@ def add_marked_song(arranger, players, quartet_id, bar_count, length):
     return song_id
 
 
-def rewrite_often(arranger, players, song, bars):
+def rewrite_often(arranger, players, song):
+    bars = {"first": 1, "last": 999}
     for _ in range(1000):
         for player, part, opinion in zip(players, PARTS, ["awkward", "idle"]):
             player.call("marking/mark", **song, part=part, bars=bars, opinion=opinion, note="")
@@ -100,13 +101,28 @@ def rewrite_often(arranger, players, song, bars):
         arranger.call("rewrites/pass_on", **song, handover=handover, note="")
 
 
-def check_history(arranger, players, quartet_id, longest_id):
-    song = {"quartet_id": quartet_id, "song_id": longest_id}
-    before = arranger.best_time("songs/one", **song)
-    rewrite_often(arranger, players, song, {"first": 1, "last": 999})
+def time_reads(player, song):
+    exports = ["songs/one", "songs/next", "marking/can_undo"]
+    times = {export: player.best_time(export, **song) for export in exports}
+    return {**times, "songs/list": player.best_time("songs/list", quartet_id=song["quartet_id"])}
+
+
+def check_history(arranger, players, song):
+    """Times are compared with each other, so that a slow machine doesn't matter."""
+    before = time_reads(players[0], song)
+
+    def check_reads(history):
+        for export, after in time_reads(players[0], song).items():
+            change = f"{export} went from {before[export]:.3f} s to {after:.3f} s, with {history}"
+            assert after < 10 * before[export] + 0.05, change
+
+    for handover in arranger.call("songs/one", **song)["handovers"]:
+        arranger.call("rewrites/pass_on", **song, handover=handover, note="")
+    check_reads("a rewrite of each bar")
+    rewrite_often(arranger, players, song)
+    check_reads("rewrites of the whole song")
     mark_in_turns(players, **song, bar_count=999, length=1)
-    after = arranger.best_time("songs/one", **song)
-    assert after < 10 * before, f"{before:.3f} s became {after:.3f} s"
+    check_reads("each bar marked afresh")
 
 
 def check():
@@ -122,7 +138,7 @@ def check():
     assert [it["bars"]["first"] for it in longest["handovers"]] == list(range(1, 1000))
     reports = ann.timed_call("songs/list", quartet_id=quartet_id)
     assert [len(report["handovers"]) for report in reports] == [3] * 200 + [999]
-    check_history(ann, players, quartet_id, longest_id)
+    check_history(ann, players, {"quartet_id": quartet_id, "song_id": longest_id})
 
 
 with open("server.log", "w") as log:
