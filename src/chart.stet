@@ -130,9 +130,14 @@ fn Chart.is_yet_to_try(self, rewrite: Rewrite, part: Part) -> Bool {
     awaits_trial(self, rewrite, part, bar)
   })
 
-  for bar in rewrite.bars.first..=min(rewrite.bars.last, @bar_count) {
-    remark = @marks_of(part).at(bar) else continue
-    if outdates(rewrite, part, bar, remark) { return true }
+  // This goes by ranges, since looking up each bar of each rewrite is slow in a long song.
+  changed = rewrite.bars.overlap(Bars { first: 1, last: @bar_count }) else return false
+  for mark in @marks_of(part).list {
+    shared = mark.bars.overlap(changed) else continue
+    if outdates(rewrite, part, shared.first, mark.remark) {
+      prove awaits_trial(self, rewrite, part, shared.first)
+      return true
+    }
   }
 
   false
