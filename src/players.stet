@@ -38,6 +38,8 @@ export mutation invite(user: User, edit db: State, edit tx: Tx, quartet_id: Text
 }
 
 export mutation withdraw(user: User, edit db: State, quartet_id: Text, part: Part) {
+  claim if succeeds { db.invitations.row((quartet_id, part.name)) is none }
+
   check_empty(db, access.arranger(db, user, quartet_id), part)
   db.invitations.remove((quartet_id, part.name))
 }
@@ -79,6 +81,12 @@ export mutation take_chair(user: User, edit db: State, quartet_id: Text, part: P
 }
 
 export mutation remove(user: User, edit db: State, quartet_id: Text, player_id: Text) {
+  // That player loses their chair, and nobody else does.
+  claim if succeeds { db.players.row((quartet_id, player_id)) is none }
+  claim every key: (Text, Text) {
+    key == (quartet_id, player_id) or db.players.row(key) == (old db).players.row(key)
+  }
+
   if not access.viewer(db, user, quartet_id).may_remove(player_id) {
     fail calls.forbidden("Only the quartet's arranger can remove another player.")
   }

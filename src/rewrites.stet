@@ -39,6 +39,25 @@ export mutation pass_on(
     }
   }
 
+  // It records just this handover, so no other marks are set aside, and no earlier one is
+  // forgotten.
+  claim if succeeds {
+    saved_song(old db, quartet_id, song_id) is some(was)
+      and saved_song(db, quartet_id, song_id) is some(now)
+      and now.details == was.details
+      and now.sections == was.sections
+      and now.rewrites
+        == was.rewrites + [
+          Rewrite {
+            revision: now.revision,
+            giver: handover.giver,
+            receiver: handover.receiver,
+            bars: handover.bars,
+            note: note.trim(),
+          },
+        ]
+  }
+
   claim songs.changes_only(old db, db, (quartet_id, song_id))
 
   arranger = access.arranger(db, user, quartet_id)
@@ -64,6 +83,8 @@ export mutation take_back(
   claim if succeeds {
     saved_song(old db, quartet_id, song_id) is some(was)
       and saved_song(db, quartet_id, song_id) is some(now)
+      and now.details == was.details
+      and now.sections == was.sections
       and (every rewrite: Rewrite {
         now.rewrites.has(rewrite) == (was.rewrites.has(rewrite) and rewrite.revision != revision)
       })

@@ -8,7 +8,7 @@ import ./chart { Chart, Stretch, is_strip_of }
 import ./handovers { Handover }
 import ./saved { is_saved_chart, saved_song }
 import ./song { Details, Rewrite, Section, Song }
-import ./state { State }
+import ./state { FeedbackKey, State }
 
 pub data Listing { key id: Text, details: Details }
 
@@ -132,6 +132,17 @@ export mutation update(
   song_id: Text,
   change: Edit<Details>,
 ) -> Details {
+  // Even a shorter song keeps its sections, its rewrites and everyone's marks.
+  claim if succeeds {
+    saved_song(old db, quartet_id, song_id) is some(was)
+      and saved_song(db, quartet_id, song_id) is some(now)
+      and now.details == result
+      and now.sections == was.sections
+      and now.rewrites == was.rewrites
+  }
+
+  claim changes_only(old db, db, (quartet_id, song_id))
+
   arranger = access.arranger(db, user, quartet_id)
   var song = arranger.song(db, song_id)
   song.details = change.over(song.details)
@@ -146,6 +157,16 @@ export mutation set_sections(
   song_id: Text,
   change: Edit<List<Section>>,
 ) -> List<Section> {
+  claim if succeeds {
+    saved_song(old db, quartet_id, song_id) is some(was)
+      and saved_song(db, quartet_id, song_id) is some(now)
+      and now.details == was.details
+      and now.sections == result
+      and now.rewrites == was.rewrites
+  }
+
+  claim changes_only(old db, db, (quartet_id, song_id))
+
   arranger = access.arranger(db, user, quartet_id)
   var song = arranger.song(db, song_id)
   song.sections = change.over(song.sections).sorted_by(section => section.first_bar)
@@ -179,6 +200,17 @@ fn check_sections(song: Song) {
 }
 
 export mutation delete(user: User, edit db: State, quartet_id: Text, seen: Seen<Listing>) {
+  // That song goes, and every other song keeps its marks.
+  claim if succeeds { db.songs.row((quartet_id, seen.value.id)) is none }
+  claim every key: (Text, Text) {
+    key == (quartet_id, seen.value.id) or db.songs.row(key) == (old db).songs.row(key)
+  }
+
+  claim every key: FeedbackKey {
+    (key.0 == quartet_id and key.1 == seen.value.id)
+      or db.feedback.row(key) == (old db).feedback.row(key)
+  }
+
   id = seen.value.id
   song = access.arranger(db, user, quartet_id).song(db, id)
   seen.check_unchanged(Listing { id, details: song.details })
