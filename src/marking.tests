@@ -98,6 +98,21 @@ test "shortening a song hides marks, and lengthening it brings them back" with s
   })
 }
 
+// NOTES.md asks the owner whether this should be so.
+test "marks that Undo brings back past a shortened song's end stay hidden" with scenarios {
+  play(() => {
+    canon = rehearse(8)
+    canon.mark(:cello, 1, 8, :awkward)
+    canon.mark(:viola, 7, 8, :idle)
+    canon.mark(:viola, 7, 8, none)
+    canon.resize_song(5)
+    canon.player(:viola).send(canon.undoing(:viola))
+    expect canon.letters(:viola) == "....." and canon.report().handovers.is_empty()
+    canon.resize_song(8)
+    expect canon.letters(:viola) == "......ii"
+  })
+}
+
 test "a stand-in starts afresh, and the usual player's marks come back with them" with scenarios {
   play(() => {
     (canon, dee) = (rehearse(4), joined("dee"))

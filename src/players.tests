@@ -107,6 +107,20 @@ test "a player can leave, but can't do the arranger's job or see a link" with sc
   })
 }
 
+// NOTES.md asks the owner whether this should be so.
+test "a removed player who has the link to another chair gets back in, unless it's withdrawn"
+    with scenarios {
+  is_withdrawn = each(false, true)
+  play(() => {
+    ((ann, id), bo) = (ann_and_her_quartet(), joined("bo"))
+    code = new_code(ann, id, :cello)
+    ann.send(Server.players.remove(id, seat(ann, id, :viola, bo)))
+    if is_withdrawn { ann.send(Server.players.withdraw(id, :cello)) }
+    _ = bo.post_call(Server.players.accept(code))
+    expect bo.send(Server.quartets.mine()).size == if is_withdrawn { 0 } else { 1 }
+  })
+}
+
 // ## Through the page
 
 test "a newcomer follows the arranger's link, joins and sits down" with scenarios, test_tabs {

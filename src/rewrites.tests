@@ -73,6 +73,19 @@ test "a rewrite after one that was taken back still outdates every earlier mark"
   })
 }
 
+// NOTES.md asks the owner whether this should be so.
+test "marks of a rewrite still count once it has been taken back" with scenarios {
+  play(() => {
+    canon = lopsided_canon()
+    canon.ann.send(passing(canon, :first_violin, :viola, 3, 8))
+    canon.mark(:first_violin, 3, 8, :idle)
+    canon.mark(:viola, 3, 8, :awkward)
+    canon.ann.send(Server.rewrites.take_back(canon.quartet_id, canon.song_id, 1))
+    expect canon.report().handovers[0]
+      == Handover { giver: :viola, receiver: :first_violin, bars: between(3, 8) }
+  })
+}
+
 test "a player can't pass bars on, or take that back" with scenarios {
   play(() => {
     canon = lopsided_canon()
