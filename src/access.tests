@@ -1,8 +1,8 @@
 import server/access_test { Customer }
-import server/scenarios { TestClient, anonymous }
+import server/scenarios { TestClient, anonymous, checkpoint }
 import server/two_worlds
 import ../share/parts { Part }
-import ./account { joined, signed_in }
+import ./account { joined, mailed_code, signed_in }
 import ./main { play }
 import ./marking { Rehearsal }
 import ./people { invited }
@@ -10,6 +10,7 @@ import ./players { seat }
 import ./quartets
 import ./rewrites
 import ./songs { details_of }
+import ./reset
 
 // This fails if a user can see or change what's another's, or use what's only for staff. It finds
 // each export by itself.
@@ -43,9 +44,10 @@ test "a stranger or a site admin can't tell what a player has marked" with scena
   set_time_limit(5m)
   two_worlds.run(play, worlds => {
     (rehearsal, outsiders) = (marking.rehearse(32), [joined("mal"), signed_in("admin")])
+    (visitor, _) = (anonymous(), joined("rae"))
     _ = worlds.secretly(
       owner: rehearsal.player(:viola),
-      outsiders: outsiders + [anonymous()],
+      outsiders: outsiders + [visitor],
       () => rehearsal.player(:viola).post_call(rehearsal.marking(:viola, 1, 8, :idle, "Bored")),
     )
 
@@ -56,6 +58,11 @@ test "a stranger or a site admin can't tell what a player has marked" with scena
       expect outsider.send(Server.marking.can_undo(quartet_id, song_id)) fails e
         and e.kind is :not_found
     }
+
+    // two_worlds can't guess a mailed code, so the visitor resets a password by hand.
+    since = checkpoint()
+    visitor.send(Server.reset.send_link("rae@example.com"))
+    visitor.send(Server.reset.set_password(mailed_code("rae", since), "another-password"))
   })
 }
 
