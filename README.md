@@ -22,19 +22,24 @@ The proofs run from the saved rows to what a query returns, and from a mutation'
 - **Each strip shows the saved marks of whoever sits in that chair now,** with their notes, from the first bar to the last with no gap or overlap. An empty chair shows none. That holds for one song and for the list, which leaves no song out, and everyone in the quartet gets an answer. The order of the songs is only tested.
 - **A suggested handover has only bars that its giver marked awkward and its receiver marked idle,** in those same marks, within the song and not rewritten since. No such bar is left out, each stretch is as long as it can be, and none is listed twice.
 - **A song's handovers come longest first,** then by their first bar, and then in score order. The list across all songs is sorted by length too. What's in its rows, and the order of its ties, are only tested.
-- **The arranger can pass on just the bars that are still suggested,** and both players are then asked to try every one of them again. A fresh mark never shows as "Try again", and taking back one rewrite leaves the others. Whom a rewrite is waiting for is proved of the function that works it out, and the list of rewrites in a reply is only tested.
+- **The arranger can pass on just the bars that are still suggested,** and both players are then asked to try every one of them again. Just that handover is recorded, and the earlier ones stay. A fresh mark never shows as "Try again", and taking back one rewrite leaves the others. Whom a rewrite is waiting for is proved of the function that works it out, and the list of rewrites in a reply is only tested.
+
+**The arranger's other changes**
+- **Editing a song's details or its sections changes nothing else,** so a shorter song keeps its marks and rewrites. That what's saved is what was typed is only tested.
+- **Deleting a song leaves every other song and its marks.**
+- **Removing a player empties their chair and no other, and withdrawing a chair's link deletes it.** That the arranger's edits, deletions and removals are accepted is only tested.
 
 **For every mutation,** including any that's added later. Each save checks these again.
 - **Players can change only their own marks,** and only for the part that they play. Nobody else can change or remove them, except by deleting the song.
 - **Only the arranger can change the quartet or its songs,** make an invitation or remove another player.
 - **Nobody is seated by someone else,** and anyone but the arranger uses up an unexpired invitation for that chair. That they need its own code is proved of `players.accept`.
 - **A song's revision never goes back or is used twice,** and no mark is ahead of it. Nor is any rewrite, which a song's type rules out.
-- **Sections are saved in order and within the song,** and share neither a bar nor an id. That a good list is accepted is only tested.
-- **A deleted song or quartet leaves nothing behind.**
+- **Sections that are changed are in order and within the song,** and share neither a bar nor an id. Shortening the song can leave some past its end. That a good list is accepted is only tested.
+- **A deleted song or quartet leaves none of its rows behind.** The store's log and its backups aren't erased.
 
 **Privacy**
-- **Someone outside a quartet is refused just as an empty server would refuse them,** whatever it has saved. That includes a former player, and someone who only holds a link. It covers the 19 calls that name a quartet, which are listed by hand in src/privacy.stet.
-- **What a link shows doesn't depend on any song or mark.** A person's list of quartets has only their own, and only the arranger is sent the chairs' links there or in a single quartet.
+- **Someone outside a quartet is refused just as an empty server would refuse them,** whatever it has saved. That includes a former player, and someone who only holds a link. It covers the 19 calls that name a quartet, which are listed in src/privacy.stet. test/privacy_list.py fails if an export with a `quartet_id` is missing there.
+- **What a link shows doesn't depend on any song or mark.** A person's list of quartets has only their own, and only the arranger is sent the chairs' links there or in a single quartet. That the list has all of theirs, with the right players, is only tested.
 - **Saved songs and marks can only be opened through one check,** which passes just for that quartet's arranger and players, and by the rules on saved data.
 - That no other reply gives a secret away, such as one about the outsider's own quartet, is only tested. Nothing covers how long a reply takes.
 
@@ -44,9 +49,10 @@ Every save checks that a chair has at most one player, and that only staff set s
 ## What's only tested
 Everything else, including accounts and all that the page shows.
 - Scenes read back the lists, the figures and where the chart draws each range. They also cover screens that are out of date, lost replies, crashes, expired links and strangers who call the server directly.
+- src/marking_bar.tests draws a player's presses, notes and Undos over a slow connection, and compares what's saved with what they meant. After an outage, a refusal or an ended session, each mark has to be saved or offered again. A mark that's waiting or on offer is lost if its tab is closed.
 - Each race is tried at 8 or 11 distances between its calls, and in several orders at each: marks against each other, a mark against a handover or a shortened song, two handovers of the same bars, and rivals for one chair.
-- src/privacy.tests plays a scene with and without a song, an edit to one, a section, a rewrite or a mark, and compares all that a removed player and a link's holder are sent. It does the same for an invitation, where a seated player is an outsider too. src/access.tests does so for a mark, with a stranger, a site admin and a visitor. None of them completes a password reset.
-- test/large.py runs the built server with 200 songs and one of 999 bars.
+- src/privacy.tests plays a scene with and without a song, an edit to one, a section, a rewrite or a mark, and compares all that a removed player and a link's holder are sent. It does the same for an invitation, where a seated player is an outsider too. src/access.tests does so for a mark, with a stranger, a site admin and a visitor. There the visitor also completes a password reset.
+- test/large.py runs the built server with 200 songs and one of 999 bars, and checks that 2,000 rewrites don't make that song much slower to read.
 
 ## Stet's parts
 The page uses the look, data_table, dialog, toasts, menus, tooltips, shortcuts, icons and avatar. The chart is drawn by hand, since there's no part for charts. These might have fitted, and were left:
@@ -60,7 +66,7 @@ Stet's pages are experimental, and `stet doc KNOWN.pages` lists their known bugs
 
 For a hosting service, run `stet release --verify --target x86_64-linux-gnu` and then `stet deploy docker`, which adds a Dockerfile and out/backup. Ship everything in out/, and give it these settings. `stet doc DEPLOY BACKUPS` has the rest.
 - HOST=0.0.0.0 serves other machines, and PORT is 8080 by default. HOSTS lists the names that people call it by, separated by commas, such as notes.example.com or a router's nas.lan or nas.fritz.box. The server refuses any other, apart from an address or a local name such as localhost.
-- STET_BEHIND_PROXY=https says that a proxy in front of it handles TLS. With no proxy, as on a local network, set it to `none`. Passwords and cookies then travel unencrypted.
+- STET_BEHIND_PROXY=https says that a proxy in front of it handles TLS. With no proxy, as on a local network, set it to `none`. Passwords and cookies then travel unencrypted. A path under /invitations/ has a chair's secret code, so keep those out of a proxy's log.
 - DATA is the folder that it saves in, which has to be on a disk that lasts. After the first start, set DATA_THERE=1, so that it won't start empty if that disk is missing. Back it up with `out/backup --from FOLDER --to NEW_FOLDER`, and never with cp.
 - ADMIN_EMAIL and ADMIN_PASSWORD add an admin. Use an address that's yours, since its mail can reset the password. If no admin can sign in, a new address adds another. The app works without one. Admins give roles and can demote or disable each other, and staff can invite or disable members, but neither sees into a quartet.
 - SMTP is the mail relay's HOST:PORT, and SMTP_LOGIN is user:password@HOST if it needs a login. MAIL_FROM is the sender's address, and SITE_URL is where a mail's links lead. A built server starts without these, but nobody can join until they're set. To try one out, SMTP=log prints the mail.
