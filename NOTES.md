@@ -1,20 +1,11 @@
 # Notes
 
 ## Open questions
-The brief doesn't settle these. Each says what the app does for now. The first four allow a harm, so they need an answer before a release.
+The brief doesn't settle these. Each says what the app does for now. They allow a harm, so they need an answer before a release.
 
 - **Should removing a player end the quartet's open links?** It doesn't. A removed player who has the link to another chair, as from a group chat, can take that chair and see everything again, unless the arranger withdraws it. Ending the links would close that, but the arranger would have to send new ones to those who haven't joined yet.
 - **What should become of marks that were made of a rewrite, if it's taken back?** They still count, and the opinions that they replaced don't return. So the app can suggest a handover for music that has been changed back. They could show as "Try again" instead, which would be wrong when the arranger is only tidying the list. "Take back" also asks for no confirmation.
-- **How much may one account save?** There's no limit on quartets, songs or rewrites, and anyone can join. A script can add 1,000 songs a second, and accounts that fill the server's memory stop everyone's saves. The alternatives are quotas, or letting only staff invite people.
 - **May an invitation's code be in its link's path?** It is. The server doesn't log it, but a proxy that logs paths would, and whoever reads that log could take the chair. It could follow a `#`, as a password link's does, and the links that are open would then change.
-- **Does a mark that arrives just after a handover count as trying it?** Yes. A mark is fresh if it was saved after the bars were passed on, even if the player's screen hadn't shown that yet. It could instead go by what their screen showed.
-- **Whose opinion counts when a chair changes hands?** Only that of whoever sits in it now, since what's awkward is personal. A former player's marks are hidden, and come back if they return to that chair.
-- **What if the arranger shortens a song that has been marked?** Marks past the new end are hidden, and come back if the song grows again, so a typo loses nothing. Marks belong to bar numbers, and don't move if bars are inserted or cut in the middle.
-- **Should Undo reach past a shortened song's end?** It does, so it may change only hidden marks and seem to do nothing. Those are never suggested while they're hidden. It could be refused instead.
-- **Should a section past a shortened song's end be kept?** It's hidden in the chart, and the arranger is told to move or remove it when they next save the sections. It could be let through unchanged, as marks are.
-- **Should a stretch still be suggested once the arranger has passed it on?** No. Both players' marks on those bars are about music that has changed, so they show as "Try again" until they're marked afresh.
-- **Can a quartet change its arranger?** No. Whoever starts it stays its arranger.
-- **Is every idle player a fair receiver?** Yes. The app doesn't know the notes, so it's for the arranger to judge whether a cello line fits a violin.
 
 ## Rules that always hold
 ### Who may see and do what
@@ -52,13 +43,21 @@ The brief doesn't settle these. Each says what the app does for now. The first f
 - A song has 1 to 999 bars, counted from 1. A range includes both of its ends.
 - A bar that nobody has marked is neither comfortable nor idle.
 - Neighboring ranges with the same opinion make one stretch, even if they were marked separately.
+- Any idle player can be a receiver. The app doesn't know the notes, so the arranger judges whether a cello line fits a violin.
 - If two players are idle while a third struggles, each gets a suggestion. Passing those bars to one withdraws the other's too.
 - Handovers of the same length go by their first bar, and then in score order. Across songs, they go in the order of the songs.
 - Songs are listed in the order of the wedding day, and then as they were added.
-- A range can have a note, which the whole quartet sees. It's replaced along with the opinion.
+- A range can have a note, which the whole quartet sees. It's replaced along with the opinion, and is hidden while its mark shows as "Try again".
+- Only the marks of whoever sits in a chair now count. A former player's are hidden, and come back if they return to that chair.
+- Marks past a shortened song's end are hidden and never suggested, and come back if it grows again. Marks belong to bar numbers, and don't move if bars are inserted or cut in the middle.
 - A mark that can't be saved is shown with its note until the player dismisses it or sends it again. Sent again, it counts as their newest range.
 - A player can unmark bars, and can undo their latest change to each song, once. Marking some bars as they already are can count as that change. Undo isn't offered while a mark is being saved.
+- Undo reaches past a shortened song's end, so it may change only hidden marks and seem to do nothing.
 - The arranger can pass on all of a suggestion or a piece of it, but only while it's still suggested. If they take that back, the earlier marks count again wherever they haven't been replaced.
-- A section, such as a rehearsal letter, lasts until the next begins.
+- Once bars have been passed on, both players' marks on them show as "Try again", and are in no suggestion, until they're marked afresh.
+- A mark is made when it's saved. One that arrives just after a handover counts as trying it, even if the player's screen hadn't shown that yet.
+- A section, such as a rehearsal letter, lasts until the next begins. One that's past a shortened song's end is hidden in the chart, and the arranger is told to move or remove it when they next save the sections.
 - "Marked by" counts the players who have marked any bar of the song. "Yours to mark" counts the bars that are unmarked or are to be tried again.
 - An invitation is a link for one chair. It lasts 14 days, and making a new one ends the old one. It works for whoever has it.
+- Whoever starts a quartet stays its arranger.
+- There's no limit on an account's quartets, songs or rewrites, since anyone can make another account.

@@ -98,7 +98,6 @@ test "shortening a song hides marks, and lengthening it brings them back" with s
   })
 }
 
-// NOTES.md asks the owner whether this should be so.
 test "marks that Undo brings back past a shortened song's end stay hidden" with scenarios {
   play(() => {
     canon = rehearse(8)
