@@ -1,6 +1,6 @@
 import ./chart { chart_from }
 
-fn describe(handover: Handover) -> Text {
+pub fn describe(handover: Handover) -> Text {
   Handover { giver, receiver, bars } = handover
   "{bars.first}-{bars.last} {giver.short_title} to {receiver.short_title}"
 }

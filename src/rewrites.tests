@@ -1,8 +1,9 @@
 import calls { ExportCall }
 import test_tabs { css }
-import server/scenarios { becomes_true }
+import server/scenarios { becomes_true, kill, start }
 import ../share/bars { between }
 import ../share/parts { Part }
+import ./handovers { describe }
 import ./main { play }
 import ./marking { Rehearsal, rehearse }
 import ./song_screen { listed_handovers }
@@ -16,6 +17,10 @@ pub fn passing(
 ) -> ExportCall<()> {
   handover = Handover { giver, receiver, bars: between(first, last) }
   Server.rewrites.pass_on(song.quartet_id, song.song_id, handover, "")
+}
+
+pub fn taking_back(song: Rehearsal, revision: Int) -> ExportCall<()> {
+  Server.rewrites.take_back(song.quartet_id, song.song_id, revision)
 }
 
 // The first violin struggles in bars 1 to 8, while the viola and the cello are idle in 3 to 10.
@@ -66,31 +71,17 @@ test "a rewrite after one that was taken back still outdates every earlier mark"
     canon = lopsided_canon()
     canon.ann.send(passing(canon, :first_violin, :viola, 3, 4))
     canon.mark(:viola, 5, 6, :idle)
-    canon.ann.send(Server.rewrites.take_back(canon.quartet_id, canon.song_id, 1))
+    canon.ann.send(taking_back(canon, 1))
     canon.ann.send(passing(canon, :first_violin, :viola, 5, 6))
-    canon.ann.send(Server.rewrites.take_back(canon.quartet_id, canon.song_id, 1))  // An old screen.
+    canon.ann.send(taking_back(canon, 1))  // An old screen.
     expect canon.letters(:viola) == "..iittiiii"
-  })
-}
-
-// NOTES.md asks the owner whether this should be so.
-test "marks of a rewrite still count once it has been taken back" with scenarios {
-  play(() => {
-    canon = lopsided_canon()
-    canon.ann.send(passing(canon, :first_violin, :viola, 3, 8))
-    canon.mark(:first_violin, 3, 8, :idle)
-    canon.mark(:viola, 3, 8, :awkward)
-    canon.ann.send(Server.rewrites.take_back(canon.quartet_id, canon.song_id, 1))
-    expect canon.report().handovers[0]
-      == Handover { giver: :viola, receiver: :first_violin, bars: between(3, 8) }
   })
 }
 
 test "a player can't pass bars on, or take that back" with scenarios {
   play(() => {
     canon = lopsided_canon()
-    taking_back = Server.rewrites.take_back(canon.quartet_id, canon.song_id, 1)
-    for call in [passing(canon, :first_violin, :viola, 3, 4), taking_back] {
+    for call in [passing(canon, :first_violin, :viola, 3, 4), taking_back(canon, 1)] {
       expect canon.player(:viola).send(call) fails e and e.kind is :forbidden
     }
   })
@@ -119,5 +110,66 @@ test "the arranger passes on a phrase, and the players are asked to try it"
 
     desk.click("Take back Bars 3–7, Violin I to Viola")
     expect listed_handovers(desk)[0] == "6 bars Bars 3–8 Violin I to Viola"
+  })
+}
+
+// ## Taking a handover back
+
+// Bars 1 to 8 of 16 have gone from the first violin to the viola, which made revision 1.
+fn rewritten_canon() -> Rehearsal {
+  canon = rehearse(16)
+  canon.mark(:first_violin, 1, 8, :awkward)
+  canon.mark(:viola, 1, 8, :idle)
+  canon.ann.send(passing(canon, :first_violin, :viola, 1, 8))
+  canon
+}
+
+fn suggestions(song: Rehearsal) -> List<Text> { song.report().handovers.map(describe) }
+
+test "marks of a rewrite that's taken back have to be tried again" with scenarios {
+  play(() => {
+    canon = rewritten_canon()
+    canon.mark(:first_violin, 1, 4, :idle)
+    canon.mark(:viola, 1, 4, :awkward)
+    canon.ann.send(taking_back(canon, 1))
+    for _ in 0..2 {
+      expect suggestions(canon) == ["5-8 Vn I to Va"] and canon.report().rewrites.is_empty()
+      expect canon.letters(:first_violin) == "ttttaaaa........"
+      expect canon.letters(:viola) == "ttttiiii........"
+      expect canon.ann.send(passing(canon, :viola, :first_violin, 1, 4)) fails e
+        and e.message.starts_with("Those bars aren't all in")
+      kill()
+      start([])
+    }
+
+    canon.mark(:first_violin, 1, 4, :awkward)
+    canon.mark(:viola, 1, 4, :idle)
+    expect suggestions(canon) == ["1-8 Vn I to Va"]
+    canon.player(:viola).send(canon.undoing(:viola))
+    expect canon.letters(:viola) == "ttttiiii........" and suggestions(canon) == ["5-8 Vn I to Va"]
+  })
+}
+
+test "Take back leaves marks on other bars, and in other parts" with scenarios {
+  play(() => {
+    canon = rewritten_canon()
+    canon.mark(:viola, 7, 12, :awkward)
+    canon.mark(:cello, 1, 16, :idle)
+    canon.ann.send(taking_back(canon, 1))
+    expect canon.letters(:viola) == "iiiiiittaaaa...." and canon.letters(:cello) == "i".repeat(16)
+    expect suggestions(canon) == ["1-8 Vn I to Vc", "1-6 Vn I to Va", "9-12 Va to Vc"]
+  })
+}
+
+test "bars that were passed on twice are taken back one handover at a time" with scenarios {
+  play(() => {
+    canon = rewritten_canon()
+    canon.mark(:viola, 1, 8, :awkward)
+    canon.mark(:cello, 1, 8, :idle)
+    canon.ann.send(passing(canon, :viola, :cello, 1, 8))
+    canon.ann.send(taking_back(canon, 2))
+    expect suggestions(canon) == ["1-8 Va to Vc"]
+    canon.ann.send(taking_back(canon, 1))
+    expect canon.letters(:viola) == "tttttttt........" and suggestions(canon) == ["1-8 Vn I to Vc"]
   })
 }
