@@ -29,7 +29,7 @@ expect suggested(["iii", "", "", ".aaaaa"]) == ["2-3 Vc to Vn I"]
 type Letter = a | i | c
 
 // Tries every range of bars for every pair of parts, from the longest down.
-fn by_brute_force(lines: [Str]) -> List<Text> {
+pub fn by_brute_force(lines: [Str]) -> List<Text> {
   var found = List<Text>()
   size = lines[0].size
   for length in reverse 1..=size {
