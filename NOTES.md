@@ -4,7 +4,6 @@
 The brief doesn't settle these. Each says what the app does for now. They allow a harm, so they need an answer before a release.
 
 - **Should removing a player end the quartet's open links?** It doesn't. A removed player who has the link to another chair, as from a group chat, can take that chair and see everything again, unless the arranger withdraws it. Ending the links would close that, but the arranger would have to send new ones to those who haven't joined yet.
-- **What should become of marks that were made of a rewrite, if it's taken back?** They still count, and the opinions that they replaced don't return. So the app can suggest a handover for music that has been changed back. They could show as "Try again" instead, which would be wrong when the arranger is only tidying the list. "Take back" also asks for no confirmation.
 - **May an invitation's code be in its link's path?** It is. The server doesn't log it, but a proxy that logs paths would, and whoever reads that log could take the chair. It could follow a `#`, as a password link's does, and the links that are open would then change.
 
 ## Rules that always hold
@@ -25,7 +24,7 @@ The brief doesn't settle these. Each says what the app does for now. They allow 
 
 ### Handovers
 5. A suggested handover includes only bars that one player marked awkward and the receiving player marked idle.
-6. Every such bar is in a suggestion, unless it has been rewritten since, and each stretch is as long as it can be.
+6. Every such bar is in a suggestion, unless either mark shows as "Try again", and each stretch is as long as it can be.
 7. Handovers are listed longest first.
 
 ### Quartets
@@ -36,8 +35,12 @@ The brief doesn't settle these. Each says what the app does for now. They allow 
 12. Nobody outside a quartet sees its songs or its marks.
 
 ### Rewrites and sections
-13. A song's revision never goes back, each rewrite takes a new one, and no mark or rewrite is ahead of it. "Try again" rests on this.
+13. A song's revision never goes back, each rewrite and each Take back takes a new one, and none of those or of the marks is ahead of it. "Try again" rests on this.
 14. Whenever sections are changed, they're in order and within the song, and no two share a first bar or an id.
+15. No handover is suggested from a mark made of a rewrite that has since been taken back, and Take back never changes anyone's saved marks.
+
+### Saved data
+16. Data that an earlier release saved opens, and shows the same charts and handovers.
 
 ## Other rules
 - A song has 1 to 999 bars, counted from 1. A range includes both of its ends.
@@ -53,9 +56,11 @@ The brief doesn't settle these. Each says what the app does for now. They allow 
 - A mark that can't be saved is shown with its note until the player dismisses it or sends it again. Sent again, it counts as their newest range.
 - A player can unmark bars, and can undo their latest change to each song, once. Marking some bars as they already are can count as that change. Undo isn't offered while a mark is being saved.
 - Undo reaches past a shortened song's end, so it may change only hidden marks and seem to do nothing.
-- The arranger can pass on all of a suggestion or a piece of it, but only while it's still suggested. If they take that back, the earlier marks count again wherever they haven't been replaced.
+- The arranger can pass on all of a suggestion or a piece of it, but only while it's still suggested.
 - Once bars have been passed on, both players' marks on them show as "Try again", and are in no suggestion, until they're marked afresh.
-- A mark is made when it's saved. One that arrives just after a handover counts as trying it, even if the player's screen hadn't shown that yet.
+- After Take back, a mark on those bars, in the giver's or the receiver's part, that was made while the handover stood shows as "Try again". That includes one that Undo, a return to the chair or a lengthened song brings back. Older marks that weren't replaced count again, unless another handover sets them aside. Handovers that an earlier release took back have no such effect.
+- A handover that's taken back leaves "Passed on". One that's listed there waits only for players who have marks from before it.
+- A mark is made when it's saved. One that arrives just after a handover counts as trying it, even if the player's screen hadn't shown that yet. Likewise, one that arrives just after Take back counts as a mark of the restored music.
 - A section, such as a rehearsal letter, lasts until the next begins. One that's past a shortened song's end is hidden in the chart, and the arranger is told to move or remove it when they next save the sections.
 - "Marked by" counts the players who have marked any bar of the song. "Yours to mark" counts the bars that are unmarked or are to be tried again.
 - An invitation is a link for one chair. It lasts 14 days, and making a new one ends the old one. It works for whoever has it.

@@ -4,10 +4,10 @@ import ../share/parts { Part }
 import ../share/shades { Shade }
 import ./marks { Marks, Opinion, Remark }
 import ./runs { runs_of }
-import ./song { Rewrite }
+import ./song { Reversal, Rewrite }
 
 // `marks` has those of whoever plays each part, in score order.
-pub data Chart { bar_count: Bar, marks: List<Marks>, rewrites: List<Rewrite> = [] }
+pub data Chart { bar_count: Bar, marks: List<Marks>, rewrites: List<Rewrite> = [], reversals: List<Reversal> = [] }
   where marks.size == 4
 
 // This reads the saved ranges directly, so that the claims don't rest on how the chart is shaded.
@@ -17,15 +17,25 @@ pub spec fn has_marked(chart: Chart, part: Part, bar: Int, opinion: Opinion) -> 
   }
 }
 
-// Whether the part's mark on this bar is older than a rewrite of it.
+pub spec fn is_changed_by(rewrite: Rewrite, part: Part, bar: Int) -> Bool {
+  rewrite.bars.first <= bar <= rewrite.bars.last
+    and (rewrite.giver == part or rewrite.receiver == part)
+}
+
+// Whether the part's mark on this bar is older than a rewrite of it, or was made of a rewrite that
+// has since been taken back.
 pub spec fn is_outdated(chart: Chart, part: Part, bar: Int) -> Bool {
   any mark in chart.marks[Int(part)].list {
-    mark.bars.first <= bar <= mark.bars.last
-      and (any rewrite in chart.rewrites {
-        rewrite.bars.first <= bar <= rewrite.bars.last
-          and (rewrite.giver == part or rewrite.receiver == part)
-          and rewrite.revision > mark.remark.revision
-      })
+    made_at = mark.remark.revision
+    is_rewritten = any rewrite in chart.rewrites {
+      is_changed_by(rewrite, part, bar) and rewrite.revision > made_at
+    }
+
+    is_taken_back = any it in chart.reversals {
+      is_changed_by(it.rewrite, part, bar) and it.rewrite.revision <= made_at < it.revision
+    }
+
+    mark.bars.first <= bar <= mark.bars.last and (is_rewritten or is_taken_back)
   }
 }
 
@@ -34,6 +44,7 @@ pub fn Chart.marks_of(self, part: Part) -> read Marks { @marks[Int(part)] }
 pub fn Chart.shade(self, part: Part, bar: Int) -> Shade {
   remark = @marks_of(part).at(bar) else return :unmarked
   if @rewrites.any(rewrite => outdates(rewrite, part, bar, remark)) { return :try_again }
+  if @reversals.any(reversal => sets_aside(reversal, part, bar, remark)) { return :try_again }
   match remark.opinion {
     :awkward => :awkward
     :comfortable => :comfortable
@@ -98,11 +109,19 @@ fn Chart.look(self, part: Part, bar: Int) -> (Shade, Text) {
   (shade, if shade is :try_again { "" } else { @marks_of(part).at(bar)?.note else "" })
 }
 
+fn changes(rewrite: Rewrite, part: Part, bar: Int) -> Bool {
+  (part == rewrite.giver or part == rewrite.receiver) and rewrite.bars.has(bar)
+}
+
 // Whether the player said this about the bar before the rewrite changed it.
 fn outdates(rewrite: Rewrite, part: Part, bar: Int, remark: Remark) -> Bool {
-  (part == rewrite.giver or part == rewrite.receiver)
-    and rewrite.bars.has(bar)
-    and remark.revision < rewrite.revision
+  changes(rewrite, part, bar) and remark.revision < rewrite.revision
+}
+
+// Whether the player said this about the rewritten bar, before that was taken back.
+fn sets_aside(reversal: Reversal, part: Part, bar: Int, remark: Remark) -> Bool {
+  changes(reversal.rewrite, part, bar)
+    and reversal.rewrite.revision <= remark.revision < reversal.revision
 }
 
 // Whether the rewrite changed this bar of the part after it was marked.

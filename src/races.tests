@@ -8,7 +8,7 @@ import ./account { joined }
 import ./main { play }
 import ./marking { Rehearsal, rehearse }
 import ./players { ann_and_her_quartet, chair, new_code }
-import ./rewrites { passing }
+import ./rewrites { passing, taking_back }
 import ./songs { details_of }
 
 // How long the first call starts before the second, or after it if that's negative. A scene is only
@@ -70,6 +70,23 @@ test "a mark that races a handover either stops it, or counts as trying it" with
     } else {
       expect canon.letters(:viola) == "ccii" and canon.letters(:cello) == "aaaa"
     }
+  })
+}
+
+test "a mark that races Take back is set aside whole, or counts whole" with scenarios {
+  lead = each_lead()
+  play(() => {
+    canon = rehearse(4)
+    canon.mark(:cello, 1, 4, :awkward)
+    canon.mark(:viola, 1, 4, :idle)
+    canon.ann.send(passing(canon, :cello, :viola, 1, 4))
+    expect race(
+      lead,
+      (canon.ann, taking_back(canon, 1)),
+      (canon.player(:viola), canon.marking(:viola, 1, 2, :comfortable)),
+    ) == (true, true)
+    expect canon.letters(:viola) is "ttii" | "ccii"
+    expect canon.letters(:cello) == "aaaa"
   })
 }
 

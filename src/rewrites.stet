@@ -2,12 +2,13 @@
 // the chart sets aside the two players' earlier opinions of those bars.
 import calls
 import server/backend { User }
+import ../share/parts { Part }
 import ./access
-import ./chart { Chart, is_outdated }
+import ./chart { Chart, is_changed_by, is_outdated }
 import ./handovers { Handover }
 import ./marks { Note }
 import ./saved { arranges, is_saved_chart, no_mark_is_ahead, saved_song }
-import ./song { Rewrite }
+import ./song { Reversal, Rewrite }
 import ./songs
 import ./state { State }
 
@@ -46,6 +47,7 @@ export mutation pass_on(
       and saved_song(db, quartet_id, song_id) is some(now)
       and now.details == was.details
       and now.sections == was.sections
+      and now.reversals == was.reversals
       and now.rewrites
         == was.rewrites + [
           Rewrite {
@@ -72,7 +74,8 @@ export mutation pass_on(
   songs.save(edit db, arranger, song_id, song)
 }
 
-// The earlier opinions count again, wherever they haven't been replaced.
+// The earlier opinions count again, wherever they haven't been replaced. Those that were formed of
+// the rewritten bars are set aside.
 export mutation take_back(
   user: User,
   edit db: State,
@@ -90,10 +93,46 @@ export mutation take_back(
       })
   }
 
+  // It's recorded as newer than every mark so far, even a hidden one, and no other is.
+  claim if succeeds {
+    saved_song(old db, quartet_id, song_id) is some(was)
+      and saved_song(db, quartet_id, song_id) is some(now)
+      and (every it: Reversal {
+        is_this_one = was.rewrites.has(it.rewrite)
+          and it.rewrite.revision == revision
+          and it.revision == was.revision + 1
+        now.reversals.has(it) == (was.reversals.has(it) or is_this_one)
+      })
+  }
+
+  // On the bars that have changed back, only a mark from before the handover can still count.
+  claim if succeeds and no_mark_is_ahead(old db) {
+    saved_song(old db, quartet_id, song_id) is some(was)
+      and (every chart_now: Chart {
+        every rewrite in was.rewrites {
+          if rewrite.revision == revision and is_saved_chart(db, quartet_id, song_id, chart_now) {
+            counts_no_mark_of(chart_now, rewrite)
+          }
+        }
+      })
+  }
+
   claim songs.changes_only(old db, db, (quartet_id, song_id))
 
   arranger = access.arranger(db, user, quartet_id)
   var song = arranger.song(db, song_id)
   song.take_back(revision)
   songs.save(edit db, arranger, song_id, song)
+}
+
+spec fn counts_no_mark_of(song_chart: Chart, rewrite: Rewrite) -> Bool {
+  every part: Part {
+    every mark in song_chart.marks[Int(part)].list {
+      every bar in mark.bars.first..=mark.bars.last {
+        if is_changed_by(rewrite, part, bar) and mark.remark.revision >= rewrite.revision {
+          is_outdated(song_chart, part, bar)
+        }
+      }
+    }
+  }
 }

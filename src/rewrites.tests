@@ -6,6 +6,7 @@ import ../share/parts { Part }
 import ./handovers { describe }
 import ./main { play }
 import ./marking { Rehearsal, rehearse }
+import ./players { chair, seat }
 import ./song_screen { listed_handovers }
 
 pub fn passing(
@@ -171,5 +172,38 @@ test "bars that were passed on twice are taken back one handover at a time" with
     expect suggestions(canon) == ["1-8 Va to Vc"]
     canon.ann.send(taking_back(canon, 1))
     expect canon.letters(:viola) == "tttttttt........" and suggestions(canon) == ["1-8 Vn I to Vc"]
+  })
+}
+
+test "a mark that was hidden at Take back comes back as \"Try again\", without its note"
+    with scenarios {
+  is_away = each(false, true)
+  play(() => {
+    canon = rewritten_canon()
+    Rehearsal { ann, quartet_id, .. } = canon
+    canon.mark(:viola, 5, 9, :awkward, "Leaps")
+    leaving = Server.players.remove(quartet_id, chair(ann, quartet_id, :viola).player?.id else "")
+    if is_away { canon.player(:viola).send(leaving) } else { canon.resize_song(4) }
+    ann.send(taking_back(canon, 1))
+    if is_away {
+      seat(ann, quartet_id, :viola, canon.player(:viola))
+    } else {
+      canon.resize_song(16)
+    }
+
+    expect canon.letters(:viola) == "iiiitttta......."
+    expect canon.report().strips[Int(Part.viola)].stretches.map(it => it.note)
+      == ["", "", "Leaps", ""]
+  })
+}
+
+test "a Take back that's sent again leaves the marks that were made since" with scenarios {
+  play(() => {
+    canon = rewritten_canon()
+    canon.mark(:viola, 1, 4, :awkward)
+    canon.ann.send(taking_back(canon, 1))
+    canon.mark(:viola, 1, 2, :awkward)
+    canon.ann.send(taking_back(canon, 1))
+    expect canon.letters(:viola) == "aattiiii........"
   })
 }

@@ -34,12 +34,13 @@ pub spec fn is_empty_chair(db: State, quartet_id: Str, part: Part) -> Bool {
   every id: Text { not plays(db, quartet_id, id, part) }
 }
 
-// Whether the chart has the song's bars and rewrites, and for each part the marks of whoever sits
-// in that chair now. An empty chair has none.
+// Whether the chart has the song's bars, rewrites and reversals, and for each part the marks of
+// whoever sits in that chair now. An empty chair has none.
 pub spec fn is_saved_chart(db: State, quartet_id: Str, song_id: Str, chart: Chart) -> Bool {
   saved_song(db, quartet_id, song_id) is some(song)
     and chart.bar_count == song.details.bar_count
     and chart.rewrites == song.rewrites
+    and chart.reversals == song.reversals
     and (every part: Part {
       every id: Text {
         if plays(db, quartet_id, id, part) {

@@ -26,15 +26,22 @@ pub data Section { key id: Int, name: SectionName, first_bar: Bar }
 // The arranger has passed these bars from one part to another, which made this revision.
 pub data Rewrite { key revision: Int, giver: Part, receiver: Part, bars: Bars, note: Note }
 
-// `revision` goes up with each rewrite and never goes back, so it orders rewrites and marks.
+// The arranger has taken this rewrite back, which made this revision. So the marks that were made
+// while it stood have its own revision or a later one, but not yet this.
+pub data Reversal { rewrite: Rewrite, revision: Int }
+
+// `revision` goes up with each rewrite and reversal and never goes back, so it orders them and the
+// marks.
 pub type Song {
   pub details: Details,
   pub sections: List<Section> = [],
   pub readonly revision: Int = 0,
   pub readonly rewrites: List<Rewrite> = [],
+  pub readonly reversals: List<Reversal> = [],
 }
-  // No rewrite is ahead of the song, or a fresh mark would still show as "Try again".
+  // Neither is ahead of the song, or a fresh mark would still show as "Try again".
   claim every rewrite in @rewrites { rewrite.revision <= @revision }
+  claim every reversal in @reversals { reversal.revision <= @revision }
   // No two have the same revision, so taking one back leaves the others.
   claim every i in 1..@rewrites.size { @rewrites[i - 1].revision < @rewrites[i].revision }
 
@@ -48,8 +55,11 @@ pub fn Song.rewrite(edit self, giver: Part, receiver: Part, bars: Bars, note: No
   @rewrites.push(Rewrite { revision: @revision, giver, receiver, bars, note })
 }
 
+// Records that the music is as it was, as the next revision. A second call changes nothing.
 pub fn Song.take_back(edit self, revision: Int) {
-  @rewrites.retain(rewrite => rewrite.revision != revision)
+  place = @rewrites.find_where(rewrite => rewrite.revision == revision) else return
+  @revision += 1
+  @reversals.push(Reversal { rewrite: @rewrites.remove(place), revision: @revision })
 }
 
 // Whether the sections are in order, begin within the song, and share neither a bar nor an id.

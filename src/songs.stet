@@ -53,6 +53,7 @@ pub fn chart_of(db: State, viewer: Viewer, song_id: Str, song: Song) -> Chart {
     bar_count: song.details.bar_count,
     marks: Part.all.map(part => viewer.feedback(db, song_id, part).marks),
     rewrites: song.rewrites,
+    reversals: song.reversals,
   }
 }
 
@@ -139,6 +140,7 @@ export mutation update(
       and now.details == result
       and now.sections == was.sections
       and now.rewrites == was.rewrites
+      and now.reversals == was.reversals
   }
 
   claim changes_only(old db, db, (quartet_id, song_id))
@@ -163,6 +165,7 @@ export mutation set_sections(
       and now.details == was.details
       and now.sections == result
       and now.rewrites == was.rewrites
+      and now.reversals == was.reversals
   }
 
   claim changes_only(old db, db, (quartet_id, song_id))

@@ -129,12 +129,15 @@ test "nothing outlasts its song or its quartet" {
 // Saves the Canon with a rewrite for each of `first_bars`, from that bar to the end.
 fn pass_on(edit db: State, first_bars: [Int], taken_back: Int? = none) {
   var song = Song(details_of("Canon", 8))
-  for bar in first_bars { song.rewrite(:cello, :viola, between(bar, 8), "") }
-  if taken_back is some(revision) { song.take_back(revision) }
+  for bar in first_bars {
+    song.rewrite(:cello, :viola, between(bar, 8), "")
+    if taken_back == song.revision { song.take_back(song.revision) }
+  }
+
   db.songs.put(("q", "canon"), Private("q", song))
 }
 
-// The sample at revision 2, where the second rewrite has been taken back.
+// The sample at revision 3, where the second rewrite has been taken back.
 fn rewritten_state() -> State {
   var sample = sample_state()
   pass_on(edit sample, [1, 2], taken_back: 2)
@@ -160,7 +163,7 @@ fn marks_at(revision: Int) -> Marks {
 }
 
 test "no mark is ahead of its song's revision, even one that Undo would bring back" {
-  (revision, is_earlier) = (each(2, 3), each(false, true))
+  (revision, is_earlier) = (each(3, 4), each(false, true))
   feedback = if is_earlier {
     Feedback { earlier: marks_at(revision) }
   } else {
@@ -172,7 +175,7 @@ test "no mark is ahead of its song's revision, even one that Undo would bring ba
     "vi",
     db => db.feedback.put(("q", "canon", "vi", "viola"), Private("q", feedback)),
   )
-  expect if revision == 2 {
+  expect if revision == 3 {
     broken is none
   } else {
     broken == "no mark is ahead of its song's revision"
