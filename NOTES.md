@@ -58,7 +58,7 @@ The brief doesn't settle these. Each says what the app does for now. They allow 
 - Undo reaches past a shortened song's end, so it may change only hidden marks and seem to do nothing.
 - The arranger can pass on all of a suggestion or a piece of it, but only while it's still suggested.
 - Once bars have been passed on, both players' marks on them show as "Try again", and are in no suggestion, until they're marked afresh.
-- After Take back, a mark on those bars, in the giver's or the receiver's part, that was made while the handover stood shows as "Try again". That includes one that Undo, a return to the chair or a lengthened song brings back. Older marks that weren't replaced count again, unless another handover sets them aside. Handovers that an earlier release took back have no such effect.
+- Take back asks for confirmation. After it, a mark on those bars, in the giver's or the receiver's part, that was made while the handover stood shows as "Try again". That includes one that Undo, a return to the chair or a lengthened song brings back. Older marks that weren't replaced count again, unless another handover sets them aside. Handovers that an earlier release took back have no such effect.
 - A handover that's taken back leaves "Passed on". One that's listed there waits only for players who have marks from before it.
 - A mark is made when it's saved. One that arrives just after a handover counts as trying it, even if the player's screen hadn't shown that yet. Likewise, one that arrives just after Take back counts as a mark of the restored music.
 - A section, such as a rehearsal letter, lasts until the next begins. One that's past a shortened song's end is hidden in the chart, and the arranger is told to move or remove it when they next save the sections.

@@ -7,7 +7,7 @@ import ./handovers { describe }
 import ./main { play }
 import ./marking { Rehearsal, rehearse }
 import ./players { chair, seat }
-import ./song_screen { listed_handovers }
+import ./song_screen { listed_handovers, strip_labels }
 
 pub fn passing(
   song: Rehearsal,
@@ -110,6 +110,7 @@ test "the arranger passes on a phrase, and the players are asked to try it"
     expect tab.count(css(".rewrites button, .handovers .small")) == 0
 
     desk.click("Take back Bars 3–7, Violin I to Viola")
+    desk.click(css("dialog button", text: "Take back"))
     expect listed_handovers(desk)[0] == "6 bars Bars 3–8 Violin I to Viola"
   })
 }
@@ -205,5 +206,33 @@ test "a Take back that's sent again leaves the marks that were made since" with 
     canon.mark(:viola, 1, 2, :awkward)
     canon.ann.send(taking_back(canon, 1))
     expect canon.letters(:viola) == "aattiiii........"
+  })
+}
+
+test "Take back asks first, and the players then have those bars to mark"
+    with scenarios, test_tabs {
+  play(() => {
+    canon = rewritten_canon()
+    canon.mark(:first_violin, 1, 4, :idle)
+    canon.mark(:viola, 1, 3, :awkward)
+    (before, desk) = (canon.report(), canon.ann.open_tab(canon.address()))
+    tab = canon.player(:viola).open_tab("/quartets/{canon.quartet_id}")
+    expect tab.texts(css("td .badge.primary")) == ["13 bars"]  // 4 to 16
+    desk.click("Take back Bars 1–8, Violin I to Viola")
+    expect desk.is_visible(
+      "The music goes back to how it was, and marks made of the rewritten bars will have to be tried again."
+    )
+    desk.click("Cancel")
+    expect canon.report() == before
+
+    desk.click("Take back Bars 1–8, Violin I to Viola")
+    desk.click(css("dialog button", text: "Take back"))
+    expect listed_handovers(desk) == ["4 bars Bars 5–8 Violin I to Viola"]
+    expect strip_labels(desk, :first_violin)[..2]
+      == ["Violin I, bars 1–4: try again", "Violin I, bars 5–8: awkward"]
+    expect strip_labels(desk, :viola)[..2]
+      == ["Viola, bars 1–3: try again", "Viola, bars 4–8: idle"]
+    expect not desk.is_visible("Passed on")
+    expect becomes_true(2s, () => tab.texts(css("td .badge.primary")) == ["11 bars"])
   })
 }

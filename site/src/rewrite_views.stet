@@ -80,9 +80,7 @@ pub view RewriteList(quartet: Membership, report: Report) {
               <button
                 class="small ghost"
                 aria-label="Take back {summary}"
-                on.click={
-                  await Server.rewrites.take_back(quartet.id, report.listing.id, rewrite.revision)
-                }
+                on.click={await take_back(quartet.id, report.listing.id, rewrite.revision, summary)}
               >
                 "Take back"
               </button>
@@ -91,6 +89,15 @@ pub view RewriteList(quartet: Membership, report: Report) {
         }
       </ul>
     </section>
+  }
+}
+
+fn take_back(quartet_id: Text, song_id: Text, revision: Int, summary: Text) {
+  question = "Take back {summary}?"
+  detail =
+    "The music goes back to how it was, and marks made of the rewritten bars will have to be tried again."
+  if await dialog.confirm(question, detail, accept: "Take back", is_destructive: true) {
+    await Server.rewrites.take_back(quartet_id, song_id, revision)
   }
 }
 
