@@ -107,17 +107,37 @@ test "a player can leave, but can't do the arranger's job or see a link" with sc
   })
 }
 
-// NOTES.md asks the owner whether this should be so.
-test "a removed player who has the link to another chair gets back in, unless it's withdrawn"
-    with scenarios {
-  is_withdrawn = each(false, true)
+test "a removal ends that quartet's open links, and sending it again ends no more" with scenarios {
   play(() => {
-    ((ann, id), bo) = (ann_and_her_quartet(), joined("bo"))
+    ((ann, id), bo, cy) = (ann_and_her_quartet(), joined("bo"), joined("cy"))
+    other_id = ann.send(Server.quartets.start("Elm Quartet"))
+    codes = [new_code(ann, id, :cello), new_code(ann, id, :viola)]
+    other_code = new_code(ann, other_id, :cello)
+    removal = Server.players.remove(id, seat(ann, id, :second_violin, bo))
+    ann.send(removal)
+    for code in codes {
+      for holder in [bo, cy] {
+        expect holder.send(Server.players.accept(code)) fails e
+          and e.message.starts_with("That invitation has been used or withdrawn.")
+      }
+    }
+
+    expect cy.send(Server.players.accept(other_code)) == other_id
+    fresh_code = new_code(ann, id, :cello)
+    ann.send(removal)
+    expect cy.send(Server.players.accept(fresh_code)) == id
+  })
+}
+
+test "giving up one's own chair ends no link, even for the arranger" with scenarios {
+  play(() => {
+    ((ann, id), vi) = (ann_and_her_quartet(), joined("vi"))
+    ann.send(Server.players.take_chair(id, :first_violin))
     code = new_code(ann, id, :cello)
-    ann.send(Server.players.remove(id, seat(ann, id, :viola, bo)))
-    if is_withdrawn { ann.send(Server.players.withdraw(id, :cello)) }
-    _ = bo.post_call(Server.players.accept(code))
-    expect bo.send(Server.quartets.mine()).size == if is_withdrawn { 0 } else { 1 }
+    vi.send(Server.players.remove(id, seat(ann, id, :viola, vi)))
+    ann.send(Server.players.remove(id, chair(ann, id, :first_violin).player?.id else ""))
+    expect chair(ann, id, :first_violin).player is none
+    expect joined("cy").send(Server.players.accept(code)) == id
   })
 }
 
