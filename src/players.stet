@@ -87,6 +87,15 @@ export mutation remove(user: User, edit db: State, quartet_id: Text, player_id: 
     key == (quartet_id, player_id) or db.players.row(key) == (old db).players.row(key)
   }
 
+  // A link ends just if it's that quartet's, and someone other than the caller has lost a chair.
+  spec ends_links = player_id != user.id and (old db).players.row((quartet_id, player_id)) is not none
+  claim if succeeds {
+    every key: (Text, Text) {
+      db.invitations.row(key)
+        == (if ends_links and key.0 == quartet_id { none } else { (old db).invitations.row(key) })
+    }
+  }
+
   if not access.viewer(db, user, quartet_id).may_remove(player_id) {
     fail calls.forbidden("Only the quartet's arranger can remove another player.")
   }

@@ -136,6 +136,15 @@ pub State is saved_state.Stored {
     kept_unseating = tx.keeps_rule("only the arranger can remove another player", unseated_fairly)
     proved require kept_unseating
 
+    // Whoever was removed may hold any of the links, as from a group chat.
+    no_way_back = players.all_changes(before.players, (key, _, new_part) => {
+      (quartet_id, player_id) = key
+      new_part is not none or player_id == tx.user_id or invitations.count_under(quartet_id) == 0
+    })
+
+    kept_out = tx.keeps_rule("removing another player leaves the quartet no link", no_way_back)
+    proved require kept_out
+
     only_arranger_invites = invitations.all_changes(before.invitations, (key, _, invitation) => {
       (quartet_id, part_name) = key
       is_used = invitation is none and players.get((quartet_id, tx.user_id))?.name == part_name

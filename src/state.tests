@@ -70,9 +70,22 @@ test "a player sits down themselves, by invitation" {
   expect not is_allowed("bo", db => db.players.put(("q", "bo"), :cello))  // It wasn't used up.
 }
 
+fn remove_vi(edit db: State, ended_links: [Part]) {
+  db.players.remove(("q", "vi"))
+  for part in ended_links { db.invitations.remove(("q", part.name)) }
+}
+
 test "only the arranger can remove another player" {
-  expect is_allowed(each("ann", "vi"), db => db.players.remove(("q", "vi")))
-  expect not is_allowed("bo", db => db.players.remove(("q", "vi")))
+  expect is_allowed("ann", db => remove_vi(edit db, Part.all))
+  expect is_allowed("vi", db => remove_vi(edit db, []))
+  expect broken_rule(sample_state(), "bo", db => remove_vi(edit db, []))
+    == "only the arranger can remove another player"
+}
+
+test "removing another player leaves the quartet no link" {
+  ended: Part = each(:cello, :first_violin)
+  expect broken_rule(sample_state(), "ann", db => remove_vi(edit db, [ended]))
+    == "removing another player leaves the quartet no link"
 }
 
 test "only the arranger can invite players" {
