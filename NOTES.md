@@ -3,7 +3,6 @@
 ## Open questions
 The brief doesn't settle these. Each says what the app does for now. They allow a harm, so they need an answer before a release.
 
-- **Should removing a player end the quartet's open links?** It doesn't. A removed player who has the link to another chair, as from a group chat, can take that chair and see everything again, unless the arranger withdraws it. Ending the links would close that, but the arranger would have to send new ones to those who haven't joined yet.
 - **May an invitation's code be in its link's path?** It is. The server doesn't log it, but a proxy that logs paths would, and whoever reads that log could take the chair. It could follow a `#`, as a password link's does, and the links that are open would then change.
 
 ## Rules that always hold
@@ -31,7 +30,7 @@ The brief doesn't settle these. Each says what the app does for now. They allow 
 8. Only the arranger can change the quartet or its songs, or invite a player.
 9. A chair has at most one player, and a player has at most one chair in a quartet.
 10. Nobody is seated by someone else, and nobody but the arranger sits down without an invitation, which works once.
-11. Only the arranger can remove a player other than themselves.
+11. Only the arranger can remove a player other than themselves. No link that was made before that seats anyone in the quartet afterwards.
 12. Nobody outside a quartet sees its songs or its marks.
 
 ### Rewrites and sections
@@ -64,5 +63,6 @@ The brief doesn't settle these. Each says what the app does for now. They allow 
 - A section, such as a rehearsal letter, lasts until the next begins. One that's past a shortened song's end is hidden in the chart, and the arranger is told to move or remove it when they next save the sections.
 - "Marked by" counts the players who have marked any bar of the song. "Yours to mark" counts the bars that are unmarked or are to be tried again.
 - An invitation is a link for one chair. It lasts 14 days, and making a new one ends the old one. It works for whoever has it.
+- When the arranger removes another player, all of that quartet's links end, as if withdrawn. If any hasn't expired, the confirmation says so, and that new ones will have to be sent. Giving up one's own chair ends no link, and removing someone who has already gone changes nothing.
 - Whoever starts a quartet stays its arranger.
 - There's no limit on an account's quartets, songs or rewrites, since anyone can make another account.

@@ -88,7 +88,8 @@ export mutation remove(user: User, edit db: State, quartet_id: Text, player_id: 
   }
 
   // A link ends just if it's that quartet's, and someone other than the caller has lost a chair.
-  spec ends_links = player_id != user.id and (old db).players.row((quartet_id, player_id)) is not none
+  spec ends_links =
+    player_id != user.id and (old db).players.row((quartet_id, player_id)) is not none
   claim if succeeds {
     every key: (Text, Text) {
       db.invitations.row(key)
@@ -98,6 +99,10 @@ export mutation remove(user: User, edit db: State, quartet_id: Text, player_id: 
 
   if not access.viewer(db, user, quartet_id).may_remove(player_id) {
     fail calls.forbidden("Only the quartet's arranger can remove another player.")
+  }
+
+  if player_id != user.id and db.players.has((quartet_id, player_id)) {
+    _ = db.invitations.remove_range(:under(quartet_id))
   }
 
   db.players.remove((quartet_id, player_id))

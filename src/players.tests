@@ -187,3 +187,29 @@ test "the arranger is told that a link has expired, and makes another" with scen
     expect desk.is_visible("Link for Cello")
   })
 }
+
+test "the arranger is warned that links will end, just when open ones will"
+    with scenarios, test_tabs {
+  play(() => {
+    (ann, id) = ann_and_her_quartet()
+    ann.send(Server.players.take_chair(id, :first_violin))
+    seat(ann, id, :second_violin, joined("sam"))
+    _ = new_code(ann, id, :viola)
+    wait(337h)  // That link has expired.
+    desk = signed_in("ann").open_tab("/quartets/{id}/players")
+    warning = "The quartet's open links will end, and new ones will have to be sent."
+    desk.click("Remove sam")
+    expect not desk.has_text(css("dialog"), warning)
+    desk.click("Cancel")
+
+    desk.click("Invite a player for Cello")
+    desk.click("Give up your chair")
+    expect not desk.has_text(css("dialog"), warning)
+    desk.click("Cancel")
+
+    desk.click("Remove sam")
+    expect desk.has_text(css("dialog"), warning)
+    desk.click("Remove")
+    expect desk.texts(css(".vacant p")) == ["Empty chair", "Empty chair", "Empty chair"]
+  })
+}

@@ -7,9 +7,10 @@ import ../share/parts { Part }
 import ./account { joined }
 import ./main { play }
 import ./marking { Rehearsal, rehearse }
-import ./players { ann_and_her_quartet, chair, new_code }
+import ./players { ann_and_her_quartet, chair, new_code, seat }
 import ./rewrites { passing, taking_back }
 import ./songs { details_of }
+import ./quartets
 
 // How long the first call starts before the second, or after it if that's negative. A scene is only
 // tried in a few orders, and each of these gets its own. A call takes about 8 ms.
@@ -141,5 +142,16 @@ test "a chair goes to its guest or to the arranger, and never to both" with scen
     viola = chair(ann, id, :viola)
     expect viola.link is none
     if is_bos { expect viola.player?.name == "bo" } else { expect viola.player?.name == "ann" }
+  })
+}
+
+test "a player who opens another chair's link as they're removed doesn't get it" with scenarios {
+  lead = each_lead()
+  play(() => {
+    ((ann, id), bo) = (ann_and_her_quartet(), joined("bo"))
+    removal = Server.players.remove(id, seat(ann, id, :viola, bo))
+    accepting = Server.players.accept(new_code(ann, id, :cello))
+    expect race(lead, (ann, removal), (bo, accepting)) == (true, false)
+    expect bo.send(Server.quartets.mine()).is_empty()
   })
 }

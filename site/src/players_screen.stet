@@ -25,7 +25,7 @@ view PlayersScreen(quartet_id: Text) at "/quartets/{quartet_id}/players" in Quar
       <li class="card stack" class.vacant={chair.player is none} tabindex="-1">
         <h2>{chair.part.title}</h2>
         if chair.player is some(player) {
-          <SeatedPlayer quartet_id={quartet_id} player={player}/>
+          <SeatedPlayer quartet={@quartet} player={player}/>
         } else if chair.link is some(link) {
           <InvitationLink quartet_id={quartet_id} part={chair.part} link={link}/>
         } else {
@@ -37,7 +37,7 @@ view PlayersScreen(quartet_id: Text) at "/quartets/{quartet_id}/players" in Quar
   if @quartet.is_arranger { <QuartetSettings quartet={@quartet}/> }
 }
 
-view SeatedPlayer(quartet_id: Text, player: Player) {
+view SeatedPlayer(quartet: Membership, player: Player) {
   live label = if player.is_you { "Give up your chair" } else { "Remove {player.name}" }
 
   <div class="row">
@@ -50,11 +50,10 @@ view SeatedPlayer(quartet_id: Text, player: Player) {
       class="small"
       on.click={
         Player { id, is_you, .. } = copy player
-        detail =
-          "The marks made from this chair will be hidden, unless the same player returns to it."
+        detail = removal_detail(ends_links: not is_you and has_open_link(quartet, Clock.now()))
         accept = if is_you { "Give it up" } else { "Remove" }
         if await dialog.confirm("{@label}?", detail, accept, is_destructive: true) {
-          await Server.players.remove(quartet_id, id)
+          await Server.players.remove(quartet.id, id)
           if is_you { router.push("/") }
         }
       }
@@ -62,6 +61,16 @@ view SeatedPlayer(quartet_id: Text, player: Player) {
       {@label}
     </button>
   }
+}
+
+fn has_open_link(quartet: Membership, now: Moment) -> Bool {
+  quartet.chairs.any(chair => chair.link is some(link) and now < link.expires)
+}
+
+fn removal_detail(ends_links: Bool) -> Text {
+  marks = "The marks made from this chair will be hidden, unless the same player returns to it."
+  if not ends_links { return marks }
+  "{marks} The quartet's open links will end, and new ones will have to be sent."
 }
 
 view EmptyChair(quartet: Membership, part: Part) {
