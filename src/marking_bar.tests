@@ -151,6 +151,38 @@ test "a mark that an outage stops is named, and can be sent again" with scenario
   })
 }
 
+test "on a phone, a player goes on marking with three marks on offer" with scenarios, test_tabs {
+  play(() => {
+    canon = rehearse(16)
+    tab = canon.player(:viola).open_tab(canon.address())
+    tab.resize(390, 800)
+    tab.set_network(:offline)
+    tab.type("Note", "High C")
+    mark_by_fields(tab, "1", "2", "Awkward")
+    mark_by_fields(tab, "4", "5", "Idle")
+    mark_by_fields(tab, "7", "8", "Comfortable")
+    wait(100s)
+    tab.set_network(:ok)
+    wait(10s)
+    expect not tab.has_text(css("body"), "This page has changed")
+
+    for target in [bar(10), bar(12), "Idle"] { tab.tap(target) }
+    expect canon.letters(:viola) == ".........iii...." and tab.count("Send again") == 3
+    for (offer, letters) in [
+      ("Bars 1–2: awkward. “High C”", "aa.......iii...."),
+      ("Bars 7–8: comfortable.", "aa....cc.iii...."),
+      ("Bars 4–5: idle.", "aa.ii.cc.iii...."),
+    ] {
+      wait(1s)
+      place = tab.texts(css(".toast")).find_where(it => it.contains(offer)) else -1
+      tab.tap(css(".toast:nth-of-type({place + 1}) button", text: "Send again"))
+      expect canon.letters(:viola) == letters
+    }
+
+    expect tab.texts(css(".notes li")) == ["High C Viola · Bars 1–2 · Awkward"]
+  })
+}
+
 type Trouble = outage(Duration) | shorter_song | ended_session
 
 test "whatever goes wrong, each mark is either saved or offered again with its note"
