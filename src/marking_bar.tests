@@ -218,6 +218,10 @@ test "whatever goes wrong, each mark is either saved or offered again with its n
       expect is_saved != tab.has_text(css("body"), "{range.label()}: awkward. “{note}”")
     }
 
+    // Each has that one notice, and the page adds none of its own.
+    expect tab.count(css(".toast")) == marks.size - saved.count(it => it.shade is :awkward)
+    expect tab.texts(css("#notices, .notices")) == []
+
     canon.resize_song(8)
     for _ in 0..tab.count(css(".toast")) {
       wait(1s)
@@ -225,6 +229,42 @@ test "whatever goes wrong, each mark is either saved or offered again with its n
     }
 
     expect canon.letters(:viola) == "aa.aa.aa"
+  })
+}
+
+// A tap fails if something else is over its target.
+test "however many marks are on offer, no notice is in a player's way" with scenarios, test_tabs {
+  set_time_limit(3m)
+  (width, height) = each((320, 568), (390, 800), (800, 390), (1024, 700))
+  offers = each(1, 9)
+  play(() => {
+    canon = rehearse(64)
+    _ = canon.ann.send(Server.songs.add(canon.quartet_id, details_of("Air", 8)))
+    tab = canon.player(:first_violin).open_tab(canon.address())
+    tab.resize(width, height)
+    tab.set_network(:offline)
+    tab.type("Note", "Far too high. ".repeat(10))
+    for number in 1..=offers { mark_by_fields(tab, "{number}", "", "Awkward") }
+    wait(35s * offers)
+    expect tab.count("Send again") == offers
+
+    // The outage goes on, so the page also says that it's waiting and out of date.
+    for target in [bar(1), bar(64), "Idle"] { tab.tap(target) }
+    wait(5s)
+    controls = tab.bounding_boxes(css(".hint button, .fields input, .opinions button, nav a"))
+    for notice in tab.bounding_boxes(css(".toasts, #notices, .notices")) {
+      expect not controls.any(control => control.overlaps(notice))
+    }
+
+    tab.set_network(:ok)
+    wait(20s)
+    tab.tap("Next song")
+    for _ in 0..offers {
+      wait(1s)
+      tab.tap(css(".toast:last-of-type button", text: "Send again"))
+    }
+
+    expect canon.letters(:first_violin) == "a".repeat(offers) + "i".repeat(64 - offers)
   })
 }
 
