@@ -52,7 +52,7 @@ The brief doesn't settle these. Each says what the app does for now. They allow 
 - A range can have a note, which the whole quartet sees. It's replaced along with the opinion, and is hidden while its mark shows as "Try again".
 - Only the marks of whoever sits in a chair now count. A former player's are hidden, and come back if they return to that chair.
 - Marks past a shortened song's end are hidden and never suggested, and come back if it grows again. Marks belong to bar numbers, and don't move if bars are inserted or cut in the middle.
-- A mark that can't be saved is shown with its note until the player dismisses it or sends it again. Sent again, it counts as their newest range.
+- A mark that can't be saved gets one notice, which names it with its note and offers "Send again". That stays until it's answered, and the player can go on marking meanwhile, however many are on offer. Sent again, it counts as their newest range. Closing the tab may lose it.
 - A player can unmark bars, and can undo their latest change to each song, once. Marking some bars as they already are can count as that change. Undo isn't offered while a mark is being saved.
 - Undo reaches past a shortened song's end, so it may change only hidden marks and seem to do nothing.
 - The arranger can pass on all of a suggestion or a piece of it, but only while it's still suggested.

@@ -42,3 +42,22 @@ fieldset[name=code] { display: contents }
 
 .swatch { display: inline-block; flex: none; width: 1.1rem; height: 0.8rem; border-radius: 3px; print-color-adjust: exact }
 .chip[class*="shade-"] { display: inline-block; padding: 0.05rem 0.45rem; border-radius: 4px; background-image: none; font-weight: 500 }
+
+/* Marks that weren't saved are offered in toasts, which stay. However many there are, they scroll. */
+.toasts:has([data-kind=error]) { max-height: var(--offers-height, calc(100dvh - 12rem)); overflow-y: auto; overscroll-behavior: contain }
+
+/* Here the marking bar reaches the toasts' corner. So they go along the top, and the page makes room. */
+@media screen and (width < 60rem) {
+  :root:has(.toast[data-kind=error]) { --offers-height: 5rem; scroll-padding-top: var(--offers-height) }
+  :root:has(.toast[data-kind=error] ~ [data-kind=error]) { --offers-height: min(9rem, 25dvh) }
+  :root:has(.toast[data-kind=error] ~ [data-kind=error] ~ [data-kind=error]) { --offers-height: min(13rem, 25dvh) }
+  .shell { padding-top: var(--offers-height, 0) }
+  :root:has(.toast[data-kind=error]) .shell > header { position: relative }
+  .toasts:has([data-kind=error]) { --toasts-inset: 0 0 auto; box-sizing: border-box; width: auto; max-width: none; height: var(--offers-height); padding: 0.25rem 0.5rem; background: var(--background) }
+  .toast[data-kind=error] { gap: 0.4rem; margin: 0 0 0.25rem; padding: 0.3rem 0.5rem; box-shadow: none; font-size: 0.8rem; line-height: 1.2 }
+}
+
+/* Stet's messages about the connection, which the marking bar draws. */
+.marking .notices { flex: 1 0 100%; font-size: 0.8rem; line-height: 1.2 }
+.marking .notices > * { display: flex; align-items: center; justify-content: space-between; gap: 0.5rem; margin: 0 }
+.marking .notices button { flex: none; min-height: 1.75rem; padding: 0 0.4rem; border: 0; background: none; box-shadow: none; font-size: inherit }

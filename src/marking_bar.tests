@@ -151,6 +151,12 @@ test "a mark that an outage stops is named, and can be sent again" with scenario
   })
 }
 
+fn covers_a_control(tab: BrowserTab) -> Bool {
+  controls = tab.bounding_boxes(css(".hint button, .fields input, .opinions button, nav a"))
+  notices = tab.bounding_boxes(css(".toasts, #notices, .notices"))
+  notices.any(notice => controls.any(control => control.overlaps(notice)))
+}
+
 test "on a phone, a player goes on marking with three marks on offer" with scenarios, test_tabs {
   play(() => {
     canon = rehearse(16)
@@ -165,6 +171,7 @@ test "on a phone, a player goes on marking with three marks on offer" with scena
     tab.set_network(:ok)
     wait(10s)
     expect not tab.has_text(css("body"), "This page has changed")
+    expect not covers_a_control(tab)
 
     for target in [bar(10), bar(12), "Idle"] { tab.tap(target) }
     expect canon.letters(:viola) == ".........iii...." and tab.count("Send again") == 3
@@ -232,7 +239,7 @@ test "whatever goes wrong, each mark is either saved or offered again with its n
   })
 }
 
-// A tap fails if something else is over its target.
+// A tap fails if no scrolling uncovers its target.
 test "however many marks are on offer, no notice is in a player's way" with scenarios, test_tabs {
   set_time_limit(3m)
   (width, height) = each((320, 568), (390, 800), (800, 390), (1024, 700))
@@ -249,12 +256,14 @@ test "however many marks are on offer, no notice is in a player's way" with scen
     expect tab.count("Send again") == offers
 
     // The outage goes on, so the page also says that it's waiting and out of date.
-    for target in [bar(1), bar(64), "Idle"] { tab.tap(target) }
-    wait(5s)
-    controls = tab.bounding_boxes(css(".hint button, .fields input, .opinions button, nav a"))
-    for notice in tab.bounding_boxes(css(".toasts, #notices, .notices")) {
-      expect not controls.any(control => control.overlaps(notice))
+    for end in [bar(1), bar(64)] {
+      tab.scroll_by("All bars", 0.0, tab.bounding_box(end).y - F64(height) / 3.0)
+      tab.tap(end)
     }
+
+    tab.tap("Idle")
+    wait(5s)
+    expect not covers_a_control(tab)
 
     tab.set_network(:ok)
     wait(20s)

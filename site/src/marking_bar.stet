@@ -1,9 +1,11 @@
 // The bar at the foot of a song's screen, with which a player marks their own part.
 import calls { CallError }
 import icons { Icon }
+import notices { Notices }
 import widgets/shortcuts { Command }
 import widgets/toasts
 import ../../share/bars { Bars }
+import ../../share/parts { Part }
 import ../../src/marking
 import ../../src/marks { Note, Opinion }
 import ../../src/songs { Listing, Strip }
@@ -19,15 +21,41 @@ const commands: List<Command<Shortcut>> = [
 ]
 
 // What the player said with one press. With no opinion, they're unmarking the bars.
-data Entry { range: Bars, opinion: Opinion?, note: Note }
+data Entry { quartet_id: Text, song: Listing, part: Part, range: Bars, opinion: Opinion?, note: Note }
 
 fn Entry.summary(self) -> Text { "{@range.label()}: {@opinion?.name else "unmarked"}." }
 
 // It has all that they said, since they may be at another range or another song by now.
-fn failure_text(entry: Entry, song_title: Str, error: CallError) -> Text {
+fn failure_text(entry: Entry, error: CallError) -> Text {
   outcome = if error.kind is :uncertain { "Perhaps not saved" } else { "Not saved" }
   quote = if entry.note.is_blank() { "" } else { " “{entry.note}”" }
-  "{outcome} in {song_title}. {entry.summary()}{quote} {error.message}"
+  "{outcome} in {entry.song.details.title}. {entry.summary()}{quote} {error.message}"
+}
+
+// A song's id, and what was last saved in it.
+var last_saved: (Text, Text)? = none
+
+// This is outside the view, or Stet would show a failure too once the player had left the song.
+action save(entry: Entry) {
+  queue if running
+
+  // This parts the call from the press. Otherwise Stet takes it for a save of the fields, and if it
+  // fails, quotes what they had in a second notice.
+  await sleep(0s)
+  Entry { quartet_id, song, part, range, opinion, note } = entry
+  await Server.marking.mark(quartet_id, song.id, part, range, opinion, note) catch error {
+    offer_again(entry, error)
+    return
+  }
+
+  @last_saved = (song.id, entry.summary())
+}
+
+action offer_again(entry: Entry, error: CallError) {
+  overlap if running
+
+  text = failure_text(entry, error)
+  if await toasts.show_with_button(text, "Send again", kind: :error, duration: 0s) { save(entry) }
 }
 
 // It goes round the chart, which is its `children`, so that it hears the keys pressed there.
@@ -43,26 +71,8 @@ pub view Marking(
   live decision = calls.deciding_on(strip.stretches)
   var listener = shortcuts.Listener()
   var note = ""
-  var last_saved = ""
 
-  action save(entry: Entry) {
-    queue if running
-
-    Entry { range, opinion, note: typed } = entry
-    await Server.marking.mark(quartet_id, song.id, strip.part, range, opinion, typed) catch error {
-      offer_again(entry, error)
-      return
-    }
-
-    @last_saved = entry.summary()
-  }
-
-  action offer_again(entry: Entry, error: CallError) {
-    overlap if running
-
-    text = failure_text(entry, song.details.title, error)
-    if await toasts.show_with_button(text, "Send again", kind: :error, duration: 0s) { save(entry) }
-  }
+  task start_afresh { @last_saved = none }
 
   fn mark(opinion: Opinion?) {
     range = selection.range else return
@@ -70,8 +80,8 @@ pub view Marking(
 
     // The player may begin their next range before this one has been saved.
     selection.clear()
-    (@note, @last_saved) = ("", "")
-    save(Entry { range, opinion, note: typed })
+    (@note, @last_saved) = ("", none)
+    save(Entry { quartet_id, song, part: strip.part, range, opinion, note: typed })
   }
 
   fn hint() -> Text {
@@ -82,7 +92,7 @@ pub view Marking(
 
     if not selection.is_empty { return "Enter a range of bars from 1 to {@bar_count}." }
     if save.running { return "Saving…" }
-    if not @last_saved.is_empty() { return @last_saved }
+    if @last_saved is some((song_id, summary)) and song_id == song.id { return summary }
     "Press a range's first and last bars in your strip."
   }
 
@@ -96,6 +106,8 @@ pub view Marking(
   >
     children()
     <div class="marking" role="group" aria-label="Mark your part">
+      // At the foot of the window, "Waiting for the server" would cover the buttons.
+      <Notices status class="notices"/>
       <div class="hint">
         <strong class="wide-only">{strip.part.title}</strong>
         <p role="status">{hint()}</p>
@@ -108,7 +120,7 @@ pub view Marking(
           disabled={not can_undo or save.running}
           on.click={
             await Server.marking.undo(quartet_id, song.id, strip.part, @decision.seen)
-            @last_saved = "Your last change has been undone."
+            @last_saved = (song.id, "Your last change has been undone.")
           }
         >
           <Icon name={icons.undo_2}/>
