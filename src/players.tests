@@ -1,7 +1,7 @@
 import tasks
 import test_tabs { css, open_tab }
 import server/scenarios { TestClient, becomes_true, wait }
-import ./account { join_by_form, joined, signed_in }
+import ./account { join_by_form, joined, sign_in_by_form, signed_in }
 import ./main { play }
 import ./quartets
 
@@ -143,7 +143,9 @@ test "giving up one's own chair ends no link, even for the arranger" with scenar
 
 // ## Through the page
 
-test "a newcomer follows the arranger's link, joins and sits down" with scenarios, test_tabs {
+test "a visitor follows the arranger's link, joins or signs in, and sits down"
+    with scenarios, test_tabs {
+  has_account = each(false, true)
   play(() => {
     (ann, id) = ann_and_her_quartet()
     desk = ann.open_tab("/quartets/{id}/players")
@@ -151,10 +153,14 @@ test "a newcomer follows the arranger's link, joins and sits down" with scenario
     desk.click("Copy the link for Viola")
     link = desk.copied() else ""
     expect link.starts_with("http") and link == desk.value("Link for Viola")
+    code = chair(ann, id, :viola).link?.code else ""
+    expect link.ends_with("/invitations#{code}")
 
-    tab = open_tab("/invitations/{link.cut_last('/').1 else ""}", browser: "phone")
+    if has_account { _ = joined("vi") }
+    tab = open_tab("/invitations#{code}", browser: "phone")
     expect tab.is_visible("Sign in or create an account to see your invitation.")
-    join_by_form(tab, "vi")
+    if has_account { sign_in_by_form(tab, "vi", "a-password") } else { join_by_form(tab, "vi") }
+    expect tab.address() == "/invitations#{code}"
     expect tab.is_visible("ann has saved you a chair, to play the viola.")
     tab.click("Take the chair")
     tab.visit("/")
