@@ -1,9 +1,7 @@
 # Notes
 
 ## Open questions
-The brief doesn't settle these. Each says what the app does for now. They allow a harm, so they need an answer before a release.
-
-- **May an invitation's code be in its link's path?** It is. The server doesn't log it, but a proxy that logs paths would, and whoever reads that log could take the chair. It could follow a `#`, as a password link's does, and the links that are open would then change.
+None.
 
 ## Rules that always hold
 ### Who may see and do what
@@ -62,7 +60,7 @@ The brief doesn't settle these. Each says what the app does for now. They allow 
 - A mark is made when it's saved. One that arrives just after a handover counts as trying it, even if the player's screen hadn't shown that yet. Likewise, one that arrives just after Take back counts as a mark of the restored music.
 - A section, such as a rehearsal letter, lasts until the next begins. One that's past a shortened song's end is hidden in the chart, and the arranger is told to move or remove it when they next save the sections.
 - "Marked by" counts the players who have marked any bar of the song. "Yours to mark" counts the bars that are unmarked or are to be tried again.
-- An invitation is a link for one chair. It lasts 14 days, and making a new one ends the old one. It works for whoever has it.
+- An invitation is a link for one chair. It lasts 14 days, and making a new one ends the old one. It works for whoever has it, even if they have to join or sign in first. Its code follows a `#`, and is in the path or the query of no request.
 - When the arranger removes another player, all of that quartet's links end, as if withdrawn. If any hasn't expired, the confirmation says so, and that new ones will have to be sent. Giving up one's own chair ends no link, and removing someone who has already gone changes nothing.
 - Whoever starts a quartet stays its arranger.
 - There's no limit on an account's quartets, songs or rewrites, since anyone can make another account.

@@ -163,10 +163,26 @@ test "a visitor follows the arranger's link, joins or signs in, and sits down"
     expect tab.address() == "/invitations#{code}"
     expect tab.is_visible("ann has saved you a chair, to play the viola.")
     tab.click("Take the chair")
+    expect tab.address() == "/quartets/{id}"
     tab.visit("/")
     expect tab.is_visible("You play the viola, and ann arranges")
     expect tab.texts(css("dd")) == ["Empty chair", "Empty chair", "vi", "Empty chair"]
     expect becomes_true(2s, () => desk.is_visible("Remove vi"))
+  })
+}
+
+test "a link that has ended says so, and a new one opens in the same tab"
+    with scenarios, test_tabs {
+  play(() => {
+    ((ann, id), vi) = (ann_and_her_quartet(), joined("vi"))
+    (first, second) = (new_code(ann, id, :viola), new_code(ann, id, :viola))
+    tab = vi.open_tab("/invitations#{first}")
+    expect tab.has_text(css("h1"), "That invitation has been used or withdrawn.")
+    tab.visit("/invitations#{second}")
+    expect tab.is_visible("Take the chair")
+
+    // The server draws the screen first, without the code, and mustn't turn a good link away.
+    expect not vi.get("/invitations").contains("used or withdrawn")
   })
 }
 

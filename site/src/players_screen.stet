@@ -100,7 +100,7 @@ view EmptyChair(quartet: Membership, part: Part) {
 view InvitationLink(quartet_id: Text, part: Part, link: Link) {
   var origin = ""
   var now = Clock.now()
-  live address = "{@origin}/invitations/{link.code}"
+  live address = "{@origin}/invitations#{link.code}"
 
   // The server draws the first screen, and doesn't know the name that people reach it by.
   task find_origin { @origin = browser.window.location.origin }
