@@ -173,6 +173,7 @@ test "a visitor follows the arranger's link, joins or signs in, and sits down"
 
 test "a link that has ended says so, and a new one opens in the same tab"
     with scenarios, test_tabs {
+  test_tabs.browser_only()
   play(() => {
     ((ann, id), vi) = (ann_and_her_quartet(), joined("vi"))
     (first, second) = (new_code(ann, id, :viola), new_code(ann, id, :viola))
