@@ -123,6 +123,11 @@ def check_history(arranger, players, song):
     check_reads("rewrites of the whole song")
     mark_in_turns(players, **song, bar_count=999, length=1)
     check_reads("each bar marked afresh")
+    for listed in arranger.call("songs/one", **song)["rewrites"]:
+        arranger.call("rewrites/take_back", **song, revision=listed["rewrite"]["revision"])
+    check_reads("every rewrite taken back")
+    mark_in_turns(players, **song, bar_count=999, length=1)
+    check_reads("each bar marked afresh after that")
 
 
 def check():
