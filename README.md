@@ -20,20 +20,22 @@ The proofs run from the saved rows to what a query returns, and from a mutation'
 
 **The chart and the handovers**
 - **Each strip shows the saved marks of whoever sits in that chair now,** with their notes, from the first bar to the last with no gap or overlap. An empty chair shows none. That holds for one song and for the list, which leaves no song out, and everyone in the quartet gets an answer. The order of the songs is only tested.
-- **A suggested handover has only bars that its giver marked awkward and its receiver marked idle,** in those same marks, within the song and not rewritten since. No such bar is left out, each stretch is as long as it can be, and none is listed twice.
+- **A suggested handover has only bars that its giver marked awkward and its receiver marked idle,** in those same marks, within the song, and never from a mark that's older than a rewrite of that bar or was made of one that has been taken back. No such bar is left out, each stretch is as long as it can be, and none is listed twice.
 - **A song's handovers come longest first,** then by their first bar, and then in score order. The list across all songs is sorted by length too. What's in its rows, and the order of its ties, are only tested.
 - **The arranger can pass on just the bars that are still suggested,** and both players are then asked to try every one of them again. Just that handover is recorded, and the earlier ones stay. A fresh mark never shows as "Try again", and taking back one rewrite leaves the others. Whom a rewrite is waiting for is proved of the function that works it out, and the list of rewrites in a reply is only tested.
+- **After Take back, the giver's and the receiver's marks that were saved on those bars while the handover stood show as "Try again".** Nobody's saved marks change, and sending it again sets no more aside. It's recorded as newer than every mark so far, and later handovers and edits keep that record. That this catches a mark which Undo, a returning player or a longer song brings back is only tested, as is that Take back is accepted.
 
 **The arranger's other changes**
 - **Editing a song's details or its sections changes nothing else,** so a shorter song keeps its marks and rewrites. That what's saved is what was typed is only tested.
 - **Deleting a song leaves every other song and its marks.**
-- **Removing a player empties their chair and no other, and withdrawing a chair's link deletes it.** That the arranger's edits, deletions and removals are accepted is only tested.
+- **Removing a player empties their chair and no other, and withdrawing a chair's link deletes it.** Removing another player ends that quartet's links and no others, while leaving, or removing someone who has gone, ends none. That the arranger's edits, deletions and removals are accepted is only tested.
 
 **For every mutation,** including any that's added later. Each save checks these again.
 - **Players can change only their own marks,** and only for the part that they play. Nobody else can change or remove them, except by deleting the song.
 - **Only the arranger can change the quartet or its songs,** make an invitation or remove another player.
+- **Removing another player leaves the quartet with no link.** That a later link never repeats an old code is left to Stet's ids.
 - **Nobody is seated by someone else,** and anyone but the arranger uses up an unexpired invitation for that chair. That they need its own code is proved of `players.accept`.
-- **A song's revision never goes back or is used twice,** and no mark is ahead of it. Nor is any rewrite, which a song's type rules out.
+- **A song's revision never goes back or is used twice,** and no mark is ahead of it. Nor is any rewrite or Take back, which a song's type rules out.
 - **Sections that are changed are in order and within the song,** and share neither a bar nor an id. Shortening the song can leave some past its end. That a good list is accepted is only tested.
 - **A deleted song or quartet leaves none of its rows behind.** The store's log and its backups aren't erased.
 
@@ -49,10 +51,12 @@ Every save checks that a chair has at most one player, and that only staff set s
 ## What's only tested
 Everything else, including accounts and all that the page shows.
 - Scenes read back the lists, the figures and where the chart draws each range. They also cover screens that are out of date, lost replies, crashes, expired links and strangers who call the server directly.
-- src/marking_bar.tests draws a player's presses, notes and Undos over a slow connection, and compares what's saved with what they meant. After an outage, a refusal or an ended session, each mark has to be saved or offered again. A mark that's waiting or on offer is lost if its tab is closed.
-- Each race is tried at 8 or 11 distances between its calls, and in several orders at each: marks against each other, a mark against a handover or a shortened song, two handovers of the same bars, and rivals for one chair.
+- src/marking_bar.tests draws a player's presses, notes and Undos over a slow connection, and compares what's saved with what they meant. After an outage, a refusal or an ended session, each mark has to be saved or offered again, in one notice. In four sizes of window, with one offer or nine, no notice may cover the marking bar's controls or the links. A mark that's waiting or on offer is lost if its tab is closed.
+- src/history.tests draws marks, handovers, Take backs and Undos, and compares the chart with a model in which a mark counts just while its bar has the music that was tried.
+- Each race is tried at 8 or 11 distances between its calls, and in several orders at each: marks against each other, a mark against a handover, a Take back or a shortened song, two handovers of the same bars, rivals for one chair, and a removal against another chair's link.
 - src/privacy.tests plays a scene with and without a song, an edit to one, a section, a rewrite or a mark, and compares all that a removed player and a link's holder are sent. It does the same for an invitation, where a seated player is an outsider too. src/access.tests does so for a mark, with a stranger, a site admin and a visitor. There the visitor also completes a password reset.
-- test/large.py runs the built server with 200 songs and one of 999 bars, and checks that 2,000 rewrites don't make that song much slower to read.
+- test/large.py runs the built server with 200 songs and one of 999 bars, and checks that 2,000 rewrites don't make that song much slower to read, whether they stand or have been taken back.
+- test/addresses.py fails if a screen takes anything from its path or its query that isn't listed as harmless, since a proxy logs those.
 
 ## Stet's parts
 The page uses the look, data_table, dialog, toasts, menus, tooltips, shortcuts, icons and avatar. The chart is drawn by hand, since there's no part for charts. These might have fitted, and were left:
