@@ -1,4 +1,5 @@
-// How the chart shows one bar of one part. `try_again` has had its music changed since it was marked.
+// How the chart shows one bar of one part. `try_again` has had its music changed since it was
+// marked.
 pub table Shade | title: Str {
   awkward       | "Awkward"
   comfortable   | "Comfortable"

@@ -7,8 +7,12 @@ import ./runs { runs_of }
 import ./song { Reversal, Rewrite }
 
 // `marks` has those of whoever plays each part, in score order.
-pub data Chart { bar_count: Bar, marks: List<Marks>, rewrites: List<Rewrite> = [], reversals: List<Reversal> = [] }
-  where marks.size == 4
+pub data Chart {
+  bar_count: Bar,
+  marks: List<Marks>,
+  rewrites: List<Rewrite> = [],
+  reversals: List<Reversal> = [],
+} where marks.size == 4
 
 // This reads the saved ranges directly, so that the claims don't rest on how the chart is shaded.
 pub spec fn has_marked(chart: Chart, part: Part, bar: Int, opinion: Opinion) -> Bool {

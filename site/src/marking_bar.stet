@@ -21,7 +21,14 @@ const commands: List<Command<Shortcut>> = [
 ]
 
 // What the player said with one press. With no opinion, they're unmarking the bars.
-data Entry { quartet_id: Text, song: Listing, part: Part, range: Bars, opinion: Opinion?, note: Note }
+data Entry {
+  quartet_id: Text,
+  song: Listing,
+  part: Part,
+  range: Bars,
+  opinion: Opinion?,
+  note: Note,
+}
 
 fn Entry.summary(self) -> Text { "{@range.label()}: {@opinion?.name else "unmarked"}." }
 

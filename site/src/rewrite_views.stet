@@ -94,8 +94,7 @@ pub view RewriteList(quartet: Membership, report: Report) {
 
 fn take_back(quartet_id: Text, song_id: Text, revision: Int, summary: Text) {
   question = "Take back {summary}?"
-  detail =
-    "The music goes back to how it was, and marks made of the rewritten bars will have to be tried again."
+  detail = "The music goes back to how it was, and marks made of the rewritten bars will have to be tried again."
   if await dialog.confirm(question, detail, accept: "Take back", is_destructive: true) {
     await Server.rewrites.take_back(quartet_id, song_id, revision)
   }
