@@ -173,7 +173,6 @@ test "a visitor follows the arranger's link, joins or signs in, and sits down"
 
 test "a link that has ended says so, and a new one opens in the same tab"
     with scenarios, test_tabs {
-  test_tabs.browser_only()
   play(() => {
     ((ann, id), vi) = (ann_and_her_quartet(), joined("vi"))
     (first, second) = (new_code(ann, id, :viola), new_code(ann, id, :viola))
@@ -181,9 +180,14 @@ test "a link that has ended says so, and a new one opens in the same tab"
     expect tab.has_text(css("h1"), "That invitation has been used or withdrawn.")
     tab.visit("/invitations#{second}")
     expect tab.is_visible("Take the chair")
+  })
+}
 
-    // The server draws the screen first, without the code, and mustn't turn a good link away.
-    expect not vi.get("/invitations").contains("used or withdrawn")
+// The server draws the screen first, without the code. Run this with --browser.
+test "a good link isn't turned away before the page's script has come" with scenarios, test_tabs {
+  test_tabs.browser_only()
+  play(() => {
+    expect not joined("vi").get("/invitations").contains("used or withdrawn")
   })
 }
 

@@ -5,8 +5,21 @@ import ./layout { HomeLayout }
 
 // The link is /invitations#CODE, since a browser never sends what follows the #.
 view InvitationScreen() at "/invitations" in HomeLayout {
-  live code = router.fragment()
-  live welcome = Server.players.invitation(@code)
+  var code: Text? = none
+
+  // The server draws the first screen without the code, and would say that the link has ended.
+  task read_code {
+    restart on router.fragment()
+
+    // On the way to the quartet, the address has no code.
+    if @code is none or not router.fragment().is_empty() { @code = router.fragment() }
+  }
+
+  if @code is some(code) { <Invitation key={code} code={code}/> }
+}
+
+view Invitation(code: Text) {
+  live welcome = Server.players.invitation(code)
 
   // Taking the chair uses the link up, and this screen stays until the quartet's has loaded.
   var is_seated = false
@@ -29,7 +42,7 @@ view InvitationScreen() at "/invitations" in HomeLayout {
         <button
           class="primary"
           on.click={
-            quartet_id = await Server.players.accept(@code)
+            quartet_id = await Server.players.accept(code)
             @is_seated = true
             router.replace("/quartets/{quartet_id}")
           }
