@@ -48,11 +48,11 @@ fieldset[name=code] { display: contents }
 
 /* Here the marking bar reaches the toasts' corner. So they go along the top, and the page makes room. */
 @media screen and (width < 60rem) {
-  :root:has(.toast[data-kind=error]) { --offers-height: 5rem; scroll-padding-top: var(--offers-height) }
+  :root:has(.toast[data-kind=error]) { --offers-height: 5rem; --top-bar-position: relative; scroll-padding-top: var(--offers-height) }
   :root:has(.toast[data-kind=error] ~ [data-kind=error]) { --offers-height: min(9rem, 25dvh) }
   :root:has(.toast[data-kind=error] ~ [data-kind=error] ~ [data-kind=error]) { --offers-height: min(13rem, 25dvh) }
   .shell { padding-top: var(--offers-height, 0) }
-  :root:has(.toast[data-kind=error]) .shell > header { position: relative }
+  .shell > header { position: var(--top-bar-position, sticky) }
   .toasts:has([data-kind=error]) { --toasts-inset: 0 0 auto; box-sizing: border-box; width: auto; max-width: none; height: var(--offers-height); padding: 0.25rem 0.5rem; background: var(--background) }
   .toast[data-kind=error] { gap: 0.4rem; margin: 0 0 0.25rem; padding: 0.3rem 0.5rem; box-shadow: none; font-size: 0.8rem; line-height: 1.2 }
 }
