@@ -1,7 +1,8 @@
 # Notes
 
 ## Open questions
-None.
+- **Does Undo reach into a cut that can still be restored?** Today it does, as it reaches past a shortened song's end. If a player marks 9–12, those bars are cut and the player presses Undo, Restore brings them back as they were before that mark.
+- **Do a shortened song's hidden bars count as a section's "remaining" bars?** Today they don't. A section goes if all the bars that the song shows of it are cut.
 
 ## Rules that always hold
 ### Who may see and do what
@@ -10,11 +11,11 @@ None.
 | A visitor | The welcome screen | Joins, or signs in |
 | Anyone who is signed in | Their own quartets. With an invitation's link, also its quartet's name, arranger and chair | Starts a quartet and becomes its arranger, or accepts an invitation |
 | A player | Their quartet's songs, players, marks and handovers | Marks their own part, or leaves |
-| The arranger | The same, and the invitations' links | Keeps the list of songs, invites and removes players, records what they've passed on, and renames or deletes the quartet. They may also take an empty chair |
+| The arranger | The same, and the invitations' links | Keeps the list of songs, inserts, cuts and restores their bars, invites and removes players, records what they've passed on, and renames or deletes the quartet. They may also take an empty chair |
 | The site's staff and admins | The list of accounts | Look after accounts. That gives them nothing in any quartet |
 
 ### Marks
-1. Players can mark only their own parts. Nobody else can change their marks, not even the arranger, though deleting a song deletes its marks.
+1. Players can mark only their own parts. Nobody else can change their marks, not even the arranger, though deleting a song deletes its marks, and cutting bars takes theirs out with them.
 2. A new range replaces the player's earlier opinion on just the bars that it covers.
 3. A player has at most one opinion of each bar.
 4. Nobody can make a new mark on a bar that the song doesn't have.
@@ -33,11 +34,16 @@ None.
 
 ### Rewrites and sections
 13. A song's revision never goes back, each rewrite and each Take back takes a new one, and none of those or of the marks is ahead of it. "Try again" rests on this.
-14. Whenever sections are changed, they're in order and within the song, and no two share a first bar or an id.
+14. Whenever sections are edited, they're in order and within the song, and no two share a first bar or an id. Inserting, cutting and restoring keep them in order and distinct, and leave none past the song's end that wasn't there already.
 15. No handover is suggested from a mark made of a rewrite that has since been taken back, and Take back never changes anyone's saved marks.
 
 ### Saved data
 16. Data that an earlier release saved opens, and shows the same charts and handovers.
+
+### Inserting, cutting and restoring
+17. These never change what anyone said about a bar that remains, or whether it shows as "Try again". They give nobody an opinion of a bar that they didn't mark.
+18. Nothing that was chosen under an old numbering lands on different music.
+19. Restoring a cut straight away leaves the chart, sections, suggestions and "Passed on" exactly as they were.
 
 ## Other rules
 - A song has 1 to 999 bars, counted from 1. A range includes both of its ends.
@@ -49,8 +55,8 @@ None.
 - Songs are listed in the order of the wedding day, and then as they were added.
 - A range can have a note, which the whole quartet sees. It's replaced along with the opinion, and is hidden while its mark shows as "Try again".
 - Only the marks of whoever sits in a chair now count. A former player's are hidden, and come back if they return to that chair.
-- Marks past a shortened song's end are hidden and never suggested, and come back if it grows again. Marks belong to bar numbers, and don't move if bars are inserted or cut in the middle.
-- A mark that can't be saved gets one notice, which names it with its note and offers "Send again". That stays until it's answered, and the player can go on marking meanwhile, however many are on offer. Sent again, it counts as their newest range. Closing the tab may lose it.
+- Marks past a shortened song's end are hidden and never suggested, and come back if it grows again.
+- A mark that can't be saved gets one notice, which names it with its note and offers "Send again". That stays until it's answered, and the player can go on marking meanwhile, however many are on offer. Sent again, it counts as their newest range. Closing the tab may lose it. Once it has been refused because the bars were renumbered, its notice says so and has no "Send again".
 - A player can unmark bars, and can undo their latest change to each song, once. Marking some bars as they already are can count as that change. Undo isn't offered while a mark is being saved.
 - Undo reaches past a shortened song's end, so it may change only hidden marks and seem to do nothing.
 - The arranger can pass on all of a suggestion or a piece of it, but only while it's still suggested.
@@ -59,6 +65,15 @@ None.
 - A handover that's taken back leaves "Passed on". One that's listed there waits only for players who have marks from before it.
 - A mark is made when it's saved. One that arrives just after a handover counts as trying it, even if the player's screen hadn't shown that yet. Likewise, one that arrives just after Take back counts as a mark of the restored music.
 - A section, such as a rehearsal letter, lasts until the next begins. One that's past a shortened song's end is hidden in the chart, and the arranger is told to move or remove it when they next save the sections.
+- Insert adds one or more unmarked bars before a chosen bar or at the end, up to 999 in all. Cut removes a range, and must leave a bar. It asks first, giving the new length, the parts whose strips have marks there and the sections that will go. "Title and length" changes a song only at its end, and points to those two.
+- Marks, notes, "Try again", sections and "Passed on" follow their music to the new bar numbers. So do a former player's marks, what Undo would bring back, the effect of a Take back, and whatever is past a shortened song's end, which stays hidden. Anything hidden that's pushed past bar 999 is dropped for good. Nobody's Undo is used up.
+- Bars inserted just before a section belong to the one before it, if any. A section whose first bar is cut begins at its first remaining bar, and goes if it has none.
+- Inserted bars are never part of an earlier handover. One that they split stays one entry in "Passed on", which gives each range, with one Take back. A cut trims an entry, and one with no bars left leaves the list. Ranges that a cut brings together are shown as one.
+- Restore puts back the latest cut, once, and is offered until the song's length next changes in any way. Its bars return with their marks and their place in "Passed on". Marks and handovers made since don't cover them, but a Take back made since does. Only Restore brings cut marks back, never lengthening or Undo.
+- After Restore, sections are as they were before the cut, unless they've been edited since, when they move as for an insertion. Saving them unchanged isn't an edit.
+- A mark, a Pass on, a change of sections or length, an insertion, a cut or a Restore is refused, saying that the bars have been renumbered, if it was chosen before the song's latest insertion, cut or Restore. What's in a dialog counts as chosen when the dialog opened. Take back names no bars, so it still works, as does a new title.
+- An open screen shows a new numbering without a reload, and clears its selected bars and its picked handover, keeping any typed note.
+- A song's screen lists its insertions, cuts and Restores for the whole quartet, newest first, in the numbers of their time.
 - "Marked by" counts the players who have marked any bar of the song. "Yours to mark" counts the bars that are unmarked or are to be tried again.
 - An invitation is a link for one chair. It lasts 14 days, and making a new one ends the old one. It works for whoever has it, even if they have to join or sign in first. Its code follows a `#`, and is in the path or the query of no request.
 - When the arranger removes another player, all of that quartet's links end, as if withdrawn. If any hasn't expired, the confirmation says so, and that new ones will have to be sent. Giving up one's own chair ends no link, and removing someone who has already gone changes nothing.
