@@ -23,10 +23,25 @@ pub fn Bars.overlap(self, other: Bars) -> Bars? {
   if first <= last { Bars { first, last } } else { none }
 }
 
-pub fn Bars.label(self) -> Text {
-  if @first == @last { "Bar {@first}" } else { "Bars {@first}–{@last}" }
+fn Bars.numbers(self) -> Text {
+  if @first == @last { "{@first}" } else { "{@first}–{@last}" }
 }
 
+pub fn Bars.label(self) -> Text {
+  if @first == @last { "Bar {@numbers()}" } else { "Bars {@numbers()}" }
+}
+
+// Whether any of the ranges has this bar.
+pub fn cover(ranges: [Bars], bar: Int) -> Bool { ranges.any(range => range.has(bar)) }
+
+pub fn label_all(ranges: [Bars]) -> Text {
+  if ranges is [only] { return only.label() }
+  [.., last] = ranges else return "No bars"
+  "Bars {ranges[..ranges.size - 1].map(range => range.numbers()).join(", ")} and {last.numbers()}"
+}
+
+expect label_all([between(4, 4)]) == "Bar 4"
+expect label_all([between(1, 1), between(5, 8), between(11, 14)]) == "Bars 1, 5–8 and 11–14"
 expect between(16, 9).label() == "Bars 9–16" and between(16, 9).count() == 8
 expect between(4, 4).label() == "Bar 4" and between(4, 4).count() == 1
 expect between(1, 8).overlap(between(8, 12)) == between(8, 8)

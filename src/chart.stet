@@ -1,5 +1,5 @@
 // The four players' opinions of one song, lined up bar by bar.
-import ../share/bars { Bar, Bars }
+import ../share/bars { Bar, Bars, cover }
 import ../share/parts { Part }
 import ../share/shades { Shade }
 import ./marks { Marks, Opinion, Remark }
@@ -22,7 +22,7 @@ pub spec fn has_marked(chart: Chart, part: Part, bar: Int, opinion: Opinion) -> 
 }
 
 pub spec fn is_changed_by(rewrite: Rewrite, part: Part, bar: Int) -> Bool {
-  rewrite.bars.first <= bar <= rewrite.bars.last
+  (any range in rewrite.ranges { range.first <= bar <= range.last })
     and (rewrite.giver == part or rewrite.receiver == part)
 }
 
@@ -114,23 +114,23 @@ fn Chart.look(self, part: Part, bar: Int) -> (Shade, Text) {
 }
 
 fn changes(rewrite: Rewrite, part: Part, bar: Int) -> Bool {
-  (part == rewrite.giver or part == rewrite.receiver) and rewrite.bars.has(bar)
+  (part == rewrite.giver or part == rewrite.receiver) and cover(rewrite.ranges, bar)
 }
 
 // Whether the player said this about the bar before the rewrite changed it.
 fn outdates(rewrite: Rewrite, part: Part, bar: Int, remark: Remark) -> Bool {
-  changes(rewrite, part, bar) and remark.revision < rewrite.revision
+  remark.revision < rewrite.revision and changes(rewrite, part, bar)
 }
 
 // Whether the player said this about the rewritten bar, before that was taken back.
 fn sets_aside(reversal: Reversal, part: Part, bar: Int, remark: Remark) -> Bool {
-  changes(reversal.rewrite, part, bar)
-    and reversal.rewrite.revision <= remark.revision < reversal.revision
+  reversal.rewrite.revision <= remark.revision < reversal.revision
+    and changes(reversal.rewrite, part, bar)
 }
 
 // Whether the rewrite changed this bar of the part after it was marked.
 spec fn awaits_trial(chart: Chart, rewrite: Rewrite, part: Part, bar: Int) -> Bool {
-  (part == rewrite.giver or part == rewrite.receiver)
+  is_changed_by(rewrite, part, bar)
     and bar <= chart.bar_count
     and (any mark in chart.marks[Int(part)].list {
       mark.bars.first <= bar <= mark.bars.last and mark.remark.revision < rewrite.revision
@@ -140,26 +140,24 @@ spec fn awaits_trial(chart: Chart, rewrite: Rewrite, part: Part, bar: Int) -> Bo
 // The parts that still have marks from before this rewrite on its bars.
 pub fn Chart.yet_to_try(self, rewrite: Rewrite) -> List<Part> {
   claim every part: Part {
-    result.has(part) == (any bar in rewrite.bars.first..=rewrite.bars.last {
-      awaits_trial(self, rewrite, part, bar)
-    })
+    result.has(part) == (any bar: Int { awaits_trial(self, rewrite, part, bar) })
   }
 
   Part.all.filter(part => @is_yet_to_try(rewrite, part))
 }
 
 fn Chart.is_yet_to_try(self, rewrite: Rewrite, part: Part) -> Bool {
-  claim result == (any bar in rewrite.bars.first..=rewrite.bars.last {
-    awaits_trial(self, rewrite, part, bar)
-  })
+  claim result == (any bar: Int { awaits_trial(self, rewrite, part, bar) })
 
   // This goes by ranges, since looking up each bar of each rewrite is slow in a long song.
-  changed = rewrite.bars.overlap(Bars { first: 1, last: @bar_count }) else return false
+  if part != rewrite.giver and part != rewrite.receiver { return false }
   for mark in @marks_of(part).list {
-    shared = mark.bars.overlap(changed) else continue
-    if outdates(rewrite, part, shared.first, mark.remark) {
-      prove awaits_trial(self, rewrite, part, shared.first)
-      return true
+    if mark.remark.revision >= rewrite.revision { continue }
+    for range in rewrite.ranges {
+      if mark.bars.overlap(range) is some(shared) and shared.first <= @bar_count {
+        prove awaits_trial(self, rewrite, part, shared.first)
+        return true
+      }
     }
   }
 

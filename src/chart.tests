@@ -22,6 +22,16 @@ test "a strip ends where the song does" {
   expect describe(chart.strip(:first_violin)) == ["1-2 comfortable", "3-4 awkward"]
 }
 
+test "a rewrite of several ranges sets aside each, and waits while any is untried" {
+  ranges: List<Bars> = [between(2, 3), between(6, 6)]
+  rewrite = Rewrite { revision: 1, giver: :first_violin, receiver: :viola, ranges, note: "" }
+  chart = Chart { ..chart_from(["aaaaaaa", "", "i..ii.i", "iiiiiii"]), rewrites: [rewrite] }
+  expect describe(chart.strip(:first_violin))
+    == ["1-1 awkward", "2-3 try_again", "4-5 awkward", "6-6 try_again", "7-7 awkward"]
+  expect chart.yet_to_try(rewrite) == [Part.first_violin]
+  expect chart_from([".....a", "", ".i", ""]).yet_to_try(rewrite) == [Part.first_violin, Part.viola]
+}
+
 test "a note stays with its own bars" {
   var chart = chart_from(["aaaa", "", "", ""])
   leaps = Remark { opinion: :awkward, note: "Leaps" }

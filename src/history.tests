@@ -75,7 +75,8 @@ fn Model.compare(self, song: Rehearsal) {
   expect Part.all.map(part => song.letters(part)) == lines
   report = song.report()
   expect report.handovers.map(describe) == by_brute_force(lines.map(line => line[..]))
-  expect report.rewrites.map(it => it.rewrite.bars) == @standing.map(it => it.1.bars)
+  expect report.rewrites.map(it => it.rewrite.ranges)
+    == @standing.map(it => List.filled(1, it.1.bars))
 }
 
 type Event = pass_on | undo | take_back | take_back_while_away | take_back_while_shorter

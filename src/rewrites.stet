@@ -54,7 +54,7 @@ export mutation pass_on(
             revision: now.revision,
             giver: handover.giver,
             receiver: handover.receiver,
-            bars: handover.bars,
+            ranges: [handover.bars],
             note: note.trim(),
           },
         ]

@@ -23,8 +23,27 @@ pub type SectionName = Text
 // A rehearsal letter, or a name such as "Chorus". It lasts until the next section begins.
 pub data Section { key id: Int, name: SectionName, first_bar: Bar }
 
-// The arranger has passed these bars from one part to another, which made this revision.
-pub data Rewrite { key revision: Int, giver: Part, receiver: Part, bars: Bars, note: Note }
+// The arranger has passed these bars from one part to another, which made this revision. They
+// were one range then, but an insertion can split it, and a cut can leave none.
+pub data Rewrite { key revision: Int, giver: Part, receiver: Part, ranges: List<Bars>, note: Note }
+
+pub Rewrite is store.Row {
+  version = 2
+  fn upgrade(take old: RewriteV1) -> Rewrite {
+    Rewrite {
+      revision: old.revision,
+      giver: old.giver,
+      receiver: old.receiver,
+      ranges: [old.bars],
+      note: old.note,
+    }
+  }
+}
+
+// This is how a rewrite was saved before bars could be inserted.
+data RewriteV1 { revision: Int, giver: Part, receiver: Part, bars: Bars, note: Note }
+
+pub RewriteV1 is store.Row
 
 // The arranger has taken this rewrite back, which made this revision. So the marks that were made
 // while it stood have its own revision or a later one, but not yet this.
@@ -52,7 +71,7 @@ pub fn Song.new(details: Details) -> Song { Song { details } }
 // Records that the arranger has passed these bars on, as the next revision.
 pub fn Song.rewrite(edit self, giver: Part, receiver: Part, bars: Bars, note: Note) {
   @revision += 1
-  @rewrites.push(Rewrite { revision: @revision, giver, receiver, bars, note })
+  @rewrites.push(Rewrite { revision: @revision, giver, receiver, ranges: [bars], note })
 }
 
 // Records that the music is as it was, as the next revision. A second call changes nothing.

@@ -65,7 +65,8 @@ pub view RewriteList(quartet: Membership, report: Report) {
       <ul class="list rewrites" tabindex="-1">
         for listed in report.rewrites key listed.rewrite.revision {
           rewrite = listed.rewrite
-          summary = "{rewrite.bars.label()}, {rewrite.giver.title} to {rewrite.receiver.title}"
+          place = bars.label_all(rewrite.ranges)
+          summary = "{place}, {rewrite.giver.title} to {rewrite.receiver.title}"
           <li>
             <div>
               <p>{summary}</p>
