@@ -1,5 +1,7 @@
 // One player's opinions of their part in one song.
-import ../share/bars { Bars }
+import ../share/bars { Bar, Bars, max_bars }
+import ./numbering { BarChange, number_before, traced }
+import ./runs { runs_of }
 
 pub type Opinion = awkward | comfortable | idle
 
@@ -60,6 +62,21 @@ pub fn Marks.replacing(self, bars: Bars, remark: Remark?) -> Marks {
   if remark is some(new_remark) { list.push(Mark { bars, remark: new_remark }) }
   list.append(@list.filter_map(mark => mark.after(bars)))
   Marks { list }
+}
+
+// The marks, on the numbers that their music has after these changes.
+pub fn Marks.renumbered(self, changes: [BarChange]) -> Marks {
+  claim every bar: Bar {
+    every said: Remark {
+      result.say(bar, said) == (traced(changes, bar) is some(was) and @say(was, said))
+    }
+  }
+
+  if changes.is_empty() or @list.is_empty() { return self }
+
+  // This goes by bars, since moving each mark at each change is slow after many changes.
+  remarks = List.filled_by(max_bars, i => @at(try number_before(changes, i + 1)))
+  Marks { list: runs_of(remarks).filter_map(run => Mark { bars: run.bars, remark: try run.value }) }
 }
 
 // The piece of this mark that comes before `bars`, if there is one.

@@ -1,4 +1,5 @@
 import ../share/bars { between }
+import ./numbering { change_of }
 
 // Reads a letter for each bar: a for awkward, c for comfortable, i for idle and a dot for none.
 pub fn marks_from(letters: Str) -> Marks {
@@ -30,6 +31,15 @@ expect after_marking(1, 2, 'i') == "iiaaaaaa.."
 expect after_marking(3, 8, 'c') == "..cccccc.."
 expect after_marking(2, 9, 'i') == ".iiiiiiii."
 expect after_marking(4, 4, '.') == "..a.aaaa.."
+
+fn after_changes(changes: [BarChange]) -> Text {
+  letters_of(marks_from(".aaacci").renumbered(changes), 10)
+}
+
+expect after_changes([change_of(:inserted, 3, 4)]) == ".a..aacci."
+expect after_changes([change_of(:cut, 4, 5)]) == ".aaci....."
+expect after_changes([change_of(:cut, 4, 5), change_of(:inserted, 4, 5)]) == ".aa..ci..."
+expect after_changes([change_of(:cut, 4, 5), change_of(:restored, 4, 5)]) == ".aaacci..."
 
 test "both halves of a split range keep its note" {
   leaps = Remark { opinion: :awkward, note: "Big leaps" }
