@@ -42,17 +42,17 @@ export mutation mark(
       and bars.last <= it.details.bar_count)
 
   // The range gets the new opinion, and every other bar keeps what it had.
-  claim if succeeds {
+  claim if succeeds and marked_song is some(its_song) {
     now = saved_feedback(db, quartet_id, song_id, user.id, part)
     every bar: Int {
       every said: Remark {
-        now.marks.say(bar, said)
+        now.current_marks(its_song).say(bar, said)
           == (if bars.first <= bar <= bars.last {
             said.opinion == opinion
               and said.note == note.trim()
-              and said.revision == marked_song?.revision
+              and said.revision == its_song.revision
           } else {
-            was.marks.say(bar, said)
+            was.current_marks(its_song).say(bar, said)
           })
       }
     }
@@ -68,9 +68,9 @@ export mutation mark(
   }
 
   // Undo goes back to just before the latest change.
-  claim if succeeds {
+  claim if succeeds and marked_song is some(its_song) {
     now = saved_feedback(db, quartet_id, song_id, user.id, part)
-    if now.marks == was.marks { now == was } else { now.earlier == was.marks }
+    now == was or (now.earlier == was.current_marks(its_song) and now.earlier != now.marks)
   }
 
   claim changes_only(old db, db, (quartet_id, song_id, user.id, part.name))
@@ -81,11 +81,11 @@ export mutation mark(
     fail calls.invalid("This song ends at bar {song.details.bar_count}.")
   }
 
-  earlier = player.feedback(db, song_id, part).marks
+  earlier = player.feedback(db, song_id, part).current_marks(song)
   remark = opinion.map(it => Remark { opinion: it, note: note.trim(), revision: song.revision })
   marks = earlier.replacing(bars, remark)
   if marks != earlier {
-    save(edit db, player, song_id, part, Feedback { marks, earlier })
+    save(edit db, player, song_id, part, Feedback { marks, earlier, numbering: song.numbering() })
   }
 }
 
@@ -107,15 +107,16 @@ export mutation undo(
     now = saved_feedback(db, quartet_id, song_id, user.id, part)
     now.marks == saved_feedback(old db, quartet_id, song_id, user.id, part).earlier
       and now.earlier is none
+      and now.numbering == saved_feedback(old db, quartet_id, song_id, user.id, part).numbering
   }
 
   claim changes_only(old db, db, (quartet_id, song_id, user.id, part.name))
 
   player = access.player(db, user, quartet_id, part)
   seen.check_unchanged(songs.chart_of(db, player, song_id, player.song(db, song_id)).strip(part))
-  marks = player.feedback(db, song_id, part).earlier
-    else fail calls.invalid("There's nothing left to undo.")
-  save(edit db, player, song_id, part, Feedback { marks })
+  Feedback { earlier, numbering, .. } = player.feedback(db, song_id, part)
+  marks = earlier else fail calls.invalid("There's nothing left to undo.")
+  save(edit db, player, song_id, part, Feedback { marks, numbering })
 }
 
 fn save(edit db: State, player: Viewer, song_id: Str, part: Part, feedback: Feedback) {

@@ -1,7 +1,7 @@
 // Proves that an outsider's calls tell them nothing about a quartet. Nothing calls this code.
 import calls { Edit, Seen }
 import server/backend { Now, Tx, User }
-import ../share/bars { Bars }
+import ../share/bars { Bar, Bars }
 import ../share/parts { Part }
 import ./chart { Stretch }
 import ./handovers { Handover }
@@ -9,6 +9,7 @@ import ./marking
 import ./marks { Note, Opinion }
 import ./players
 import ./quartets
+import ./renumbering
 import ./rewrites
 import ./song { Details, Section }
 import ./songs { Listing }
@@ -35,6 +36,7 @@ pub type Call =
   | undo(song_id: Text, part: Part, seen: Seen<List<Stretch>>)
   | pass_on(song_id: Text, handover: Handover, note: Note)
   | take_back(song_id: Text, revision: Int)
+  | insert_bars(song_id: Text, before: Bar?, count: Int)
 
 fn make_call(user: User, edit db: State, edit tx: Tx, id: Text, call: Call) {
   match call {
@@ -59,6 +61,8 @@ fn make_call(user: User, edit db: State, edit tx: Tx, id: Text, call: Call) {
     :pass_on(song_id, handover, note) =>
       rewrites.pass_on(user, edit db, id, song_id, handover, note)
     :take_back(song_id, revision) => rewrites.take_back(user, edit db, id, song_id, revision)
+    :insert_bars(song_id, before, count) =>
+      renumbering.insert(user, edit db, id, song_id, before, count)
   }
 }
 

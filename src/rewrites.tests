@@ -126,7 +126,7 @@ fn rewritten_canon() -> Rehearsal {
   canon
 }
 
-fn suggestions(song: Rehearsal) -> List<Text> { song.report().handovers.map(describe) }
+pub fn suggestions(song: Rehearsal) -> List<Text> { song.report().handovers.map(describe) }
 
 test "marks of a rewrite that's taken back have to be tried again" with scenarios {
   play(() => {

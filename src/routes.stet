@@ -7,6 +7,7 @@ import ./marking
 import ./people
 import ./players
 import ./quartets
+import ./renumbering
 import ./reset
 import ./rewrites
 import ./songs
@@ -26,6 +27,7 @@ pub fn add(edit router: backend.Router) {
   people.add_routes(edit router)
   players.add_routes(edit router)
   quartets.add_routes(edit router)
+  renumbering.add_routes(edit router)
   reset.add_routes(edit router)
   rewrites.add_routes(edit router)
   songs.add_routes(edit router)

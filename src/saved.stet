@@ -44,7 +44,7 @@ pub spec fn is_saved_chart(db: State, quartet_id: Str, song_id: Str, chart: Char
     and (every part: Part {
       every id: Text {
         if plays(db, quartet_id, id, part) {
-          chart.marks[Int(part)] == saved_feedback(db, quartet_id, song_id, id, part).marks
+          chart.marks[Int(part)] == saved_feedback(db, quartet_id, song_id, id, part).current_marks(song)
         }
       }
     })
@@ -53,12 +53,14 @@ pub spec fn is_saved_chart(db: State, quartet_id: Str, song_id: Str, chart: Char
     })
 }
 
-// Whether every row of marks has its song, and none was made at a revision that's yet to come.
+// Whether every row of marks has its song, and none was made at a revision or in a numbering that's
+// yet to come.
 pub spec fn no_mark_is_ahead(db: State) -> Bool {
   every key: FeedbackKey {
     if db.feedback.row(key) is some(row) {
       saved_song(db, key.0, key.1) is some(song)
         and row.read(private_rows.read_as(row.owner)) is some(feedback)
+        and feedback.numbering <= song.numbering()
         and (every mark in feedback.marks.list { mark.remark.revision <= song.revision })
         and (if feedback.earlier is some(earlier) {
           every mark in earlier.list { mark.remark.revision <= song.revision }

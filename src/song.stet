@@ -1,9 +1,10 @@
 // A song, as the arranger has described it.
 import server/store
-import ../share/bars { Bar, Bars }
+import ../share/bars { Bar, Bars, max_bars }
 import ../share/occasions { Occasion }
 import ../share/parts { Part }
 import ./marks { Note }
+import ./numbering { BarChange }
 
 pub type Title = Text
   where not it.is_blank() and it.char_count() <= 100, "Enter a title of up to 100 characters."
@@ -57,6 +58,7 @@ pub type Song {
   pub readonly revision: Int = 0,
   pub readonly rewrites: List<Rewrite> = [],
   pub readonly reversals: List<Reversal> = [],
+  pub readonly changes: List<BarChange> = [],  // oldest first
 }
   // Neither is ahead of the song, or a fresh mark would still show as "Try again".
   claim every rewrite in @rewrites { rewrite.revision <= @revision }
@@ -81,6 +83,56 @@ pub fn Song.take_back(edit self, revision: Int) {
   @reversals.push(Reversal { rewrite: @rewrites.remove(place), revision: @revision })
 }
 
+// Each change to the bars begins a new numbering.
+pub fn Song.numbering(self) -> Int { @changes.size }
+
+// Adds bars, which get these numbers.
+pub fn Song.insert(edit self, added: Bars) {
+  require added.first <= @details.bar_count + 1 and @details.bar_count + added.count() <= max_bars
+
+  is_at_end = added.first > @details.bar_count
+  change = BarChange { kind: if is_at_end { :inserted_at_end } else { :inserted }, bars: added }
+  @sections = after_insertion(@sections, added)
+  @rewrites = @rewrites.map(rewrite => rewrite.after(change))
+  @reversals = @reversals.map(it => Reversal { ..it, rewrite: it.rewrite.after(change) })
+  @details.bar_count += added.count()
+  @changes.push(change)
+}
+
+fn Rewrite.after(self, change: BarChange) -> Rewrite {
+  Rewrite { ..self, ranges: change.move(@ranges) }
+}
+
+// Bars that are added just before a section belong to the one before it.
+fn after_insertion(sections: [Section], added: Bars) -> List<Section> {
+  sections.filter_map(section => {
+    if section.first_bar < added.first { return section }
+    Section { ..section, first_bar: try Bar.of(section.first_bar + added.count()) }
+  })
+}
+
+// Whether the sections are in order, and share neither a bar nor an id.
+pub fn are_in_order(sections: [Section]) -> Bool {
+  claim result == (every i in 0..sections.size {
+    every j in 0..i {
+      sections[j].first_bar < sections[i].first_bar and sections[j].id != sections[i].id
+    }
+  })
+
+  for i, section in sections {
+    for earlier in sections[..i] {
+      if earlier.first_bar >= section.first_bar or earlier.id == section.id { return false }
+    }
+  }
+
+  true
+}
+
+// The ids of the sections that begin past the song's end.
+pub fn Song.hidden_sections(self) -> List<Int> {
+  @sections.filter(section => section.first_bar > @details.bar_count).map(section => section.id)
+}
+
 // Whether the sections are in order, begin within the song, and share neither a bar nor an id.
 pub fn Song.has_sound_sections(self) -> Bool {
   claim result == (every i in 0..@sections.size {
@@ -90,12 +142,5 @@ pub fn Song.has_sound_sections(self) -> Bool {
       })
   })
 
-  for i, section in @sections {
-    if section.first_bar > @details.bar_count { return false }
-    for earlier in @sections[..i] {
-      if earlier.first_bar >= section.first_bar or earlier.id == section.id { return false }
-    }
-  }
-
-  true
+  are_in_order(@sections) and @sections.all(section => section.first_bar <= @details.bar_count)
 }

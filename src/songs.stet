@@ -6,6 +6,7 @@ import ../share/parts { Part }
 import ./access { Viewer }
 import ./chart { Chart, Stretch, is_strip_of }
 import ./handovers { Handover }
+import ./numbering { BarChange }
 import ./saved { is_saved_chart, saved_song }
 import ./song { Details, Rewrite, Section, Song }
 import ./state { FeedbackKey, State }
@@ -23,6 +24,7 @@ pub data Report {
   strips: List<Strip>,
   handovers: List<Handover>,
   rewrites: List<ListedRewrite>,
+  changes: List<BarChange>,  // oldest first
 }
 
 // Whether the report has the saved song, and is drawn from its players' saved marks.
@@ -30,6 +32,7 @@ spec fn is_true_report(db: State, quartet_id: Str, shown: Report) -> Bool {
   saved_song(db, quartet_id, shown.listing.id) is some(song)
     and shown.listing.details == song.details
     and shown.sections == song.sections
+    and shown.changes == song.changes
     and (any song_chart: Chart {
       is_saved_chart(db, quartet_id, shown.listing.id, song_chart)
         and is_drawn_from(song_chart, shown)
@@ -51,7 +54,7 @@ pub fn chart_of(db: State, viewer: Viewer, song_id: Str, song: Song) -> Chart {
 
   Chart {
     bar_count: song.details.bar_count,
-    marks: Part.all.map(part => viewer.feedback(db, song_id, part).marks),
+    marks: Part.all.map(part => viewer.feedback(db, song_id, part).current_marks(song)),
     rewrites: song.rewrites,
     reversals: song.reversals,
   }
@@ -68,7 +71,9 @@ fn report(db: State, viewer: Viewer, song_id: Str, song: Song) -> Report {
     strips: Part.all.map(part => Strip { part, stretches: song_chart.strip(part) }),
     handovers: handovers.suggest(song_chart),
     rewrites: song.rewrites.reversed()
+      .filter(rewrite => not rewrite.ranges.is_empty())
       .map(rewrite => ListedRewrite { rewrite, yet_to_try: song_chart.yet_to_try(rewrite) }),
+    changes: song.changes,
   }
 }
 

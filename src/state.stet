@@ -8,7 +8,7 @@ import ../share/parts { Part }
 import ./marks { Marks }
 import ./roles { Role }
 import ./saved
-import ./song { Song }
+import ./song { Rewrite, Song, are_in_order }
 
 // A form shows the message that follows each `where`.
 pub type UserName = Text
@@ -46,13 +46,21 @@ pub InvitationIndexes is store.Indexes<(Text, Text), Invitation> {
   }
 }
 
-// What one player thinks of their part in one song. `earlier` is what Undo goes back to.
-pub data Feedback { marks: Marks = Marks {}, earlier: Marks? = none }
+// What one player thinks of their part in one song. `earlier` is what Undo goes back to. Only the
+// player can change this row, so it stays in the `numbering` that it was saved in.
+pub data Feedback { marks: Marks = Marks {}, earlier: Marks? = none, numbering: Size = 0 }
 
-// Whether every mark was made at this revision or before, including those that Undo would bring
-// back.
-pub fn Feedback.is_up_to(self, revision: Int) -> Bool {
-  @marks.is_up_to(revision) and @earlier?.is_up_to(revision) != false
+// The marks, on the numbers that their music has now.
+pub fn Feedback.current_marks(self, song: Song) -> Marks {
+  @marks.renumbered(song.changes[@numbering..])
+}
+
+// Whether the song has reached the row's numbering, and the revision of every mark, including those
+// that Undo would bring back.
+pub fn Feedback.is_up_to(self, song: Song) -> Bool {
+  @numbering <= song.numbering()
+    and @marks.is_up_to(song.revision)
+    and @earlier?.is_up_to(song.revision) != false
 }
 
 // The quartet, the song, the player and the part's name.
@@ -185,7 +193,11 @@ pub State is saved_state.Stored {
       (some(old_song), some(new_song)) = (old_row, new_row) else return true
       was = old_song.read(private_rows.read_as(old_song.owner)) else return false
       now = new_song.read(private_rows.read_as(new_song.owner)) else return false
-      now.rewrites.all(it => it.revision > was.revision or was.rewrites.has(it))
+      is_renumbered = now.numbering() != was.numbering()
+      now.rewrites.all(it => {
+        it.revision > was.revision
+          or was.rewrites.any(earlier => earlier == it or (is_renumbered and is_moved(earlier, it)))
+      })
     })
 
     kept_rewrites =
@@ -196,9 +208,9 @@ pub State is saved_state.Stored {
     sound_sections = songs.all_changes(before.songs, (_, old_row, new_row) => {
       new_song = new_row else return true
       now = new_song.read(private_rows.read_as(new_song.owner)) else return false
-      is_unchanged = old_row is some(old_song)
-        and old_song.read(private_rows.read_as(old_song.owner))?.sections == now.sections
-      is_unchanged or now.has_sound_sections()
+      old_song = old_row else return now.has_sound_sections()
+      was = old_song.read(private_rows.read_as(old_song.owner)) else return false
+      was.sections == now.sections or now.has_sound_sections() or has_moved_sections(was, now)
     })
 
     kept_sections =
@@ -240,20 +252,46 @@ pub State is saved_state.Stored {
     kept_revisions = checks.keeps_rule("a song's revision never goes back", never_back)
     proved require kept_revisions
 
+    // Marks are read through this list, so altering it would move them to other music.
+    only_added_to = songs.all_changes(before.songs, (_, old_row, new_row) => {
+      (some(old_song), some(new_song)) = (old_row, new_row) else return true
+      was = old_song.read(private_rows.read_as(old_song.owner)) else return false
+      now = new_song.read(private_rows.read_as(new_song.owner)) else return false
+      now.numbering() >= was.numbering() and now.changes[..was.numbering()] == was.changes
+    })
+
+    kept_changes = checks.keeps_rule("a change to the bars is never forgotten", only_added_to)
+    proved require kept_changes
+
     none_ahead = feedback.all_changes(before.feedback, (key, _, new_row) => {
       (quartet_id, song_id, _, _) = key
       row = new_row else return true
       stored = songs.get((quartet_id, song_id)) else return false
       song = stored.read(private_rows.read_as(stored.owner)) else return false
       said = row.read(private_rows.read_as(row.owner)) else return false
-      said.is_up_to(song.revision)
+      said.is_up_to(song)
     })
 
-    checks.guard_rule("no mark is ahead of its song's revision", none_ahead)
+    checks.guard_rule("no mark is ahead of its song", none_ahead)
     proved require if saved.no_mark_is_ahead(before) and checks.have_passed() {
       saved.no_mark_is_ahead(after)
     }
   }
+}
+
+// Whether it's the same handover, whatever its bars are now.
+fn is_moved(earlier: Rewrite, later: Rewrite) -> Bool {
+  (earlier.revision, earlier.giver, earlier.receiver)
+      == (later.revision, later.giver, later.receiver)
+    and earlier.note == later.note
+}
+
+// Whether the bars have been renumbered, which has neither disordered the sections nor hidden one.
+fn has_moved_sections(was: Song, now: Song) -> Bool {
+  was_hidden = was.hidden_sections()
+  now.numbering() != was.numbering()
+    and (are_in_order(now.sections) or not are_in_order(was.sections))
+    and now.hidden_sections().all(id => was_hidden.has(id))
 }
 
 fn State.is_arranger(self, quartet_id: Str, user_id: Str) -> Bool {

@@ -188,18 +188,48 @@ test "no mark is ahead of its song's revision, even one that Undo would bring ba
     "vi",
     db => db.feedback.put(("q", "canon", "vi", "viola"), Private("q", feedback)),
   )
-  expect if revision == 3 {
-    broken is none
-  } else {
-    broken == "no mark is ahead of its song's revision"
+  expect if revision == 3 { broken is none } else { broken == "no mark is ahead of its song" }
+}
+
+// Saves the Canon with a bar inserted before each of these.
+fn insert_bars(edit db: State, places: [Int]) {
+  var song = Song(details_of("Canon", 8))
+  for bar in places { song.insert(between(bar, bar)) }
+  db.songs.put(("q", "canon"), Private("q", song))
+}
+
+test "a change to the bars is never forgotten" {
+  var sample = sample_state()
+  insert_bars(edit sample, [3])
+  expect broken_rule(sample, "ann", db => insert_bars(edit db, [3, 5])) is none
+  for places in [List<Int>(), [4], [5, 3]] {
+    expect broken_rule(sample, "ann", db => insert_bars(edit db, places))
+      == "a change to the bars is never forgotten"
   }
 }
 
+test "no marks are saved in a numbering that their song has yet to reach" {
+  var sample = sample_state()
+  insert_bars(edit sample, [3])
+  key: FeedbackKey = ("q", "canon", "vi", "viola")
+  expect broken_rule(sample, "vi", db => db.feedback.put(key, Private("q", Feedback {
+    numbering: 1,
+  }))) is none
+
+  expect broken_rule(sample, "vi", db => db.feedback.put(key, Private("q", Feedback {
+    numbering: 2,
+  }))) == "no mark is ahead of its song"
+}
+
 // Each section is given as its id and its first bar.
-fn put_sections(edit db: State, song_id: Str, bar_count: Int, sections: [(Int, Int)]) {
+fn song_with(bar_count: Int, sections: [(Int, Int)]) -> Song {
   var song = Song(details_of("Canon", bar_count))
   song.sections = sections.map(((id, first_bar)) => Section { id, name: "A", first_bar })
-  db.songs.put(("q", song_id), Private("q", song))
+  song
+}
+
+fn put_sections(edit db: State, song_id: Str, bar_count: Int, sections: [(Int, Int)]) {
+  db.songs.put(("q", song_id), Private("q", song_with(bar_count, sections)))
 }
 
 test "sections are in order, distinct and within the song" {
@@ -218,4 +248,15 @@ test "a song can be shortened past one of its sections" {
   var sample = sample_state()
   put_sections(edit sample, "canon", 8, [(1, 8)])
   expect broken_rule(sample, "ann", db => put_sections(edit db, "canon", 4, [(1, 8)])) is none
+}
+
+test "an insertion can move a hidden section, but can't hide or disorder one" {
+  var sample = sample_state()
+  put_sections(edit sample, "canon", 4, [(1, 2), (2, 8)])
+  for (first_bars, is_sound) in [((2, 8), true), ((5, 8), false), ((3, 3), false)] {
+    var song = song_with(4, [(1, first_bars.0), (2, first_bars.1)])
+    song.insert(between(1, 1))
+    expect broken_rule(sample, "ann", db => db.songs.put(("q", "canon"), Private("q", song)))
+      == if is_sound { none } else { "sections are in order, distinct and within the song" }
+  }
 }
