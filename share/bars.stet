@@ -2,6 +2,9 @@
 
 pub const max_bars = 999
 
+// The code of the refusal of something that was chosen before the bars were renumbered.
+pub const renumbered_code = "renumbered"
+
 pub type Bar = Int where 1 <= it <= max_bars, "Enter a number from 1 to 999."
 
 // A range that includes both of its ends, as a musician's does.

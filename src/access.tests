@@ -8,6 +8,7 @@ import ./marking { Rehearsal }
 import ./people { invited }
 import ./players { seat }
 import ./quartets
+import ./renumbering
 import ./rewrites
 import ./songs { details_of }
 import ./reset
@@ -86,6 +87,7 @@ fn set_up_users(name: Str) -> Customer {
   // Each of these works only once, so the test has the others try it first.
   waltz.player(:cello).send(waltz.undoing(:cello))
   user.send(rewrites.passing(waltz, :cello, :viola, 1, 2))
+  renumber_a_song(waltz, name)
   Customer {
     people: [copy user, waltz.player(:viola), waltz.player(:cello)],
     staff: [copy admin, copy clerk],
@@ -112,6 +114,15 @@ fn set_up_quartet(arranger: TestClient, name: Str) -> Rehearsal {
   waltz.mark(:cello, 1, 8, :awkward, name)
   waltz.mark(:cello, 9, 12, :comfortable, name)
   waltz
+}
+
+// These have to name the song's numbering, so each works only once too.
+fn renumber_a_song(waltz: Rehearsal, name: Str) {
+  song_id = waltz.ann.send(Server.songs.add(waltz.quartet_id, details_of("{name} March", 16)))
+  var march = Rehearsal { ..waltz, song_id }
+  _ = march.ann.send(renumbering.setting_sections(march, [(name, 5)]))
+  march.resize_song(20)
+  march.renumber(renumbering.inserting(march, 2, 3))
 }
 
 // The first quartet has no chair to spare, so the arranger marks this part in another.

@@ -30,14 +30,17 @@ export mutation mark(
   bars: Bars,
   opinion: Opinion?,
   note: Note,
+  numbering: Int,
 ) {
   spec was = saved_feedback(old db, quartet_id, song_id, user.id, part)
   spec marked_song = saved_song(old db, quartet_id, song_id)
 
-  // A player can mark any bars that the song has, in their own part, and nothing else.
+  // A player can mark any bars that the song has, in their own part and by their present numbers,
+  // and nothing else.
   claim succeeds
     == ((old db).quartets.row(quartet_id) is not none
       and plays(old db, quartet_id, user.id, part)
+      and songs.is_numbered(old db, quartet_id, song_id, numbering)
       and marked_song is some(it)
       and bars.last <= it.details.bar_count)
 
@@ -77,6 +80,7 @@ export mutation mark(
 
   player = access.player(db, user, quartet_id, part)
   song = player.song(db, song_id)
+  songs.check_numbering(song, numbering)
   if bars.last > song.details.bar_count {
     fail calls.invalid("This song ends at bar {song.details.bar_count}.")
   }

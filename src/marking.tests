@@ -5,10 +5,18 @@ import ../share/bars { between }
 import ./account { joined }
 import ./main { play }
 import ./players { ann_and_her_quartet, chair, seat }
+import ./song { Details }
 import ./songs { Report, details_of }
 
-// Ann's quartet with all four chairs filled, and one song, the Canon.
-pub data Rehearsal { ann: TestClient, players: List<TestClient>, quartet_id: Text, song_id: Text }
+// Ann's quartet with all four chairs filled, and one song, the Canon. Its calls are made as from a
+// screen that shows `numbering`.
+pub data Rehearsal {
+  ann: TestClient,
+  players: List<TestClient>,
+  quartet_id: Text,
+  song_id: Text,
+  numbering: Int = 0,
+}
 
 pub fn rehearse(bar_count: Int) -> Rehearsal {
   (ann, quartet_id) = ann_and_her_quartet()
@@ -28,7 +36,7 @@ pub fn Rehearsal.marking(
   opinion: Opinion?,
   note: Str = "",
 ) -> ExportCall<()> {
-  Server.marking.mark(@quartet_id, @song_id, part, between(first, last), opinion, note)
+  Server.marking.mark(@quartet_id, @song_id, part, between(first, last), opinion, note, @numbering)
 }
 
 pub fn Rehearsal.mark(self, part: Part, first: Int, last: Int, opinion: Opinion?, note: Str = "") {
@@ -45,9 +53,17 @@ pub fn Rehearsal.letters(self, part: Part) -> Text {
   stretches.map(it => it.shade.name[..1].repeat(it.bars.count())).join("").replace("u", ".")
 }
 
-pub fn Rehearsal.resize_song(self, bar_count: Int) {
+pub fn Rehearsal.resizing(self, bar_count: Int) -> ExportCall<Details> {
   change = Edit.of(@report().listing.details, details_of("Canon", bar_count))
-  _ = @ann.send(Server.songs.update(@quartet_id, @song_id, change))
+  Server.songs.update(@quartet_id, @song_id, change, @numbering)
+}
+
+pub fn Rehearsal.resize_song(self, bar_count: Int) { _ = @ann.send(@resizing(bar_count)) }
+
+// The arranger inserts, cuts or restores, and the screen catches up.
+pub fn Rehearsal.renumber(edit self, call: ExportCall<()>) {
+  @ann.send(call)
+  @numbering = @report().numbering
 }
 
 pub fn Rehearsal.undoing(self, part: Part) -> ExportCall<()> {

@@ -10,9 +10,9 @@ import ./marks { Opinion }
 import ./song_screen { drawn_bars }
 import ./songs { details_of }
 
-fn bar(number: Int) -> Text { css("[data-bar=\"{number}\"]") }
+pub fn bar(number: Int) -> Text { css("[data-bar=\"{number}\"]") }
 
-fn mark_by_fields(tab: BrowserTab, first: Str, last: Str, opinion: Str) {
+pub fn mark_by_fields(tab: BrowserTab, first: Str, last: Str, opinion: Str) {
   tab.type("First bar", first)
   tab.type("Last bar", last)
   tab.click(opinion)

@@ -15,7 +15,8 @@ import ./song { Details, Section }
 import ./songs { Listing }
 import ./state { QuartetName, State }
 
-// Every export that names a quartet, with its other arguments. Add a case for each new one.
+// Every export that names a quartet, with its other arguments, apart from the `numbering` that
+// several take. Add a case for each new one.
 pub type Call =
   | read_quartet
   | rename_quartet(Edit<QuartetName>)
@@ -38,7 +39,7 @@ pub type Call =
   | take_back(song_id: Text, revision: Int)
   | insert_bars(song_id: Text, before: Bar?, count: Int)
 
-fn make_call(user: User, edit db: State, edit tx: Tx, id: Text, call: Call) {
+fn make_call(user: User, edit db: State, edit tx: Tx, id: Text, call: Call, numbering: Int) {
   match call {
     :read_quartet => _ = quartets.one(user, db, id)
     :rename_quartet(change) => _ = quartets.rename(user, edit db, id, change)
@@ -51,18 +52,19 @@ fn make_call(user: User, edit db: State, edit tx: Tx, id: Text, call: Call) {
     :read_song(song_id) => _ = songs.one(user, db, id, song_id)
     :next_song(song_id) => _ = songs.next(user, db, id, song_id)
     :add_song(details) => _ = songs.add(user, edit db, edit tx, id, details)
-    :update_song(song_id, change) => _ = songs.update(user, edit db, id, song_id, change)
-    :set_sections(song_id, change) => _ = songs.set_sections(user, edit db, id, song_id, change)
+    :update_song(song_id, change) => _ = songs.update(user, edit db, id, song_id, change, numbering)
+    :set_sections(song_id, change) =>
+      _ = songs.set_sections(user, edit db, id, song_id, change, numbering)
     :delete_song(seen) => songs.delete(user, edit db, id, seen)
     :mark(song_id, part, bars, opinion, note) =>
-      marking.mark(user, edit db, id, song_id, part, bars, opinion, note)
+      marking.mark(user, edit db, id, song_id, part, bars, opinion, note, numbering)
     :can_undo(song_id) => _ = marking.can_undo(user, db, id, song_id)
     :undo(song_id, part, seen) => marking.undo(user, edit db, id, song_id, part, seen)
     :pass_on(song_id, handover, note) =>
-      rewrites.pass_on(user, edit db, id, song_id, handover, note)
+      rewrites.pass_on(user, edit db, id, song_id, handover, note, numbering)
     :take_back(song_id, revision) => rewrites.take_back(user, edit db, id, song_id, revision)
     :insert_bars(song_id, before, count) =>
-      renumbering.insert(user, edit db, id, song_id, before, count)
+      renumbering.insert(user, edit db, id, song_id, before, count, numbering)
   }
 }
 
@@ -80,6 +82,7 @@ pub fn refuses_outsiders_alike(
   edit tx: Tx,
   quartet_id: Text,
   call: Call,
+  numbering: Int,
 ) -> ProofOnly<Bool> fails nothing {
   claim result
 
@@ -90,10 +93,10 @@ pub fn refuses_outsiders_alike(
   }
 
   var empty = State {}
-  real = outcome(() => make_call(user, edit db, edit tx, quartet_id, call))
+  real = outcome(() => make_call(user, edit db, edit tx, quartet_id, call, numbering))
 
   // allow(lost-edit): only the refusal matters
-  blank = outcome(() => make_call(user, edit empty, edit tx, quartet_id, call))
+  blank = outcome(() => make_call(user, edit empty, edit tx, quartet_id, call, numbering))
   proof_only(real is :refused(_) and identical(real, blank))
 }
 

@@ -36,11 +36,12 @@ fn save_secret(canon: Rehearsal, secret: Secret) -> Reply {
   air = details_of("Air", 9)
   match secret {
     :new_song => ann.post_call(Server.songs.add(quartet_id, air))
-    :title =>
-      ann.post_call(Server.songs.update(quartet_id, song_id, Edit.of(details_of("Canon", 8), air)))
+    :title => ann.post_call(
+      Server.songs.update(quartet_id, song_id, Edit.of(details_of("Canon", 8), air), 0)
+    )
     :sections => {
       change = Edit<List<Section>>.of([], [Section { id: 1, name: "A", first_bar: 3 }])
-      ann.post_call(Server.songs.set_sections(quartet_id, song_id, change))
+      ann.post_call(Server.songs.set_sections(quartet_id, song_id, change, 0))
     }
     :rewrite => ann.post_call(passing(canon, :second_violin, :viola, 1, 4))
     :mark => ann.post_call(canon.marking(:second_violin, 1, 2, :idle, "Bored"))

@@ -1,6 +1,6 @@
 // Two calls that touch the same rows at the same time. Whichever is saved first, the other has to
 // go by what it saved.
-import calls { Edit, ExportCall }
+import calls { ExportCall }
 import tasks
 import server/scenarios { TestClient, wait }
 import ../share/parts { Part }
@@ -9,7 +9,6 @@ import ./main { play }
 import ./marking { Rehearsal, rehearse }
 import ./players { ann_and_her_quartet, chair, new_code, seat }
 import ./rewrites { passing, taking_back }
-import ./songs { details_of }
 import ./quartets
 
 // How long the first call starts before the second, or after it if that's negative. A scene is only
@@ -112,14 +111,9 @@ test "a mark that races the shortening of its song is saved whole, or refused" w
   lead = each_lead()
   play(() => {
     canon = rehearse(4)
-    shortening = Server.songs.update(
-      canon.quartet_id,
-      canon.song_id,
-      Edit.of(details_of("Canon", 4), details_of("Canon", 2)),
-    )
     (is_shortened, is_marked) = race(
       lead,
-      (canon.ann, shortening),
+      (canon.ann, canon.resizing(2)),
       (canon.player(:viola), canon.marking(:viola, 2, 4, :idle)),
     )
     expect is_shortened

@@ -15,11 +15,13 @@ export mutation insert(
   song_id: Text,
   before: Bar?,
   count: Int,
+  numbering: Int,
 ) {
   claim songs.changes_only(old db, db, (quartet_id, song_id))
 
   arranger = access.arranger(db, user, quartet_id)
   var song = arranger.song(db, song_id)
+  songs.check_numbering(song, numbering)
   length = song.details.bar_count
   first: Int = before else length + 1
   if first > length + 1 { fail calls.invalid("This song ends at bar {length}.") }

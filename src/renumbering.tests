@@ -2,7 +2,6 @@
 import calls { Edit, ExportCall }
 import server/scenarios { kill, start }
 import ../share/bars { between, label_all }
-import ../share/parts { Part }
 import ./account { joined }
 import ./main { play }
 import ./marking { Rehearsal, rehearse }
@@ -10,16 +9,17 @@ import ./numbering { change_of }
 import ./players { chair, seat }
 import ./rewrites { passing, suggestions, taking_back }
 import ./song { Section }
+import ./songs { details_of }
 
 pub fn inserting(song: Rehearsal, count: Int, before: Bar?) -> ExportCall<()> {
-  Server.renumbering.insert(song.quartet_id, song.song_id, before, count)
+  Server.renumbering.insert(song.quartet_id, song.song_id, before, count, song.numbering)
 }
 
 // Each section is given as its name, which is a letter, and its first bar.
 pub fn setting_sections(song: Rehearsal, starts: [(Str, Int)]) -> ExportCall<List<Section>> {
   sections = starts.map(((name, first_bar)) => Section { id: name[0], name, first_bar })
   change = Edit.of(song.report().sections, sections)
-  Server.songs.set_sections(song.quartet_id, song.song_id, change)
+  Server.songs.set_sections(song.quartet_id, song.song_id, change, song.numbering)
 }
 
 pub fn section_starts(song: Rehearsal) -> Text {
@@ -42,8 +42,8 @@ pub fn lettered_canon() -> Rehearsal {
 test "inserted bars are unmarked, and the rest keep their marks, notes and sections"
     with scenarios {
   play(() => {
-    canon = lettered_canon()
-    canon.ann.send(inserting(canon, 4, 9))
+    var canon = lettered_canon()
+    canon.renumber(inserting(canon, 4, 9))
     for _ in 0..2 {
       expect section_starts(canon) == "A1 B13 C17"
       expect canon.letters(:first_violin) == "....aaaa....aaaa...."
@@ -59,9 +59,9 @@ test "inserted bars are unmarked, and the rest keep their marks, notes and secti
 
 test "a handover that's split stays one, and Take back leaves the inserted bars" with scenarios {
   play(() => {
-    canon = lettered_canon()
+    var canon = lettered_canon()
     canon.ann.send(passing(canon, :first_violin, :viola, 5, 12))
-    canon.ann.send(inserting(canon, 2, 9))
+    canon.renumber(inserting(canon, 2, 9))
     expect passed_on(canon) == ["Bars 5–8 and 11–14"]
     canon.mark(:viola, 7, 12, :awkward)
     canon.mark(:cello, 1, 18, :idle)
@@ -75,7 +75,7 @@ test "a handover that's split stays one, and Take back leaves the inserted bars"
       "13-14 Vn I to Va",
     ]
 
-    canon.ann.send(inserting(canon, 1, 1))
+    canon.renumber(inserting(canon, 1, 1))
     expect canon.letters(:viola) == ".iiiiiittaattiiiiii"
     expect suggestions(canon) == [
       "6-9 Vn I to Vc",
@@ -89,14 +89,14 @@ test "a handover that's split stays one, and Take back leaves the inserted bars"
 
 test "a former player's marks, their Undo and what's past the end all follow" with scenarios {
   play(() => {
-    canon = lettered_canon()
-    Rehearsal { ann, quartet_id, .. } = canon
+    var canon = lettered_canon()
+    Rehearsal { ann, quartet_id, .. } = copy canon
     vi = canon.player(:viola)
     canon.mark(:viola, 13, 16, :comfortable)
     vi.send(Server.players.remove(quartet_id, chair(ann, quartet_id, :viola).player?.id else ""))
     canon.resize_song(12)
-    ann.send(inserting(canon, 2, 1))
-    ann.send(inserting(canon, 1, none))
+    canon.renumber(inserting(canon, 2, 1))
+    canon.renumber(inserting(canon, 1, none))
     expect canon.report().listing.details.bar_count == 15
     canon.resize_song(19)
     expect section_starts(canon) == "A3 B11 C16"
@@ -109,7 +109,7 @@ test "a former player's marks, their Undo and what's past the end all follow" wi
 
 test "an insertion has to fit, and only the arranger can make one" with scenarios {
   play(() => {
-    canon = lettered_canon()
+    var canon = lettered_canon()
     before = canon.report()
     too_long = "A song can have up to 999 bars, and this one has 16."
     for (call, message) in [
@@ -125,7 +125,38 @@ test "an insertion has to fit, and only the arranger can make one" with scenario
     expect joined("mal").send(inserting(canon, 1, 1)) fails e and e.kind is :not_found
     expect canon.report() == before
 
-    canon.ann.send(inserting(canon, 983, 1))
+    canon.renumber(inserting(canon, 983, 1))
     expect canon.letters(:first_violin) == "{".".repeat(987)}aaaaaaaa...."
+  })
+}
+
+// ## Old numbers
+
+pub const renumbered = "The bars have been renumbered, so check the chart and start again."
+
+test "nothing that was chosen before an insertion is saved, apart from a title" with scenarios {
+  play(() => {
+    var canon = lettered_canon()
+    (stale, sections, resizing) =
+      (copy canon, setting_sections(canon, [("A", 2)]), canon.resizing(12))
+    canon.renumber(inserting(canon, 1, 1))
+    before = canon.report()
+    expect stale.mark(:viola, 1, 2, :awkward) fails e and e.message == renumbered
+    for call in [passing(stale, :first_violin, :viola, 6, 8), inserting(stale, 1, 1)] {
+      expect canon.ann.send(call) fails e and e.message == renumbered
+    }
+
+    for call in [sections, setting_sections(stale, [("A", 2)])] {
+      expect canon.ann.send(call) fails e and e.message == renumbered
+    }
+
+    for call in [resizing, stale.resizing(12)] {
+      expect canon.ann.send(call) fails e and e.message == renumbered
+    }
+
+    expect canon.report() == before
+    renaming = Edit.of(details_of("Canon", 17), details_of("Air", 17))
+    expect canon.ann.send(Server.songs.update(canon.quartet_id, canon.song_id, renaming, 0)).title
+      == "Air"
   })
 }

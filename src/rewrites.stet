@@ -19,12 +19,16 @@ export mutation pass_on(
   song_id: Text,
   handover: Handover,
   note: Note,
+  numbering: Int,
 ) {
-  // The arranger can pass on any bars that are still suggested, and no others.
+  // The arranger can pass on any bars that are still suggested, by their present numbers, and no
+  // others.
   claim every chart_then: Chart {
     if is_saved_chart(old db, quartet_id, song_id, chart_then) {
       succeeds
-        == (arranges(old db, quartet_id, user.id) and handovers.is_possible(chart_then, handover))
+        == (arranges(old db, quartet_id, user.id)
+          and songs.is_numbered(old db, quartet_id, song_id, numbering)
+          and handovers.is_possible(chart_then, handover))
     }
   }
 
@@ -64,6 +68,7 @@ export mutation pass_on(
 
   arranger = access.arranger(db, user, quartet_id)
   var song = arranger.song(db, song_id)
+  songs.check_numbering(song, numbering)
   if not handovers.is_possible(songs.chart_of(db, arranger, song_id, song), handover) {
     fail calls.invalid(
       "Those bars aren't all in a suggested handover. The marks may have changed, so check the chart."

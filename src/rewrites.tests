@@ -17,7 +17,7 @@ pub fn passing(
   last: Int,
 ) -> ExportCall<()> {
   handover = Handover { giver, receiver, bars: between(first, last) }
-  Server.rewrites.pass_on(song.quartet_id, song.song_id, handover, "")
+  Server.rewrites.pass_on(song.quartet_id, song.song_id, handover, "", song.numbering)
 }
 
 pub fn taking_back(song: Rehearsal, revision: Int) -> ExportCall<()> {

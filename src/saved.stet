@@ -44,7 +44,8 @@ pub spec fn is_saved_chart(db: State, quartet_id: Str, song_id: Str, chart: Char
     and (every part: Part {
       every id: Text {
         if plays(db, quartet_id, id, part) {
-          chart.marks[Int(part)] == saved_feedback(db, quartet_id, song_id, id, part).current_marks(song)
+          chart.marks[Int(part)]
+            == saved_feedback(db, quartet_id, song_id, id, part).current_marks(song)
         }
       }
     })

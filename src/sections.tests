@@ -49,7 +49,7 @@ test "a player marks the whole song, and then one section" with scenarios, test_
     })
 
     _ = canon.ann.send(
-      Server.songs.set_sections(canon.quartet_id, canon.song_id, Edit.of([], sections))
+      Server.songs.set_sections(canon.quartet_id, canon.song_id, Edit.of([], sections), 0)
     )
     canon.resize_song(10)
 
@@ -73,7 +73,7 @@ test "two sections can't have the same id, which the page tells its rows apart b
     })
 
     expect canon.ann.send(
-      Server.songs.set_sections(canon.quartet_id, canon.song_id, Edit.of([], twins))
+      Server.songs.set_sections(canon.quartet_id, canon.song_id, Edit.of([], twins), 0)
     ) fails e and e.message == "Two sections have the same id."
     expect canon.report().sections.is_empty()
   })

@@ -2,6 +2,7 @@
 import calls { Edit, Seen }
 import server/backend { Tx, User }
 import server/private_rows { Private }
+import ../share/bars { renumbered_code }
 import ../share/parts { Part }
 import ./access { Viewer }
 import ./chart { Chart, Stretch, is_strip_of }
@@ -25,6 +26,7 @@ pub data Report {
   handovers: List<Handover>,
   rewrites: List<ListedRewrite>,
   changes: List<BarChange>,  // oldest first
+  numbering: Int,
 }
 
 // Whether the report has the saved song, and is drawn from its players' saved marks.
@@ -33,6 +35,7 @@ spec fn is_true_report(db: State, quartet_id: Str, shown: Report) -> Bool {
     and shown.listing.details == song.details
     and shown.sections == song.sections
     and shown.changes == song.changes
+    and shown.numbering == song.changes.size
     and (any song_chart: Chart {
       is_saved_chart(db, quartet_id, shown.listing.id, song_chart)
         and is_drawn_from(song_chart, shown)
@@ -74,6 +77,7 @@ fn report(db: State, viewer: Viewer, song_id: Str, song: Song) -> Report {
       .filter(rewrite => not rewrite.ranges.is_empty())
       .map(rewrite => ListedRewrite { rewrite, yet_to_try: song_chart.yet_to_try(rewrite) }),
     changes: song.changes,
+    numbering: song.numbering(),
   }
 }
 
@@ -131,13 +135,31 @@ export mutation add(
   id
 }
 
+// A mutation that names bars is sent the `numbering` of the report that they were chosen from.
+pub fn check_numbering(song: Song, numbering: Int) {
+  if numbering != song.numbering() {
+    fail calls.invalid("The bars have been renumbered, so check the chart and start again.")
+      .with_code(renumbered_code)
+  }
+}
+
+// Whether the song's bars haven't been inserted, cut or restored since they had this numbering.
+pub spec fn is_numbered(db: State, quartet_id: Str, song_id: Str, numbering: Int) -> Bool {
+  saved_song(db, quartet_id, song_id) is some(song) and song.changes.size == numbering
+}
+
 export mutation update(
   user: User,
   edit db: State,
   quartet_id: Text,
   song_id: Text,
   change: Edit<Details>,
+  numbering: Int,
 ) -> Details {
+  claim if succeeds and not is_numbered(old db, quartet_id, song_id, numbering) {
+    result.bar_count == saved_song(old db, quartet_id, song_id)?.details.bar_count
+  }
+
   // Even a shorter song keeps its sections, its rewrites and everyone's marks.
   claim if succeeds {
     saved_song(old db, quartet_id, song_id) is some(was)
@@ -152,7 +174,13 @@ export mutation update(
 
   arranger = access.arranger(db, user, quartet_id)
   var song = arranger.song(db, song_id)
-  song.details = change.over(song.details)
+  details = change.over(song.details) catch conflict {
+    check_numbering(song, numbering)  // If that's why the details differ, it says so.
+    fail conflict
+  }
+
+  if details.bar_count != song.details.bar_count { check_numbering(song, numbering) }
+  song.details = details
   save(edit db, arranger, song_id, song)
   song.details
 }
@@ -163,7 +191,9 @@ export mutation set_sections(
   quartet_id: Text,
   song_id: Text,
   change: Edit<List<Section>>,
+  numbering: Int,
 ) -> List<Section> {
+  claim if succeeds { is_numbered(old db, quartet_id, song_id, numbering) }
   claim if succeeds {
     saved_song(old db, quartet_id, song_id) is some(was)
       and saved_song(db, quartet_id, song_id) is some(now)
@@ -177,6 +207,7 @@ export mutation set_sections(
 
   arranger = access.arranger(db, user, quartet_id)
   var song = arranger.song(db, song_id)
+  check_numbering(song, numbering)
   song.sections = change.over(song.sections).sorted_by(section => section.first_bar)
   check_sections(song)
   save(edit db, arranger, song_id, song)

@@ -18,9 +18,10 @@ test "a player can read the songs, but can't add, edit or delete one" with scena
 
     refusal = "Only the quartet's arranger can do that."
     expect vi.send(Server.songs.add(id, canon)) fails e and e.message == refusal
-    expect vi.send(Server.songs.update(id, song_id, Edit.of(canon, details_of("Canon", 8)))) fails e
-      and e.message == refusal
-    expect vi.send(Server.songs.set_sections(id, song_id, Edit.of([], []))) fails e
+    expect vi.send(
+      Server.songs.update(id, song_id, Edit.of(canon, details_of("Canon", 8)), 0)
+    ) fails e and e.message == refusal
+    expect vi.send(Server.songs.set_sections(id, song_id, Edit.of([], []), 0)) fails e
       and e.message == refusal
     expect vi.send(Server.songs.delete(id, Seen.of(Listing {
       id: song_id,
@@ -33,9 +34,9 @@ test "a screen that's out of date can't overwrite or delete a song" with scenari
   play(() => {
     ((ann, id), canon) = (ann_and_her_quartet(), details_of("Canon", 57))
     song_id = ann.send(Server.songs.add(id, canon))
-    _ = ann.send(Server.songs.update(id, song_id, Edit.of(canon, details_of("Air", 36))))
+    _ = ann.send(Server.songs.update(id, song_id, Edit.of(canon, details_of("Air", 36)), 0))
     expect ann.send(
-      Server.songs.update(id, song_id, Edit.of(canon, details_of("Canon", 60)))
+      Server.songs.update(id, song_id, Edit.of(canon, details_of("Canon", 60)), 0)
     ) fails e and e.code == "changed_elsewhere"
     expect ann.send(Server.songs.delete(id, Seen.of(Listing {
       id: song_id,

@@ -71,7 +71,7 @@ def add_song(arranger, quartet_id, bar_count):
     return arranger.call("songs/add", quartet_id=quartet_id, details=details)
 
 
-def mark_in_turns(players, quartet_id, song_id, bar_count, length):
+def mark_in_turns(players, quartet_id, song_id, bar_count, length, numbering=0):
     """Each range is awkward for one of the top three players, and idle for the one below."""
     for place, player in enumerate(players[:3]):
         for turn, first in enumerate(range(1, bar_count + 1, length)):
@@ -83,6 +83,7 @@ def mark_in_turns(players, quartet_id, song_id, bar_count, length):
                 bars={"first": first, "last": first + length - 1},
                 opinion=OPINIONS[(turn + place) % 3],
                 note="Watch the shift",
+                numbering=numbering,
             )
 
 
@@ -96,9 +97,10 @@ def rewrite_often(arranger, players, song):
     bars = {"first": 1, "last": 999}
     for _ in range(1000):
         for player, part, opinion in zip(players, PARTS, ["awkward", "idle"]):
-            player.call("marking/mark", **song, part=part, bars=bars, opinion=opinion, note="")
+            mark = {"part": part, "bars": bars, "opinion": opinion}
+            player.call("marking/mark", **song, **mark, note="", numbering=0)
         handover = {"giver": PARTS[0], "receiver": PARTS[1], "bars": bars}
-        arranger.call("rewrites/pass_on", **song, handover=handover, note="")
+        arranger.call("rewrites/pass_on", **song, handover=handover, note="", numbering=0)
 
 
 def time_reads(player, song):
@@ -117,7 +119,7 @@ def check_history(arranger, players, song):
             assert after < 10 * before[export] + 0.05, change
 
     for handover in arranger.call("songs/one", **song)["handovers"]:
-        arranger.call("rewrites/pass_on", **song, handover=handover, note="")
+        arranger.call("rewrites/pass_on", **song, handover=handover, note="", numbering=0)
     check_reads("a rewrite of each bar")
     rewrite_often(arranger, players, song)
     check_reads("rewrites of the whole song")

@@ -4,7 +4,7 @@ import icons { Icon }
 import notices { Notices }
 import widgets/shortcuts { Command }
 import widgets/toasts
-import ../../share/bars { Bars }
+import ../../share/bars { Bars, renumbered_code }
 import ../../share/parts { Part }
 import ../../src/marking
 import ../../src/marks { Note, Opinion }
@@ -26,6 +26,7 @@ data Entry {
   song: Listing,
   part: Part,
   range: Bars,
+  numbering: Int,
   opinion: Opinion?,
   note: Note,
 }
@@ -39,8 +40,8 @@ fn failure_text(entry: Entry, error: CallError) -> Text {
   "{outcome} in {entry.song.details.title}. {entry.summary()}{quote} {error.message}"
 }
 
-// A song's id, and what was last saved in it.
-var last_saved: (Text, Text)? = none
+// A song's id and numbering, and what was last saved in it.
+var last_saved: (Text, Int, Text)? = none
 
 // This is outside the view, or Stet would show a failure too once the player had left the song.
 action save(entry: Entry) {
@@ -49,33 +50,39 @@ action save(entry: Entry) {
   // This parts the call from the press. Otherwise Stet takes it for a save of the fields, and if it
   // fails, quotes what they had in a second notice.
   await sleep(0s)
-  Entry { quartet_id, song, part, range, opinion, note } = entry
-  await Server.marking.mark(quartet_id, song.id, part, range, opinion, note) catch error {
+  Entry { quartet_id, song, part, range, numbering, opinion, note } = entry
+  await Server.marking.mark(
+    quartet_id, song.id, part, range, opinion, note, numbering,
+  ) catch error {
     offer_again(entry, error)
     return
   }
 
-  @last_saved = (song.id, entry.summary())
+  @last_saved = (song.id, numbering, entry.summary())
 }
 
 action offer_again(entry: Entry, error: CallError) {
   overlap if running
 
   text = failure_text(entry, error)
-  if await toasts.show_with_button(text, "Send again", kind: :error, duration: 0s) { save(entry) }
+  if error.code == renumbered_code {
+    toasts.show(text, kind: :error, duration: 0s)  // Sending it again could never work.
+  } else if await toasts.show_with_button(text, "Send again", kind: :error, duration: 0s) {
+    save(entry)
+  }
 }
 
 // It goes round the chart, which is its `children`, so that it hears the keys pressed there.
 pub view Marking(
   quartet_id: Text,
   song: Listing,
+  numbering: Int,
   strip: Strip,
   can_undo: Bool,
   selection: bar_selection,
   children: view(),
 ) {
   live bar_count = song.details.bar_count
-  live decision = calls.deciding_on(strip.stretches)
   var listener = shortcuts.Listener()
   var note = ""
 
@@ -88,7 +95,7 @@ pub view Marking(
     // The player may begin their next range before this one has been saved.
     selection.clear()
     (@note, @last_saved) = ("", none)
-    save(Entry { quartet_id, song, part: strip.part, range, opinion, note: typed })
+    save(Entry { quartet_id, song, part: strip.part, range, numbering, opinion, note: typed })
   }
 
   fn hint() -> Text {
@@ -99,7 +106,12 @@ pub view Marking(
 
     if not selection.is_empty { return "Enter a range of bars from 1 to {@bar_count}." }
     if save.running { return "Saving…" }
-    if @last_saved is some((song_id, summary)) and song_id == song.id { return summary }
+    if @last_saved is some((song_id, saved_in, summary))
+        and song_id == song.id
+        and saved_in == numbering {
+      return summary
+    }
+
     "Press a range's first and last bars in your strip."
   }
 
@@ -122,17 +134,15 @@ pub view Marking(
           "All bars"
         </button>
         // Until a mark has been saved, Undo would take back the one before it.
-        <button
-          class="small ghost"
-          disabled={not can_undo or save.running}
-          on.click={
-            await Server.marking.undo(quartet_id, song.id, strip.part, @decision.seen)
-            @last_saved = (song.id, "Your last change has been undone.")
-          }
-        >
-          <Icon name={icons.undo_2}/>
-          "Undo"
-        </button>
+        // The key starts it afresh, or a renumbering would pass for a change to the player's marks.
+        <UndoButton
+          key={numbering}
+          quartet_id={quartet_id}
+          song_id={song.id}
+          strip={strip}
+          is_ready={can_undo and not save.running}
+          on.undo={@last_saved = (song.id, numbering, "Your last change has been undone.")}
+        />
       </div>
       <div class="fields">
         <input
@@ -178,4 +188,20 @@ pub view Marking(
       </div>
     </div>
   </div>
+}
+
+view UndoButton(quartet_id: Text, song_id: Text, strip: Strip, is_ready: Bool, on.undo) {
+  live decision = calls.deciding_on(strip.stretches)
+
+  <button
+    class="small ghost"
+    disabled={not is_ready}
+    on.click={
+      await Server.marking.undo(quartet_id, song_id, strip.part, @decision.seen)
+      await on.undo()
+    }
+  >
+    <Icon name={icons.undo_2}/>
+    "Undo"
+  </button>
 }

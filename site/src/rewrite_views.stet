@@ -9,9 +9,18 @@ import ../../src/quartets { Membership }
 import ../../src/rewrites
 import ../../src/songs { Report }
 import ./layout { Field }
+import ./old_numbers { OldNumbersAlert }
 
 // The arranger may pass on just some of the suggested bars, such as a whole phrase.
-pub view PassOnDialog(quartet_id: Text, song_id: Text, handover: Handover, on.close) {
+pub view PassOnDialog(
+  quartet_id: Text,
+  song_id: Text,
+  handover: Handover,
+  numbering: Int,
+  on.close,
+) {
+  var opened_in = numbering
+
   action save(first: Bar, last: Bar, note: Note) {
     skip if running
 
@@ -21,7 +30,7 @@ pub view PassOnDialog(quartet_id: Text, song_id: Text, handover: Handover, on.cl
     }
 
     chosen = Handover { ..handover, bars: bars.between(first, last) }
-    await Server.rewrites.pass_on(quartet_id, song_id, chosen, note)
+    await Server.rewrites.pass_on(quartet_id, song_id, chosen, note, @opened_in)
     await on.close()
   }
 
@@ -33,6 +42,7 @@ pub view PassOnDialog(quartet_id: Text, song_id: Text, handover: Handover, on.cl
           "Once you've changed the parts, record it here. Both players will be asked to try these bars again."
         </p>
       </hgroup>
+      <OldNumbersAlert opened_in={@opened_in} numbering={numbering}/>
       <div class="columns" style.--column-width="7rem">
         <Field
           label="From bar"

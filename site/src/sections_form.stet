@@ -4,16 +4,24 @@ import icons { Icon }
 import widgets/dialog
 import ../../src/song { Section }
 import ../../src/songs
+import ./old_numbers { OldNumbersAlert }
 
-pub view SectionsDialog(quartet_id: Text, song_id: Text, sections: List<Section>, on.close) {
+pub view SectionsDialog(
+  quartet_id: Text,
+  song_id: Text,
+  sections: List<Section>,
+  numbering: Int,
+  on.close,
+) {
   var draft = Draft.of(sections)
+  var opened_in = numbering
 
   <dialog.Dialog aria-label="Sections" on.close={on.close()}>
     <form
       edits={edit @draft}
       key={song_id}
       on.submit={
-        await Server.songs.set_sections(quartet_id, song_id, form)
+        await Server.songs.set_sections(quartet_id, song_id, form, @opened_in)
         on.close()
       }
     >
@@ -23,6 +31,7 @@ pub view SectionsDialog(quartet_id: Text, song_id: Text, sections: List<Section>
           "Add the rehearsal letters from the parts, or names such as Chorus. A player can then select a whole section at once."
         </p>
       </hgroup>
+      <OldNumbersAlert opened_in={@opened_in} numbering={numbering}/>
       if not @draft.is_empty() {
         <div class="section-row headings" aria-hidden="true">
           <span>"Name"</span><span>"First bar"</span>

@@ -2,7 +2,7 @@
 // ends in turn, or type its numbers.
 import ../../share/bars { Bar, Bars }
 
-pub helper bar_selection(bar_count: Int) {
+pub helper bar_selection(bar_count: Int, numbering: Int) {
   // These are what's in the fields, which may not be a range yet.
   pub var first_text = ""
   pub var last_text = ""
@@ -10,6 +10,7 @@ pub helper bar_selection(bar_count: Int) {
   // The end that was pressed first, while the other is awaited.
   pub var anchor: Bar? = none
   var drag_start: Bar? = none
+  var chosen_in = numbering
 
   pub live range = read_range(@first_text, @last_text, bar_count)
   pub live is_empty = @first_text.is_blank() and @last_text.is_blank()
@@ -20,6 +21,15 @@ pub helper bar_selection(bar_count: Int) {
 
     await Window.wait_for(["pointerup", "pointercancel", "blur"])
     @drag_start = none
+  }
+
+  // After a renumbering, the same numbers would be other music.
+  task forget_old_numbers {
+    restart on numbering
+
+    if numbering == @chosen_in { return }
+    clear()
+    (@drag_start, @chosen_in) = (none, numbering)
   }
 
   pub fn enter(first: Text, last: Text) { (@first_text, @last_text, @anchor) = (first, last, none) }

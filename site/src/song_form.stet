@@ -5,6 +5,7 @@ import ../../share/occasions { Occasion }
 import ../../src/song { Details }
 import ../../src/songs { Listing }
 import ./layout { Field }
+import ./old_numbers { OldNumbersAlert }
 
 pub view NewSongDialog(quartet_id: Text, on.close) {
   var draft = Draft<Details>.blank()
@@ -28,19 +29,21 @@ pub view NewSongDialog(quartet_id: Text, on.close) {
   </dialog.Dialog>
 }
 
-pub view EditSongDialog(quartet_id: Text, listing: Listing, on.close) {
+pub view EditSongDialog(quartet_id: Text, listing: Listing, numbering: Int, on.close) {
   var draft = Draft.of(listing.details)
+  var opened_in = numbering
 
   <dialog.Dialog aria-label="Edit the song" on.close={on.close()}>
     <form
       edits={edit @draft}
       key={listing.id}
       on.submit={
-        await Server.songs.update(quartet_id, listing.id, form)
+        await Server.songs.update(quartet_id, listing.id, form, @opened_in)
         on.close()
       }
     >
       <h2>"Edit the song"</h2>
+      <OldNumbersAlert opened_in={@opened_in} numbering={numbering}/>
       <SongFields song={edit @draft}/>
       if @draft.bar_count.value() is some(count) and count < listing.details.bar_count {
         <p class="alert warning">

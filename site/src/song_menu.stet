@@ -4,20 +4,19 @@ import icons { Icon }
 import router
 import widgets/dialog
 import widgets/menus
-import ../../src/song { Section }
-import ../../src/songs { Listing }
+import ../../src/songs { Report }
 import ./sections_form { SectionsDialog }
 import ./song_form { EditSongDialog }
 
-pub view SongMenu(quartet_id: Text, listing: Listing, sections: List<Section>) {
-  live decision = calls.deciding_on(listing)
+pub view SongMenu(quartet_id: Text, report: Report) {
+  live decision = calls.deciding_on(report.listing)
   var is_editing = false
   var is_editing_sections = false
 
   action delete() {
     skip if running
 
-    question = "Delete {listing.details.title}?"
+    question = "Delete {report.listing.details.title}?"
     detail = "Everyone's marks on it will be deleted too. This can't be undone."
     if await dialog.confirm(question, detail, accept: "Delete", is_destructive: true) {
       await Server.songs.delete(quartet_id, @decision.seen)
@@ -35,13 +34,19 @@ pub view SongMenu(quartet_id: Text, listing: Listing, sections: List<Section>) {
     <menus.MenuItem on.click={delete()}>"Delete the song…"</menus.MenuItem>
   </menus.Menu>
   if @is_editing {
-    <EditSongDialog quartet_id={quartet_id} listing={listing} on.close={@is_editing = false}/>
+    <EditSongDialog
+      quartet_id={quartet_id}
+      listing={report.listing}
+      numbering={report.numbering}
+      on.close={@is_editing = false}
+    />
   }
   if @is_editing_sections {
     <SectionsDialog
       quartet_id={quartet_id}
-      song_id={listing.id}
-      sections={sections}
+      song_id={report.listing.id}
+      sections={report.sections}
+      numbering={report.numbering}
       on.close={@is_editing_sections = false}
     />
   }

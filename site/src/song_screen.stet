@@ -23,8 +23,9 @@ view SongScreen(
   live listing = @report.listing
   live next_song = await Server.songs.next(quartet_id, song_id)
   live can_undo = await Server.marking.can_undo(quartet_id, song_id)
-  live selection = selecting.bar_selection(@listing.details.bar_count)
+  live selection = selecting.bar_selection(@listing.details.bar_count, @report.numbering)
   var passing: Handover? = none
+  var picked_in = @report.numbering
 
   // A handover that was picked may have gone since.
   live outlined = @report.handovers.first_where(handover => handover_id(handover) == @picked)
@@ -35,13 +36,20 @@ view SongScreen(
     if @outlined is some(handover) { Window.scroll_into_view("bar-{handover.bars.first}") }
   }
 
+  // A handover's id has its first bar, so after a renumbering it could be another's.
+  task forget_picked {
+    restart on @report.numbering
+
+    if @report.numbering != @picked_in { (@picked, @picked_in) = ("", @report.numbering) }
+  }
+
   <title>{@listing.details.title}</title>
   <div class="song">
     <div class="heading">
       <hgroup><h1>{@listing.details.title}</h1><p>{subtitle(@listing.details)}</p></hgroup>
       <div class="row">
         if @quartet.is_arranger {
-          <SongMenu quartet_id={quartet_id} listing={@listing} sections={@report.sections}/>
+          <SongMenu quartet_id={quartet_id} report={@report}/>
         }
         if @next_song is some(next) {
           <a
@@ -61,6 +69,7 @@ view SongScreen(
         <Marking
           quartet_id={quartet_id}
           song={@listing}
+          numbering={@report.numbering}
           strip={@report.strips[Int(part)]}
           can_undo={@can_undo}
           selection={@selection}
@@ -86,6 +95,7 @@ view SongScreen(
         quartet_id={quartet_id}
         song_id={song_id}
         handover={handover}
+        numbering={@report.numbering}
         on.close={@passing = none}
       />
     }
