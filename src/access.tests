@@ -123,6 +123,8 @@ fn renumber_a_song(waltz: Rehearsal, name: Str) {
   _ = march.ann.send(renumbering.setting_sections(march, [(name, 5)]))
   march.resize_song(20)
   march.renumber(renumbering.inserting(march, 2, 3))
+  march.renumber(renumbering.cutting(march, 7, 8))
+  march.renumber(renumbering.restoring(march))
 }
 
 // The first quartet has no chair to spare, so the arranger marks this part in another.

@@ -73,7 +73,7 @@ export mutation mark(
   // Undo goes back to just before the latest change.
   claim if succeeds and marked_song is some(its_song) {
     now = saved_feedback(db, quartet_id, song_id, user.id, part)
-    now == was or (now.earlier == was.current_marks(its_song) and now.earlier != now.marks)
+    now == was or (now.earlier == was.marks_to_save(its_song) and now.earlier != now.marks)
   }
 
   claim changes_only(old db, db, (quartet_id, song_id, user.id, part.name))
@@ -85,11 +85,12 @@ export mutation mark(
     fail calls.invalid("This song ends at bar {song.details.bar_count}.")
   }
 
-  earlier = player.feedback(db, song_id, part).current_marks(song)
+  earlier = player.feedback(db, song_id, part).marks_to_save(song)
   remark = opinion.map(it => Remark { opinion: it, note: note.trim(), revision: song.revision })
-  marks = earlier.replacing(bars, remark)
+  var marks = copy earlier
+  for range in song.saved_ranges(bars) { marks = marks.replacing(range, remark) }
   if marks != earlier {
-    save(edit db, player, song_id, part, Feedback { marks, earlier, numbering: song.numbering() })
+    save(edit db, player, song_id, part, Feedback { marks, earlier, numbering: song.saved_numbering() })
   }
 }
 

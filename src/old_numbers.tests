@@ -3,7 +3,7 @@ import test_tabs { css }
 import server/scenarios { becomes_true, wait }
 import ./main { play }
 import ./marking_bar { bar, mark_by_fields }
-import ./renumbering { inserting, lettered_canon, renumbered }
+import ./renumbering { cutting, inserting, lettered_canon, renumbered }
 
 test "an open screen clears its selected bars, and keeps its note" with scenarios, test_tabs {
   play(() => {
@@ -72,15 +72,16 @@ test "a mark that's waiting or on offer ends as one notice, which can't be sent 
     mark_by_fields(tab, "9", "12", "Awkward")
     wait(if is_on_offer { 40s } else { 2s })
     canon.renumber(inserting(canon, 4, 1))
+    canon.renumber(cutting(canon, 17, 20))
     tab.set_network(:ok)
     wait(20s)
     if is_on_offer { tab.click("Send again") }
     expect tab.texts(css(".toast, #notices, .notices"))
       == ["Not saved in Canon. Bars 9–12: awkward. “Shift” {renumbered} ×"]
-    expect not tab.is_visible("Send again") and canon.letters(:cello) == ".".repeat(20)
+    expect not tab.is_visible("Send again") and canon.letters(:cello) == ".".repeat(16)
 
     mark_by_fields(tab, "13", "16", "Awkward")
-    expect canon.letters(:cello) == "............aaaa...."
+    expect canon.letters(:cello) == "............aaaa"
   })
 }
 

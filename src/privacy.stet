@@ -38,6 +38,8 @@ pub type Call =
   | pass_on(song_id: Text, handover: Handover, note: Note)
   | take_back(song_id: Text, revision: Int)
   | insert_bars(song_id: Text, before: Bar?, count: Int)
+  | cut_bars(song_id: Text, range: Bars)
+  | restore_cut(song_id: Text)
 
 fn make_call(user: User, edit db: State, edit tx: Tx, id: Text, call: Call, numbering: Int) {
   match call {
@@ -65,6 +67,8 @@ fn make_call(user: User, edit db: State, edit tx: Tx, id: Text, call: Call, numb
     :take_back(song_id, revision) => rewrites.take_back(user, edit db, id, song_id, revision)
     :insert_bars(song_id, before, count) =>
       renumbering.insert(user, edit db, id, song_id, before, count, numbering)
+    :cut_bars(song_id, range) => renumbering.cut(user, edit db, id, song_id, range, numbering)
+    :restore_cut(song_id) => renumbering.restore(user, edit db, id, song_id, numbering)
   }
 }
 

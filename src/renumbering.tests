@@ -2,6 +2,7 @@
 import calls { Edit, ExportCall }
 import server/scenarios { kill, start }
 import ../share/bars { between, label_all }
+import ../share/parts { Part }
 import ./account { joined }
 import ./main { play }
 import ./marking { Rehearsal, rehearse }
@@ -13,6 +14,14 @@ import ./songs { details_of }
 
 pub fn inserting(song: Rehearsal, count: Int, before: Bar?) -> ExportCall<()> {
   Server.renumbering.insert(song.quartet_id, song.song_id, before, count, song.numbering)
+}
+
+pub fn cutting(song: Rehearsal, first: Int, last: Int) -> ExportCall<()> {
+  Server.renumbering.cut(song.quartet_id, song.song_id, between(first, last), song.numbering)
+}
+
+pub fn restoring(song: Rehearsal) -> ExportCall<()> {
+  Server.renumbering.restore(song.quartet_id, song.song_id, song.numbering)
 }
 
 // Each section is given as its name, which is a letter, and its first bar.
@@ -130,6 +139,116 @@ test "an insertion has to fit, and only the arranger can make one" with scenario
   })
 }
 
+// ## Cutting and restoring
+
+const no_cut = "Only the latest cut can be restored, until the song's length next changes."
+
+test "a cut closes up the music, and a longer song doesn't bring it back" with scenarios {
+  play(() => {
+    var canon = lettered_canon()
+    canon.renumber(cutting(canon, 7, 10))
+    expect canon.letters(:first_violin) == "....aaaa...."
+      and canon.letters(:viola) == "i".repeat(12)
+    expect suggestions(canon) == ["5-8 Vn I to Va"] and section_starts(canon) == "A1 B7 C9"
+    for length in [16, 12] {
+      canon.resize_song(length)
+      expect canon.letters(:viola) == "iiiiiiiiiiii...."[..length]
+      expect canon.report().open_cut is none and section_starts(canon) == "A1 B7 C9"
+      expect canon.ann.send(restoring(canon)) fails e and e.message == no_cut
+    }
+  })
+}
+
+test "Restore brings back a section and its marks, and leaves later marks on their music"
+    with scenarios {
+  play(() => {
+    var canon = lettered_canon()
+    canon.renumber(cutting(canon, 9, 12))
+    expect section_starts(canon) == "A1 C9"
+    canon.mark(:viola, 7, 10, :comfortable)
+    kill()
+    start([])
+    canon.renumber(restoring(canon))
+    expect section_starts(canon) == "A1 B9 C13" and canon.letters(:viola) == "iiiiiicciiiiccii"
+    expect suggestions(canon) == ["9-12 Vn I to Va", "5-6 Vn I to Va"]
+    canon.player(:viola).send(canon.undoing(:viola))
+    expect canon.letters(:viola) == "i".repeat(16)
+  })
+}
+
+test "a cut trims a handover, and Restore puts back only the latest cut" with scenarios {
+  play(() => {
+    var canon = lettered_canon()
+    canon.ann.send(passing(canon, :first_violin, :viola, 5, 12))
+    canon.renumber(cutting(canon, 3, 6))
+    expect passed_on(canon) == ["Bars 3–8"]
+    canon.renumber(cutting(canon, 3, 8))
+    expect passed_on(canon) == [] and canon.letters(:viola) == "iiiiii"
+    canon.renumber(restoring(canon))
+    expect passed_on(canon) == ["Bars 3–8"]
+    expect canon.report().rewrites[0].yet_to_try == [Part.first_violin, Part.viola]
+    expect canon.letters(:first_violin) == "..tttttt...."
+      and canon.letters(:viola) == "iittttttiiii"
+    expect canon.ann.send(restoring(canon)) fails e and e.message == no_cut
+  })
+}
+
+test "restored bars aren't in a later handover, but are in a later Take back" with scenarios {
+  play(() => {
+    var canon = lettered_canon()
+    canon.mark(:second_violin, 1, 16, :awkward)
+    canon.mark(:cello, 1, 16, :idle)
+    canon.ann.send(passing(canon, :first_violin, :viola, 7, 8))
+    canon.mark(:viola, 7, 8, :awkward)
+    canon.renumber(cutting(canon, 7, 8))
+    canon.ann.send(passing(canon, :second_violin, :cello, 5, 8))
+    expect passed_on(canon) == ["Bars 5–8"]
+    canon.ann.send(taking_back(canon, 1))  // from a screen that still lists it
+    canon.renumber(restoring(canon))
+    expect passed_on(canon) == ["Bars 5–6 and 9–10"]
+    expect canon.letters(:cello) == "iiiittiittiiiiii"
+      and canon.letters(:viola) == "iiiiiittiiiiiiii"
+    expect canon.letters(:first_violin) == "....aaaaaaaa...."
+  })
+}
+
+test "sections go back as they were at Restore, unless they've really been edited" with scenarios {
+  (b_start, restored) = each((7, "A1 B9 C13"), (6, "A1 B6 C13"), (8, "A1 B12 C13"))
+  play(() => {
+    var canon = lettered_canon()
+    canon.renumber(cutting(canon, 7, 10))
+    _ = canon.ann.send(setting_sections(canon, [("A", 1), ("B", b_start), ("C", 9)]))
+    expect section_starts(canon) == "A1 B{b_start} C9"
+    canon.resize_song(12)  // The length that it has isn't a change.
+    canon.renumber(restoring(canon))
+    expect section_starts(canon) == restored
+  })
+}
+
+test "a cut has to leave a bar, and only the arranger can make or restore one" with scenarios {
+  play(() => {
+    var canon = lettered_canon()
+    before = canon.report()
+    for (call, message) in [
+      (cutting(canon, 1, 16), "A cut has to leave at least one bar."),
+      (cutting(canon, 15, 17), "This song ends at bar 16."),
+      (restoring(canon), no_cut),
+    ] {
+      expect canon.ann.send(call) fails e and e.message == message
+    }
+
+    expect canon.report() == before
+    canon.renumber(cutting(canon, 2, 2))
+    (after, mal) = (canon.report(), joined("mal"))
+    for call in [cutting(canon, 1, 2), restoring(canon)] {
+      expect canon.player(:viola).send(call) fails e and e.kind is :forbidden
+      expect mal.send(call) fails e and e.kind is :not_found
+    }
+
+    expect canon.report() == after
+  })
+}
+
 // ## Old numbers
 
 pub const renumbered = "The bars have been renumbered, so check the chart and start again."
@@ -158,5 +277,26 @@ test "nothing that was chosen before an insertion is saved, apart from a title" 
     renaming = Edit.of(details_of("Canon", 17), details_of("Air", 17))
     expect canon.ann.send(Server.songs.update(canon.quartet_id, canon.song_id, renaming, 0)).title
       == "Air"
+  })
+}
+
+test "old numbers are refused even when the song has its old length again" with scenarios {
+  play(() => {
+    var canon = lettered_canon()
+    stale = copy canon
+    canon.renumber(inserting(canon, 4, 1))
+    canon.renumber(cutting(canon, 17, 20))
+    before = canon.report()
+    expect suggestions(canon) == ["9-16 Vn I to Va"]
+    for call in [
+      cutting(stale, 1, 2),
+      restoring(stale),
+      passing(stale, :first_violin, :viola, 9, 12),
+    ] {
+      expect canon.ann.send(call) fails e and e.message == renumbered
+    }
+
+    expect stale.resize_song(12) fails e and e.message == renumbered
+    expect canon.report() == before
   })
 }

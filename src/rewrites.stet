@@ -51,6 +51,8 @@ export mutation pass_on(
       and saved_song(db, quartet_id, song_id) is some(now)
       and now.details == was.details
       and now.sections == was.sections
+      and now.changes == was.changes
+      and now.open_cut == was.open_cut
       and now.reversals == was.reversals
       and now.rewrites
         == was.rewrites + [
@@ -58,7 +60,7 @@ export mutation pass_on(
             revision: now.revision,
             giver: handover.giver,
             receiver: handover.receiver,
-            ranges: [handover.bars],
+            ranges: was.saved_ranges(handover.bars),
             note: note.trim(),
           },
         ]
@@ -93,6 +95,8 @@ export mutation take_back(
       and saved_song(db, quartet_id, song_id) is some(now)
       and now.details == was.details
       and now.sections == was.sections
+      and now.changes == was.changes
+      and now.open_cut == was.open_cut
       and (every rewrite: Rewrite {
         now.rewrites.has(rewrite) == (was.rewrites.has(rewrite) and rewrite.revision != revision)
       })
@@ -114,7 +118,7 @@ export mutation take_back(
   claim if succeeds and no_mark_is_ahead(old db) {
     saved_song(old db, quartet_id, song_id) is some(was)
       and (every chart_now: Chart {
-        every rewrite in was.rewrites {
+        every rewrite in was.current_rewrites() {
           if rewrite.revision == revision and is_saved_chart(db, quartet_id, song_id, chart_now) {
             counts_no_mark_of(chart_now, rewrite)
           }

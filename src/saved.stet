@@ -39,8 +39,8 @@ pub spec fn is_empty_chair(db: State, quartet_id: Str, part: Part) -> Bool {
 pub spec fn is_saved_chart(db: State, quartet_id: Str, song_id: Str, chart: Chart) -> Bool {
   saved_song(db, quartet_id, song_id) is some(song)
     and chart.bar_count == song.details.bar_count
-    and chart.rewrites == song.rewrites
-    and chart.reversals == song.reversals
+    and chart.rewrites == song.current_rewrites()
+    and chart.reversals == song.current_reversals()
     and (every part: Part {
       every id: Text {
         if plays(db, quartet_id, id, part) {
@@ -61,7 +61,7 @@ pub spec fn no_mark_is_ahead(db: State) -> Bool {
     if db.feedback.row(key) is some(row) {
       saved_song(db, key.0, key.1) is some(song)
         and row.read(private_rows.read_as(row.owner)) is some(feedback)
-        and feedback.numbering <= song.numbering()
+        and feedback.numbering <= song.saved_numbering()
         and (every mark in feedback.marks.list { mark.remark.revision <= song.revision })
         and (if feedback.earlier is some(earlier) {
           every mark in earlier.list { mark.remark.revision <= song.revision }

@@ -52,28 +52,119 @@ pub data Reversal { rewrite: Rewrite, revision: Int }
 
 // `revision` goes up with each rewrite and reversal and never goes back, so it orders them and the
 // marks.
+//
+// An `open_cut` is one that can still be restored. It only hides its bars, so the sections, the
+// rewrites and everyone's marks are saved as if they were there, and Restore has nothing to put
+// back. The methods whose names begin with `current` give what the quartet sees.
 pub type Song {
-  pub details: Details,
-  pub sections: List<Section> = [],
+  pub readonly details: Details,
+  pub readonly sections: List<Section> = [],
   pub readonly revision: Int = 0,
   pub readonly rewrites: List<Rewrite> = [],
   pub readonly reversals: List<Reversal> = [],
   pub readonly changes: List<BarChange> = [],  // oldest first
+  pub readonly open_cut: Bars? = none,
 }
   // Neither is ahead of the song, or a fresh mark would still show as "Try again".
   claim every rewrite in @rewrites { rewrite.revision <= @revision }
   claim every reversal in @reversals { reversal.revision <= @revision }
   // No two have the same revision, so taking one back leaves the others.
   claim every i in 1..@rewrites.size { @rewrites[i - 1].revision < @rewrites[i].revision }
+  // An open cut is the latest change, and its bars would fit back in.
+  claim if @open_cut is some(cut) {
+    @changes.last() == BarChange { kind: :cut, bars: cut }
+      and cut.first <= @details.bar_count + 1
+      and @details.bar_count + cut.count() <= max_bars
+  }
 
 pub Song is store.Row
 
 pub fn Song.new(details: Details) -> Song { Song { details } }
 
+pub fn Song.set_details(edit self, details: Details) {
+  if details.bar_count != @details.bar_count { @close_cut() }
+  @details = details
+}
+
+// ## Numbering
+
+// Each change to the bars begins a new numbering.
+pub fn Song.numbering(self) -> Size { @changes.size }
+
+// The numbering that things are saved in.
+pub fn Song.saved_numbering(self) -> Size {
+  if @open_cut is none { @changes.size } else { @changes.size - 1 }
+}
+
+// The numbers that these bars are saved under. An open cut may lie between two of them.
+pub fn Song.saved_ranges(self, bars: Bars) -> List<Bars> {
+  cut = @open_cut else return [bars]
+  BarChange { kind: :restored, bars: cut }.move([bars])
+}
+
+// Adds bars, which get these numbers.
+pub fn Song.insert(edit self, added: Bars) {
+  require added.first <= @details.bar_count + 1 and @details.bar_count + added.count() <= max_bars
+
+  @close_cut()
+  is_at_end = added.first > @details.bar_count
+  change = BarChange { kind: if is_at_end { :inserted_at_end } else { :inserted }, bars: added }
+  @sections = after_insertion(@sections, added)
+  @rewrites = @rewrites.map(rewrite => rewrite.after(change))
+  @reversals = @reversals.map(reversal => reversal.after(change))
+  @details.bar_count += added.count()
+  @changes.push(change)
+}
+
+pub fn Song.cut(edit self, bars: Bars) {
+  require bars.last <= @details.bar_count and bars.count() < @details.bar_count
+
+  @close_cut()
+  @open_cut = bars
+  @details.bar_count -= bars.count()
+  @changes.push(BarChange { kind: :cut, bars })
+}
+
+pub fn Song.restore(edit self) {
+  require @open_cut is not none
+
+  bars = @open_cut.take() else panic("the caller has checked that there's a cut")
+  @details.bar_count += bars.count()
+  @changes.push(BarChange { kind: :restored, bars })
+}
+
+// Takes an open cut's bars out for good.
+fn Song.close_cut(edit self) {
+  if @open_cut is none { return }
+  (sections, rewrites, reversals) = (@current_sections(), @current_rewrites(), @current_reversals())
+  (@sections, @rewrites, @reversals, @open_cut) = (sections, rewrites, reversals, none)
+}
+
+// ## Rewrites
+
+pub fn Song.current_rewrites(self) -> List<Rewrite> {
+  bars = @open_cut else return @rewrites
+  @rewrites.map(rewrite => rewrite.after(BarChange { kind: :cut, bars }))
+}
+
+pub fn Song.current_reversals(self) -> List<Reversal> {
+  bars = @open_cut else return @reversals
+  @reversals.map(reversal => reversal.after(BarChange { kind: :cut, bars }))
+}
+
+fn Rewrite.after(self, change: BarChange) -> Rewrite {
+  Rewrite { ..self, ranges: change.move(@ranges) }
+}
+
+fn Reversal.after(self, change: BarChange) -> Reversal {
+  Reversal { ..self, rewrite: @rewrite.after(change) }
+}
+
 // Records that the arranger has passed these bars on, as the next revision.
 pub fn Song.rewrite(edit self, giver: Part, receiver: Part, bars: Bars, note: Note) {
+  ranges = @saved_ranges(bars)
   @revision += 1
-  @rewrites.push(Rewrite { revision: @revision, giver, receiver, ranges: [bars], note })
+  @rewrites.push(Rewrite { revision: @revision, giver, receiver, ranges, note })
 }
 
 // Records that the music is as it was, as the next revision. A second call changes nothing.
@@ -83,24 +174,29 @@ pub fn Song.take_back(edit self, revision: Int) {
   @reversals.push(Reversal { rewrite: @rewrites.remove(place), revision: @revision })
 }
 
-// Each change to the bars begins a new numbering.
-pub fn Song.numbering(self) -> Int { @changes.size }
+// ## Sections
 
-// Adds bars, which get these numbers.
-pub fn Song.insert(edit self, added: Bars) {
-  require added.first <= @details.bar_count + 1 and @details.bar_count + added.count() <= max_bars
+pub fn Song.current_sections(self) -> List<Section> {
+  claim if are_in_order(@sections) { are_in_order(result) }
 
-  is_at_end = added.first > @details.bar_count
-  change = BarChange { kind: if is_at_end { :inserted_at_end } else { :inserted }, bars: added }
-  @sections = after_insertion(@sections, added)
-  @rewrites = @rewrites.map(rewrite => rewrite.after(change))
-  @reversals = @reversals.map(it => Reversal { ..it, rewrite: it.rewrite.after(change) })
-  @details.bar_count += added.count()
-  @changes.push(change)
+  cut = @open_cut else return @sections
+  @sections.filter_map(section => {
+    if section.first_bar < cut.first { return section }
+    if section.first_bar > cut.last {
+      return Section { ..section, first_bar: section.first_bar - cut.count() }
+    }
+
+    // It goes, unless it lasts into the bar after the cut.
+    if cut.first > @details.bar_count { return none }
+    if @sections.any(next => section.first_bar < next.first_bar <= cut.last + 1) { return none }
+    Section { ..section, first_bar: cut.first }
+  })
 }
 
-fn Rewrite.after(self, change: BarChange) -> Rewrite {
-  Rewrite { ..self, ranges: change.move(@ranges) }
+// Sections that are edited during an open cut will move at Restore as they would for an insertion.
+pub fn Song.set_sections(edit self, sections: List<Section>) {
+  if sections == @current_sections() { return }
+  @sections = if @open_cut is some(cut) { after_insertion(sections, cut) } else { sections }
 }
 
 // Bars that are added just before a section belong to the one before it.
@@ -130,17 +226,10 @@ pub fn are_in_order(sections: [Section]) -> Bool {
 
 // The ids of the sections that begin past the song's end.
 pub fn Song.hidden_sections(self) -> List<Int> {
-  @sections.filter(section => section.first_bar > @details.bar_count).map(section => section.id)
+  @current_sections().filter(it => it.first_bar > @details.bar_count).map(it => it.id)
 }
 
 // Whether the sections are in order, begin within the song, and share neither a bar nor an id.
-pub fn Song.has_sound_sections(self) -> Bool {
-  claim result == (every i in 0..@sections.size {
-    @sections[i].first_bar <= @details.bar_count
-      and (every j in 0..i {
-        @sections[j].first_bar < @sections[i].first_bar and @sections[j].id != @sections[i].id
-      })
-  })
-
-  are_in_order(@sections) and @sections.all(section => section.first_bar <= @details.bar_count)
+pub fn are_sound(sections: [Section], bar_count: Int) -> Bool {
+  are_in_order(sections) and sections.all(section => section.first_bar <= bar_count)
 }

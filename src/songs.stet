@@ -2,14 +2,14 @@
 import calls { Edit, Seen }
 import server/backend { Tx, User }
 import server/private_rows { Private }
-import ../share/bars { renumbered_code }
+import ../share/bars { Bars, renumbered_code }
 import ../share/parts { Part }
 import ./access { Viewer }
 import ./chart { Chart, Stretch, is_strip_of }
 import ./handovers { Handover }
 import ./numbering { BarChange }
 import ./saved { is_saved_chart, saved_song }
-import ./song { Details, Rewrite, Section, Song }
+import ./song { Details, Rewrite, Section, Song, are_sound }
 import ./state { FeedbackKey, State }
 
 pub data Listing { key id: Text, details: Details }
@@ -27,15 +27,17 @@ pub data Report {
   rewrites: List<ListedRewrite>,
   changes: List<BarChange>,  // oldest first
   numbering: Int,
+  open_cut: Bars?,  // what Restore would put back
 }
 
 // Whether the report has the saved song, and is drawn from its players' saved marks.
 spec fn is_true_report(db: State, quartet_id: Str, shown: Report) -> Bool {
   saved_song(db, quartet_id, shown.listing.id) is some(song)
     and shown.listing.details == song.details
-    and shown.sections == song.sections
+    and shown.sections == song.current_sections()
     and shown.changes == song.changes
     and shown.numbering == song.changes.size
+    and shown.open_cut == song.open_cut
     and (any song_chart: Chart {
       is_saved_chart(db, quartet_id, shown.listing.id, song_chart)
         and is_drawn_from(song_chart, shown)
@@ -58,8 +60,8 @@ pub fn chart_of(db: State, viewer: Viewer, song_id: Str, song: Song) -> Chart {
   Chart {
     bar_count: song.details.bar_count,
     marks: Part.all.map(part => viewer.feedback(db, song_id, part).current_marks(song)),
-    rewrites: song.rewrites,
-    reversals: song.reversals,
+    rewrites: song.current_rewrites(),
+    reversals: song.current_reversals(),
   }
 }
 
@@ -70,14 +72,15 @@ fn report(db: State, viewer: Viewer, song_id: Str, song: Song) -> Report {
   song_chart = chart_of(db, viewer, song_id, song)
   Report {
     listing: Listing { id: song_id, details: song.details },
-    sections: song.sections,
+    sections: song.current_sections(),
     strips: Part.all.map(part => Strip { part, stretches: song_chart.strip(part) }),
     handovers: handovers.suggest(song_chart),
-    rewrites: song.rewrites.reversed()
+    rewrites: song_chart.rewrites.reversed()
       .filter(rewrite => not rewrite.ranges.is_empty())
       .map(rewrite => ListedRewrite { rewrite, yet_to_try: song_chart.yet_to_try(rewrite) }),
     changes: song.changes,
     numbering: song.numbering(),
+    open_cut: song.open_cut,
   }
 }
 
@@ -160,14 +163,17 @@ export mutation update(
     result.bar_count == saved_song(old db, quartet_id, song_id)?.details.bar_count
   }
 
-  // Even a shorter song keeps its sections, its rewrites and everyone's marks.
+  // Even a shorter song keeps its sections, its rewrites and everyone's marks. A new length ends
+  // the offer of Restore.
   claim if succeeds {
     saved_song(old db, quartet_id, song_id) is some(was)
       and saved_song(db, quartet_id, song_id) is some(now)
       and now.details == result
-      and now.sections == was.sections
-      and now.rewrites == was.rewrites
-      and now.reversals == was.reversals
+      and now.current_sections() == was.current_sections()
+      and now.current_rewrites() == was.current_rewrites()
+      and now.current_reversals() == was.current_reversals()
+      and now.changes == was.changes
+      and now.open_cut == (if result.bar_count == was.details.bar_count { was.open_cut } else { none })
   }
 
   claim changes_only(old db, db, (quartet_id, song_id))
@@ -180,7 +186,7 @@ export mutation update(
   }
 
   if details.bar_count != song.details.bar_count { check_numbering(song, numbering) }
-  song.details = details
+  song.set_details(details)
   save(edit db, arranger, song_id, song)
   song.details
 }
@@ -198,7 +204,9 @@ export mutation set_sections(
     saved_song(old db, quartet_id, song_id) is some(was)
       and saved_song(db, quartet_id, song_id) is some(now)
       and now.details == was.details
-      and now.sections == result
+      and now.current_sections() == result
+      and now.changes == was.changes
+      and now.open_cut == was.open_cut
       and now.rewrites == was.rewrites
       and now.reversals == was.reversals
   }
@@ -208,31 +216,32 @@ export mutation set_sections(
   arranger = access.arranger(db, user, quartet_id)
   var song = arranger.song(db, song_id)
   check_numbering(song, numbering)
-  song.sections = change.over(song.sections).sorted_by(section => section.first_bar)
-  check_sections(song)
+  sections = change.over(song.current_sections()).sorted_by(section => section.first_bar)
+  check_sections(sections, song.details.bar_count)
+  song.set_sections(sections)
   save(edit db, arranger, song_id, song)
-  song.sections
+  sections
 }
 
-fn check_sections(song: Song) {
-  proved require every i in 1..song.sections.size {
-    song.sections[i - 1].first_bar <= song.sections[i].first_bar
+fn check_sections(sections: [Section], bar_count: Int) {
+  proved require every i in 1..sections.size {
+    sections[i - 1].first_bar <= sections[i].first_bar
   }
 
-  claim succeeds == song.has_sound_sections()
+  claim succeeds == are_sound(sections, bar_count)
 
-  for i, section in song.sections {
-    if section.first_bar > song.details.bar_count {
+  for i, section in sections {
+    if section.first_bar > bar_count {
       fail calls.invalid(
-        "{section.name} begins after the last bar, which is {song.details.bar_count}."
+        "{section.name} begins after the last bar, which is {bar_count}."
       )
     }
 
-    if i > 0 and song.sections[i - 1].first_bar == section.first_bar {
+    if i > 0 and sections[i - 1].first_bar == section.first_bar {
       fail calls.invalid("Two sections begin at bar {section.first_bar}.")
     }
 
-    if song.sections[..i].any(other => other.id == section.id) {
+    if sections[..i].any(other => other.id == section.id) {
       fail calls.invalid("Two sections have the same id.")
     }
   }

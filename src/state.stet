@@ -8,7 +8,7 @@ import ../share/parts { Part }
 import ./marks { Marks }
 import ./roles { Role }
 import ./saved
-import ./song { Rewrite, Song, are_in_order }
+import ./song { Rewrite, Song, are_in_order, are_sound }
 
 // A form shows the message that follows each `where`.
 pub type UserName = Text
@@ -55,10 +55,15 @@ pub fn Feedback.current_marks(self, song: Song) -> Marks {
   @marks.renumbered(song.changes[@numbering..])
 }
 
+// The marks as they would be saved now, which is with those on the bars of an open cut.
+pub fn Feedback.marks_to_save(self, song: Song) -> Marks {
+  @marks.renumbered(song.changes[@numbering..song.saved_numbering()])
+}
+
 // Whether the song has reached the row's numbering, and the revision of every mark, including those
 // that Undo would bring back.
 pub fn Feedback.is_up_to(self, song: Song) -> Bool {
-  @numbering <= song.numbering()
+  @numbering <= song.saved_numbering()
     and @marks.is_up_to(song.revision)
     and @earlier?.is_up_to(song.revision) != false
 }
@@ -193,7 +198,7 @@ pub State is saved_state.Stored {
       (some(old_song), some(new_song)) = (old_row, new_row) else return true
       was = old_song.read(private_rows.read_as(old_song.owner)) else return false
       now = new_song.read(private_rows.read_as(new_song.owner)) else return false
-      is_renumbered = now.numbering() != was.numbering()
+      is_renumbered = now.saved_numbering() != was.saved_numbering()
       now.rewrites.all(it => {
         it.revision > was.revision
           or was.rewrites.any(earlier => earlier == it or (is_renumbered and is_moved(earlier, it)))
@@ -205,12 +210,16 @@ pub State is saved_state.Stored {
     proved require kept_rewrites
 
     // Shortening a song leaves its sections alone, and only hides those that are past its end.
+    // A renumbering moves those along with the rest.
     sound_sections = songs.all_changes(before.songs, (_, old_row, new_row) => {
       new_song = new_row else return true
       now = new_song.read(private_rows.read_as(new_song.owner)) else return false
-      old_song = old_row else return now.has_sound_sections()
+      shown = now.current_sections()
+      is_sound = are_sound(shown, now.details.bar_count)
+      old_song = old_row else return is_sound
       was = old_song.read(private_rows.read_as(old_song.owner)) else return false
-      was.sections == now.sections or now.has_sound_sections() or has_moved_sections(was, now)
+      (are_in_order(now.sections) or not are_in_order(was.sections))
+        and (is_sound or shown == was.current_sections() or renumbers_without_hiding(was, now))
     })
 
     kept_sections =
@@ -257,7 +266,9 @@ pub State is saved_state.Stored {
       (some(old_song), some(new_song)) = (old_row, new_row) else return true
       was = old_song.read(private_rows.read_as(old_song.owner)) else return false
       now = new_song.read(private_rows.read_as(new_song.owner)) else return false
-      now.numbering() >= was.numbering() and now.changes[..was.numbering()] == was.changes
+      now.numbering() >= was.numbering()
+        and now.changes[..was.numbering()] == was.changes
+        and now.saved_numbering() >= was.saved_numbering()
     })
 
     kept_changes = checks.keeps_rule("a change to the bars is never forgotten", only_added_to)
@@ -286,12 +297,10 @@ fn is_moved(earlier: Rewrite, later: Rewrite) -> Bool {
     and earlier.note == later.note
 }
 
-// Whether the bars have been renumbered, which has neither disordered the sections nor hidden one.
-fn has_moved_sections(was: Song, now: Song) -> Bool {
+// Whether the bars have been renumbered, and that has hidden no section.
+fn renumbers_without_hiding(was: Song, now: Song) -> Bool {
   was_hidden = was.hidden_sections()
-  now.numbering() != was.numbering()
-    and (are_in_order(now.sections) or not are_in_order(was.sections))
-    and now.hidden_sections().all(id => was_hidden.has(id))
+  now.numbering() != was.numbering() and now.hidden_sections().all(id => was_hidden.has(id))
 }
 
 fn State.is_arranger(self, quartet_id: Str, user_id: Str) -> Bool {

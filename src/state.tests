@@ -224,7 +224,7 @@ test "no marks are saved in a numbering that their song has yet to reach" {
 // Each section is given as its id and its first bar.
 fn song_with(bar_count: Int, sections: [(Int, Int)]) -> Song {
   var song = Song(details_of("Canon", bar_count))
-  song.sections = sections.map(((id, first_bar)) => Section { id, name: "A", first_bar })
+  song.set_sections(sections.map(((id, first_bar)) => Section { id, name: "A", first_bar }))
   song
 }
 
