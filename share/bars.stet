@@ -2,8 +2,9 @@
 
 pub const max_bars = 999
 
-// The code of the refusal of something that was chosen before the bars were renumbered.
+// The refusal of something that was chosen before the bars were renumbered.
 pub const renumbered_code = "renumbered"
+pub const renumbered_message = "The bars have been renumbered, so check the chart and start again."
 
 pub type Bar = Int where 1 <= it <= max_bars, "Enter a number from 1 to 999."
 

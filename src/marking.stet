@@ -90,7 +90,11 @@ export mutation mark(
   var marks = copy earlier
   for range in song.saved_ranges(bars) { marks = marks.replacing(range, remark) }
   if marks != earlier {
-    save(edit db, player, song_id, part, Feedback { marks, earlier, numbering: song.saved_numbering() })
+    save(edit db, player, song_id, part, Feedback {
+      marks,
+      earlier,
+      numbering: song.saved_numbering(),
+    })
   }
 }
 

@@ -2,7 +2,7 @@
 import calls { Edit, Seen }
 import server/backend { Tx, User }
 import server/private_rows { Private }
-import ../share/bars { Bars, renumbered_code }
+import ../share/bars { Bars, renumbered_code, renumbered_message }
 import ../share/parts { Part }
 import ./access { Viewer }
 import ./chart { Chart, Stretch, is_strip_of }
@@ -141,8 +141,7 @@ export mutation add(
 // A mutation that names bars is sent the `numbering` of the report that they were chosen from.
 pub fn check_numbering(song: Song, numbering: Int) {
   if numbering != song.numbering() {
-    fail calls.invalid("The bars have been renumbered, so check the chart and start again.")
-      .with_code(renumbered_code)
+    fail calls.invalid(renumbered_message).with_code(renumbered_code)
   }
 }
 
@@ -173,7 +172,8 @@ export mutation update(
       and now.current_rewrites() == was.current_rewrites()
       and now.current_reversals() == was.current_reversals()
       and now.changes == was.changes
-      and now.open_cut == (if result.bar_count == was.details.bar_count { was.open_cut } else { none })
+      and now.open_cut
+        == (if result.bar_count == was.details.bar_count { was.open_cut } else { none })
   }
 
   claim changes_only(old db, db, (quartet_id, song_id))
@@ -224,17 +224,13 @@ export mutation set_sections(
 }
 
 fn check_sections(sections: [Section], bar_count: Int) {
-  proved require every i in 1..sections.size {
-    sections[i - 1].first_bar <= sections[i].first_bar
-  }
+  proved require every i in 1..sections.size { sections[i - 1].first_bar <= sections[i].first_bar }
 
   claim succeeds == are_sound(sections, bar_count)
 
   for i, section in sections {
     if section.first_bar > bar_count {
-      fail calls.invalid(
-        "{section.name} begins after the last bar, which is {bar_count}."
-      )
+      fail calls.invalid("{section.name} begins after the last bar, which is {bar_count}.")
     }
 
     if i > 0 and sections[i - 1].first_bar == section.first_bar {

@@ -45,6 +45,9 @@ pub view EditSongDialog(quartet_id: Text, listing: Listing, numbering: Int, on.c
       <h2>"Edit the song"</h2>
       <OldNumbersAlert opened_in={@opened_in} numbering={numbering}/>
       <SongFields song={edit @draft}/>
+      <p class="muted">
+        "The length changes at the song's end. For changes elsewhere, use Insert bars or Cut bars in the Edit menu."
+      </p>
       if @draft.bar_count.value() is some(count) and count < listing.details.bar_count {
         <p class="alert warning">
           "Any marks after bar {count} will be hidden. They come back if you lengthen the song again."

@@ -5,12 +5,15 @@ import router
 import widgets/dialog
 import widgets/menus
 import ../../src/songs { Report }
+import ./bar_changes { CutDialog, InsertDialog }
 import ./sections_form { SectionsDialog }
 import ./song_form { EditSongDialog }
 
 pub view SongMenu(quartet_id: Text, report: Report) {
   live decision = calls.deciding_on(report.listing)
   var is_editing = false
+  var is_inserting = false
+  var is_cutting = false
   var is_editing_sections = false
 
   action delete() {
@@ -30,6 +33,8 @@ pub view SongMenu(quartet_id: Text, report: Report) {
       "Edit"
     }
     <menus.MenuItem on.click={@is_editing = true}>"Title and length…"</menus.MenuItem>
+    <menus.MenuItem on.click={@is_inserting = true}>"Insert bars…"</menus.MenuItem>
+    <menus.MenuItem on.click={@is_cutting = true}>"Cut bars…"</menus.MenuItem>
     <menus.MenuItem on.click={@is_editing_sections = true}>"Sections…"</menus.MenuItem>
     <menus.MenuItem on.click={delete()}>"Delete the song…"</menus.MenuItem>
   </menus.Menu>
@@ -40,6 +45,12 @@ pub view SongMenu(quartet_id: Text, report: Report) {
       numbering={report.numbering}
       on.close={@is_editing = false}
     />
+  }
+  if @is_inserting {
+    <InsertDialog quartet_id={quartet_id} report={report} on.close={@is_inserting = false}/>
+  }
+  if @is_cutting {
+    <CutDialog quartet_id={quartet_id} report={report} on.close={@is_cutting = false}/>
   }
   if @is_editing_sections {
     <SectionsDialog

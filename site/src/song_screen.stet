@@ -5,6 +5,7 @@ import ../../src/marking
 import ../../src/quartets
 import ../../src/song { Details }
 import ../../src/songs { Strip }
+import ./bar_changes { BarChangeList }
 import ./handover_list { HandoverList, handover_id }
 import ./marking_bar { Marking }
 import ./quartet_layout { QuartetLayout }
@@ -87,6 +88,7 @@ view SongScreen(
           on.pass_on={@passing = value}
         />
         <RewriteList quartet={@quartet} report={@report}/>
+        <BarChangeList quartet_id={quartet_id} report={@report} may_restore={@quartet.is_arranger}/>
         <PlayersNotes strips={@report.strips}/>
       </div>
     </div>

@@ -54,7 +54,7 @@ pub view StripChart(report: Report, picked: Handover?, own_part: Part?, selectio
 }
 
 // Each section's name and bars. One that begins after the song's end is left out.
-fn spans_of(sections: [Section], bar_count: Int) -> List<(Text, Bars)> {
+pub fn spans_of(sections: [Section], bar_count: Int) -> List<(Text, Bars)> {
   shown = sections.filter(section => section.first_bar <= bar_count)
   List.filled_by(shown.size, i => {
     next_start = shown.get(i + 1)?.first_bar else bar_count + 1
