@@ -1,13 +1,15 @@
-// Draws a song's history, and compares its chart with a model that knows nothing of revisions. In
-// the model, a mark counts just while its bar has the music that the player tried.
+// Draws a song's history, and compares its chart with a model that knows nothing of revisions or
+// numberings. In the model, each bar has an id that it keeps wherever it moves, and a mark counts
+// just while its bar has the music that the player tried.
 import server/scenarios
-import ../share/bars { Bars, between }
+import ../share/bars { Bars, between, cover }
 import ../share/parts { Part }
-import ./handovers { Handover, by_brute_force, describe }
+import ./handovers { by_brute_force, describe }
 import ./main { play }
 import ./marking { Rehearsal, rehearse }
 import ./marks { Opinion }
 import ./players { chair, seat }
+import ./renumbering { cutting, inserting, restoring, section_starts, setting_sections }
 import ./rewrites { passing, taking_back }
 
 const bar_count = 4
@@ -15,37 +17,58 @@ const bar_count = 4
 type EarlyBar = Int where 1 <= it <= bar_count
 
 // `music` has the numbers of the handovers that had changed this bar of the part.
-data Trial { opinion: Opinion, music: List<Int> }
+data Trial { opinion: Opinion, note: Text, music: List<Int> }
 
-// `trials` has each part's bars, and `earlier` what its Undo goes back to.
+data Passage { number: Int, giver: Part, receiver: Part, ids: List<Int> }
+
+// A section's name, and its first bar's id.
+type Start = (Text, Int)
+
+// `sections` is none once they've been edited.
+data Cut { first: Int, ids: List<Int>, sections: List<Start>? }
+
+// `ids` has the song's bars in order, and then more hidden ones than a test can reach. `trials` has
+// each part's bars by id, and `earlier` what its Undo goes back to.
 data Model {
-  trials: List<List<Trial?>> = List.filled(4, List.filled(bar_count, none)),
-  earlier: List<List<Trial?>?> = List.filled(4, none),
-  standing: List<(Int, Handover)> = [],
+  length: Int = bar_count,
+  ids: List<Int> = List.filled_by(200, i => i),
+  next_id: Int = 200,
+  trials: List<Map<Int, Trial>> = List.filled(4, Map()),
+  earlier: List<Map<Int, Trial>?> = List.filled(4, none),
+  standing: List<Passage> = [],
   passed_count: Int = 0,
+  sections: List<Start> = [],
+  latest_cut: Cut? = none,
 }
 
-fn Model.music(self, part: Part, bar: Int) -> List<Int> {
+fn Model.ids_of(self, range: Bars) -> List<Int> { @ids[range.first - 1..range.last] }
+
+fn Model.number_of(self, id: Int) -> Int { (@ids.find(id) else panic("it has been cut")) + 1 }
+
+fn Model.music(self, part: Part, id: Int) -> List<Int> {
   @standing
-    .filter(((_, it)) => it.bars.has(bar) and (it.giver == part or it.receiver == part))
-    .map(((number, _)) => number)
+    .filter(it => it.ids.has(id) and (it.giver == part or it.receiver == part))
+    .map(it => it.number)
 }
 
-fn Model.letters(self, part: Part) -> Text {
-  List
-    .filled_by(bar_count, i => {
-      trial = @trials[Int(part)][i] else return Text(".")
-      Text(if trial.music == @music(part, i + 1) { trial.opinion.name[..1] } else { "t" })
-    })
-    .join("")
+// Each bar's letter and note.
+fn Model.looks(self, part: Part) -> List<(Text, Text)> {
+  @ids[..@length].map(id => {
+    trial = @trials[Int(part)].get(id) else return (Text("."), Text(""))
+    if trial.music != @music(part, id) { return (Text("t"), Text("")) }
+    (Text(trial.opinion.name[..1]), copy trial.note)
+  })
 }
+
+// What's in "Passed on".
+fn Model.listed(self) -> List<Passage> { @standing.filter(it => it.ids.any(id => @ids.has(id))) }
 
 // A new note makes it a change, whatever the bars had.
 fn Model.mark(edit self, song: Rehearsal, part: Part, range: Bars, opinion: Opinion, note: Str) {
   song.mark(part, range.first, range.last, opinion, note)
   @earlier[Int(part)] = some(@trials[Int(part)])
-  for bar in range.first..=range.last {
-    @trials[Int(part)][bar - 1] = Trial { opinion, music: @music(part, bar) }
+  for id in @ids_of(range) {
+    @trials[Int(part)][id] = Trial { opinion, note, music: @music(part, id) }
   }
 }
 
@@ -58,25 +81,89 @@ fn Model.pass_on(edit self, song: Rehearsal, choice: Int) {
   suggested = song.report().handovers
   if suggested.is_empty() { return }
   chosen = suggested[choice % suggested.size]
-  song.ann.send(passing(song, chosen.giver, chosen.receiver, chosen.bars.first, chosen.bars.last))
+  (giver, receiver) = (chosen.giver, chosen.receiver)
+  song.ann.send(passing(song, giver, receiver, chosen.bars.first, chosen.bars.last))
   @passed_count += 1
-  @standing.insert(0, (@passed_count, chosen))  // "Passed on" has the newest first.
+  passage = Passage { number: @passed_count, giver, receiver, ids: @ids_of(chosen.bars) }
+  @standing.insert(0, passage)  // "Passed on" has the newest first.
 }
 
 fn Model.take_back(edit self, song: Rehearsal, choice: Int) {
-  if @standing.is_empty() { return }
-  place = choice % @standing.size
+  listed = @listed()
+  if listed.is_empty() { return }
+  place = choice % listed.size
   song.ann.send(taking_back(song, song.report().rewrites[place].rewrite.revision))
-  _ = @standing.remove(place)
+  @standing.retain(it => it.number != listed[place].number)
+}
+
+fn Model.resize(edit self, song: Rehearsal, length: Int) {
+  song.resize_song(length)
+  if length != @length { (@length, @latest_cut) = (length, none) }
+}
+
+fn Model.set_sections(edit self, song: Rehearsal, starts: [(Str, Int)]) {
+  _ = song.ann.send(setting_sections(song, starts))
+  sections: List<Start> = starts.map(((name, first)) => (Text(name), @ids[first - 1]))
+  if sections != @sections and edit @latest_cut is some(cut) { cut.sections = none }
+  @sections = sections
+}
+
+fn Model.put_in(edit self, first: Int, ids: [Int]) {
+  for i, id in ids { @ids.insert(first - 1 + i, id) }
+  (@length, @latest_cut) = (@length + ids.size, none)
+}
+
+fn Model.insert(edit self, song: Rehearsal, count: Int, before: Int) {
+  song.ann.send(inserting(song, count, before))
+  ids = List.filled_by(count, i => @next_id + i)
+  @next_id += count
+  @put_in(before, ids)
+}
+
+fn Model.cut(edit self, song: Rehearsal, range: Bars) {
+  if range.count() == @length { return }
+  song.ann.send(cutting(song, range.first, range.last))
+  gone = @ids_of(range)
+  var kept = List<Start>()
+  for i, start in @sections {
+    (name, id) = start
+    end = min(@sections.get(i + 1).map(next => @number_of(next.1) - 1) else @length, @length)
+    own_ids = if @number_of(id) > @length { [id] } else { @ids_of(between(@number_of(id), end)) }
+    if own_ids.first_where(it => not gone.has(it)) is some(first) { kept.push((name, first)) }
+  }
+
+  @latest_cut = Cut { first: range.first, ids: gone, sections: @sections }
+  @sections = kept
+  @ids.retain(id => not gone.has(id))
+  @length -= gone.size
+}
+
+fn Model.restore(edit self, song: Rehearsal) {
+  cut = @latest_cut.take() else return
+  song.ann.send(restoring(song))
+  @put_in(cut.first, cut.ids)
+  if cut.sections is some(sections) { @sections = sections }
 }
 
 fn Model.compare(self, song: Rehearsal) {
-  lines = Part.all.map(part => @letters(part))
+  lines = Part.all.map(part => @looks(part).map(it => copy it.0).join(""))
   expect Part.all.map(part => song.letters(part)) == lines
   report = song.report()
   expect report.handovers.map(describe) == by_brute_force(lines.map(line => line[..]))
-  expect report.rewrites.map(it => it.rewrite.ranges)
-    == @standing.map(it => List.filled(1, it.1.bars))
+  for strip in report.strips {
+    expect strip.stretches.flat_map(it => List.filled(it.bars.count(), copy it.note))
+      == @looks(strip.part).map(it => copy it.1)
+  }
+
+  expect report.rewrites.size == @listed().size
+  for i, passage in @listed() {
+    ranges = report.rewrites[i].rewrite.ranges
+    for place, id in @ids { expect cover(ranges, place + 1) == passage.ids.has(id) }
+    for j in 1..ranges.size { expect ranges[j - 1].last + 1 < ranges[j].first }
+  }
+
+  expect section_starts(song) == @sections.map(((name, id)) => "{name}{@number_of(id)}").join(" ")
+  expect report.open_cut == @latest_cut.map(it => between(it.first, it.first + it.ids.size - 1))
 }
 
 type Event = pass_on | undo | take_back | take_back_while_away | take_back_while_shorter
@@ -120,5 +207,58 @@ test "a mark counts just while its bar has the music that the player tried" (tur
 
       model.compare(canon)
     }
+  })
+}
+
+type Step = mark | undo | pass_on | take_back | insert | cut | restore | resize | sections
+
+// The ends wrap round to fit the song.
+data Move { step: Step, part: Part, ends: (u8, u8), opinion: Opinion, choice: u8 }
+
+// With `restores_often`, there's an open cut at most of the moves.
+test "everything follows its music" (moves: [Move; 16], restores_often: Bool) with scenarios {
+  set_time_limit(120s)
+  play(() => {
+    var canon = rehearse(8), model = Model { length: 8 }
+    model.set_sections(canon, [("A", 2), ("B", 4), ("C", 7)])
+    for part in Part.all {
+      opinion: Opinion = if Int(part) < 2 { :awkward } else { :idle }
+      model.mark(canon, part, between(1 + Int(part), 5 + Int(part)), opinion, "")
+    }
+
+    model.pass_on(canon, 0)
+    for i, move in moves {
+      Move { part, ends, opinion, choice, .. } = move
+      range = between(1 + Int(ends.0) % model.length, 1 + Int(ends.1) % model.length)
+      step: Step = match i % 4 {
+        0 if restores_often => :cut
+        3 if restores_often => :restore
+        else => move.step
+      }
+
+      match step {
+        :mark => model.mark(canon, part, range, opinion, "Note {i}")
+        :undo => model.undo(canon, part)
+        :pass_on => model.pass_on(canon, choice)
+        :take_back => model.take_back(canon, choice)
+        :insert => model.insert(canon, 1 + Int(choice) % 3, 1 + Int(ends.0) % (model.length + 1))
+        :cut => model.cut(canon, range)
+        :restore => model.restore(canon)
+        :resize => model.resize(canon, 1 + Int(choice) % 12)
+        :sections => {
+          starts: List<(Str, Int)> = [("A", range.first), ("D", range.last)]
+          model.set_sections(canon, starts[..min(range.count(), 2)])
+        }
+      }
+
+      canon.numbering = canon.report().numbering
+      model.compare(canon)
+    }
+
+    // This brings out what's been hidden.
+    model.resize(canon, model.length + 8)
+    model.compare(canon)
+    for part in Part.all { model.undo(canon, part) }
+    model.compare(canon)
   })
 }

@@ -8,6 +8,7 @@ import ./account { joined }
 import ./main { play }
 import ./marking { Rehearsal, rehearse }
 import ./players { ann_and_her_quartet, chair, new_code, seat }
+import ./renumbering { cutting, inserting, restoring }
 import ./rewrites { passing, taking_back }
 import ./quartets
 
@@ -123,6 +124,36 @@ test "a mark that races the shortening of its song is saved whole, or refused" w
     } else {
       expect canon.letters(:viola) == "...."
     }
+  })
+}
+
+test "a mark that races a renumbering stays with its music, or is refused" with scenarios {
+  lead = each_lead()
+  is_restore = each(false, true)
+  play(() => {
+    var canon = rehearse(6)
+    canon.renumber(cutting(canon, 2, 3))
+    (is_renumbered, is_marked) = race(
+      lead,
+      (canon.ann, if is_restore { restoring(canon) } else { inserting(canon, 2, 2) }),
+      (canon.player(:viola), canon.marking(:viola, 1, 2, :idle)),
+    )
+    expect is_renumbered
+    if is_marked {
+      expect canon.letters(:viola) == "i..i.."
+    } else {
+      expect canon.letters(:viola) == "......"
+    }
+  })
+}
+
+test "the same cut from two devices is made once" with scenarios {
+  lead = each_lead()
+  play(() => {
+    canon = rehearse(6)
+    canon.mark(:viola, 3, 4, :idle)
+    (one, other) = race(lead, (canon.ann, cutting(canon, 1, 2)), (canon.ann, cutting(canon, 1, 2)))
+    expect one != other and canon.letters(:viola) == "ii.."
   })
 }
 

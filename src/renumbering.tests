@@ -10,7 +10,7 @@ import ./numbering { change_of }
 import ./players { chair, seat }
 import ./rewrites { passing, suggestions, taking_back }
 import ./song { Section }
-import ./songs { details_of }
+import ./songs { Report, details_of }
 
 pub fn inserting(song: Rehearsal, count: Int, before: Bar?) -> ExportCall<()> {
   Server.renumbering.insert(song.quartet_id, song.song_id, before, count, song.numbering)
@@ -139,6 +139,23 @@ test "an insertion has to fit, and only the arranger can make one" with scenario
   })
 }
 
+test "what's hidden is dropped for good once it's pushed past bar 999" with scenarios {
+  play(() => {
+    var canon = lettered_canon()
+    for (first, last) in [(7, 10), (12, 12)] {
+      canon.ann.send(passing(canon, :first_violin, :viola, first, last))
+    }
+
+    canon.resize_song(4)
+    canon.renumber(inserting(canon, 990, 1))
+    expect section_starts(canon) == "A991 B999" and passed_on(canon) == ["Bars 997–999"]
+    canon.renumber(cutting(canon, 1, 990))
+    canon.resize_song(16)
+    expect section_starts(canon) == "A1 B9" and passed_on(canon) == ["Bars 7–9"]
+    expect canon.letters(:viola) == "iiiiiittt......."
+  })
+}
+
 // ## Cutting and restoring
 
 const no_cut = "Only the latest cut can be restored, until the song's length next changes."
@@ -222,6 +239,34 @@ test "sections go back as they were at Restore, unless they've really been edite
     canon.resize_song(12)  // The length that it has isn't a change.
     canon.renumber(restoring(canon))
     expect section_starts(canon) == restored
+  })
+}
+
+test "restoring a cut straight away changes nothing but the list of changes" with scenarios {
+  play(() => {
+    var canon = lettered_canon()
+    canon.ann.send(passing(canon, :first_violin, :viola, 7, 10))
+    canon.resize_song(12)
+    before = canon.report()
+    for first in 1..=12 {
+      for last in first..=min(12, first + 10) {
+        canon.renumber(cutting(canon, first, last))
+        canon.renumber(restoring(canon))
+        expect Report { ..canon.report(), changes: [], numbering: 0 } == before
+      }
+    }
+  })
+}
+
+test "Undo reaches into a cut, but doesn't bring its marks back" with scenarios {
+  play(() => {
+    var canon = lettered_canon()
+    canon.mark(:viola, 3, 6, :awkward)
+    canon.renumber(cutting(canon, 5, 8))
+    canon.player(:viola).send(canon.undoing(:viola))
+    expect canon.letters(:viola) == "i".repeat(12)
+    canon.renumber(restoring(canon))
+    expect canon.letters(:viola) == "i".repeat(16)
   })
 }
 
