@@ -2,7 +2,8 @@
 """Runs the built server at the largest size that a quartet is likely to reach.
 
 That's 200 songs, and one more of 999 bars in which every bar differs from its neighbors. It then
-checks that a long history of rewrites doesn't make such a song slow to read.
+checks that a long history of rewrites, or of insertions and cuts, doesn't make such a song slow to
+read.
 """
 import json
 import os
@@ -71,7 +72,7 @@ def add_song(arranger, quartet_id, bar_count):
     return arranger.call("songs/add", quartet_id=quartet_id, details=details)
 
 
-def mark_in_turns(players, quartet_id, song_id, bar_count, length, numbering=0):
+def mark_in_turns(players, quartet_id, song_id, bar_count, length):
     """Each range is awkward for one of the top three players, and idle for the one below."""
     for place, player in enumerate(players[:3]):
         for turn, first in enumerate(range(1, bar_count + 1, length)):
@@ -83,7 +84,7 @@ def mark_in_turns(players, quartet_id, song_id, bar_count, length, numbering=0):
                 bars={"first": first, "last": first + length - 1},
                 opinion=OPINIONS[(turn + place) % 3],
                 note="Watch the shift",
-                numbering=numbering,
+                numbering=0,
             )
 
 
@@ -109,15 +110,20 @@ def time_reads(player, song):
     return {**times, "songs/list": player.best_time("songs/list", quartet_id=song["quartet_id"])}
 
 
-def check_history(arranger, players, song):
+def read_checker(player, song):
     """Times are compared with each other, so that a slow machine doesn't matter."""
-    before = time_reads(players[0], song)
+    before = time_reads(player, song)
 
     def check_reads(history):
-        for export, after in time_reads(players[0], song).items():
+        for export, after in time_reads(player, song).items():
             change = f"{export} went from {before[export]:.3f} s to {after:.3f} s, with {history}"
             assert after < 10 * before[export] + 0.05, change
 
+    return check_reads
+
+
+def check_history(arranger, players, song):
+    check_reads = read_checker(players[0], song)
     for handover in arranger.call("songs/one", **song)["handovers"]:
         arranger.call("rewrites/pass_on", **song, handover=handover, note="", numbering=0)
     check_reads("a rewrite of each bar")
@@ -130,6 +136,26 @@ def check_history(arranger, players, song):
     check_reads("every rewrite taken back")
     mark_in_turns(players, **song, bar_count=999, length=1)
     check_reads("each bar marked afresh after that")
+
+
+def check_renumbering(arranger, players, song):
+    """Nobody marks meanwhile, so each mark is read through every change."""
+    check_reads = read_checker(players[0], song)
+    strips = arranger.call("songs/one", **song)["strips"]
+    for turn in range(250):
+        cut = {"first": 999, "last": 999} if turn == 0 else {"first": 1, "last": 1}
+        arranger.call("renumbering/cut", **song, range=cut, numbering=2 * turn)
+        arranger.call("renumbering/insert", **song, before=1, count=1, numbering=2 * turn + 1)
+    check_reads("500 insertions and cuts")
+    moved = arranger.call("songs/one", **song)
+    for was, now in zip(strips[:3], moved["strips"]):
+        shades = [[it["shade"] for it in strip["stretches"]] for strip in (was, now)]
+        assert shades[1] == ["unmarked"] + shades[0][:-1]
+
+    arranger.timed_call("renumbering/cut", **song, range={"first": 2, "last": 999}, numbering=500)
+    check_reads("a cut that can be restored")
+    arranger.timed_call("renumbering/restore", **song, numbering=501)
+    assert arranger.call("songs/one", **song)["strips"] == moved["strips"]
 
 
 def check():
@@ -145,7 +171,9 @@ def check():
     assert [it["bars"]["first"] for it in longest["handovers"]] == list(range(1, 1000))
     reports = ann.timed_call("songs/list", quartet_id=quartet_id)
     assert [len(report["handovers"]) for report in reports] == [3] * 200 + [999]
-    check_history(ann, players, {"quartet_id": quartet_id, "song_id": longest_id})
+    song = {"quartet_id": quartet_id, "song_id": longest_id}
+    check_history(ann, players, song)
+    check_renumbering(ann, players, song)
 
 
 with open("server.log", "w") as log:
