@@ -6,6 +6,7 @@ import ../share/bars { Bars }
 import ../share/parts { Part }
 import ./access { Viewer }
 import ./chart { Chart, Stretch, is_outdated }
+import ./following
 import ./marks { Note, Opinion, Remark }
 import ./saved { is_saved_chart, plays, saved_feedback, saved_song }
 import ./songs
@@ -49,14 +50,24 @@ export mutation mark(
     now = saved_feedback(db, quartet_id, song_id, user.id, part)
     every bar: Int {
       every said: Remark {
-        now.current_marks(its_song).say(bar, said)
+        now.says(its_song, bar, said)
           == (if bars.first <= bar <= bars.last {
             said.opinion == opinion
               and said.note == note.trim()
               and said.revision == its_song.revision
           } else {
-            was.current_marks(its_song).say(bar, said)
+            was.says(its_song, bar, said)
           })
+      }
+    }
+  }
+
+  // The bars of a cut that can be restored keep theirs too.
+  claim if succeeds and marked_song is some(its_song) and its_song.open_cut is some(cut) {
+    now = saved_feedback(db, quartet_id, song_id, user.id, part)
+    every bar in cut.first..=cut.last {
+      every said: Remark {
+        now.marks_to_save(its_song).say(bar, said) == was.marks_to_save(its_song).say(bar, said)
       }
     }
   }
@@ -73,7 +84,10 @@ export mutation mark(
   // Undo goes back to just before the latest change.
   claim if succeeds and marked_song is some(its_song) {
     now = saved_feedback(db, quartet_id, song_id, user.id, part)
-    now == was or (now.earlier == was.marks_to_save(its_song) and now.earlier != now.marks)
+    now == was
+      or (now.earlier == was.marks_to_save(its_song)
+        and now.earlier != now.marks
+        and now.numbering == its_song.saved_numbering())
   }
 
   claim changes_only(old db, db, (quartet_id, song_id, user.id, part.name))
@@ -87,8 +101,14 @@ export mutation mark(
 
   earlier = player.feedback(db, song_id, part).marks_to_save(song)
   remark = opinion.map(it => Remark { opinion: it, note: note.trim(), revision: song.revision })
-  var marks = copy earlier
-  for range in song.saved_ranges(bars) { marks = marks.replacing(range, remark) }
+  marks = earlier.replacing_all(song.saved_ranges(bars), remark)
+  proof following.cut_hides_marks(song, was)
+  proof following.cut_hides_marks(song, Feedback {
+    marks,
+    earlier,
+    numbering: song.saved_numbering(),
+  })
+
   if marks != earlier {
     save(edit db, player, song_id, part, Feedback {
       marks,

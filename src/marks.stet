@@ -1,5 +1,5 @@
 // One player's opinions of their part in one song.
-import ../share/bars { Bar, Bars, max_bars }
+import ../share/bars { Bar, Bars, cover, max_bars }
 import ./numbering { BarChange, number_before, traced }
 import ./runs { runs_of }
 
@@ -64,19 +64,76 @@ pub fn Marks.replacing(self, bars: Bars, remark: Remark?) -> Marks {
   Marks { list }
 }
 
+// The same for several ranges.
+pub fn Marks.replacing_all(self, ranges: [Bars], remark: Remark?) -> Marks {
+  claim every bar: Int {
+    every said: Remark {
+      result.say(bar, said) == (if cover(ranges, bar) { remark == said } else { @say(bar, said) })
+    }
+  }
+
+  claim every mark in result.list {
+    mark.remark == remark or any earlier in @list { earlier.remark == mark.remark }
+  } by {
+    prove result.say(mark.bars.first, mark.remark)
+  }
+
+  var marks = self
+  for at, range in ranges {
+    invariant every bar: Int {
+      every said: Remark {
+        marks.say(bar, said)
+          == (if cover(ranges[..at], bar) { remark == said } else { @say(bar, said) })
+      }
+    }
+
+    marks = marks.replacing(range, remark)
+  }
+
+  marks
+}
+
 // The marks, on the numbers that their music has after these changes.
 pub fn Marks.renumbered(self, changes: [BarChange]) -> Marks {
+  claim never panics
+  claim terminates
   claim every bar: Bar {
     every said: Remark {
       result.say(bar, said) == (traced(changes, bar) is some(was) and @say(was, said))
     }
   }
 
+  claim every mark in result.list {
+    any earlier in @list { earlier.remark == mark.remark }
+  } by {
+    prove result.say(mark.bars.first, mark.remark)
+  }
+
   if changes.is_empty() or @list.is_empty() { return self }
 
   // This goes by bars, since moving each mark at each change is slow after many changes.
-  remarks = List.filled_by(max_bars, i => @at(try number_before(changes, i + 1)))
-  Marks { list: runs_of(remarks).filter_map(run => Mark { bars: run.bars, remark: try run.value }) }
+  marks_of(List.filled_by(max_bars, i => @at(try number_before(changes, i + 1))))
+}
+
+// `remarks` has an item for each bar, starting with bar 1.
+fn marks_of(remarks: [Remark?]) -> Marks {
+  require remarks.size <= max_bars
+  claim never panics
+  claim every bar: Int {
+    every said: Remark {
+      result.say(bar, said) == (1 <= bar <= remarks.size and remarks[bar - 1] == said)
+    }
+  }
+
+  runs = runs_of(remarks)
+  marked = runs.filter(run => run.value is not none)
+  prove every i in 0..marked.size {
+    every j in i + 1..marked.size { marked[i].bars.last < marked[j].bars.first }
+  }
+
+  Marks {
+    list: marked.map(run => Mark { bars: run.bars, remark: run.value else panic("it's marked") }),
+  }
 }
 
 // The piece of this mark that comes before `bars`, if there is one.

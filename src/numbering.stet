@@ -26,10 +26,14 @@ pub spec fn traced(changes: [BarChange], bar: Bar) -> Bar? {
 }
 
 pub fn number_before(changes: [BarChange], bar: Bar) -> Bar? {
+  claim never panics
+  claim terminates
   claim result == traced(changes, bar)
 
   var number = bar, left = changes.size
   while left > 0 {
+    invariant 0 <= left <= changes.size and traced(changes[..left], number) == traced(changes, bar)
+
     if changes[left - 1].kind is :restored and left > 1 {
       left -= 2
     } else {
@@ -43,6 +47,7 @@ pub fn number_before(changes: [BarChange], bar: Bar) -> Bar? {
 
 // Where the music of these ranges is after the change. Ranges that it brings together are joined.
 pub fn BarChange.move(self, ranges: [Bars]) -> List<Bars> {
+  claim never panics
   claim every bar: Bar {
     cover(result, bar) == (@former_number(bar) is some(was) and cover(ranges, was))
   }

@@ -71,7 +71,14 @@ export mutation pass_on(
   arranger = access.arranger(db, user, quartet_id)
   var song = arranger.song(db, song_id)
   songs.check_numbering(song, numbering)
-  if not handovers.is_possible(songs.chart_of(db, arranger, song_id, song), handover) {
+  song_chart = songs.chart_of(db, arranger, song_id, song)
+  prove every other: Chart {
+    if is_saved_chart(db, quartet_id, song_id, other) { other == song_chart }
+  } by {
+    saved.charts_agree(db, quartet_id, song_id, other, song_chart)
+  }
+
+  if not handovers.is_possible(song_chart, handover) {
     fail calls.invalid(
       "Those bars aren't all in a suggested handover. The marks may have changed, so check the chart."
     )
@@ -79,6 +86,18 @@ export mutation pass_on(
 
   song.rewrite(handover.giver, handover.receiver, handover.bars, note.trim())
   songs.save(edit db, arranger, song_id, song)
+  proof if no_mark_is_ahead(old db) {
+    saved.strip_has_no_mark_ahead(old db, quartet_id, song_id, song_chart, handover.giver)
+    saved.strip_has_no_mark_ahead(old db, quartet_id, song_id, song_chart, handover.receiver)
+  }
+
+  prove every chart_now: Chart {
+    every part: Part {
+      if is_saved_chart(db, quartet_id, song_id, chart_now) {
+        chart_now.marks[Int(part)] == song_chart.marks[Int(part)]
+      }
+    }
+  }
 }
 
 // The earlier opinions count again, wherever they haven't been replaced. Those that were formed of

@@ -44,8 +44,9 @@ pub spec fn is_saved_chart(db: State, quartet_id: Str, song_id: Str, chart: Char
     and (every part: Part {
       every id: Text {
         if plays(db, quartet_id, id, part) {
-          chart.marks[Int(part)]
-            == saved_feedback(db, quartet_id, song_id, id, part).current_marks(song)
+          row = saved_feedback(db, quartet_id, song_id, id, part)
+          row.numbering <= song.saved_numbering()
+            and chart.marks[Int(part)] == row.current_marks(song)
         }
       }
     })
@@ -71,3 +72,33 @@ pub spec fn no_mark_is_ahead(db: State) -> Bool {
 }
 
 pub proof fn new_state_has_no_mark_ahead() { claim no_mark_is_ahead(State {}) }
+
+pub proof fn strip_has_no_mark_ahead(
+  db: State,
+  quartet_id: Str,
+  song_id: Str,
+  chart: Chart,
+  part: Part,
+) {
+  require no_mark_is_ahead(db) and is_saved_chart(db, quartet_id, song_id, chart)
+  claim saved_song(db, quartet_id, song_id) is some(song)
+    and (every mark in chart.marks[Int(part)].list { mark.remark.revision <= song.revision })
+
+  prove every id: Text {
+    if plays(db, quartet_id, id, part) and saved_song(db, quartet_id, song_id) is some(song) {
+      row = saved_feedback(db, quartet_id, song_id, id, part)
+      (every mark in row.marks.list { mark.remark.revision <= song.revision })
+        and (every mark in chart.marks[Int(part)].list { mark.remark.revision <= song.revision })
+    }
+  }
+}
+
+// What's saved gives just one chart.
+pub proof fn charts_agree(db: State, quartet_id: Str, song_id: Str, one: Chart, other: Chart) {
+  require is_saved_chart(db, quartet_id, song_id, one)
+  require is_saved_chart(db, quartet_id, song_id, other)
+  claim one == other
+
+  prove every part: Part { one.marks[Int(part)] == other.marks[Int(part)] }
+  prove every i in 0..4 { one.marks[i] == other.marks[i] } by { prove Int(Part.all[i]) == i }
+}

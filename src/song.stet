@@ -1,8 +1,9 @@
 // A song, as the arranger has described it.
 import server/store
-import ../share/bars { Bar, Bars, max_bars }
+import ../share/bars { Bar, Bars, cover, max_bars }
 import ../share/occasions { Occasion }
 import ../share/parts { Part }
+import ./following { has_rewrites_after, is_rewrite_after }
 import ./marks { Note }
 import ./numbering { BarChange }
 
@@ -96,8 +97,22 @@ pub fn Song.saved_numbering(self) -> Size {
   if @open_cut is none { @changes.size } else { @changes.size - 1 }
 }
 
-// The numbers that these bars are saved under. An open cut may lie between two of them.
+// The number that this bar is saved under.
+pub spec fn Song.saved_number(self, bar: Bar) -> Bar? {
+  bars = @open_cut else return bar
+  BarChange { kind: :cut, bars }.former_number(bar)
+}
+
+// The same for a range, in which an open cut may lie between two bars.
 pub fn Song.saved_ranges(self, bars: Bars) -> List<Bars> {
+  claim every bar: Bar {
+    if @saved_number(bar) is some(saved) { cover(result, saved) == bars.has(bar) }
+  }
+
+  claim if @open_cut is some(cut) {
+    every bar in cut.first..=cut.last { not cover(result, bar) }
+  }
+
   cut = @open_cut else return [bars]
   BarChange { kind: :restored, bars: cut }.move([bars])
 }
@@ -105,6 +120,13 @@ pub fn Song.saved_ranges(self, bars: Bars) -> List<Bars> {
 // Adds bars, which get these numbers.
 pub fn Song.insert(edit self, added: Bars) {
   require added.first <= @details.bar_count + 1 and @details.bar_count + added.count() <= max_bars
+
+  claim @changes.last() is some(change)
+    and change.bars == added
+    and change.kind is :inserted | :inserted_at_end
+    and @changes == old @changes + [change]
+    and has_rewrites_after(old self, self, change)
+  claim hides_no_section(old self, self)
 
   @close_cut()
   is_at_end = added.first > @details.bar_count
@@ -118,6 +140,8 @@ pub fn Song.insert(edit self, added: Bars) {
 
 pub fn Song.cut(edit self, bars: Bars) {
   require bars.last <= @details.bar_count and bars.count() < @details.bar_count
+  claim has_rewrites_after(old self, self, BarChange { kind: :cut, bars })
+  claim hides_no_section(old self, self)
 
   @close_cut()
   @open_cut = bars
@@ -127,6 +151,9 @@ pub fn Song.cut(edit self, bars: Bars) {
 
 pub fn Song.restore(edit self) {
   require @open_cut is not none
+  claim old @open_cut is some(cut)
+    and has_rewrites_after(self, old self, BarChange { kind: :cut, bars: cut })
+  claim hides_no_section(old self, self)
 
   bars = @open_cut.take() else panic("the caller has checked that there's a cut")
   @details.bar_count += bars.count()
@@ -143,16 +170,25 @@ fn Song.close_cut(edit self) {
 // ## Rewrites
 
 pub fn Song.current_rewrites(self) -> List<Rewrite> {
+  claim never panics
+  claim every rewrite in result { rewrite.revision <= @revision }
+
   bars = @open_cut else return @rewrites
   @rewrites.map(rewrite => rewrite.after(BarChange { kind: :cut, bars }))
 }
 
 pub fn Song.current_reversals(self) -> List<Reversal> {
+  claim never panics
+  claim every reversal in result { reversal.revision <= @revision }
+
   bars = @open_cut else return @reversals
   @reversals.map(reversal => reversal.after(BarChange { kind: :cut, bars }))
 }
 
 fn Rewrite.after(self, change: BarChange) -> Rewrite {
+  claim never panics
+  claim is_rewrite_after(self, result, change)
+
   Rewrite { ..self, ranges: change.move(@ranges) }
 }
 
@@ -162,6 +198,10 @@ fn Reversal.after(self, change: BarChange) -> Reversal {
 
 // Records that the arranger has passed these bars on, as the next revision.
 pub fn Song.rewrite(edit self, giver: Part, receiver: Part, bars: Bars, note: Note) {
+  claim @current_rewrites().last() is some(made)
+    and (made.revision, made.giver, made.receiver) == (old @revision + 1, giver, receiver)
+    and (every bar in 1..=@details.bar_count { cover(made.ranges, bar) == bars.has(bar) })
+
   ranges = @saved_ranges(bars)
   @revision += 1
   @rewrites.push(Rewrite { revision: @revision, giver, receiver, ranges, note })
@@ -169,6 +209,14 @@ pub fn Song.rewrite(edit self, giver: Part, receiver: Part, bars: Bars, note: No
 
 // Records that the music is as it was, as the next revision. A second call changes nothing.
 pub fn Song.take_back(edit self, revision: Int) {
+  claim every rewrite in (old self).current_rewrites() {
+    if rewrite.revision == revision {
+      @current_reversals().last() is some(made)
+        and made.rewrite == rewrite
+        and made.revision == old @revision + 1
+    }
+  }
+
   place = @rewrites.find_where(rewrite => rewrite.revision == revision) else return
   @revision += 1
   @reversals.push(Reversal { rewrite: @rewrites.remove(place), revision: @revision })
@@ -177,7 +225,18 @@ pub fn Song.take_back(edit self, revision: Int) {
 // ## Sections
 
 pub fn Song.current_sections(self) -> List<Section> {
+  claim never panics
   claim if are_in_order(@sections) { are_in_order(result) }
+  claim every shown in result {
+    shown.first_bar <= @details.bar_count or any it in @sections {
+      it.id == shown.id and it.first_bar > @details.bar_count + (@open_cut?.count() else 0)
+    }
+  }
+
+  claim every it in @sections {
+    it.first_bar <= @details.bar_count + (@open_cut?.count() else 0)
+      or any shown in result { it.id == shown.id and shown.first_bar > @details.bar_count }
+  }
 
   cut = @open_cut else return @sections
   @sections.filter_map(section => {
@@ -201,6 +260,8 @@ pub fn Song.set_sections(edit self, sections: List<Section>) {
 
 // Bars that are added just before a section belong to the one before it.
 fn after_insertion(sections: [Section], added: Bars) -> List<Section> {
+  claim if are_in_order(sections) { are_in_order(result) }
+
   sections.filter_map(section => {
     if section.first_bar < added.first { return section }
     Section { ..section, first_bar: try Bar.of(section.first_bar + added.count()) }
@@ -224,12 +285,23 @@ pub fn are_in_order(sections: [Section]) -> Bool {
   true
 }
 
-// The ids of the sections that begin past the song's end.
-pub fn Song.hidden_sections(self) -> List<Int> {
-  @current_sections().filter(it => it.first_bar > @details.bar_count).map(it => it.id)
+// Whether each section that begins past the song's end did so before.
+pub fn hides_no_section(was: Song, now: Song) -> Bool {
+  earlier = was.current_sections()
+  now.current_sections().all(section => {
+    section.first_bar <= now.details.bar_count
+      or earlier.any(it => it.id == section.id and it.first_bar > was.details.bar_count)
+  })
 }
 
 // Whether the sections are in order, begin within the song, and share neither a bar nor an id.
 pub fn are_sound(sections: [Section], bar_count: Int) -> Bool {
   are_in_order(sections) and sections.all(section => section.first_bar <= bar_count)
+}
+
+test "a rewrite that an earlier release saved has its one range" {
+  range = bars.between(5, 12)
+  saved = RewriteV1 { revision: 3, giver: :cello, receiver: :viola, bars: range, note: "Up" }
+  expect Rewrite.upgrade(saved)
+    == Rewrite { revision: 3, giver: :cello, receiver: :viola, ranges: [range], note: "Up" }
 }

@@ -4,11 +4,13 @@ import server/members
 import server/private_rows { Private }
 import server/saved_state
 import server/store
+import ../share/bars { max_bars }
 import ../share/parts { Part }
-import ./marks { Marks }
+import ./marks { Marks, Remark }
+import ./numbering { traced }
 import ./roles { Role }
 import ./saved
-import ./song { Rewrite, Song, are_in_order, are_sound }
+import ./song { Rewrite, Song, are_in_order, are_sound, hides_no_section }
 
 // A form shows the message that follows each `where`.
 pub type UserName = Text
@@ -50,13 +52,36 @@ pub InvitationIndexes is store.Indexes<(Text, Text), Invitation> {
 // player can change this row, so it stays in the `numbering` that it was saved in.
 pub data Feedback { marks: Marks = Marks {}, earlier: Marks? = none, numbering: Size = 0 }
 
+// Whether the player said this about the music that has this bar's number now.
+pub spec fn Feedback.says(self, song: Song, bar: Int, remark: Remark) -> Bool {
+  @numbering <= song.changes.size
+    and 1 <= bar <= max_bars
+    and traced(song.changes[@numbering..], bar) is some(saved)
+    and @marks.say(saved, remark)
+}
+
 // The marks, on the numbers that their music has now.
 pub fn Feedback.current_marks(self, song: Song) -> Marks {
+  require @numbering <= song.saved_numbering()
+  claim never panics
+  claim terminates
+  claim every bar: Int {
+    every said: Remark { result.say(bar, said) == @says(song, bar, said) }
+  }
+
+  claim every mark in result.list {
+    any saved in @marks.list { saved.remark == mark.remark }
+  }
+
   @marks.renumbered(song.changes[@numbering..])
 }
 
 // The marks as they would be saved now, which is with those on the bars of an open cut.
 pub fn Feedback.marks_to_save(self, song: Song) -> Marks {
+  require @numbering <= song.saved_numbering()
+  claim never panics
+  claim terminates
+
   @marks.renumbered(song.changes[@numbering..song.saved_numbering()])
 }
 
@@ -218,8 +243,11 @@ pub State is saved_state.Stored {
       is_sound = are_sound(shown, now.details.bar_count)
       old_song = old_row else return is_sound
       was = old_song.read(private_rows.read_as(old_song.owner)) else return false
+      is_renumbered = now.numbering() != was.numbering()
       (are_in_order(now.sections) or not are_in_order(was.sections))
-        and (is_sound or shown == was.current_sections() or renumbers_without_hiding(was, now))
+        and (is_sound
+          or shown == was.current_sections()
+          or (is_renumbered and hides_no_section(was, now)))
     })
 
     kept_sections =
@@ -295,12 +323,6 @@ fn is_moved(earlier: Rewrite, later: Rewrite) -> Bool {
   (earlier.revision, earlier.giver, earlier.receiver)
       == (later.revision, later.giver, later.receiver)
     and earlier.note == later.note
-}
-
-// Whether the bars have been renumbered, and that has hidden no section.
-fn renumbers_without_hiding(was: Song, now: Song) -> Bool {
-  was_hidden = was.hidden_sections()
-  now.numbering() != was.numbering() and now.hidden_sections().all(id => was_hidden.has(id))
 }
 
 fn State.is_arranger(self, quartet_id: Str, user_id: Str) -> Bool {
