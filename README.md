@@ -1,6 +1,6 @@
 # Give the Viola a Turn
 
-Feedback on a wedding quartet's arrangements, bar by bar. The arranger lists the songs, and sends each player a link to their chair. After a rehearsal, the players mark ranges of their own parts as awkward, comfortable or idle. A strip chart lines up the four opinions, beside a list of the stretches that could pass from a struggling player to an idle one, longest first. When the arranger records that they've passed one on, both players are asked to try those bars again.
+Feedback on a wedding quartet's arrangements, bar by bar. The arranger lists the songs, and sends each player a link to their chair. After a rehearsal, the players mark ranges of their own parts as awkward, comfortable or idle. A strip chart lines up the four opinions, beside a list of the stretches that could pass from a struggling player to an idle one, longest first. When the arranger records that they've passed one on, both players are asked to try those bars again. When a song has to fit the aisle, the arranger inserts or cuts bars, and the feedback follows its music.
 
     stet run --watch    # serves it at http://127.0.0.1:8081, and needs Node 22.15 or later
     stet test           # runs the tests, some of which need Chromium
@@ -8,25 +8,32 @@ Feedback on a wedding quartet's arrangements, bar by bar. The arranger lists the
 
 Create an account, with the code that `stet run` prints in place of mailing it, and start a quartet. To see a handover, take one chair yourself, and open another's link in a private window.
 
-[NOTES.md](NOTES.md) has the rules and the open questions. In src/, start with marks.stet and handovers.stet for the idea, state.stet for what's saved, and access.stet for who may do what. The page is in site/.
+[NOTES.md](NOTES.md) has the rules and the open questions. In src/, start with marks.stet and handovers.stet for the idea, state.stet and song.stet for what's saved, and access.stet for who may do what. The page is in site/.
 
 ## What's proved
-The proofs run from the saved rows to what a query returns, and from a mutation's arguments to what it saves. They take Stet's store and sign-in on trust. Apart from one claim about order, they stop short of the page. src/saved.stet has the words that they use for what's saved.
+The proofs run from the saved rows to what a query returns, and from a mutation's arguments to what it saves. They take Stet's store and sign-in on trust. Apart from one claim about order, they stop short of the page. src/saved.stet and src/following.stet have the words that they use for what's saved.
 
 **Marks**
 - **A new range replaces a player's opinion on just the bars that it covers,** and that's what is saved. Their other bars, their other songs and everyone else's marks stay as they were. A bar has at most one opinion.
-- **A mark is accepted just when** the player sits in that chair and the song has those bars.
+- **A mark is accepted just when** the player sits in that chair, the song has those bars, and they haven't been renumbered since they were chosen.
 - **Undo restores the marks from before the latest change,** once, and changes nothing else. When it's accepted or refused is only tested.
 
 **The chart and the handovers**
-- **Each strip shows the saved marks of whoever sits in that chair now,** with their notes, from the first bar to the last with no gap or overlap. An empty chair shows none. That holds for one song and for the list, which leaves no song out, and everyone in the quartet gets an answer. The order of the songs is only tested.
+- **Each strip shows the saved marks of whoever sits in that chair now,** with their notes and on the bars' present numbers, from the first bar to the last with no gap or overlap. An empty chair shows none. That holds for one song and for the list, which leaves no song out, and everyone in the quartet gets an answer. The order of the songs is only tested.
 - **A suggested handover has only bars that its giver marked awkward and its receiver marked idle,** in those same marks, within the song, and never from a mark that's older than a rewrite of that bar or was made of one that has been taken back. No such bar is left out, each stretch is as long as it can be, and none is listed twice.
 - **A song's handovers come longest first,** then by their first bar, and then in score order. The list across all songs is sorted by length too. What's in its rows, and the order of its ties, are only tested.
 - **The arranger can pass on just the bars that are still suggested,** and both players are then asked to try every one of them again. Just that handover is recorded, and the earlier ones stay. A fresh mark never shows as "Try again", and taking back one rewrite leaves the others. Whom a rewrite is waiting for is proved of the function that works it out, and the list of rewrites in a reply is only tested.
 - **After Take back, the giver's and the receiver's marks that were saved on those bars while the handover stood show as "Try again".** Nobody's saved marks change, and sending it again sets no more aside. It's recorded as newer than every mark so far, and later handovers and edits keep that record. That this catches a mark which Undo, a returning player or a longer song brings back is only tested, as is that Take back is accepted.
 
+**Inserting, cutting and restoring**
+- **Every bar that remains keeps its marks and notes, its handovers and Take backs, and whether it shows as "Try again",** at its new number. That includes a former player's marks, what Undo would bring back and what's past the song's end, as far as bar 999. No player's saved row changes, so no Undo is used up.
+- **Inserted bars have no marks and are in no handover.** Restored bars get just what was kept for them, which a mark made in the meantime doesn't touch. That lengthening or Undo never brings a cut bar back is only tested.
+- **Restoring a cut straight away leaves the length, the sections, the handovers and every bar's marks as they were.** The chart and the suggestions are drawn from those, and a test compares the whole reply. Where sections go at other times is only tested.
+- **An insertion, a cut or a Restore is accepted just when** the arranger sends it in the present numbering and it fits: up to 999 bars in all, with at least one left, or with a cut still on offer. Restore, an insertion or a new length ends that offer, and another cut replaces it.
+- **Each begins a new numbering, and an old one is refused** for a mark, a Pass on, sections or a new length too. That the page sends the numbering in which the bars were chosen is only tested, as is what the refusal says.
+
 **The arranger's other changes**
-- **Editing a song's details or its sections changes nothing else,** so a shorter song keeps its marks and rewrites. That what's saved is what was typed is only tested.
+- **Editing a song's details or its sections changes nothing else,** except that a new length ends the offer of Restore. So a shorter song keeps its marks and rewrites. That what's saved is what was typed is only tested.
 - **Deleting a song leaves every other song and its marks.**
 - **Removing a player empties their chair and no other, and withdrawing a chair's link deletes it.** Removing another player ends that quartet's links and no others, while leaving, or removing someone who has gone, ends none. That the arranger's edits, deletions and removals are accepted is only tested.
 
@@ -36,11 +43,12 @@ The proofs run from the saved rows to what a query returns, and from a mutation'
 - **Removing another player leaves the quartet with no link.** That a later link never repeats an old code is left to Stet's ids.
 - **Nobody is seated by someone else,** and anyone but the arranger uses up an unexpired invitation for that chair. That they need its own code is proved of `players.accept`.
 - **A song's revision never goes back or is used twice,** and no mark is ahead of it. Nor is any rewrite or Take back, which a song's type rules out.
-- **Sections that are changed are in order and within the song,** and share neither a bar nor an id. Shortening the song can leave some past its end. That a good list is accepted is only tested.
+- **A song's list of insertions, cuts and Restores is only added to.** Marks are read through it.
+- **Sections that are edited are in order and within the song,** and share neither a bar nor an id. Shortening the song can leave some past its end. Renumbering keeps them in order, and puts no other past the end. That a good list is accepted is only tested.
 - **A deleted song or quartet leaves none of its rows behind.** The store's log and its backups aren't erased.
 
 **Privacy**
-- **Someone outside a quartet is refused just as an empty server would refuse them,** whatever it has saved. That includes a former player, and someone who only holds a link. It covers the 19 calls that name a quartet, which are listed in src/privacy.stet. test/privacy_list.py fails if an export with a `quartet_id` is missing there.
+- **Someone outside a quartet is refused just as an empty server would refuse them,** whatever it has saved. That includes a former player, and someone who only holds a link. It covers the 22 calls that name a quartet, which are listed in src/privacy.stet. test/privacy_list.py fails if an export with a `quartet_id` is missing there.
 - **What a link shows doesn't depend on any song or mark.** A person's list of quartets has only their own, and only the arranger is sent the chairs' links there or in a single quartet. That the list has all of theirs, with the right players, is only tested.
 - **Saved songs and marks can only be opened through one check,** which passes just for that quartet's arranger and players, and by the rules on saved data.
 - That no other reply gives a secret away, such as one about the outsider's own quartet, is only tested. Nothing covers how long a reply takes.
@@ -52,10 +60,11 @@ Every save checks that a chair has at most one player, and that only staff set s
 Everything else, including accounts and all that the page shows.
 - Scenes read back the lists, the figures and where the chart draws each range. They also cover screens that are out of date, lost replies, crashes, expired links and strangers who call the server directly.
 - src/marking_bar.tests draws a player's presses, notes and Undos over a slow connection, and compares what's saved with what they meant. After an outage, a refusal or an ended session, each mark has to be saved or offered again, in one notice. In four sizes of window, with one offer or nine, no notice may cover the marking bar's controls or the links. A mark that's waiting or on offer is lost if its tab is closed.
-- src/history.tests draws marks, handovers, Take backs and Undos, and compares the chart with a model in which a mark counts just while its bar has the music that was tried.
-- Each race is tried at 8 or 11 distances between its calls, and in several orders at each: marks against each other, a mark against a handover, a Take back or a shortened song, two handovers of the same bars, rivals for one chair, and a removal against another chair's link.
-- src/privacy.tests plays a scene with and without a song, an edit to one, a section, a rewrite or a mark, and compares all that a removed player and a link's holder are sent. It does the same for an invitation, where a seated player is an outsider too. src/access.tests does so for a mark, with a stranger, a site admin and a visitor. There the visitor also completes a password reset.
-- test/large.py runs the built server with 200 songs and one of 999 bars, and checks that 2,000 rewrites don't make that song much slower to read, whether they stand or have been taken back.
+- src/history.tests draws marks, handovers, Take backs, Undos, insertions, cuts, Restores, lengths and sections. It compares the chart, the sections and "Passed on" with a model in which each bar has an id, and a mark counts just while its bar has the music that was tried.
+- src/bar_changes.tests reads back a cut's confirmation and the list of changes, and src/old_numbers.tests renumbers the bars under an open screen, an open dialog and an unsaved mark.
+- Each race is tried at 8 or 11 distances between its calls, and in several orders at each: marks against each other, a mark against a handover, a Take back, a shortened song, an insertion or a Restore, two handovers or two cuts of the same bars, rivals for one chair, and a removal against another chair's link.
+- src/privacy.tests plays a scene with and without a song, an edit to one, a section, a rewrite, a cut or a mark, and compares all that a removed player and a link's holder are sent. It does the same for an invitation, where a seated player is an outsider too. src/access.tests does so for a mark, with a stranger, a site admin and a visitor. There the visitor also completes a password reset.
+- test/large.py runs the built server with 200 songs and one of 999 bars, and checks that 2,000 rewrites don't make that song much slower to read, whether they stand or have been taken back. Nor do 500 insertions and cuts.
 - test/addresses.py fails if a screen takes anything from its path or its query that isn't listed as harmless, since a proxy logs those.
 
 ## Stet's parts

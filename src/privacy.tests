@@ -6,6 +6,7 @@ import ./account { joined }
 import ./main { play }
 import ./marking { Rehearsal }
 import ./players { ann_and_her_quartet, new_code, seat }
+import ./renumbering { cutting }
 import ./rewrites { passing }
 import ./songs { details_of }
 
@@ -29,7 +30,7 @@ fn set_up() -> Cast {
   Cast { canon, cleo, lou }
 }
 
-type Secret = new_song | title | sections | rewrite | mark
+type Secret = new_song | title | sections | rewrite | cut | mark
 
 fn save_secret(canon: Rehearsal, secret: Secret) -> Reply {
   Rehearsal { ann, quartet_id, song_id, .. } = canon
@@ -44,6 +45,7 @@ fn save_secret(canon: Rehearsal, secret: Secret) -> Reply {
       ann.post_call(Server.songs.set_sections(quartet_id, song_id, change, 0))
     }
     :rewrite => ann.post_call(passing(canon, :second_violin, :viola, 1, 4))
+    :cut => ann.post_call(cutting(canon, 3, 4))
     :mark => ann.post_call(canon.marking(:second_violin, 1, 2, :idle, "Bored"))
   }
 }
