@@ -6,7 +6,7 @@ import ./account { joined }
 import ./main { play }
 import ./marking { Rehearsal }
 import ./players { ann_and_her_quartet, new_code, seat }
-import ./renumbering { cutting }
+import ./renumbering { cutting, restoring }
 import ./rewrites { passing }
 import ./songs { details_of }
 
@@ -58,6 +58,11 @@ fn ask_about(outsider: TestClient, canon: Rehearsal) {
     _ = outsider.post_call(Server.songs.one(quartet_id, canon.song_id))
     _ = outsider.post_call(Server.songs.next(quartet_id, canon.song_id))
     _ = outsider.post_call(Server.marking.can_undo(quartet_id, canon.song_id))
+    for numbering in 0..2 {
+      guess = Rehearsal { ..canon, quartet_id, numbering }
+      _ = outsider.post_call(restoring(guess))
+      _ = outsider.post_call(passing(guess, :second_violin, :viola, 1, 2))
+    }
   }
 }
 
