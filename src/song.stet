@@ -296,6 +296,13 @@ pub fn hides_no_section(was: Song, now: Song) -> Bool {
 
 // Whether the sections are in order, begin within the song, and share neither a bar nor an id.
 pub fn are_sound(sections: [Section], bar_count: Int) -> Bool {
+  claim result == (every i in 0..sections.size {
+    sections[i].first_bar <= bar_count
+      and (every j in 0..i {
+        sections[j].first_bar < sections[i].first_bar and sections[j].id != sections[i].id
+      })
+  })
+
   are_in_order(sections) and sections.all(section => section.first_bar <= bar_count)
 }
 
