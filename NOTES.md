@@ -1,8 +1,7 @@
 # Notes
 
 ## Open questions
-- **Does Undo reach into a cut that can still be restored?** Today it does, as it reaches past a shortened song's end. If a player marks 9–12, those bars are cut and the player presses Undo, Restore brings them back as they were before that mark.
-- **Do a shortened song's hidden bars count as a section's "remaining" bars?** Today they don't. A section goes if all the bars that the song shows of it are cut.
+- **Is a bar that shows as "Try again" copied?** Today it's skipped, like an unmarked one. The ticket says that each bar gets what the player gave the matching bar, but that opinion is of music that has changed, and they can no longer see it or its note. A copy would make it count again, against rule 15 if the handover was taken back.
 
 ## Rules that always hold
 ### Who may see and do what
@@ -10,7 +9,7 @@
 |-|-|-|
 | A visitor | The welcome screen | Joins, or signs in |
 | Anyone who is signed in | Their own quartets. With an invitation's link, also its quartet's name, arranger and chair | Starts a quartet and becomes its arranger, or accepts an invitation |
-| A player | Their quartet's songs, players, marks and handovers | Marks their own part, or leaves |
+| A player | Their quartet's songs, players, marks and handovers | Marks their own part, copies those marks to a repeat, or leaves |
 | The arranger | The same, and the invitations' links | Keeps the list of songs, inserts, cuts and restores their bars, invites and removes players, records what they've passed on, and renames or deletes the quartet. They may also take an empty chair |
 | The site's staff and admins | The list of accounts | Look after accounts. That gives them nothing in any quartet |
 
@@ -45,6 +44,10 @@
 18. Nothing that was chosen under an old numbering lands on different music.
 19. Restoring a cut straight away leaves the chart, sections, suggestions and "Passed on" exactly as they were.
 
+### Copying
+20. A copy changes only that player's own marks, and only within the repeat.
+21. A copy is saved whole or not at all, and one Undo takes all of it back.
+
 ## Other rules
 - A song has 1 to 999 bars, counted from 1. A range includes both of its ends.
 - A bar that nobody has marked is neither comfortable nor idle.
@@ -58,7 +61,10 @@
 - Marks past a shortened song's end are hidden and never suggested, and come back if it grows again.
 - A mark that can't be saved gets one notice, which names it with its note and offers "Send again". That stays until it's answered, and the player can go on marking meanwhile, however many are on offer. Sent again, it counts as their newest range. Closing the tab may lose it. Once it has been refused because the bars were renumbered, its notice says so and has no "Send again".
 - A player can unmark bars, and can undo their latest change to each song, once. Marking some bars as they already are can count as that change. Undo isn't offered while a mark is being saved.
-- Undo reaches past a shortened song's end, so it may change only hidden marks and seem to do nothing.
+- Undo reaches past a shortened song's end, and into a cut that can still be restored, so it may change only hidden marks and seem to do nothing.
+- "Copy to…" gives each bar of a repeat the opinion and the note of the matching bar of the player's selection, as that was just before the copy was saved. Where that bar is unmarked or shows as "Try again", the repeat's bar keeps what it had. The repeat may come before the selection or overlap it. The copies are ordinary marks, made when the copy is saved, and aren't tied to the originals. For Undo, a copy is one change, like a mark.
+- A copy is refused, saying why, if the repeat wouldn't lie wholly within the song, if it begins where the selection does, or if there's nothing to copy. A copy that fails says so in its dialog, and can be tried again from there. One that's saved clears the selection, keeps any typed note, and says, for example, "Bars 1–8 copied to 17–24."
+- "Copy to…" isn't offered while a mark is being saved, and doesn't make the marking bar any taller.
 - The arranger can pass on all of a suggestion or a piece of it, but only while it's still suggested.
 - Once bars have been passed on, both players' marks on them show as "Try again", and are in no suggestion, until they're marked afresh.
 - Take back asks for confirmation. After it, a mark on those bars, in the giver's or the receiver's part, that was made while the handover stood shows as "Try again". That includes one that Undo, a return to the chair or a lengthened song brings back. Older marks that weren't replaced count again, unless another handover sets them aside. Handovers that an earlier release took back have no such effect.
@@ -67,11 +73,11 @@
 - A section, such as a rehearsal letter, lasts until the next begins. One that's past a shortened song's end is hidden in the chart, and the arranger is told to move or remove it when they next save the sections.
 - Insert adds one or more unmarked bars before a chosen bar or at the end, up to 999 in all. Cut removes a range, and must leave a bar. It asks first, giving the new length, the parts whose strips have marks there and the sections that will go. "Title and length" changes a song only at its end, and points to those two.
 - Marks, notes, "Try again", sections and "Passed on" follow their music to the new bar numbers. So do a former player's marks, what Undo would bring back, the effect of a Take back, and whatever is past a shortened song's end, which stays hidden. Anything hidden that's pushed past bar 999 is dropped for good. Nobody's Undo is used up.
-- Bars inserted just before a section belong to the one before it, if any. A section whose first bar is cut begins at its first remaining bar, and goes if it has none.
+- Bars inserted just before a section belong to the one before it, if any. A section whose first bar is cut begins at its first remaining bar, and goes if all its visible bars are cut, whatever is hidden past a shortened song's end.
 - Inserted bars are never part of an earlier handover. One that they split stays one entry in "Passed on", which gives each range, with one Take back. A cut trims an entry, and one with no bars left leaves the list. Ranges that a cut brings together are shown as one.
 - Restore puts back the latest cut, once, and is offered until the song's length next changes in any way. Its bars return with their marks and their place in "Passed on". Marks and handovers made since don't cover them, but a Take back made since does. Only Restore brings cut marks back, never lengthening or Undo.
 - After Restore, sections are as they were before the cut, unless they've been edited since, when they move as for an insertion. Saving them unchanged isn't an edit.
-- A mark, a Pass on, a change of sections or length, an insertion, a cut or a Restore is refused, saying that the bars have been renumbered, if it was chosen before the song's latest insertion, cut or Restore. What's in a dialog counts as chosen when the dialog opened. Take back names no bars, so it still works, as does a new title.
+- A mark, a copy, a Pass on, a change of sections or length, an insertion, a cut or a Restore is refused, saying that the bars have been renumbered, if it was chosen before the song's latest insertion, cut or Restore. What's in a dialog counts as chosen when the dialog opened. Take back names no bars, so it still works, as does a new title.
 - An open screen shows a new numbering without a reload, and clears its selected bars and its picked handover, keeping any typed note.
 - A song's screen lists its insertions, cuts and Restores for the whole quartet, newest first, in the numbers of their time.
 - "Marked by" counts the players who have marked any bar of the song. "Yours to mark" counts the bars that are unmarked or are to be tried again.
