@@ -21,6 +21,9 @@ pub fn Bars.count(self) -> Int { @last - @first + 1 }
 
 pub fn Bars.has(self, bar: Int) -> Bool { @first <= bar <= @last }
 
+// A range of the same length.
+pub fn Bars.starting_at(self, first: Int) -> Bars { Bars { first, last: first + @count() - 1 } }
+
 // The bars that are in both ranges, if there are any.
 pub fn Bars.overlap(self, other: Bars) -> Bars? {
   (first, last) = (max(@first, other.first), min(@last, other.last))

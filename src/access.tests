@@ -3,6 +3,7 @@ import server/scenarios { TestClient, anonymous, checkpoint }
 import server/two_worlds
 import ../share/parts { Part }
 import ./account { joined, mailed_code, signed_in }
+import ./copying { copying }
 import ./main { play }
 import ./marking { Rehearsal }
 import ./people { invited }
@@ -87,6 +88,7 @@ fn set_up_users(name: Str) -> Customer {
   // Each of these works only once, so the test has the others try it first.
   waltz.player(:cello).send(waltz.undoing(:cello))
   user.send(rewrites.passing(waltz, :cello, :viola, 1, 2))
+  for part in [Part.viola, Part.cello] { waltz.player(part).send(copying(waltz, part, 3, 8, 17)) }
   renumber_a_song(waltz, name)
   Customer {
     people: [copy user, waltz.player(:viola), waltz.player(:cello)],
@@ -134,4 +136,5 @@ fn play_second_violin(arranger: TestClient, name: Str) {
   arranger.send(Server.players.take_chair(quartet_id, :second_violin))
   tango = Rehearsal { ann: arranger, players: List.filled(4, arranger), quartet_id, song_id }
   tango.mark(:second_violin, 5, 12, :idle, name)
+  arranger.send(copying(tango, :second_violin, 5, 12, 21))
 }

@@ -56,6 +56,15 @@ pub fn Chart.shade(self, part: Part, bar: Int) -> Shade {
   }
 }
 
+// What the player said about the bar, unless that shows as "Try again".
+pub fn Chart.counted_remark(self, part: Part, bar: Int) -> Remark? {
+  claim every said: Remark {
+    (result == said) == (@marks[Int(part)].say(bar, said) and not is_outdated(self, part, bar))
+  }
+
+  if @shade(part, bar) is :try_again { none } else { @marks_of(part).at(bar) }
+}
+
 // Neighboring bars of one part that look the same.
 pub data Stretch { bars: Bars, shade: Shade, note: Text }
 

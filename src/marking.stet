@@ -2,7 +2,7 @@
 import calls { Seen }
 import server/backend { User }
 import server/private_rows { Private }
-import ../share/bars { Bars }
+import ../share/bars { Bar, Bars, max_bars }
 import ../share/parts { Part }
 import ./access { Viewer }
 import ./chart { Chart, Stretch, is_outdated }
@@ -116,6 +116,62 @@ export mutation mark(
       numbering: song.saved_numbering(),
     })
   }
+}
+
+// Gives the repeat that begins at bar `to` the marks that the player has on the selection.
+export mutation copy_marks(
+  user: User,
+  edit db: State,
+  quartet_id: Text,
+  song_id: Text,
+  part: Part,
+  selection: Bars,
+  to: Int,
+  numbering: Int,
+) {
+  player = access.player(db, user, quartet_id, part)
+  song = player.song(db, song_id)
+  songs.check_numbering(song, numbering)
+  repeat = repeat_of(selection, to, song.details.bar_count)
+  song_chart = songs.chart_of(db, player, song_id, song)
+
+  // A mark that's to be tried again is of other music, and a copy would make it count again.
+  originals =
+    List.filled_by(selection.count(), i => song_chart.counted_remark(part, selection.first + i))
+  if originals.all(original => original is none) {
+    fail calls.invalid("There's nothing to copy. The selection is unmarked, or to be tried again.")
+  }
+
+  earlier = player.feedback(db, song_id, part).marks_to_save(song)
+  marks = earlier.overlaid(List.filled_by(max_bars, i => {
+    bar = try song.current_number(i + 1)
+    if not repeat.has(bar) { return none }
+    Remark { ..(try originals[bar - to]), revision: song.revision }
+  }))
+
+  if marks != earlier {
+    save(edit db, player, song_id, part, Feedback {
+      marks,
+      earlier,
+      numbering: song.saved_numbering(),
+    })
+  }
+}
+
+// The bars that a copy of the selection covers, if it may begin at `to`.
+fn repeat_of(selection: Bars, to: Int, bar_count: Bar) -> Bars {
+  if selection.last > bar_count { fail calls.invalid("This song ends at bar {bar_count}.") }
+  if not (1 <= to <= bar_count - selection.count() + 1) {
+    fail calls.invalid(
+      "The repeat has to lie wholly within the song, from bar 1 to bar {bar_count}."
+    )
+  }
+
+  if to == selection.first {
+    fail calls.invalid("The repeat can't begin where the selection does.")
+  }
+
+  selection.starting_at(to)
 }
 
 export query can_undo(user: User, db: State, quartet_id: Text, song_id: Text) -> Bool {

@@ -93,6 +93,19 @@ pub fn Marks.replacing_all(self, ranges: [Bars], remark: Remark?) -> Marks {
   marks
 }
 
+// `remarks` has an item for each bar, starting with bar 1. A bar with none keeps what it had.
+pub fn Marks.overlaid(self, remarks: [Remark?]) -> Marks {
+  require remarks.size == max_bars
+  claim every bar: Bar {
+    every said: Remark {
+      result.say(bar, said)
+        == (if remarks[bar - 1] is some(remark) { remark == said } else { @say(bar, said) })
+    }
+  }
+
+  marks_of(List.filled_by(max_bars, i => if remarks[i] is none { @at(i + 1) } else { remarks[i] }))
+}
+
 // The marks, on the numbers that their music has after these changes.
 pub fn Marks.renumbered(self, changes: [BarChange]) -> Marks {
   claim never panics

@@ -33,6 +33,7 @@ pub type Call =
   | set_sections(song_id: Text, change: Edit<List<Section>>)
   | delete_song(Seen<Listing>)
   | mark(song_id: Text, part: Part, bars: Bars, opinion: Opinion?, note: Note)
+  | copy_marks(song_id: Text, part: Part, selection: Bars, to: Int)
   | can_undo(song_id: Text)
   | undo(song_id: Text, part: Part, seen: Seen<List<Stretch>>)
   | pass_on(song_id: Text, handover: Handover, note: Note)
@@ -60,6 +61,8 @@ fn make_call(user: User, edit db: State, edit tx: Tx, id: Text, call: Call, numb
     :delete_song(seen) => songs.delete(user, edit db, id, seen)
     :mark(song_id, part, bars, opinion, note) =>
       marking.mark(user, edit db, id, song_id, part, bars, opinion, note, numbering)
+    :copy_marks(song_id, part, selection, to) =>
+      marking.copy_marks(user, edit db, id, song_id, part, selection, to, numbering)
     :can_undo(song_id) => _ = marking.can_undo(user, db, id, song_id)
     :undo(song_id, part, seen) => marking.undo(user, edit db, id, song_id, part, seen)
     :pass_on(song_id, handover, note) =>

@@ -3,6 +3,7 @@
 import server/scenarios { Reply, TestClient, anonymous }
 import server/two_worlds
 import ./account { joined }
+import ./copying { copying }
 import ./main { play }
 import ./marking { Rehearsal }
 import ./players { ann_and_her_quartet, new_code, seat }
@@ -61,6 +62,7 @@ fn ask_about(outsider: TestClient, canon: Rehearsal) {
     for numbering in 0..2 {
       guess = Rehearsal { ..canon, quartet_id, numbering }
       _ = outsider.post_call(restoring(guess))
+      _ = outsider.post_call(copying(guess, :cello, 1, 2, 5))
       _ = outsider.post_call(passing(guess, :second_violin, :viola, 1, 2))
     }
   }
@@ -92,5 +94,7 @@ test "only the arranger can tell what an invitation's code is, or that there is 
       canon.ann.send(inviting)
       dee.post_call(Server.quartets.start("Ash"))
     })
+
+    canon.player(:viola).send(canon.undoing(:viola))  // two_worlds doesn't get this far by itself.
   })
 }

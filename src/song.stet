@@ -117,6 +117,14 @@ pub fn Song.saved_ranges(self, bars: Bars) -> List<Bars> {
   BarChange { kind: :restored, bars: cut }.move([bars])
 }
 
+// The bar that's saved under this number, unless an open cut hides it.
+pub fn Song.current_number(self, saved: Bar) -> Bar? {
+  claim every bar: Bar { (result == bar) == (@saved_number(bar) == saved) }
+
+  cut = @open_cut else return saved
+  BarChange { kind: :restored, bars: cut }.former_number(saved)
+}
+
 // Adds bars, which get these numbers.
 pub fn Song.insert(edit self, added: Bars) {
   require added.first <= @details.bar_count + 1 and @details.bar_count + added.count() <= max_bars

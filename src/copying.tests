@@ -1,0 +1,206 @@
+// A player copies their marks to a repeat, by calls to the server.
+import calls { Edit, ExportCall }
+import server/scenarios { kill, start }
+import ../share/bars { between }
+import ../share/parts { Part }
+import ./account { joined }
+import ./main { play }
+import ./marking { Rehearsal, rehearse }
+import ./renumbering { cutting, inserting, renumbered, restoring }
+import ./rewrites { passing, suggestions, taking_back }
+import ./song { Section }
+import ./songs
+
+pub fn copying(song: Rehearsal, part: Part, first: Int, last: Int, to: Int) -> ExportCall<()> {
+  Rehearsal { quartet_id, song_id, numbering, .. } = song
+  Server.marking.copy_marks(quartet_id, song_id, part, between(first, last), to, numbering)
+}
+
+// Where each of the ticket's cases starts.
+pub fn song_with_verses() -> Rehearsal {
+  song = rehearse(32)
+  starts = [("Verse", 1), ("Chorus", 9), ("Verse 2", 17)]
+  sections = starts.map(((name, first_bar)) => Section { id: first_bar, name, first_bar })
+  change = Edit<List<Section>>.of([], sections)
+  _ = song.ann.send(Server.songs.set_sections(song.quartet_id, song.song_id, change, 0))
+  song.mark(:viola, 1, 32, :idle)
+  song.mark(:first_violin, 1, 2, :comfortable)
+  song.mark(:first_violin, 3, 6, :awkward, "High")
+  song
+}
+
+// These three are of the first violin.
+fn copy_bars(song: Rehearsal, first: Int, last: Int, to: Int) {
+  song.player(:first_violin).send(copying(song, :first_violin, first, last, to))
+}
+
+fn undo(song: Rehearsal) { song.player(:first_violin).send(song.undoing(:first_violin)) }
+
+pub fn marked(song: Rehearsal) -> List<Text> {
+  song.report().strips[0].stretches
+    .filter(it => it.shade is not :unmarked)
+    .map(it => Text("{it.bars.first}-{it.bars.last} {it.shade.name} {it.note}".trim()))
+}
+
+pub const verse: List<Text> = ["1-2 comfortable", "3-6 awkward High"]
+
+pub const outside = "The repeat has to lie wholly within the song, from bar 1 to bar 32."
+pub const in_place = "The repeat can't begin where the selection does."
+
+pub const nothing_to_copy =
+  "There's nothing to copy. The selection is unmarked, or to be tried again."
+
+test "copies are ordinary marks, and marking either passage leaves the other" with scenarios {
+  play(() => {
+    song = song_with_verses()
+    copy_bars(song, 1, 8, 17)
+    expect marked(song) == verse + ["17-18 comfortable", "19-22 awkward High"]
+    expect suggestions(song) == ["3-6 Vn I to Va", "19-22 Vn I to Va"]
+    song.mark(:first_violin, 3, 6, :comfortable)
+    song.mark(:first_violin, 17, 17, :idle)
+    for _ in 0..2 {
+      expect marked(song)
+        == ["1-6 comfortable", "17-17 idle", "18-18 comfortable", "19-22 awkward High"]
+      expect suggestions(song) == ["19-22 Vn I to Va"] and song.letters(:viola) == "i".repeat(32)
+      kill()
+      start([])
+    }
+  })
+}
+
+test "an unmarked bar leaves the repeat's as it was, and one Undo takes back the rest"
+    with scenarios {
+  times = each(1, 2)  // The second changes nothing.
+  play(() => {
+    song = song_with_verses()
+    song.mark(:first_violin, 16, 25, :idle, "Rest")
+    for _ in 0..times { copy_bars(song, 1, 8, 17) }
+    expect marked(song)
+      == verse + ["16-16 idle Rest", "17-18 comfortable", "19-22 awkward High", "23-25 idle Rest"]
+    undo(song)
+    expect marked(song) == verse + ["16-25 idle Rest"]
+  })
+}
+
+test "a repeat that overlaps the selection gets what that had beforehand" with scenarios {
+  play(() => {
+    song = song_with_verses()
+    copy_bars(song, 1, 6, 3)
+    expect marked(song) == ["1-4 comfortable", "5-8 awkward High"]
+    expect suggestions(song) == ["5-8 Vn I to Va"]
+    undo(song)
+    copy_bars(song, 3, 6, 1)
+    expect marked(song) == ["1-6 awkward High"] and suggestions(song) == ["1-6 Vn I to Va"]
+  })
+}
+
+test "a refused copy says why, and changes neither the marks nor Undo" with scenarios {
+  play(() => {
+    song = song_with_verses()
+    for to in [26, 0, -1, 33, 1000] {
+      expect copy_bars(song, 1, 8, to) fails e and e.message == outside
+    }
+
+    expect copy_bars(song, 1, 8, 1) fails e and e.message == in_place
+    expect copy_bars(song, 9, 16, 17) fails e and e.message == nothing_to_copy
+    expect marked(song) == verse
+    undo(song)
+    expect marked(song) == ["1-2 comfortable"]
+  })
+}
+
+test "a repeat can end at the song's last bar" with scenarios {
+  play(() => {
+    song = song_with_verses()
+    copy_bars(song, 1, 8, 25)
+    expect marked(song) == verse + ["25-26 comfortable", "27-30 awkward High"]
+  })
+}
+
+test "marks past a shortened song's end aren't copied, or lost" with scenarios {
+  play(() => {
+    song = song_with_verses()
+    song.resize_song(4)
+    expect copy_bars(song, 4, 5, 1) fails e and e.message == "This song ends at bar 4."
+    copy_bars(song, 1, 2, 3)
+    song.resize_song(32)
+    expect marked(song) == ["1-4 comfortable", "5-6 awkward High"]
+  })
+}
+
+test "a copy onto bars that were passed on counts as trying them" with scenarios {
+  play(() => {
+    song = song_with_verses()
+    song.mark(:first_violin, 17, 22, :awkward)
+    song.ann.send(passing(song, :first_violin, :viola, 17, 22))
+    copy_bars(song, 1, 8, 17)
+    expect marked(song) == verse + ["17-18 comfortable", "19-22 awkward High"]
+    expect song.report().rewrites.map(it => it.yet_to_try) == [[Part.viola]]
+    expect suggestions(song) == ["3-6 Vn I to Va"]
+
+    song.ann.send(taking_back(song, 1))
+    expect marked(song) == verse + ["17-22 try_again"]
+  })
+}
+
+test "a bar that's to be tried again isn't copied" with scenarios {
+  is_taken_back = each(false, true)
+  play(() => {
+    song = song_with_verses()
+    song.mark(:first_violin, 17, 24, :idle, "Rest")
+    song.ann.send(passing(song, :first_violin, :viola, 3, 4))
+    if is_taken_back {
+      song.mark(:first_violin, 3, 4, :awkward, "Worse")
+      song.ann.send(taking_back(song, 1))
+    }
+
+    expect copy_bars(song, 3, 4, 19) fails e and e.message == nothing_to_copy
+    copy_bars(song, 1, 8, 17)
+    expect song.letters(:first_violin) == "ccttaa..........cciiaaii........"
+    expect suggestions(song) == ["5-6 Vn I to Va", "21-22 Vn I to Va"]
+  })
+}
+
+test "a copy that was chosen before a renumbering is refused" with scenarios {
+  play(() => {
+    var song = song_with_verses()
+    out_of_date = copying(song, :first_violin, 1, 8, 17)
+    song.renumber(inserting(song, 2, 1))
+    expect song.player(:first_violin).send(out_of_date) fails e and e.message == renumbered
+    copy_bars(song, 3, 10, 19)
+    expect song.letters(:first_violin) == "..ccaaaa..........ccaaaa.........."
+  })
+}
+
+test "a copy doesn't cover the bars of a cut that's restored" with scenarios {
+  play(() => {
+    var song = song_with_verses()
+    song.renumber(cutting(song, 19, 20))
+    copy_bars(song, 1, 8, 17)
+    song.renumber(restoring(song))
+    expect marked(song) == verse + ["17-18 comfortable", "21-24 awkward High"]
+  })
+}
+
+test "cut bars aren't copied, and keep their own marks" with scenarios {
+  play(() => {
+    var song = song_with_verses()
+    song.renumber(cutting(song, 2, 3))
+    copy_bars(song, 1, 4, 15)
+    song.renumber(restoring(song))
+    expect marked(song) == verse + ["17-17 comfortable", "18-20 awkward High"]
+  })
+}
+
+test "nobody else can copy in a player's part" with scenarios {
+  play(() => {
+    song = song_with_verses()
+    (call, before) = (copying(song, :first_violin, 1, 8, 17), song.report())
+    for other in [copy song.ann, song.player(:viola)] {
+      expect other.send(call) fails e and e.kind is :forbidden
+    }
+
+    expect joined("mal").send(call) fails e and e.kind is :not_found
+    expect song.report() == before
+  })
+}
