@@ -30,7 +30,7 @@ pub fn Bars.overlap(self, other: Bars) -> Bars? {
   if first <= last { Bars { first, last } } else { none }
 }
 
-fn Bars.numbers(self) -> Text {
+pub fn Bars.numbers(self) -> Text {
   if @first == @last { "{@first}" } else { "{@first}–{@last}" }
 }
 

@@ -57,7 +57,7 @@ fieldset[name=code] { display: contents }
   .toast[data-kind=error] { gap: 0.4rem; margin: 0 0 0.25rem; padding: 0.3rem 0.5rem; box-shadow: none; font-size: 0.8rem; line-height: 1.2 }
 }
 
-/* Stet's messages about the connection, which the marking bar draws. */
-.marking .notices { flex: 1 0 100%; font-size: 0.8rem; line-height: 1.2 }
-.marking .notices > * { display: flex; align-items: center; justify-content: space-between; gap: 0.5rem; margin: 0 }
-.marking .notices button { flex: none; min-height: 1.75rem; padding: 0 0.4rem; border: 0; background: none; box-shadow: none; font-size: inherit }
+/* Stet's messages about the connection, which the marking bar and its dialog draw. */
+:is(.marking, .copying) .notices { flex: 1 0 100%; font-size: 0.8rem; line-height: 1.2 }
+:is(.marking, .copying) .notices > * { display: flex; align-items: center; justify-content: space-between; gap: 0.5rem; margin: 0 }
+:is(.marking, .copying) .notices button { flex: none; min-height: 1.75rem; padding: 0 0.4rem; border: 0; background: none; box-shadow: none; font-size: inherit }

@@ -3,8 +3,9 @@
 .hint strong { font: italic 600 1.05rem var(--font-heading); color: var(--primary-text); white-space: nowrap }
 .hint p { flex: 1; margin: 0; color: var(--muted-foreground); line-height: 1.2 }
 .fields { flex: 10 1 18rem; display: flex; align-items: center; gap: 0.35rem }
-.fields input { flex: none; width: 4rem; min-width: 0 }
-.fields .note { flex: 1; margin-inline-start: 0.3rem }
+.fields input { flex: none; width: 3.25rem; min-width: 0; padding-inline: 0.4rem }
+.fields .note { flex: 1; margin-inline-start: 0.3rem; text-overflow: ellipsis }
+.fields button { flex: none; padding-inline: 0.4rem }
 .opinions { flex: 1 1 auto; display: flex; gap: 0.35rem }
 .opinions button { flex: 1 1 auto; background-image: none }
 
@@ -13,6 +14,9 @@
   .marking { bottom: calc(4rem + env(safe-area-inset-bottom)); margin-inline: -0.5rem; padding: 0.3rem 0.5rem 0.5rem; row-gap: 0.35rem }
   .hint p { font-size: 0.8rem }
   .hint { gap: 0.2rem }
+  .fields { gap: 0.25rem }
+  .fields input { width: 3rem; padding-inline: 0.25rem }
+  .fields button { font-size: 0.8rem }
   .hint button, .opinions button { padding-inline: 0.4rem }
 }
 

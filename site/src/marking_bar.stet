@@ -9,6 +9,7 @@ import ../../share/parts { Part }
 import ../../src/marking
 import ../../src/marks { Note, Opinion }
 import ../../src/songs { Listing, Strip }
+import ./copy_dialog { CopyDialog, Passage }
 import ./selecting { bar_selection }
 
 type Shortcut = mark(Opinion) | deselect
@@ -85,6 +86,7 @@ pub view Marking(
   live bar_count = song.details.bar_count
   var listener = shortcuts.Listener()
   var note = ""
+  var copying: Passage? = none
 
   task start_afresh { @last_saved = none }
 
@@ -96,6 +98,18 @@ pub view Marking(
     selection.clear()
     (@note, @last_saved) = ("", none)
     save(Entry { quartet_id, song, part: strip.part, range, numbering, opinion, note: typed })
+  }
+
+  fn begin_copy() {
+    range = selection.range else return
+    @copying = Passage { quartet_id, song_id: song.id, part: strip.part, range, numbering }
+  }
+
+  fn finish_copy(passage: Passage, repeat: Bars) {
+    selection.clear()
+    @copying = none
+    summary = "{passage.range.label()} copied to {repeat.numbers()}."
+    @last_saved = (song.id, passage.numbering, summary)
   }
 
   fn hint() -> Text {
@@ -167,6 +181,14 @@ pub view Marking(
           maxlength="140"
           value={edit @note}
         />
+        // Until a mark has been saved, the player can't see what they would be copying.
+        <button
+          class="ghost"
+          disabled={selection.range is none or save.running}
+          on.click={begin_copy()}
+        >
+          "Copy to…"
+        </button>
       </div>
       <div class="opinions">
         for command in commands key command.label {
@@ -188,6 +210,16 @@ pub view Marking(
       </div>
     </div>
   </div>
+
+  // This is outside the chart's box, so that a key pressed in it marks nothing.
+  if @copying is some(passage) {
+    <CopyDialog
+      passage={passage}
+      numbering={numbering}
+      on.copied={finish_copy(passage, value)}
+      on.close={@copying = none}
+    />
+  }
 }
 
 view UndoButton(quartet_id: Text, song_id: Text, strip: Strip, is_ready: Bool, on.undo) {

@@ -1,0 +1,46 @@
+// The dialog in which a player copies their marks to where the music repeats.
+import notices { Notices }
+import widgets/dialog
+import ../../share/bars { Bars }
+import ../../share/parts { Part }
+import ../../src/marking
+import ./layout { Field }
+import ./old_numbers { OldNumbersAlert }
+
+// The selected bars, as they were when the player pressed "Copy to…".
+pub data Passage { quartet_id: Text, song_id: Text, part: Part, range: Bars, numbering: Int }
+
+// `on.copied` is sent the repeat's bars.
+pub view CopyDialog(passage: Passage, numbering: Int, on.copied: Bars, on.close) {
+  action save(to: Int) {
+    skip if running
+
+    Passage { quartet_id, song_id, part, range, .. } = passage
+    await Server.marking.copy_marks(quartet_id, song_id, part, range, to, passage.numbering)
+    await on.copied(range.starting_at(to))
+  }
+
+  // Closing it wouldn't stop a copy that's on its way, and a failure has to be shown here.
+  <dialog.Dialog aria-label="Copy marks" on.close={if not save.running { on.close() }}>
+    <form class="copying" on.submit={save(form)}>
+      <hgroup>
+        <h2>"Copy {passage.range.label().lower_ascii()}"</h2>
+        <p>"The repeat gets your opinions and notes. Unmarked and “Try again” bars are skipped."</p>
+      </hgroup>
+      <OldNumbersAlert opened_in={passage.numbering} numbering={numbering}/>
+      <Field
+        label="The repeat begins at bar"
+        name="to"
+        inputmode="numeric"
+        autocomplete="off"
+        required
+        autofocus
+      />
+      <Notices status class="notices"/>
+      <footer>
+        <button type="button" on.click={on.close()}>"Cancel"</button>
+        <button class="primary">"Copy"</button>
+      </footer>
+    </form>
+  </dialog.Dialog>
+}
