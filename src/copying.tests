@@ -204,3 +204,20 @@ test "nobody else can copy in a player's part" with scenarios {
     expect song.report() == before
   })
 }
+
+test "a copy is saved whole or not at all, even if the server crashes or its disk fails"
+    with scenarios {
+  play(() => {
+    song = song_with_verses()
+    same_call = song.player(:first_violin).with_header("idempotency-key", "first-copy")
+    _ = simulate(() => same_call.post_call(copying(song, :first_violin, 1, 6, 3)))
+    copied: List<Text> = ["1-4 comfortable", "5-8 awkward High"]
+    expect marked(song) == copied or marked(song) == verse
+
+    // The page sends it again, since it may have had no answer.
+    same_call.send(copying(song, :first_violin, 1, 6, 3))
+    expect marked(song) == copied
+    undo(song)
+    expect marked(song) == verse
+  })
+}

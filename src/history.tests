@@ -4,6 +4,7 @@
 import server/scenarios
 import ../share/bars { Bars, between, cover }
 import ../share/parts { Part }
+import ./copying { copying }
 import ./handovers { by_brute_force, describe }
 import ./main { play }
 import ./marking { Rehearsal, rehearse }
@@ -69,6 +70,35 @@ fn Model.mark(edit self, song: Rehearsal, part: Part, range: Bars, opinion: Opin
   @earlier[Int(part)] = some(@trials[Int(part)])
   for id in @ids_of(range) {
     @trials[Int(part)][id] = Trial { opinion, note, music: @music(part, id) }
+  }
+}
+
+// `choice` picks where the repeat begins, which may be one bar too late.
+fn Model.copy_marks(edit self, song: Rehearsal, part: Part, range: Bars, choice: Int, note: Str) {
+  to = 1 + choice % (@length - range.count() + 2)
+  before = copy @trials[Int(part)]
+  var copies = List<(Int, Trial)>()
+  for i, id in @ids_of(range) {
+    trial = before.get(id) else continue
+    if trial.music == @music(part, id) { copies.push((@ids[to - 1 + i], trial)) }
+  }
+
+  call = copying(song, part, range.first, range.last, to)
+  if to == range.first or to + range.count() - 1 > @length or copies.is_empty() {
+    expect song.player(part).send(call) fails e and e.kind is :invalid
+    return
+  }
+
+  song.player(part).send(call)
+  @earlier[Int(part)] = some(before)
+  for (id, trial) in copies {
+    @trials[Int(part)][id] = Trial { ..trial, music: @music(part, id) }
+  }
+
+  // A copy that changes nothing may or may not count for Undo, and a mark settles that.
+  if @trials[Int(part)] == before {
+    @compare(song)
+    @mark(song, part, range, :idle, note)
   }
 }
 
@@ -166,9 +196,15 @@ fn Model.compare(self, song: Rehearsal) {
   expect report.open_cut == @latest_cut.map(it => between(it.first, it.first + it.ids.size - 1))
 }
 
-type Event = pass_on | undo | take_back | take_back_while_away | take_back_while_shorter
+type Event =
+  | pass_on
+  | copy_marks
+  | undo
+  | take_back
+  | take_back_while_away
+  | take_back_while_shorter
 
-// A player marks some bars, and then the event may happen. `choice` picks its handover.
+// A player marks some bars, and then the event may happen. `choice` picks its handover or repeat.
 data Turn { part: Part, ends: (EarlyBar, EarlyBar), opinion: Opinion, event: Event?, choice: u8 }
 
 test "a mark counts just while its bar has the music that the player tried" (turns: [Turn; 8])
@@ -189,6 +225,9 @@ test "a mark counts just while its bar has the music that the player tried" (tur
       model.mark(canon, part, between(ends.0, ends.1), opinion, "Note {i}")
       match event {
         some(:pass_on) => model.pass_on(canon, choice)
+        some(:copy_marks) => for anyone in Part.all {
+          model.copy_marks(canon, anyone, between(ends.0, ends.1), choice, "After copy {i}")
+        }
         some(:undo) => for anyone in Part.all { model.undo(canon, anyone) }
         some(:take_back) => model.take_back(canon, choice)
         some(:take_back_while_away) => {
@@ -210,7 +249,17 @@ test "a mark counts just while its bar has the music that the player tried" (tur
   })
 }
 
-type Step = mark | undo | pass_on | take_back | insert | cut | restore | resize | sections
+type Step =
+  | mark
+  | copy_marks
+  | undo
+  | pass_on
+  | take_back
+  | insert
+  | cut
+  | restore
+  | resize
+  | sections
 
 // The ends wrap round to fit the song.
 data Move { step: Step, part: Part, ends: (u8, u8), opinion: Opinion, choice: u8 }
@@ -238,6 +287,7 @@ test "everything follows its music" (moves: [Move; 16], restores_often: Bool) wi
 
       match step {
         :mark => model.mark(canon, part, range, opinion, "Note {i}")
+        :copy_marks => model.copy_marks(canon, part, range, choice, "Note {i}")
         :undo => model.undo(canon, part)
         :pass_on => model.pass_on(canon, choice)
         :take_back => model.take_back(canon, choice)

@@ -5,6 +5,7 @@ import tasks
 import server/scenarios { TestClient, wait }
 import ../share/parts { Part }
 import ./account { joined }
+import ./copying { copying }
 import ./main { play }
 import ./marking { Rehearsal, rehearse }
 import ./players { ann_and_her_quartet, chair, new_code, seat }
@@ -144,6 +145,40 @@ test "a mark that races a renumbering stays with its music, or is refused" with 
     } else {
       expect canon.letters(:viola) == "......"
     }
+  })
+}
+
+test "a copy that races a mark from another device is made before it or after it" with scenarios {
+  lead = each_lead()
+  play(() => {
+    canon = rehearse(6)
+    canon.mark(:viola, 1, 3, :awkward)
+    vi = canon.player(:viola)
+    expect race(
+      lead,
+      (vi, copying(canon, :viola, 1, 3, 4)),
+      (vi, canon.marking(:viola, 3, 4, :idle)),
+    ) == (true, true)
+    both = canon.letters(:viola)
+    vi.send(canon.undoing(:viola))
+    expect (both, canon.letters(:viola)) is ("aaiiaa", "aaaaaa") | ("aaiaai", "aaii..")
+  })
+}
+
+test "a copy that races a renumbering stays with its music, or is refused" with scenarios {
+  lead = each_lead()
+  is_restore = each(false, true)
+  play(() => {
+    var canon = rehearse(6)
+    canon.renumber(cutting(canon, 4, 5))
+    canon.mark(:viola, 1, 2, :idle)
+    (is_renumbered, is_copied) = race(
+      lead,
+      (canon.ann, if is_restore { restoring(canon) } else { inserting(canon, 2, 4) }),
+      (canon.player(:viola), copying(canon, :viola, 1, 2, 3)),
+    )
+    expect is_renumbered
+    expect canon.letters(:viola) == (if is_copied { "iii..i" } else { "ii...." })
   })
 }
 

@@ -3,7 +3,7 @@
 
 That's 200 songs, and one more of 999 bars in which every bar differs from its neighbors. It then
 checks that a long history of rewrites, or of insertions and cuts, doesn't make such a song slow to
-read.
+read, and copies nearly all of its marks.
 """
 import json
 import os
@@ -158,6 +158,21 @@ def check_renumbering(arranger, players, song):
     assert arranger.call("songs/one", **song)["strips"] == moved["strips"]
 
 
+def check_copy(player, song):
+    """The repeat overlaps the selection, and the marks are read through the whole history."""
+    def stretches():
+        return player.call("songs/one", **song)["strips"][0]["stretches"]
+
+    def shades():
+        runs = ((it["shade"], it["bars"]) for it in stretches())
+        return [shade for shade, bars in runs for _ in range(bars["first"], bars["last"] + 1)]
+
+    before = shades()
+    copy = {"part": PARTS[0], "selection": {"first": 2, "last": 999}, "to": 1}
+    player.timed_call("marking/copy_marks", **song, **copy, numbering=502)
+    assert shades() == before[1:] + before[-1:]
+
+
 def check():
     wait_for(lambda: urllib.request.urlopen(f"{os.environ['URL']}/healthz"))
     ann = Person("ann")
@@ -174,6 +189,7 @@ def check():
     song = {"quartet_id": quartet_id, "song_id": longest_id}
     check_history(ann, players, song)
     check_renumbering(ann, players, song)
+    check_copy(players[0], song)
 
 
 with open("server.log", "w") as log:
