@@ -9,6 +9,7 @@ import ./chart { Chart, Stretch, is_outdated }
 import ./following
 import ./marks { Note, Opinion, Remark }
 import ./saved { is_saved_chart, plays, saved_feedback, saved_song }
+import ./song { Song }
 import ./songs
 import ./state { Feedback, FeedbackKey, State }
 
@@ -118,6 +119,15 @@ export mutation mark(
   }
 }
 
+// Whether the player said this about the bar, and it doesn't show as "Try again".
+spec fn still_says(song_chart: Chart, part: Part, bar: Int, said: Remark) -> Bool {
+  song_chart.marks[Int(part)].say(bar, said) and not is_outdated(song_chart, part, bar)
+}
+
+spec fn has_opinion(song_chart: Chart, part: Part, bar: Int) -> Bool {
+  any said: Remark { still_says(song_chart, part, bar, said) }
+}
+
 // Gives the repeat that begins at bar `to` the marks that the player has on the selection.
 export mutation copy_marks(
   user: User,
@@ -129,33 +139,159 @@ export mutation copy_marks(
   to: Int,
   numbering: Int,
 ) {
+  spec was = saved_feedback(old db, quartet_id, song_id, user.id, part)
+  spec marked_song = saved_song(old db, quartet_id, song_id)
+  spec repeat_end = to + selection.last - selection.first
+
+  // A player can copy in their own part, by the bars' present numbers, to anywhere else that the
+  // repeat fits, if there's something to copy.
+  claim every chart_then: Chart {
+    if is_saved_chart(old db, quartet_id, song_id, chart_then) {
+      succeeds
+        == ((old db).quartets.row(quartet_id) is not none
+          and plays(old db, quartet_id, user.id, part)
+          and songs.is_numbered(old db, quartet_id, song_id, numbering)
+          and selection.last <= chart_then.bar_count
+          and 1 <= to
+          and repeat_end <= chart_then.bar_count
+          and to != selection.first
+          and (any bar in selection.first..=selection.last { has_opinion(chart_then, part, bar) }))
+    }
+  }
+
+  // Each bar of the repeat gets what the matching bar had beforehand, as a mark that's made now.
+  // If that had nothing to copy, it keeps what it had.
+  claim if succeeds and marked_song is some(its_song) {
+    now = saved_feedback(db, quartet_id, song_id, user.id, part)
+    every chart_then: Chart {
+      if is_saved_chart(old db, quartet_id, song_id, chart_then) {
+        every bar in to..=repeat_end {
+          from = bar - to + selection.first
+          every said: Remark {
+            if still_says(chart_then, part, from, said) {
+              now.says(its_song, bar, Remark { ..said, revision: its_song.revision })
+            } else if not has_opinion(chart_then, part, from) {
+              now.says(its_song, bar, said) == was.says(its_song, bar, said)
+            }
+          }
+        }
+      }
+    }
+  }
+
+  // Nothing changes outside the repeat, not even past the song's end, and no bar loses its mark.
+  claim if succeeds and marked_song is some(its_song) {
+    now = saved_feedback(db, quartet_id, song_id, user.id, part)
+    every bar: Int {
+      every said: Remark {
+        if bar < to or bar > repeat_end {
+          now.says(its_song, bar, said) == was.says(its_song, bar, said)
+        } else if was.says(its_song, bar, said) {
+          any later: Remark { now.says(its_song, bar, later) }
+        }
+      }
+    }
+  }
+
+  // Nor do the bars of a cut that can be restored change.
+  claim if succeeds and marked_song is some(its_song) and its_song.open_cut is some(cut) {
+    now = saved_feedback(db, quartet_id, song_id, user.id, part)
+    every bar in cut.first..=cut.last {
+      every said: Remark {
+        now.marks_to_save(its_song).say(bar, said) == was.marks_to_save(its_song).say(bar, said)
+      }
+    }
+  }
+
+  // One Undo goes back to before all of it.
+  claim if succeeds and marked_song is some(its_song) {
+    now = saved_feedback(db, quartet_id, song_id, user.id, part)
+    now == was
+      or (now.earlier == was.marks_to_save(its_song)
+        and now.numbering == its_song.saved_numbering())
+  }
+
+  claim if fails { identical(db, old db) }
+  claim changes_only(old db, db, (quartet_id, song_id, user.id, part.name))
+
   player = access.player(db, user, quartet_id, part)
   song = player.song(db, song_id)
   songs.check_numbering(song, numbering)
   repeat = repeat_of(selection, to, song.details.bar_count)
   song_chart = songs.chart_of(db, player, song_id, song)
+  prove every other: Chart {
+    if is_saved_chart(db, quartet_id, song_id, other) { other == song_chart }
+  } by {
+    saved.charts_agree(db, quartet_id, song_id, other, song_chart)
+  }
 
-  // A mark that's to be tried again is of other music, and a copy would make it count again.
+  originals = originals_of(song_chart, part, selection)
+  feedback = with_copies(player.feedback(db, song_id, part), song, repeat, originals)
+  save(edit db, player, song_id, part, feedback)
+}
+
+// What there is to copy from each bar of the selection. A mark that's to be tried again is of other
+// music, and a copy would make it count again.
+fn originals_of(song_chart: Chart, part: Part, selection: Bars) -> List<Remark?> {
+  claim succeeds
+    == (any bar in selection.first..=selection.last { has_opinion(song_chart, part, bar) })
+  claim if succeeds {
+    result.size == selection.count()
+      and (every bar in selection.first..=selection.last {
+        original = result[bar - selection.first]
+        (original is not none) == has_opinion(song_chart, part, bar)
+          and (every said: Remark {
+            (original == said) == still_says(song_chart, part, bar, said)
+          })
+      })
+  }
+
   originals =
     List.filled_by(selection.count(), i => song_chart.counted_remark(part, selection.first + i))
   if originals.all(original => original is none) {
     fail calls.invalid("There's nothing to copy. The selection is unmarked, or to be tried again.")
   }
 
-  earlier = player.feedback(db, song_id, part).marks_to_save(song)
+  originals
+}
+
+// The player's row once the repeat has been marked with these, of which there's one for each bar.
+fn with_copies(row: Feedback, song: Song, repeat: Bars, originals: [Remark?]) -> Feedback {
+  require row.numbering <= song.saved_numbering()
+  require repeat.last <= song.details.bar_count and originals.size == repeat.count()
+  claim if row.is_up_to(song) { result.is_up_to(song) }
+  claim result == row
+    or (result.earlier == row.marks_to_save(song) and result.numbering == song.saved_numbering())
+  claim every bar: Int {
+    every said: Remark {
+      result.says(song, bar, said)
+        == (if repeat.has(bar) and originals[bar - repeat.first] is some(original) {
+          said == Remark { ..original, revision: song.revision }
+        } else {
+          row.says(song, bar, said)
+        })
+    }
+  }
+
+  claim if song.open_cut is some(cut) {
+    every bar in cut.first..=cut.last {
+      every said: Remark {
+        result.marks_to_save(song).say(bar, said) == row.marks_to_save(song).say(bar, said)
+      }
+    }
+  }
+
+  earlier = row.marks_to_save(song)
   marks = earlier.overlaid(List.filled_by(max_bars, i => {
     bar = try song.current_number(i + 1)
     if not repeat.has(bar) { return none }
-    Remark { ..(try originals[bar - to]), revision: song.revision }
+    Remark { ..(try originals[bar - repeat.first]), revision: song.revision }
   }))
 
-  if marks != earlier {
-    save(edit db, player, song_id, part, Feedback {
-      marks,
-      earlier,
-      numbering: song.saved_numbering(),
-    })
-  }
+  copied = Feedback { marks, earlier, numbering: song.saved_numbering() }
+  proof following.cut_hides_marks(song, row)
+  proof following.cut_hides_marks(song, copied)
+  if marks == earlier { row } else { copied }  // A copy that changes nothing leaves Undo alone.
 }
 
 // The bars that a copy of the selection covers, if it may begin at `to`.

@@ -103,6 +103,13 @@ pub fn Marks.overlaid(self, remarks: [Remark?]) -> Marks {
     }
   }
 
+  claim every mark in result.list {
+    remarks[mark.bars.first - 1] == mark.remark
+      or any earlier in @list { earlier.remark == mark.remark }
+  } by {
+    prove result.say(mark.bars.first, mark.remark)
+  }
+
   marks_of(List.filled_by(max_bars, i => if remarks[i] is none { @at(i + 1) } else { remarks[i] }))
 }
 
