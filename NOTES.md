@@ -63,7 +63,7 @@
 - A player can unmark bars, and can undo their latest change to each song, once. Marking some bars as they already are can count as that change. Undo isn't offered while a mark is being saved.
 - Undo reaches past a shortened song's end, and into a cut that can still be restored, so it may change only hidden marks and seem to do nothing.
 - "Copy to…" gives each bar of a repeat the opinion and the note of the matching bar of the player's selection, as that was just before the copy was saved. Where that bar is unmarked or shows as "Try again", the repeat's bar keeps what it had. The repeat may come before the selection or overlap it. The copies are ordinary marks, made when the copy is saved, and aren't tied to the originals. For Undo, a copy is one change, like a mark.
-- A copy is refused, saying why, if the repeat wouldn't lie wholly within the song, if it begins where the selection does, or if there's nothing to copy. A copy that fails says so in its dialog, and can be tried again from there. One that's saved clears the selection, keeps any typed note, and says, for example, "Bars 1–8 copied to 17–24."
+- A copy is refused, saying why, if the repeat wouldn't lie wholly within the song, if it begins where the selection does, or if there's nothing to copy. A copy that fails says so in its dialog, and can be tried again from there, so the dialog can't be closed while a copy is on its way. One that's saved clears the selection, keeps any typed note, and says, for example, "Bars 1–8 copied to 17–24."
 - "Copy to…" isn't offered while a mark is being saved, and doesn't make the marking bar any taller.
 - The arranger can pass on all of a suggestion or a piece of it, but only while it's still suggested.
 - Once bars have been passed on, both players' marks on them show as "Try again", and are in no suggestion, until they're marked afresh.

@@ -1,6 +1,6 @@
 # Give the Viola a Turn
 
-Feedback on a wedding quartet's arrangements, bar by bar. The arranger lists the songs, and sends each player a link to their chair. After a rehearsal, the players mark ranges of their own parts as awkward, comfortable or idle. A strip chart lines up the four opinions, beside a list of the stretches that could pass from a struggling player to an idle one, longest first. When the arranger records that they've passed one on, both players are asked to try those bars again. When a song has to fit the aisle, the arranger inserts or cuts bars, and the feedback follows its music.
+Feedback on a wedding quartet's arrangements, bar by bar. The arranger lists the songs, and sends each player a link to their chair. After a rehearsal, the players mark ranges of their own parts as awkward, comfortable or idle, and copy those marks to where the music repeats. A strip chart lines up the four opinions, beside a list of the stretches that could pass from a struggling player to an idle one, longest first. When the arranger records that they've passed one on, both players are asked to try those bars again. When a song has to fit the aisle, the arranger inserts or cuts bars, and the feedback follows its music.
 
     stet run --watch    # serves it at http://127.0.0.1:8081, and needs Node 22.15 or later
     stet test           # runs the tests, some of which need Chromium
@@ -18,6 +18,12 @@ The proofs run from the saved rows to what a query returns, and from a mutation'
 - **A mark is accepted just when** the player sits in that chair, the song has those bars, and they haven't been renumbered since they were chosen.
 - **Undo restores the marks from before the latest change,** once, and changes nothing else. When it's accepted or refused is only tested.
 
+**Copying**
+- **Each bar of the repeat gets the opinion and the note that the matching bar had beforehand,** even if the two passages overlap. Where that bar is unmarked or shows as "Try again", the repeat's bar keeps what it had. The copies are saved at the song's present revision, and that they therefore count as trying a handover is only tested.
+- **A copy changes only that player's own marks, and only within the repeat.** No bar loses its mark, and those past the song's end or in a cut that can be restored keep theirs.
+- **A refused copy changes nothing, and one Undo takes back all of an accepted one,** unless it changed nothing. That a crash leaves it whole or unsaved, and that a resent one is made once, are only tested.
+- **A copy is accepted just when** the player sits in that chair, the bars haven't been renumbered, both passages lie within the song and begin at different bars, and there's something to copy. What a refusal says is only tested.
+
 **The chart and the handovers**
 - **Each strip shows the saved marks of whoever sits in that chair now,** with their notes and on the bars' present numbers, from the first bar to the last with no gap or overlap. An empty chair shows none. That holds for one song and for the list, which leaves no song out, and everyone in the quartet gets an answer. The order of the songs is only tested.
 - **A suggested handover has only bars that its giver marked awkward and its receiver marked idle,** in those same marks, within the song, and never from a mark that's older than a rewrite of that bar or was made of one that has been taken back. No such bar is left out, each stretch is as long as it can be, and none is listed twice.
@@ -30,7 +36,7 @@ The proofs run from the saved rows to what a query returns, and from a mutation'
 - **Inserted bars have no marks and are in no handover.** Restored bars get just what was kept for them, which a mark made in the meantime doesn't touch. That lengthening or Undo never brings a cut bar back is only tested.
 - **Restoring a cut straight away leaves the length, the sections, the handovers and every bar's marks as they were.** The chart and the suggestions are drawn from those, and a test compares the whole reply. Where sections go at other times is only tested.
 - **An insertion, a cut or a Restore is accepted just when** the arranger sends it in the present numbering and it fits: up to 999 bars in all, with at least one left, or with a cut still on offer. Restore, an insertion or a new length ends that offer, and another cut replaces it.
-- **Each begins a new numbering, and an old one is refused** for a mark, a Pass on, sections or a new length too. That the page sends the numbering in which the bars were chosen is only tested, as is what the refusal says.
+- **Each begins a new numbering, and an old one is refused** for a mark, a copy, a Pass on, sections or a new length too. That the page sends the numbering in which the bars were chosen is only tested, as is what the refusal says.
 
 **The arranger's other changes**
 - **Editing a song's details or its sections changes nothing else,** except that a new length ends the offer of Restore. So a shorter song keeps its marks and rewrites. That what's saved is what was typed is only tested.
@@ -48,7 +54,7 @@ The proofs run from the saved rows to what a query returns, and from a mutation'
 - **A deleted song or quartet leaves none of its rows behind.** The store's log and its backups aren't erased.
 
 **Privacy**
-- **Someone outside a quartet is refused just as an empty server would refuse them,** whatever it has saved. That includes a former player, and someone who only holds a link. It covers the 22 calls that name a quartet, which are listed in src/privacy.stet. test/privacy_list.py fails if an export with a `quartet_id` is missing there.
+- **Someone outside a quartet is refused just as an empty server would refuse them,** whatever it has saved. That includes a former player, and someone who only holds a link. It covers the 23 calls that name a quartet, which are listed in src/privacy.stet. test/privacy_list.py fails if an export with a `quartet_id` is missing there.
 - **What a link shows doesn't depend on any song or mark.** A person's list of quartets has only their own, and only the arranger is sent the chairs' links there or in a single quartet. That the list has all of theirs, with the right players, is only tested.
 - **Saved songs and marks can only be opened through one check,** which passes just for that quartet's arranger and players, and by the rules on saved data.
 - That no other reply gives a secret away, such as one about the outsider's own quartet, is only tested. Nothing covers how long a reply takes.
@@ -60,11 +66,12 @@ Every save checks that a chair has at most one player, and that only staff set s
 Everything else, including accounts and all that the page shows.
 - Scenes read back the lists, the figures and where the chart draws each range. They also cover screens that are out of date, lost replies, crashes, expired links and strangers who call the server directly.
 - src/marking_bar.tests draws a player's presses, notes and Undos over a slow connection, and compares what's saved with what they meant. After an outage, a refusal or an ended session, each mark has to be saved or offered again, in one notice. In four sizes of window, with one offer or nine, no notice may cover the marking bar's controls or the links. A mark that's waiting or on offer is lost if its tab is closed.
-- src/history.tests draws marks, handovers, Take backs, Undos, insertions, cuts, Restores, lengths and sections. It compares the chart, the sections and "Passed on" with a model in which each bar has an id, and a mark counts just while its bar has the music that was tried.
+- src/copy_dialog.tests copies through the page, across a renumbering, an outage, lost replies and an ended session. In three sizes of phone, the marking bar has to be no taller than it was without "Copy to…".
+- src/history.tests draws marks, copies, handovers, Take backs, Undos, insertions, cuts, Restores, lengths and sections. It compares the chart, the sections and "Passed on" with a model in which each bar has an id, and a mark counts just while its bar has the music that was tried.
 - src/bar_changes.tests reads back a cut's confirmation and the list of changes, and src/old_numbers.tests renumbers the bars under an open screen, an open dialog and an unsaved mark.
-- Each race is tried at 8 or 11 distances between its calls, and in several orders at each: marks against each other, a mark against a handover, a Take back, a shortened song, an insertion or a Restore, two handovers or two cuts of the same bars, rivals for one chair, and a removal against another chair's link.
+- Each race is tried at 8 or 11 distances between its calls, and in several orders at each: marks against each other, a mark against a handover, a Take back, a shortened song, an insertion or a Restore, a copy against a mark, an insertion or a Restore, two handovers or two cuts of the same bars, rivals for one chair, and a removal against another chair's link.
 - src/privacy.tests plays a scene with and without a song, an edit to one, a section, a rewrite, a cut or a mark, and compares all that a removed player and a link's holder are sent. It does the same for an invitation, where a seated player is an outsider too. src/access.tests does so for a mark, with a stranger, a site admin and a visitor. There the visitor also completes a password reset.
-- test/large.py runs the built server with 200 songs and one of 999 bars, and checks that 2,000 rewrites don't make that song much slower to read, whether they stand or have been taken back. Nor do 500 insertions and cuts.
+- test/large.py runs the built server with 200 songs and one of 999 bars, and checks that 2,000 rewrites don't make that song much slower to read, whether they stand or have been taken back. Nor do 500 insertions and cuts. It then copies 998 of that song's bars.
 - test/addresses.py fails if a screen takes anything from its path or its query that isn't listed as harmless, since a proxy logs those.
 
 ## Stet's parts
