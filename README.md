@@ -11,52 +11,57 @@ Create an account, with the code that `stet run` prints in place of mailing it, 
 [NOTES.md](NOTES.md) has the rules and the open questions. In src/, start with marks.stet and handovers.stet for the idea, state.stet and song.stet for what's saved, and access.stet for who may do what. The page is in site/.
 
 ## What's proved
-The proofs run from the saved rows to what a query returns, and from a mutation's arguments to what it saves. They take Stet's store and sign-in on trust. Apart from one claim about order, they stop short of the page. src/saved.stet and src/following.stet have the words that they use for what's saved.
+The proofs are about the server: what it saves, and what it answers from that. They take Stet's store and sign-in on trust, and src/saved.stet and src/following.stet have the words that they use. These gaps apply throughout:
+- The page is only tested, apart from one claim about order. That includes which bars it sends, and whether it's right when it says that something was saved. [REVIEWS.md](REVIEWS.md) has what reviews have found there.
+- Crashes, calls that are sent twice and the wording of a refusal are only tested. It isn't proved that a call never ends in an internal error.
+- For Undo, Take back, invitations, edits, deletions and removals, the proofs say what an accepted one does. That a good one is accepted is only tested.
 
 **Marks**
-- **A new range replaces a player's opinion on just the bars that it covers,** and that's what is saved. Their other bars, their other songs and everyone else's marks stay as they were. A bar has at most one opinion.
+- **A new range replaces a player's opinion on just the bars that it covers,** and doesn't show as "Try again". Their other bars, their other songs and everyone else's marks stay as they were. A bar has at most one opinion.
 - **A mark is accepted just when** the player sits in that chair, the song has those bars, and they haven't been renumbered since they were chosen.
-- **Undo restores the marks from before the latest change,** once, and changes nothing else. When it's accepted or refused is only tested.
+- **Undo takes back all of the player's latest mark or copy in that song,** once, and changes nothing else. If that mark or copy changed nothing, Undo may take back the one before it.
 
 **Copying**
-- **Each bar of the repeat gets the opinion and the note that the matching bar had beforehand,** even if the two passages overlap. Where that bar is unmarked or shows as "Try again", the repeat's bar keeps what it had. The copies are saved at the song's present revision, and that they therefore count as trying a handover is only tested.
-- **A copy changes only that player's own marks, and only within the repeat.** No bar loses its mark, and those past the song's end or in a cut that can be restored keep theirs.
-- **A refused copy changes nothing, and one Undo takes back all of an accepted one,** unless it changed nothing. That a crash leaves it whole or unsaved, and that a resent one is made once, are only tested.
-- **A copy is accepted just when** the player sits in that chair, the bars haven't been renumbered, both passages lie within the song and begin at different bars, and there's something to copy. What a refusal says is only tested.
+- **Each bar of the repeat gets the opinion and the note that the matching bar had beforehand,** even if the two passages overlap. Where that bar is unmarked or shows as "Try again", the repeat's bar keeps what it had. The copies are saved as new marks. That they count as trying a handover is only tested.
+- **A copy changes only that player's own marks, and only within the repeat.** It unmarks no bar, and leaves alone the marks past the song's end or in a cut that can be restored. A refused copy changes nothing.
+- **A copy is accepted just when** the player sits in that chair, the bars haven't been renumbered, both passages lie within the song and begin at different bars, and there's something to copy.
 
 **The chart and the handovers**
-- **Each strip shows the saved marks of whoever sits in that chair now,** with their notes and on the bars' present numbers, from the first bar to the last with no gap or overlap. An empty chair shows none. That holds for one song and for the list, which leaves no song out, and everyone in the quartet gets an answer. The order of the songs is only tested.
-- **A suggested handover has only bars that its giver marked awkward and its receiver marked idle,** in those same marks, within the song, and never from a mark that's older than a rewrite of that bar or was made of one that has been taken back. No such bar is left out, each stretch is as long as it can be, and none is listed twice.
+- **Each strip shows the marks and notes of whoever sits in that chair now,** on the bars' present numbers, from the first bar to the last. A mark shows as "Try again", without its note, if its bar has since been passed to or from that part, or if it was made there under a handover that has been taken back. An empty chair shows no marks.
+- **Everyone in the quartet can read each song's chart,** and the list of songs leaves none out. Its order is only tested.
+- **A suggested handover has only bars that its giver marked awkward and its receiver marked idle,** within the song, where neither mark shows as "Try again". No such bar is left out, each stretch is as long as it can be, and none is listed twice.
 - **A song's handovers come longest first,** then by their first bar, and then in score order. The list across all songs is sorted by length too. What's in its rows, and the order of its ties, are only tested.
-- **The arranger can pass on just the bars that are still suggested,** and both players are then asked to try every one of them again. Just that handover is recorded, and the earlier ones stay. A fresh mark never shows as "Try again", and taking back one rewrite leaves the others. Whom a rewrite is waiting for is proved of the function that works it out, and the list of rewrites in a reply is only tested.
-- **After Take back, the giver's and the receiver's marks that were saved on those bars while the handover stood show as "Try again".** Nobody's saved marks change, and sending it again sets no more aside. It's recorded as newer than every mark so far, and later handovers and edits keep that record. That this catches a mark which Undo, a returning player or a longer song brings back is only tested, as is that Take back is accepted.
+- **Pass on is accepted just when** the arranger sends it for bars that are still suggested and haven't been renumbered. Both players are then asked to try every one of them again. Just that handover is recorded, and the earlier ones stay. Working out whom it's waiting for is proved, but what "Passed on" lists is only tested.
+- **After Take back, the marks that the giver and the receiver made on those bars while the handover stood show as "Try again".** Copies of them on other bars still count. Nobody's saved marks change, the other handovers stay, and later handovers and edits don't erase the Take back. That it also catches a mark which Undo, a returning player or a longer song brings back is only tested.
 
 **Inserting, cutting and restoring**
-- **Every bar that remains keeps its marks and notes, its handovers and Take backs, and whether it shows as "Try again",** at its new number. That includes a former player's marks, what Undo would bring back and what's past the song's end, as far as bar 999. No player's saved row changes, so no Undo is used up.
-- **Inserted bars have no marks and are in no handover.** Restored bars get just what was kept for them, which a mark made in the meantime doesn't touch. That lengthening or Undo never brings a cut bar back is only tested.
-- **Restoring a cut straight away leaves the length, the sections, the handovers and every bar's marks as they were.** The chart and the suggestions are drawn from those, and a test compares the whole reply. Where sections go at other times is only tested.
-- **An insertion, a cut or a Restore is accepted just when** the arranger sends it in the present numbering and it fits: up to 999 bars in all, with at least one left, or with a cut still on offer. Restore, an insertion or a new length ends that offer, and another cut replaces it.
-- **Each begins a new numbering, and an old one is refused** for a mark, a copy, a Pass on, sections or a new length too. That the page sends the numbering in which the bars were chosen is only tested, as is what the refusal says.
+- **Every bar that remains keeps its marks and notes, its handovers and Take backs, and whether it shows as "Try again",** at its new number. That includes a former player's marks, what Undo would bring back and what's past the song's end, as far as bar 999. Nobody's Undo is used up.
+- **Inserted bars have no marks and are in no handover.**
+- **Restored bars come back with the marks and handovers that were kept for them,** which a mark or a copy made in the meantime doesn't touch. That lengthening or Undo never brings a cut bar back is only tested.
+- **Restoring a cut straight away leaves the length, the sections, the handovers and every bar's marks as they were.** Where sections go at other times is only tested.
+- **An insertion, a cut or a Restore is accepted just when** the arranger sends it, the bars haven't been renumbered since it was chosen, and it fits the song. There can be up to 999 bars, a cut has to leave one, and Restore needs a cut that's still on offer. Restore, an insertion or a new length ends that offer, and another cut replaces it.
+- **Each of the three renumbers the bars,** so a mark, a copy, a Pass on, sections or a new length that were chosen before it are refused.
 
 **The arranger's other changes**
-- **Editing a song's details or its sections changes nothing else,** except that a new length ends the offer of Restore. So a shorter song keeps its marks and rewrites. That what's saved is what was typed is only tested.
+- **Editing a song's details or its sections leaves everyone's saved marks and the handovers that were passed on,** even if it shortens the song. It isn't proved that editing the details leaves the sections and Take backs inside a cut that can be restored. That what's saved is what was typed is only tested.
 - **Deleting a song leaves every other song and its marks.**
-- **Removing a player empties their chair and no other, and withdrawing a chair's link deletes it.** Removing another player ends that quartet's links and no others, while leaving, or removing someone who has gone, ends none. That the arranger's edits, deletions and removals are accepted is only tested.
+- **Removing a player empties their chair and no other, and withdrawing a chair's link deletes it.** Removing another player ends that quartet's links and no others. Leaving, or removing someone who has gone, ends none.
 
-**For every mutation,** including any that's added later. Each save checks these again.
-- **Players can change only their own marks,** and only for the part that they play. Nobody else can change or remove them, except by deleting the song.
+**For every change,** including any kind that's added later. Each save checks these again.
+- **Players can change only their own marks,** and only for the part that they play. Nobody else can edit what they've saved. The arranger can still remove marks for good by cutting their bars, pushing hidden ones past bar 999, or deleting the song or the quartet. Shortening the song or removing the player hides them.
 - **Only the arranger can change the quartet or its songs,** make an invitation or remove another player.
 - **Removing another player leaves the quartet with no link.** That a later link never repeats an old code is left to Stet's ids.
-- **Nobody is seated by someone else,** and anyone but the arranger uses up an unexpired invitation for that chair. That they need its own code is proved of `players.accept`.
-- **A song's revision never goes back or is used twice,** and no mark is ahead of it. Nor is any rewrite or Take back, which a song's type rules out.
-- **A song's list of insertions, cuts and Restores is only added to.** Marks are read through it.
-- **Sections that are edited are in order and within the song,** and share neither a bar nor an id. Shortening the song can leave some past its end. Renumbering keeps them in order, and puts no other past the end. That a good list is accepted is only tested.
-- **A deleted song or quartet leaves none of its rows behind.** The store's log and its backups aren't erased.
+- **Nobody is seated by someone else,** and anyone but the arranger uses up an unexpired invitation for that chair. That they need its own code is proved only of today's way to accept one.
+- **A new handover counts as later than every mark, handover and Take back so far,** which "Try again" rests on.
+- **A song's list of insertions, cuts and Restores is only added to.**
+- **Sections that are edited are in order and within the song,** and no two begin at the same bar. Shortening the song can leave some past its end. Renumbering keeps them in order, and puts no other past the end.
+- **A deleted song or quartet leaves none of its data in the store.** The store's log and its backups aren't erased.
 
 **Privacy**
-- **Someone outside a quartet is refused just as an empty server would refuse them,** whatever it has saved. That includes a former player, and someone who only holds a link. It covers the 23 calls that name a quartet, which are listed in src/privacy.stet. test/privacy_list.py fails if an export with a `quartet_id` is missing there.
-- **What a link shows doesn't depend on any song or mark.** A person's list of quartets has only their own, and only the arranger is sent the chairs' links there or in a single quartet. That the list has all of theirs, with the right players, is only tested.
-- **Saved songs and marks can only be opened through one check,** which passes just for that quartet's arranger and players, and by the rules on saved data.
+- **Someone outside a quartet is refused just as if it didn't exist.** That includes a former player, and someone who only holds a link. It covers the 23 calls that name a quartet, which are listed in src/privacy.stet. That none is missing from that list is only tested.
+- **What a link shows doesn't depend on any song or mark.**
+- **A person's list of quartets has only their own,** and only the arranger is sent the chairs' links, there or in a single quartet. That the list has all of theirs, with the right players, is only tested.
+- **A call can only read saved songs and marks through one check,** which passes just for that quartet's arranger and players.
 - That no other reply gives a secret away, such as one about the outsider's own quartet, is only tested. Nothing covers how long a reply takes.
 
 ## What's checked as it runs
