@@ -11,7 +11,7 @@ import ./song_screen { listed_handovers, strip_labels }
 
 const repeat_field = "The repeat begins at bar"
 
-fn begin_copy(tab: BrowserTab, first: Int, last: Int, to: Str) {
+pub fn begin_copy(tab: BrowserTab, first: Int, last: Int, to: Str) {
   tab.type("First bar", "{first}")
   tab.type("Last bar", "{last}")
   tab.click("Copy to…")
