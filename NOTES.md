@@ -1,7 +1,7 @@
 # Notes
 
 ## Open questions
-- **Is a bar that shows as "Try again" copied?** Today it's skipped, like an unmarked one. The ticket says that each bar gets what the player gave the matching bar, but that opinion is of music that has changed, and they can no longer see it or its note. A copy would make it count again, against rule 15 if the handover was taken back.
+None.
 
 ## Rules that always hold
 ### Who may see and do what
@@ -48,7 +48,11 @@
 20. A copy changes only that player's own marks, and only within the repeat.
 21. A copy is saved whole or not at all, and one Undo takes all of it back.
 
+### The page
+22. The page never reports as done something that it didn't do, and never saves one request twice.
+
 ## Other rules
+- A new request is carried out, whatever became of an earlier one like it, on any screen. Trying a failed one again from its dialog saves it only once, and a dialog that's opened afresh makes a new request. Where the page can't tell the two apart, it stops the press once, and says that it did nothing and that another will work. README.md lists where.
 - A song has 1 to 999 bars, counted from 1. A range includes both of its ends.
 - A bar that nobody has marked is neither comfortable nor idle.
 - Neighboring ranges with the same opinion make one stretch, even if they were marked separately.
@@ -62,7 +66,7 @@
 - A mark that can't be saved gets one notice, which names it with its note and offers "Send again". That stays until it's answered, and the player can go on marking meanwhile, however many are on offer. Sent again, it counts as their newest range. Closing the tab may lose it. Once it has been refused because the bars were renumbered, its notice says so and has no "Send again".
 - A player can unmark bars, and can undo their latest change to each song, once. Marking some bars as they already are can count as that change. Undo isn't offered while a mark is being saved.
 - Undo reaches past a shortened song's end, and into a cut that can still be restored, so it may change only hidden marks and seem to do nothing.
-- "Copy to…" gives each bar of a repeat the opinion and the note of the matching bar of the player's selection, as that was just before the copy was saved. Where that bar is unmarked or shows as "Try again", the repeat's bar keeps what it had. The repeat may come before the selection or overlap it. The copies are ordinary marks, made when the copy is saved, and aren't tied to the originals. For Undo, a copy is one change, like a mark.
+- "Copy to…" gives each bar of a repeat the opinion and the note of the matching bar of the player's selection, as that was just before the copy was saved. Where that bar is unmarked or shows as "Try again", the repeat's bar keeps what it had. The repeat may come before the selection or overlap it. The copies are ordinary marks, made when the copy is saved, and aren't tied to the originals, so those outside a handover's bars still count after its Take back. For Undo, a copy is one change, like a mark.
 - A copy is refused, saying why, if the repeat wouldn't lie wholly within the song, if it begins where the selection does, or if there's nothing to copy. A copy that fails says so in its dialog, and can be tried again from there, so the dialog can't be closed while a copy is on its way. One that's saved clears the selection, keeps any typed note, and says, for example, "Bars 1–8 copied to 17–24."
 - "Copy to…" isn't offered while a mark is being saved, and doesn't make the marking bar any taller.
 - The arranger can pass on all of a suggestion or a piece of it, but only while it's still suggested.

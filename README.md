@@ -10,6 +10,11 @@ Create an account, with the code that `stet run` prints in place of mailing it, 
 
 [NOTES.md](NOTES.md) has the rules and the open questions. In src/, start with marks.stet and handovers.stet for the idea, state.stet and song.stet for what's saved, and access.stet for who may do what. The page is in site/.
 
+## After a bad connection
+If a request's replies are lost, the page says that it may or may not have been saved. Pressing again in its dialog saves it only once, and a later request is carried out even if it's just the same.
+
+**The page can't always tell a new request from another try.** That's when the very same New link, Undo, Rename, Start a quartet or staff's Invite is pressed next, or when a dialog that's still open is sent with other entries. If the earlier try was or may have been saved, that press is stopped. The page says that it did nothing, and another press works. Undo isn't stopped if the player has marked since. A form that edits a name, a song or its sections first shows what the earlier try changed, as it would someone else's change, which takes one more press.
+
 ## What's proved
 The proofs are about the server: what it saves, and what it answers from that. They take Stet's store and sign-in on trust, and src/saved.stet and src/following.stet have the words that they use. These gaps apply throughout:
 - The page is only tested, apart from one claim about order. That includes which bars it sends, and whether it's right when it says that something was saved. [REVIEWS.md](REVIEWS.md) has what reviews have found there.
@@ -72,6 +77,7 @@ Everything else, including accounts and all that the page shows.
 - Scenes read back the lists, the figures and where the chart draws each range. They also cover screens that are out of date, lost replies, crashes, expired links and strangers who call the server directly.
 - src/marking_bar.tests draws a player's presses, notes and Undos over a slow connection, and compares what's saved with what they meant. After an outage, a refusal or an ended session, each mark has to be saved or offered again, in one notice. In four sizes of window, with one offer or nine, no notice may cover the marking bar's controls or the links. A mark that's waiting or on offer is lost if its tab is closed.
 - src/copy_dialog.tests copies through the page, across a renumbering, an outage, lost replies and an ended session. In three sizes of phone, the marking bar has to be no taller than it was without "Copy to…".
+- src/lost_replies.tests loses each of 18 kinds of request, or its replies, and makes the same one an hour later. It has to be carried out, or stopped just once where that's listed above. test/request_ids.py fails if the page calls a mutation with nothing to tell a new request from an earlier one.
 - src/history.tests draws marks, copies, handovers, Take backs, Undos, insertions, cuts, Restores, lengths and sections. It compares the chart, the sections and "Passed on" with a model in which each bar has an id, and a mark counts just while its bar has the music that was tried.
 - src/bar_changes.tests reads back a cut's confirmation and the list of changes, and src/old_numbers.tests renumbers the bars under an open screen, an open dialog and an unsaved mark.
 - Each race is tried at 8 or 11 distances between its calls, and in several orders at each: marks against each other, a mark against a handover, a Take back, a shortened song, an insertion or a Restore, a copy against a mark, an insertion or a Restore, two handovers or two cuts of the same bars, rivals for one chair, and a removal against another chair's link.

@@ -128,7 +128,7 @@ table Request   | last_press: Str               | in_dialog: Bool | may_be_a_ret
   start_quartet | "Start a quartet"             | false           | true
   invite_person | "Invite"                      | false           | true
   set_role      | "Make sam@example.com staff"  | false           | false
-  disable       | "Disable sam@example.com"     | false           | true
+  disable       | "Disable sam@example.com"     | false           | false
   reset_link    | "Send a link"                 | false           | false
 }
 
@@ -165,7 +165,7 @@ fn Stage.clear_for(self, request: Request) {
   Rehearsal { ann, quartet_id, .. } = song
   sam_id = chair(ann, quartet_id, :second_violin).player?.id else ""
   match request {
-    :mark | :undo | :copy_marks => song.mark(:first_violin, 9, 32, none)
+    :mark | :copy_marks => song.mark(:first_violin, 9, 32, none)
     :pass_on => for it in song.report().rewrites {
       ann.send(taking_back(song, it.rewrite.revision))
     }
@@ -191,7 +191,7 @@ fn Stage.clear_for(self, request: Request) {
     }
     :set_role => @admin.send(Server.people.set_role(sam_id, :member))
     :disable => @admin.send(Server.people.set_disabled(sam_id, false))
-    :add_song | :start_quartet | :reset_link => {}
+    :undo | :add_song | :start_quartet | :reset_link => {}
   }
 
   wait(10s)
@@ -201,7 +201,7 @@ fn Stage.clear_for(self, request: Request) {
 fn lead_up_to(tab: BrowserTab, request: Request) {
   match request {
     :mark => tab.type("First bar", "9")
-    :undo => mark_by_fields(tab, "9", "12", "Awkward")
+    :undo => for button in ["Unmark", "Awkward"] { mark_by_fields(tab, "9", "12", button) }
     :copy_marks => begin_copy(tab, 1, 8, "17")
     :pass_on => tab.click("Pass on bars 3–6 from Violin I to Viola")
     :add_song => {
@@ -232,7 +232,7 @@ fn new_stage() -> Stage {
   Stage { song: song_with_verses(), admin: signed_in("admin"), since: checkpoint() }
 }
 
-const stopped = "Your earlier try was saved, so this press did nothing. Press again if you still want it, and it will work."
+const stopped = "saved, so this press did nothing. Another press will work, if you still want it."
 
 test "a new request is carried out, whatever became of an earlier one like it"
     with scenarios, test_tabs {
@@ -262,7 +262,9 @@ test "a new request is carried out, whatever became of an earlier one like it"
     tab.click(request.last_press)
     wait(10s)
     expect not tab.has_text(css("body"), "saved only once")
-    if request.may_be_a_retry and first_arrives {
+
+    // Of an invitation by mail, the server can't say that it never arrived.
+    if request.may_be_a_retry and (first_arrives or request is :invite_person) {
       expect tab.has_text(css("body"), stopped) and stage.saved() == before
       tab.click(request.last_press)
       wait(10s)

@@ -4,6 +4,7 @@ import server/backend { User }
 import server/private_rows { Private }
 import ../share/bars { Bar, Bars, max_bars }
 import ../share/parts { Part }
+import ../share/requests { RequestId }
 import ./access { Viewer }
 import ./chart { Chart, Stretch, is_outdated }
 import ./following
@@ -138,6 +139,7 @@ export mutation copy_marks(
   selection: Bars,
   to: Int,
   numbering: Int,
+  _request: RequestId = 0,
 ) {
   spec was = saved_feedback(old db, quartet_id, song_id, user.id, part)
   spec marked_song = saved_song(old db, quartet_id, song_id)
@@ -323,6 +325,7 @@ export mutation undo(
   song_id: Text,
   part: Part,
   seen: Seen<List<Stretch>>,
+  _request: RequestId = 0,
 ) {
   claim if succeeds {
     now = saved_feedback(db, quartet_id, song_id, user.id, part)

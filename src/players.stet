@@ -2,6 +2,7 @@
 import calls
 import server/backend { Now, Tx, User }
 import ../share/parts { Part }
+import ../share/requests { RequestId }
 import ./access { Viewer }
 import ./account
 import ./saved { plays }
@@ -31,13 +32,26 @@ pub fn chairs_of(db: State, viewer: Viewer) -> List<Chair> {
 }
 
 // This replaces any earlier invitation for the chair.
-export mutation invite(user: User, edit db: State, edit tx: Tx, quartet_id: Text, part: Part) {
+export mutation invite(
+  user: User,
+  edit db: State,
+  edit tx: Tx,
+  quartet_id: Text,
+  part: Part,
+  _request: RequestId = 0,
+) {
   check_empty(db, access.arranger(db, user, quartet_id), part)
   invitation = Invitation { part, code: tx.new_id(), expires: tx.now + invitation_lifetime }
   db.invitations.put((quartet_id, part.name), invitation)
 }
 
-export mutation withdraw(user: User, edit db: State, quartet_id: Text, part: Part) {
+export mutation withdraw(
+  user: User,
+  edit db: State,
+  quartet_id: Text,
+  part: Part,
+  _request: RequestId = 0,
+) {
   claim if succeeds { db.invitations.row((quartet_id, part.name)) is none }
 
   check_empty(db, access.arranger(db, user, quartet_id), part)
@@ -75,12 +89,24 @@ export mutation accept(user: User, edit db: State, edit tx: Tx, code: Text) -> T
 }
 
 // For an arranger who also plays.
-export mutation take_chair(user: User, edit db: State, quartet_id: Text, part: Part) {
+export mutation take_chair(
+  user: User,
+  edit db: State,
+  quartet_id: Text,
+  part: Part,
+  _request: RequestId = 0,
+) {
   check_empty(db, access.arranger(db, user, quartet_id), part)
   sit_down(edit db, quartet_id, user.id, part)
 }
 
-export mutation remove(user: User, edit db: State, quartet_id: Text, player_id: Text) {
+export mutation remove(
+  user: User,
+  edit db: State,
+  quartet_id: Text,
+  player_id: Text,
+  _request: RequestId = 0,
+) {
   // That player loses their chair, and nobody else does.
   claim if succeeds { db.players.row((quartet_id, player_id)) is none }
   claim every key: (Text, Text) {

@@ -2,6 +2,7 @@
 import calls { Edit, Seen }
 import server/backend { Tx, User }
 import ../share/parts { Part }
+import ../share/requests { RequestId }
 import ./access { Viewer }
 import ./account
 import ./players { Chair }
@@ -51,7 +52,13 @@ export query one(user: User, db: State, quartet_id: Text) -> Membership {
   membership(db, access.viewer(db, user, quartet_id))
 }
 
-export mutation start(user: User, edit db: State, edit tx: Tx, name: QuartetName) -> Text {
+export mutation start(
+  user: User,
+  edit db: State,
+  edit tx: Tx,
+  name: QuartetName,
+  _request: RequestId = 0,
+) -> Text {
   id = tx.new_id()
   db.quartets.insert(id, Quartet { name, arranger_id: user.id })
   id
@@ -62,6 +69,7 @@ export mutation rename(
   edit db: State,
   quartet_id: Text,
   change: Edit<QuartetName>,
+  _request: RequestId = 0,
 ) -> QuartetName {
   quartet = access.arranger(db, user, quartet_id).quartet
   name = change.over(quartet.name)

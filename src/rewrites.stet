@@ -3,6 +3,7 @@
 import calls
 import server/backend { User }
 import ../share/parts { Part }
+import ../share/requests { RequestId }
 import ./access
 import ./chart { Chart, is_changed_by, is_outdated }
 import ./handovers { Handover }
@@ -20,6 +21,7 @@ export mutation pass_on(
   handover: Handover,
   note: Note,
   numbering: Int,
+  _request: RequestId = 0,
 ) {
   // The arranger can pass on any bars that are still suggested, by their present numbers, and no
   // others.

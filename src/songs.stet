@@ -4,6 +4,7 @@ import server/backend { Tx, User }
 import server/private_rows { Private }
 import ../share/bars { Bars, renumbered_code, renumbered_message }
 import ../share/parts { Part }
+import ../share/requests { RequestId }
 import ./access { Viewer }
 import ./chart { Chart, Stretch, is_strip_of }
 import ./handovers { Handover }
@@ -130,6 +131,7 @@ export mutation add(
   edit tx: Tx,
   quartet_id: Text,
   details: Details,
+  _request: RequestId = 0,
 ) -> Text {
   arranger = access.arranger(db, user, quartet_id)
   id = tx.new_id()
@@ -157,6 +159,7 @@ export mutation update(
   song_id: Text,
   change: Edit<Details>,
   numbering: Int,
+  _request: RequestId = 0,
 ) -> Details {
   claim if succeeds and not is_numbered(old db, quartet_id, song_id, numbering) {
     result.bar_count == saved_song(old db, quartet_id, song_id)?.details.bar_count
@@ -198,6 +201,7 @@ export mutation set_sections(
   song_id: Text,
   change: Edit<List<Section>>,
   numbering: Int,
+  _request: RequestId = 0,
 ) -> List<Section> {
   claim if succeeds { is_numbered(old db, quartet_id, song_id, numbering) }
   claim if succeeds {

@@ -3,6 +3,7 @@ import notices { Notices }
 import widgets/dialog
 import ../../share/bars { Bars }
 import ../../share/parts { Part }
+import ../../share/requests { new_request }
 import ../../src/marking
 import ./layout { Field }
 import ./old_numbers { OldNumbersAlert }
@@ -12,11 +13,15 @@ pub data Passage { quartet_id: Text, song_id: Text, part: Part, range: Bars, num
 
 // `on.copied` is sent the repeat's bars.
 pub view CopyDialog(passage: Passage, numbering: Int, on.copied: Bars, on.close) {
+  var request = new_request()
+
   action save(to: Int) {
     skip if running
 
     Passage { quartet_id, song_id, part, range, .. } = passage
-    await Server.marking.copy_marks(quartet_id, song_id, part, range, to, passage.numbering)
+    await Server.marking.copy_marks(
+      quartet_id, song_id, part, range, to, passage.numbering, @request,
+    )
     await on.copied(range.starting_at(to))
   }
 

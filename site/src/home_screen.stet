@@ -1,5 +1,6 @@
 // The first screen: the user's quartets, and a form to start another.
 import router
+import ../../share/requests { new_request }
 import ../../src/quartets { Membership }
 import ./layout { Field, HomeLayout }
 
@@ -41,7 +42,7 @@ view NewQuartetForm() {
     class="new-quartet card"
     key={1}
     on.submit={
-      id = await Server.quartets.start(form)
+      id = await Server.quartets.start(form, _request: new_request())
       router.push("/quartets/{id}/players")
     }
   >

@@ -6,6 +6,7 @@ import widgets/shortcuts { Command }
 import widgets/toasts
 import ../../share/bars { Bars, renumbered_code }
 import ../../share/parts { Part }
+import ../../share/requests { new_request }
 import ../../src/marking
 import ../../src/marks { Note, Opinion }
 import ../../src/songs { Listing, Strip }
@@ -225,11 +226,14 @@ pub view Marking(
 view UndoButton(quartet_id: Text, song_id: Text, strip: Strip, is_ready: Bool, on.undo) {
   live decision = calls.deciding_on(strip.stretches)
 
+  // With the key, it's another button after each mark, so that an earlier Undo whose replies were
+  // lost doesn't get this one stopped.
   <button
+    key={is_ready}
     class="small ghost"
     disabled={not is_ready}
     on.click={
-      await Server.marking.undo(quartet_id, song_id, strip.part, @decision.seen)
+      await Server.marking.undo(quartet_id, song_id, strip.part, @decision.seen, new_request())
       await on.undo()
     }
   >

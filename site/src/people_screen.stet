@@ -1,4 +1,5 @@
 // The staff's list of accounts. For anyone else the query is refused, and they get the error page.
+import ../../share/requests { new_request }
 import ../../src/account
 import ../../src/people { Person }
 import ../../src/roles { Role }
@@ -18,7 +19,7 @@ view PeopleScreen() at "/people" in NarrowLayout {
   <form
     class="card"
     on.submit={
-      await Server.people.invite(form)
+      await Server.people.invite(form, _request: new_request())
       form.reset()
     }
   >
@@ -52,15 +53,18 @@ view PersonRow(person: Person, is_admin: Bool) {
       for role in Role.all.filter(it => is_admin and it != person.role) key role {
         <button
           aria-label="Make {person.email} {role.name}"
-          on.click={await Server.people.set_role(person.id, role)}
+          on.click={await Server.people.set_role(person.id, role, new_request())}
         >
           "Make {role.name}"
         </button>
       }
       verb = if person.is_disabled { "Enable" } else { "Disable" }
       <button
+        key={verb}
         aria-label="{verb} {person.email}"
-        on.click={await Server.people.set_disabled(person.id, not person.is_disabled)}
+        on.click={
+          await Server.people.set_disabled(person.id, not person.is_disabled, new_request())
+        }
       >
         {verb}
       </button>

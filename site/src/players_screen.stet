@@ -7,6 +7,7 @@ import router
 import widgets/dialog
 import widgets/toasts
 import ../../share/parts { Part }
+import ../../share/requests { new_request }
 import ../../src/players { Link, Player }
 import ../../src/quartets { Membership }
 import ./quartet_layout { QuartetLayout }
@@ -53,7 +54,7 @@ view SeatedPlayer(quartet: Membership, player: Player) {
         detail = removal_detail(ends_links: not is_you and has_open_link(quartet, Clock.now()))
         accept = if is_you { "Give it up" } else { "Remove" }
         if await dialog.confirm("{@label}?", detail, accept, is_destructive: true) {
-          await Server.players.remove(quartet.id, id)
+          await Server.players.remove(quartet.id, id, new_request())
           if is_you { router.push("/") }
         }
       }
@@ -79,7 +80,7 @@ view EmptyChair(quartet: Membership, part: Part) {
     <div class="row">
       <button
         aria-label="Invite a player for {part.title}"
-        on.click={await Server.players.invite(quartet.id, part)}
+        on.click={await Server.players.invite(quartet.id, part, new_request())}
       >
         <Icon name={icons.link}/>
         "Invite a player"
@@ -88,7 +89,7 @@ view EmptyChair(quartet: Membership, part: Part) {
         <button
           class="ghost"
           aria-label="I play {part.title}"
-          on.click={await Server.players.take_chair(quartet.id, part)}
+          on.click={await Server.players.take_chair(quartet.id, part, new_request())}
         >
           "I play this"
         </button>
@@ -130,14 +131,14 @@ view InvitationLink(quartet_id: Text, part: Part, link: Link) {
     <button
       class="small"
       aria-label="New link for {part.title}"
-      on.click={await Server.players.invite(quartet_id, part)}
+      on.click={await Server.players.invite(quartet_id, part, new_request())}
     >
       "New link"
     </button>
     <button
       class="small ghost"
       aria-label="Withdraw the link for {part.title}"
-      on.click={await Server.players.withdraw(quartet_id, part)}
+      on.click={await Server.players.withdraw(quartet_id, part, new_request())}
     >
       "Withdraw"
     </button>

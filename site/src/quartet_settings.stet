@@ -4,6 +4,7 @@ import editing { Draft }
 import router
 import widgets/dialog
 import widgets/toasts
+import ../../share/requests { new_request }
 import ../../src/quartets { Membership }
 
 pub view QuartetSettings(quartet: Membership) {
@@ -27,7 +28,7 @@ pub view QuartetSettings(quartet: Membership) {
       edits={edit @draft}
       key={quartet.id}
       on.submit={
-        await Server.quartets.rename(quartet.id, form)
+        await Server.quartets.rename(quartet.id, form, _request: new_request())
         toasts.show("Renamed.", kind: :success)
       }
     >

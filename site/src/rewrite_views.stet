@@ -3,6 +3,7 @@ import calls
 import widgets/dialog
 import ../../share/bars { Bar }
 import ../../share/parts { Part }
+import ../../share/requests { new_request }
 import ../../src/handovers { Handover }
 import ../../src/marks { Note }
 import ../../src/quartets { Membership }
@@ -20,6 +21,7 @@ pub view PassOnDialog(
   on.close,
 ) {
   var opened_in = numbering
+  var request = new_request()
 
   action save(first: Bar, last: Bar, note: Note) {
     skip if running
@@ -30,7 +32,7 @@ pub view PassOnDialog(
     }
 
     chosen = Handover { ..handover, bars: bars.between(first, last) }
-    await Server.rewrites.pass_on(quartet_id, song_id, chosen, note, @opened_in)
+    await Server.rewrites.pass_on(quartet_id, song_id, chosen, note, @opened_in, @request)
     await on.close()
   }
 

@@ -2,6 +2,7 @@
 import editing { Draft }
 import icons { Icon }
 import widgets/dialog
+import ../../share/requests { new_request }
 import ../../src/song { Section }
 import ../../src/songs
 import ./old_numbers { OldNumbersAlert }
@@ -15,13 +16,14 @@ pub view SectionsDialog(
 ) {
   var draft = Draft.of(sections)
   var opened_in = numbering
+  var request = new_request()
 
   <dialog.Dialog aria-label="Sections" on.close={on.close()}>
     <form
       edits={edit @draft}
       key={song_id}
       on.submit={
-        await Server.songs.set_sections(quartet_id, song_id, form, @opened_in)
+        await Server.songs.set_sections(quartet_id, song_id, form, @opened_in, @request)
         on.close()
       }
     >

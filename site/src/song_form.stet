@@ -2,6 +2,7 @@
 import editing { Draft }
 import widgets/dialog
 import ../../share/occasions { Occasion }
+import ../../share/requests { new_request }
 import ../../src/song { Details }
 import ../../src/songs { Listing }
 import ./layout { Field }
@@ -9,13 +10,14 @@ import ./old_numbers { OldNumbersAlert }
 
 pub view NewSongDialog(quartet_id: Text, on.close) {
   var draft = Draft<Details>.blank()
+  var request = new_request()
 
   <dialog.Dialog aria-label="New song" on.close={on.close()}>
     <form
       edits={edit @draft}
       key={1}
       on.submit={
-        _ = await Server.songs.add(quartet_id, form)
+        _ = await Server.songs.add(quartet_id, form, _request: @request)
         on.close()
       }
     >
@@ -32,13 +34,14 @@ pub view NewSongDialog(quartet_id: Text, on.close) {
 pub view EditSongDialog(quartet_id: Text, listing: Listing, numbering: Int, on.close) {
   var draft = Draft.of(listing.details)
   var opened_in = numbering
+  var request = new_request()
 
   <dialog.Dialog aria-label="Edit the song" on.close={on.close()}>
     <form
       edits={edit @draft}
       key={listing.id}
       on.submit={
-        await Server.songs.update(quartet_id, listing.id, form, @opened_in)
+        await Server.songs.update(quartet_id, listing.id, form, @opened_in, @request)
         on.close()
       }
     >
