@@ -64,6 +64,7 @@ None.
 - Only the marks of whoever sits in a chair now count. A former player's are hidden, and come back if they return to that chair.
 - Marks past a shortened song's end are hidden and never suggested, and come back if it grows again.
 - A mark that can't be saved gets one notice, which names it with its note and offers "Send again". That stays until it's answered, and the player can go on marking meanwhile, however many are on offer. Sent again, it counts as their newest range. Closing the tab may lose it. Once it has been refused because the bars were renumbered, its notice says so and has no "Send again".
+- With a mark on offer in any of that browser's tabs, Sign out asks first, and says that the unsaved marks will be lost. Cancelling keeps the offers. Confirming drops them, without saying that they're being sent. With nothing on offer it doesn't ask, unless a tab that had an offer was killed. A mark that's still on its way isn't on offer, and is given 30 seconds to arrive.
 - A player can unmark bars, and can undo their latest change to each song, once. Marking some bars as they already are can count as that change. Undo isn't offered while a mark is being saved.
 - Undo reaches past a shortened song's end, and into a cut that can still be restored, so it may change only hidden marks and seem to do nothing.
 - "Copy to…" gives each bar of a repeat the opinion and the note of the matching bar of the player's selection, as that was just before the copy was saved. Where that bar is unmarked or shows as "Try again", the repeat's bar keeps what it had. The repeat may come before the selection or overlap it. The copies are ordinary marks, made when the copy is saved, and aren't tied to the originals, so those outside a handover's bars still count after its Take back. For Undo, a copy is one change, like a mark.

@@ -7,6 +7,7 @@ import widgets/toasts
 import widgets/tooltips
 import ../../src/account
 import ./sign_in { SignInAgain }
+import ./sign_out { sign_out }
 
 // Goes around every screen.
 pub view Layout(children: view()) {
@@ -44,7 +45,7 @@ pub view Frame(user_name: Str, links: view(), children: view()) {
           }
           <menus.MenuLink href="/">"Your quartets"</menus.MenuLink>
           <menus.MenuLink href="/account">"Account settings"</menus.MenuLink>
-          <menus.MenuItem on.click={Server.sign_out("/")}>"Sign out"</menus.MenuItem>
+          <menus.MenuItem on.click={await sign_out()}>"Sign out"</menus.MenuItem>
         </menus.Menu>
       </div>
     </header>

@@ -63,7 +63,7 @@ action save(entry: Entry) {
   @last_saved = (song.id, numbering, entry.summary())
 }
 
-action offer_again(entry: Entry, error: CallError) {
+pub action offer_again(entry: Entry, error: CallError) {
   overlap if running
 
   text = failure_text(entry, error)
