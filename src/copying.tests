@@ -82,6 +82,18 @@ test "an unmarked bar leaves the repeat's as it was, and one Undo takes back the
   })
 }
 
+test "Undo after a copy that changes nothing changes no bar, and is used up" with scenarios {
+  play(() => {
+    song = song_with_verses()
+    copy_bars(song, 1, 8, 17)
+    song.mark(:first_violin, 9, 12, :awkward)
+    copy_bars(song, 1, 8, 17)
+    undo(song)
+    expect marked(song) == verse + ["9-12 awkward", "17-18 comfortable", "19-22 awkward High"]
+    expect undo(song) fails e and e.message == "There's nothing left to undo."
+  })
+}
+
 test "a repeat that overlaps the selection gets what that had beforehand" with scenarios {
   play(() => {
     song = song_with_verses()

@@ -4,6 +4,7 @@ import server/scenarios { becomes_true, wait }
 import ../share/bars { Bars, between }
 import ../share/parts { Part }
 import ./account { sign_in_by_form }
+import ./copying { marked, song_with_verses, verse }
 import ./main { play }
 import ./marking { rehearse }
 import ./marks { Opinion }
@@ -32,6 +33,19 @@ test "a player types a range and a note, unmarks a bar, and undoes that" with sc
     expect canon.letters(:viola) == ".aa.aaa."
     tab.click("Undo")
     expect canon.letters(:viola) == ".aaaaaa." and tab.is_disabled("Undo")
+  })
+}
+
+test "Undo after a mark that changes nothing changes no bar, and is used up"
+    with scenarios, test_tabs {
+  (first, last, button) = each(("1", "2", "Comfortable"), ("30", "31", "Unmark"))
+  play(() => {
+    song = song_with_verses()
+    tab = song.player(:first_violin).open_tab(song.address())
+    mark_by_fields(tab, "9", "12", "Awkward")
+    mark_by_fields(tab, first, last, button)
+    tab.click("Undo")
+    expect marked(song) == verse + ["9-12 awkward"] and tab.is_disabled("Undo")
   })
 }
 
