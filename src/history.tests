@@ -64,17 +64,19 @@ fn Model.looks(self, part: Part) -> List<(Text, Text)> {
 // What's in "Passed on".
 fn Model.listed(self) -> List<Passage> { @standing.filter(it => it.ids.any(id => @ids.has(id))) }
 
-// A new note makes it a change, whatever the bars had.
-fn Model.mark(edit self, song: Rehearsal, part: Part, range: Bars, opinion: Opinion, note: Str) {
+fn Model.mark(edit self, song: Rehearsal, part: Part, range: Bars, opinion: Opinion?, note: Str) {
   song.mark(part, range.first, range.last, opinion, note)
   @earlier[Int(part)] = some(@trials[Int(part)])
   for id in @ids_of(range) {
-    @trials[Int(part)][id] = Trial { opinion, note, music: @music(part, id) }
+    match opinion {
+      some(it) => @trials[Int(part)][id] = Trial { opinion: it, note, music: @music(part, id) }
+      none => _ = @trials[Int(part)].swap_remove(id)
+    }
   }
 }
 
 // `choice` picks where the repeat begins, which may be one bar too late.
-fn Model.copy_marks(edit self, song: Rehearsal, part: Part, range: Bars, choice: Int, note: Str) {
+fn Model.copy_marks(edit self, song: Rehearsal, part: Part, range: Bars, choice: Int) {
   to = 1 + choice % (@length - range.count() + 2)
   before = copy @trials[Int(part)]
   var copies = List<(Int, Trial)>()
@@ -93,12 +95,6 @@ fn Model.copy_marks(edit self, song: Rehearsal, part: Part, range: Bars, choice:
   @earlier[Int(part)] = some(before)
   for (id, trial) in copies {
     @trials[Int(part)][id] = Trial { ..trial, music: @music(part, id) }
-  }
-
-  // A copy that changes nothing may or may not count for Undo, and a mark settles that.
-  if @trials[Int(part)] == before {
-    @compare(song)
-    @mark(song, part, range, :idle, note)
   }
 }
 
@@ -185,6 +181,11 @@ fn Model.compare(self, song: Rehearsal) {
       == @looks(strip.part).map(it => copy it.1)
   }
 
+  for part in Part.all {
+    expect song.player(part).send(Server.marking.can_undo(song.quartet_id, song.song_id))
+      == (@earlier[Int(part)] is not none)
+  }
+
   expect report.rewrites.size == @listed().size
   for i, passage in @listed() {
     ranges = report.rewrites[i].rewrite.ranges
@@ -226,7 +227,7 @@ test "a mark counts just while its bar has the music that the player tried" (tur
       match event {
         some(:pass_on) => model.pass_on(canon, choice)
         some(:copy_marks) => for anyone in Part.all {
-          model.copy_marks(canon, anyone, between(ends.0, ends.1), choice, "After copy {i}")
+          model.copy_marks(canon, anyone, between(ends.0, ends.1), choice)
         }
         some(:undo) => for anyone in Part.all { model.undo(canon, anyone) }
         some(:take_back) => model.take_back(canon, choice)
@@ -242,6 +243,28 @@ test "a mark counts just while its bar has the music that the player tried" (tur
           canon.resize_song(bar_count)
         }
         none => {}
+      }
+
+      model.compare(canon)
+    }
+  })
+}
+
+// With four bars and no notes, many of these change nothing.
+type Change = mark(Opinion?) | copy_marks(choice: u8) | undo
+
+test "Undo takes back just the latest mark or copy, whether or not that changed anything" (
+  changes: [(Change, EarlyBar, EarlyBar); 12],
+) with scenarios {
+  play(() => {
+    canon = rehearse(bar_count)
+    var model = Model {}
+    for (change, one_end, other_end) in changes {
+      range = between(one_end, other_end)
+      match change {
+        :mark(opinion) => model.mark(canon, :viola, range, opinion, "")
+        :copy_marks(choice) => model.copy_marks(canon, :viola, range, choice)
+        :undo => model.undo(canon, :viola)
       }
 
       model.compare(canon)
@@ -287,7 +310,7 @@ test "everything follows its music" (moves: [Move; 16], restores_often: Bool) wi
 
       match step {
         :mark => model.mark(canon, part, range, opinion, "Note {i}")
-        :copy_marks => model.copy_marks(canon, part, range, choice, "Note {i}")
+        :copy_marks => model.copy_marks(canon, part, range, choice)
         :undo => model.undo(canon, part)
         :pass_on => model.pass_on(canon, choice)
         :take_back => model.take_back(canon, choice)

@@ -22,6 +22,17 @@ spec fn changes_only(before: State, after: State, own: FeedbackKey) -> Bool {
     })
 }
 
+// Whether there's something to undo, and undoing it would change no bar outside this range.
+spec fn undoes_only(row: Feedback, song: Song, first: Int, last: Int) -> Bool {
+  row.earlier is some(earlier)
+    and (every bar: Int {
+      every said: Remark {
+        first <= bar <= last
+          or Feedback { ..row, marks: earlier }.says(song, bar, said) == row.says(song, bar, said)
+      }
+    })
+}
+
 // With no opinion, the bars become unmarked. The page names the part that it's showing as the
 // player's, so that their marks can't land on another if they've changed chairs since.
 export mutation mark(
@@ -83,13 +94,16 @@ export mutation mark(
     }
   }
 
-  // Undo goes back to just before the latest change.
+  // Undo goes back to just before this, even if it changed nothing.
   claim if succeeds and marked_song is some(its_song) {
     now = saved_feedback(db, quartet_id, song_id, user.id, part)
-    now == was
-      or (now.earlier == was.marks_to_save(its_song)
-        and now.earlier != now.marks
-        and now.numbering == its_song.saved_numbering())
+    now.earlier == was.marks_to_save(its_song) and now.numbering == its_song.saved_numbering()
+  }
+
+  // Undo can't cost the player a mark on any other bar.
+  claim if succeeds and marked_song is some(its_song) {
+    now = saved_feedback(db, quartet_id, song_id, user.id, part)
+    undoes_only(now, its_song, bars.first, bars.last)
   }
 
   claim changes_only(old db, db, (quartet_id, song_id, user.id, part.name))
@@ -205,12 +219,15 @@ export mutation copy_marks(
     }
   }
 
-  // One Undo goes back to before all of it.
+  // One Undo goes back to before all of it, even if it changed nothing.
   claim if succeeds and marked_song is some(its_song) {
     now = saved_feedback(db, quartet_id, song_id, user.id, part)
-    now == was
-      or (now.earlier == was.marks_to_save(its_song)
-        and now.numbering == its_song.saved_numbering())
+    now.earlier == was.marks_to_save(its_song) and now.numbering == its_song.saved_numbering()
+  }
+
+  // Undo can't cost the player a mark outside the repeat.
+  claim if succeeds and marked_song is some(its_song) {
+    undoes_only(saved_feedback(db, quartet_id, song_id, user.id, part), its_song, to, repeat_end)
   }
 
   claim if fails { identical(db, old db) }
@@ -262,8 +279,7 @@ fn with_copies(row: Feedback, song: Song, repeat: Bars, originals: [Remark?]) ->
   require row.numbering <= song.saved_numbering()
   require repeat.last <= song.details.bar_count and originals.size == repeat.count()
   claim if row.is_up_to(song) { result.is_up_to(song) }
-  claim result == row
-    or (result.earlier == row.marks_to_save(song) and result.numbering == song.saved_numbering())
+  claim result.earlier == row.marks_to_save(song) and result.numbering == song.saved_numbering()
   claim every bar: Int {
     every said: Remark {
       result.says(song, bar, said)
