@@ -48,8 +48,11 @@ None.
 20. A copy changes only that player's own marks, and only within the repeat.
 21. A copy is saved whole or not at all, and one Undo takes all of it back.
 
+### Undo
+22. Undo changes no bar outside the player's latest saved mark or copy.
+
 ### The page
-22. The page never reports as done something that it didn't do, and never saves one request twice.
+23. The page never reports as done something that it didn't do, and never saves one request twice.
 
 ## Other rules
 - A new request is carried out, whatever became of an earlier one like it, on any screen. Trying a failed one again from its dialog saves it only once, and a dialog that's opened afresh makes a new request. Where the page can't tell the two apart, it stops the press once, and says that it did nothing and that another will work. README.md lists where.
@@ -65,7 +68,7 @@ None.
 - Marks past a shortened song's end are hidden and never suggested, and come back if it grows again.
 - A mark that can't be saved gets one notice, which names it with its note and offers "Send again". That stays until it's answered, and the player can go on marking meanwhile, however many are on offer. Sent again, it counts as their newest range. Closing the tab may lose it. Once it has been refused because the bars were renumbered, its notice says so and has no "Send again".
 - With a mark on offer in any of that browser's tabs, Sign out asks first, and says that the unsaved marks will be lost. Cancelling keeps the offers. Confirming drops them, without saying that they're being sent. With nothing on offer it doesn't ask, unless a tab that had an offer was killed. A mark that's still on its way isn't on offer, and is given 30 seconds to arrive.
-- A player can unmark bars, and can undo their latest change to each song, once. Marking some bars as they already are can count as that change. Undo isn't offered while a mark is being saved.
+- A player can unmark bars, and can undo their latest change to each song, once. Every saved mark, unmarking or copy is that change, even if it changed nothing, as when it's the same as the last or is sent again after it had arrived. Undo then changes no bar, and is used up. Undo isn't offered while a mark is being saved.
 - Undo reaches past a shortened song's end, and into a cut that can still be restored, so it may change only hidden marks and seem to do nothing.
 - "Copy to…" gives each bar of a repeat the opinion and the note of the matching bar of the player's selection, as that was just before the copy was saved. Where that bar is unmarked or shows as "Try again", the repeat's bar keeps what it had. The repeat may come before the selection or overlap it. The copies are ordinary marks, made when the copy is saved, and aren't tied to the originals, so those outside a handover's bars still count after its Take back. For Undo, a copy is one change, like a mark.
 - A copy is refused, saying why, if the repeat wouldn't lie wholly within the song, if it begins where the selection does, or if there's nothing to copy. A copy that fails says so in its dialog, and can be tried again from there, so the dialog can't be closed while a copy is on its way. One that's saved clears the selection, keeps any typed note, and says, for example, "Bars 1–8 copied to 17–24."

@@ -24,7 +24,7 @@ The proofs are about the server: what it saves, and what it answers from that. T
 **Marks**
 - **A new range replaces a player's opinion on just the bars that it covers,** and doesn't show as "Try again". Their other bars, their other songs and everyone else's marks stay as they were. A bar has at most one opinion.
 - **A mark is accepted just when** the player sits in that chair, the song has those bars, and they haven't been renumbered since they were chosen.
-- **Undo takes back all of the player's latest mark or copy in that song,** once, and changes nothing else. If that mark or copy changed nothing, Undo may take back the one before it.
+- **Undo takes back all of the player's latest mark or copy in that song,** once, and changes no bar outside it. If that mark or copy changed nothing, nor does Undo.
 
 **Copying**
 - **Each bar of the repeat gets the opinion and the note that the matching bar had beforehand,** even if the two passages overlap. Where that bar is unmarked or shows as "Try again", the repeat's bar keeps what it had. The copies are saved as new marks. That they count as trying a handover is only tested.

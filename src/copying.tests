@@ -70,15 +70,16 @@ test "copies are ordinary marks, and marking either passage leaves the other" wi
 
 test "an unmarked bar leaves the repeat's as it was, and one Undo takes back the rest"
     with scenarios {
-  times = each(1, 2)  // The second changes nothing.
+  times = each(1, 2)  // The second changes nothing, and nor does its Undo.
   play(() => {
     song = song_with_verses()
     song.mark(:first_violin, 16, 25, :idle, "Rest")
     for _ in 0..times { copy_bars(song, 1, 8, 17) }
     expect marked(song)
       == verse + ["16-16 idle Rest", "17-18 comfortable", "19-22 awkward High", "23-25 idle Rest"]
+    copied = marked(song)
     undo(song)
-    expect marked(song) == verse + ["16-25 idle Rest"]
+    expect marked(song) == (if times == 1 { verse + ["16-25 idle Rest"] } else { copied })
   })
 }
 

@@ -118,20 +118,10 @@ export mutation mark(
   earlier = player.feedback(db, song_id, part).marks_to_save(song)
   remark = opinion.map(it => Remark { opinion: it, note: note.trim(), revision: song.revision })
   marks = earlier.replacing_all(song.saved_ranges(bars), remark)
+  feedback = Feedback { marks, earlier, numbering: song.saved_numbering() }
   proof following.cut_hides_marks(song, was)
-  proof following.cut_hides_marks(song, Feedback {
-    marks,
-    earlier,
-    numbering: song.saved_numbering(),
-  })
-
-  if marks != earlier {
-    save(edit db, player, song_id, part, Feedback {
-      marks,
-      earlier,
-      numbering: song.saved_numbering(),
-    })
-  }
+  proof following.cut_hides_marks(song, feedback)
+  save(edit db, player, song_id, part, feedback)
 }
 
 // Whether the player said this about the bar, and it doesn't show as "Try again".
@@ -309,7 +299,7 @@ fn with_copies(row: Feedback, song: Song, repeat: Bars, originals: [Remark?]) ->
   copied = Feedback { marks, earlier, numbering: song.saved_numbering() }
   proof following.cut_hides_marks(song, row)
   proof following.cut_hides_marks(song, copied)
-  if marks == earlier { row } else { copied }  // A copy that changes nothing leaves Undo alone.
+  copied
 }
 
 // The bars that a copy of the selection covers, if it may begin at `to`.

@@ -150,7 +150,7 @@ test "Undo takes back the latest change that the player has seen, once" with sce
     canon = rehearse(4)
     canon.mark(:viola, 1, 4, :idle)
     out_of_date = canon.undoing(:viola)
-    for _ in 0..2 { canon.mark(:viola, 2, 3, :awkward) }  // The repeat changes nothing.
+    canon.mark(:viola, 2, 3, :awkward)
     expect canon.player(:viola).send(out_of_date) fails e and e.code == "changed_elsewhere"
     canon.player(:viola).send(canon.undoing(:viola))
     expect canon.letters(:viola) == "iiii"
