@@ -45,6 +45,13 @@ fn bar_under(ruler: [test_tabs.BoundingBox], x: F64, y: F64) -> Int {
   (ruler.find_last_where(cell => cell.y < y and cell.x <= x < cell.x + cell.width) else -1) + 1
 }
 
+// Whether each match lies wholly within a window of this size.
+pub fn is_all_in_view(tab: BrowserTab, selector: Str, width: Int, height: Int) -> Bool {
+  tab.bounding_boxes(css(selector)).all(box => {
+    0.0 <= box.x <= F64(width) - box.width and 0.0 <= box.y <= F64(height) - box.height
+  })
+}
+
 test "the handovers are the overlaps, longest first" with scenarios, test_tabs {
   play(() => {
     canon = marked_canon()
