@@ -79,6 +79,7 @@ None.
 - A handover that's taken back leaves "Passed on". One that's listed there waits only for players who have marks from before it.
 - A mark is made when it's saved. One that arrives just after a handover counts as trying it, even if the player's screen hadn't shown that yet. Likewise, one that arrives just after Take back counts as a mark of the restored music.
 - A section, such as a rehearsal letter, lasts until the next begins. One that's past a shortened song's end is hidden in the chart, and the arranger is told to move or remove it when they next save the sections.
+- A section's name stays over its own bars on the line where it begins, shortened if need be, and a player who presses it selects that section.
 - Insert adds one or more unmarked bars before a chosen bar or at the end, up to 999 in all. Cut removes a range, and must leave a bar. It asks first, giving the new length, the parts whose strips have marks there and the sections that will go. "Title and length" changes a song only at its end, and points to those two.
 - Marks, notes, "Try again", sections and "Passed on" follow their music to the new bar numbers. So do a former player's marks, what Undo would bring back, the effect of a Take back, and whatever is past a shortened song's end, which stays hidden. Anything hidden that's pushed past bar 999 is dropped for good. Nobody's Undo is used up.
 - Bars inserted just before a section belong to the one before it, if any. A section whose first bar is cut begins at its first remaining bar, and goes if all its visible bars are cut, whatever is hidden past a shortened song's end.

@@ -6,7 +6,7 @@ import ../share/bars { between }
 import ./main { play }
 import ./marking { Rehearsal, rehearse }
 import ./song { Section }
-import ./song_screen { is_all_in_view }
+import ./song_screen { is_all_in_view, open_on_touch_screen }
 import ./songs
 
 fn song_with(starts: [(Text, Int)]) -> Rehearsal {
@@ -65,7 +65,7 @@ test "in any window, each name stays over its own section's bars, and selects th
     )
     spans =
       song.report().sections.map(it => between(it.first_bar, min(it.first_bar + length - 1, 32)))
-    (desk, tab) = (song.ann.open_tab(song.address()), song.player(:viola).open_tab(song.address()))
+    (desk, tab) = (song.ann.open_tab(song.address()), open_on_touch_screen(song, :viola))
     for (width, height) in [(320, 568), (390, 800), (640, 360), (960, 700), (1280, 800)] {
       for screen in [desk, tab] {
         screen.resize(width, height)
@@ -83,7 +83,7 @@ test "in any window, each name stays over its own section's bars, and selects th
     }
 
     for i, span in spans {
-      tab.click("Select {odd_names[i % odd_names.size]}, {span.label().lower_ascii()}")
+      tab.tap("Select {odd_names[i % odd_names.size]}, {span.label().lower_ascii()}")
       expect tab.is_visible("{span.label()}: how did it feel?")
     }
   })

@@ -45,6 +45,15 @@ fn bar_under(ruler: [test_tabs.BoundingBox], x: F64, y: F64) -> Int {
   (ruler.find_last_where(cell => cell.y < y and cell.x <= x < cell.x + cell.width) else -1) + 1
 }
 
+// A touch screen gives the controls more room, and has to be there before the page loads.
+pub fn open_on_touch_screen(song: Rehearsal, part: Part) -> BrowserTab {
+  song.player(part).open_tab("/", browser: "phone").close()  // This signs that browser in.
+  tab = test_tabs.open_blank_tab("phone")
+  tab.add_touch_screen()
+  tab.visit(song.address())
+  tab
+}
+
 // Whether each match lies wholly within a window of this size.
 pub fn is_all_in_view(tab: BrowserTab, selector: Str, width: Int, height: Int) -> Bool {
   tab.bounding_boxes(css(selector)).all(box => {

@@ -3,8 +3,9 @@
 .sections, .ruler, .lane, .handover-lane { grid-column: 2; display: grid; grid-template-columns: repeat(var(--per-line), minmax(0, 1fr)) }
 .sections > *, .lane > *, .handover-lane > * { grid-row: 1; grid-column: var(--column) / span var(--span) }
 
+/* A name is no wider than its section's bars on that line, even as a button, which wouldn't shrink. */
 .sections > * { display: flex }
-.section { display: block; width: auto; min-height: 0; padding: 0.1rem 0.35rem; border: 1.5px solid currentColor; border-radius: 2px; font: 700 0.85rem/1.2 var(--font-heading); overflow: hidden; text-overflow: ellipsis; white-space: nowrap }
+.section { display: block; box-sizing: border-box; width: auto; max-width: calc(100% - 1px); min-height: 0; padding: 0.1rem min(0.35rem, 12%); border: 1.5px solid currentColor; border-radius: 2px; font: 700 0.85rem/1.2 var(--font-heading); overflow: hidden; text-overflow: ellipsis; white-space: nowrap }
 button.section:hover { color: var(--primary-text) }
 
 .ruler { font-size: 0.72rem; color: var(--muted-foreground); font-variant-numeric: tabular-nums }
