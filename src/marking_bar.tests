@@ -165,8 +165,8 @@ test "a mark that an outage stops is named, and can be sent again" with scenario
   })
 }
 
-fn covers_a_control(tab: BrowserTab) -> Bool {
-  controls = tab.bounding_boxes(css(".hint button, .fields input, .opinions button, nav a"))
+pub fn covers_a_control(tab: BrowserTab) -> Bool {
+  controls = tab.bounding_boxes(css(".hint button, .fields > *, .opinions button, nav a"))
   notices = tab.bounding_boxes(css(".toasts, #notices, .notices"))
   notices.any(notice => controls.any(control => control.overlaps(notice)))
 }
