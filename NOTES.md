@@ -53,6 +53,7 @@ None.
 
 ### The page
 23. The page never reports as done something that it didn't do, and never saves one request twice.
+24. Whatever the sections' names and the notices, a player's song screen fits a phone, with its controls and links uncovered.
 
 ## Other rules
 - A new request is carried out, whatever became of an earlier one like it, on any screen. Trying a failed one again from its dialog saves it only once, and a dialog that's opened afresh makes a new request. Where the page can't tell the two apart, it stops the press once, and says that it did nothing and that another will work. README.md lists where.
@@ -68,6 +69,7 @@ None.
 - Marks past a shortened song's end are hidden and never suggested, and come back if it grows again.
 - A mark that can't be saved gets one notice, which names it with its note and offers "Send again". That stays until it's answered, and the player can go on marking meanwhile, however many are on offer. Sent again, it counts as their newest range. Closing the tab may lose it. Once it has been refused because the bars were renumbered, its notice says so and has no "Send again".
 - With a mark on offer in any of that browser's tabs, Sign out asks first, and says that the unsaved marks will be lost. Cancelling keeps the offers. Confirming drops them, without saying that they're being sent. With nothing on offer it doesn't ask, unless a tab that had an offer was killed. A mark that's still on its way isn't on offer, and is given 30 seconds to arrive.
+- On a player's song screen, a notice is either inside the marking bar, above its controls, or is a toast, which in a narrow window goes along the top. Those that don't fit can be scrolled to.
 - A player can unmark bars, and can undo their latest change to each song, once. Every saved mark, unmarking or copy is that change, even if it changed nothing, as when it's the same as the last or is sent again after it had arrived. Undo then changes no bar, and is used up. Undo isn't offered while a mark is being saved.
 - Undo reaches past a shortened song's end, and into a cut that can still be restored, so it may change only hidden marks and seem to do nothing.
 - "Copy to…" gives each bar of a repeat the opinion and the note of the matching bar of the player's selection, as that was just before the copy was saved. Where that bar is unmarked or shows as "Try again", the repeat's bar keeps what it had. The repeat may come before the selection or overlap it. The copies are ordinary marks, made when the copy is saved, and aren't tied to the originals, so those outside a handover's bars still count after its Take back. For Undo, a copy is one change, like a mark.

@@ -78,6 +78,7 @@ Everything else, including accounts and all that the page shows.
 - src/marking_bar.tests draws a player's presses, notes and Undos over a slow connection, and compares what's saved with what they meant. After an outage, a refusal or an ended session, each mark has to be saved or offered again, in one notice. In four sizes of window, with one offer or nine, no notice may cover the marking bar's controls or the links. A mark that's waiting or on offer is lost if its tab is closed.
 - src/sign_out.tests draws what became of a player's marks, and signs out from five screens and from another tab. It has to ask just when a mark is on offer, and then send none of those.
 - src/copy_dialog.tests copies through the page, across a renumbering, an outage, lost replies and an ended session. In three sizes of phone, the marking bar has to be no taller than it was without "Copy to…".
+- src/notices.tests brings about ten kinds of notice on a player's song screen, on a touch screen in two sizes, and four at once in four sizes. The page has to fit, with the marking bar's controls and the links in view and uncovered.
 - src/section_names.tests gives sections of five lengths the widest names that are allowed. In five sizes of window, each has to stay over its own bars, and a tap has to select them.
 - src/lost_replies.tests loses each of 18 kinds of request, or its replies, and makes the same one an hour later. It has to be carried out, or stopped just once where that's listed above. test/request_ids.py fails if the page calls a mutation with nothing to tell a new request from an earlier one.
 - src/history.tests draws marks, copies, handovers, Take backs, Undos, insertions, cuts, Restores, lengths and sections. It compares the chart, the sections and "Passed on" with a model in which each bar has an id, and a mark counts just while its bar has the music that was tried.

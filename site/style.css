@@ -45,19 +45,23 @@ fieldset[name=code] { display: contents }
 
 /* Marks that weren't saved are offered in toasts, which stay. However many there are, they scroll. */
 .toasts:has([data-kind=error]) { max-height: var(--offers-height, calc(100dvh - 12rem)); overflow-y: auto; overscroll-behavior: contain }
+.toast { overflow-wrap: anywhere }
 
 /* Here the marking bar reaches the toasts' corner. So they go along the top, and the page makes room. */
 @media screen and (width < 60rem) {
-  :root:has(.toast[data-kind=error]) { --offers-height: 5rem; --top-bar-position: relative; scroll-padding-top: var(--offers-height) }
+  :root:is(:has(.toast[data-kind=error]), :has(.marking):has(.toast)) { --offers-height: 5rem; --top-bar-position: relative; scroll-padding-top: var(--offers-height) }
   :root:has(.toast[data-kind=error] ~ [data-kind=error]) { --offers-height: min(9rem, 25dvh) }
   :root:has(.toast[data-kind=error] ~ [data-kind=error] ~ [data-kind=error]) { --offers-height: min(13rem, 25dvh) }
   .shell { padding-top: var(--offers-height, 0) }
   .shell > header { position: var(--top-bar-position, sticky) }
-  .toasts:has([data-kind=error]) { --toasts-inset: 0 0 auto; box-sizing: border-box; width: auto; max-width: none; height: var(--offers-height); padding: 0.25rem 0.5rem; background: var(--background) }
-  .toast[data-kind=error] { gap: 0.4rem; margin: 0 0 0.25rem; padding: 0.3rem 0.5rem; box-shadow: none; font-size: 0.8rem; line-height: 1.2 }
+  .toasts:has([data-kind=error]), :root:has(.marking) .toasts:has(.toast) { --toasts-inset: 0 0 auto; box-sizing: border-box; width: auto; max-width: none; height: var(--offers-height); padding: 0.25rem 0.5rem; background: var(--background) }
+  .toast[data-kind=error] { align-items: start; gap: 0.4rem; margin: 0 0 0.25rem; padding: 0.3rem 0.5rem; box-shadow: none; font-size: 0.8rem; line-height: 1.2 }
 }
 
-/* Stet's messages about the connection, which the marking bar and its dialog draw. */
-:is(.marking, .copying) .notices { flex: 1 0 100%; font-size: 0.8rem; line-height: 1.2 }
+/* Stet's errors and messages, which the marking bar and its dialog draw. */
+:root:has(.marking [role=alert]) { scroll-padding-top: var(--offers-height, 4rem) }
+.marking [role=alert] { color: var(--destructive) }
+.marking .notices > * { padding-block: 0.1rem }
+:is(.marking, .copying) .notices { font-size: 0.8rem; line-height: 1.2; overflow-wrap: anywhere }
 :is(.marking, .copying) .notices > * { display: flex; align-items: center; justify-content: space-between; gap: 0.5rem; margin: 0 }
 :is(.marking, .copying) .notices button { flex: none; min-height: 1.75rem; padding: 0 0.4rem; border: 0; background: none; box-shadow: none; font-size: inherit }

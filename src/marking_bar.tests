@@ -167,7 +167,7 @@ test "a mark that an outage stops is named, and can be sent again" with scenario
 
 pub fn covers_a_control(tab: BrowserTab) -> Bool {
   controls = tab.bounding_boxes(css(".hint button, .fields > *, .opinions button, nav a"))
-  notices = tab.bounding_boxes(css(".toasts, #notices, .notices"))
+  notices = tab.bounding_boxes(css(".toasts, #notices, .messages"))
   notices.any(notice => controls.any(control => control.overlaps(notice)))
 }
 

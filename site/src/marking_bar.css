@@ -9,6 +9,14 @@
 .opinions { flex: 1 1 auto; display: flex; gap: 0.35rem }
 .opinions button { flex: 1 1 auto; background-image: none }
 
+/* However many notices there are, they scroll, and leave room for the controls, the links and the toasts. */
+.messages { flex: 1 0 100%; min-width: 0; max-height: clamp(2rem, 100dvh - 14.5rem - var(--offers-height, 0px), 25dvh); overflow-y: auto }
+.messages:not(:has(.notices)) { display: none }
+
+/* The margin cancels most of the gap, and lets the bar rise above the chart's top. Otherwise, in a short window, notices would push it under the links. */
+.stack { gap: 12.75rem }
+.marking { margin-top: -12rem }
+
 /* On a phone, the links are along the bottom. */
 @media (width < 48rem) {
   .marking { bottom: calc(4rem + env(safe-area-inset-bottom)); margin-inline: -0.5rem; padding: 0.3rem 0.5rem 0.5rem; row-gap: 0.35rem }
@@ -18,6 +26,11 @@
   .fields input { width: 3rem; padding-inline: 0.25rem }
   .fields button { font-size: 0.8rem }
   .hint button, .opinions button { padding-inline: 0.4rem }
+}
+
+/* A touch screen enlarges the text, and the four buttons wouldn't fit the narrowest phones. */
+@media (width < 24rem) and (pointer: coarse) {
+  .opinions button { font-size: 0.875rem }
 }
 
 @media print {

@@ -140,8 +140,11 @@ pub view Marking(
   >
     children()
     <div class="marking" role="group" aria-label="Mark your part">
-      // At the foot of the window, "Waiting for the server" would cover the buttons.
-      <Notices status class="notices"/>
+      // At the foot of the window, Stet's errors and messages would cover the buttons.
+      <div class="messages">
+        <Notices class="notices"/>
+        <Notices status class="notices"/>
+      </div>
       <div class="hint">
         <strong class="wide-only">{strip.part.title}</strong>
         <p role="status">{hint()}</p>
