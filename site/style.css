@@ -49,12 +49,13 @@ fieldset[name=code] { display: contents }
 
 /* Here the marking bar reaches the toasts' corner. So they go along the top, and the page makes room. */
 @media screen and (width < 60rem) {
-  :root:is(:has(.toast[data-kind=error]), :has(.marking):has(.toast)) { --offers-height: 5rem; --top-bar-position: relative; scroll-padding-top: var(--offers-height) }
+  :root:is(:has(.toast[data-kind=error]), :has(.marking):has(.toast)) { --toasts-place: 0.5rem 1rem auto auto; --offers-height: 5rem; --top-bar-position: relative; scroll-padding-top: var(--offers-height) }
   :root:has(.toast[data-kind=error] ~ [data-kind=error]) { --offers-height: min(9rem, 25dvh) }
   :root:has(.toast[data-kind=error] ~ [data-kind=error] ~ [data-kind=error]) { --offers-height: min(13rem, 25dvh) }
   .shell { padding-top: var(--offers-height, 0) }
   .shell > header { position: var(--top-bar-position, sticky) }
-  .toasts:has([data-kind=error]), :root:has(.marking) .toasts:has(.toast) { --toasts-inset: 0 0 auto; box-sizing: border-box; width: auto; max-width: none; height: var(--offers-height); padding: 0.25rem 0.5rem; background: var(--background) }
+  .toasts { --toasts-inset: var(--toasts-place, auto 1rem 1rem auto) }
+  .toasts:has([data-kind=error]) { --toasts-inset: 0 0 auto; box-sizing: border-box; width: auto; max-width: none; height: var(--offers-height); padding: 0.25rem 0.5rem; background: var(--background) }
   .toast[data-kind=error] { align-items: start; gap: 0.4rem; margin: 0 0 0.25rem; padding: 0.3rem 0.5rem; box-shadow: none; font-size: 0.8rem; line-height: 1.2 }
 }
 
