@@ -39,6 +39,12 @@ test "only staff can tell what a member's email address is" with scenarios {
       () => admin.post_call(Server.people.invite("Ann", "ann@example.com", :member)),
       () => admin.post_call(Server.people.invite("Ann", "amy@example.com", :member)),
     )
+
+    // two_worlds can't work out a copy, a Pass on or a Restore by itself.
+    play_second_violin(bo, "bo")
+    waltz = set_up_quartet(bo, "bo")
+    bo.send(rewrites.passing(waltz, :cello, :viola, 1, 2))
+    renumber_a_song(waltz, "bo")
   })
 }
 
