@@ -13,7 +13,7 @@ Create an account, with the code that `stet run` prints in place of mailing it, 
 ## After a bad connection
 If a request's replies are lost, the page says that it may or may not have been saved. Pressing again in its dialog saves it only once, and a later request is carried out even if it's just the same.
 
-**The page can't always tell a new request from another try.** That's when the very same New link, Undo, Rename, Start a quartet or staff's Invite is pressed next, or when a dialog that's still open is sent with other entries. If the earlier try was or may have been saved, that press is stopped. The page says that it did nothing, and another press works. Undo isn't stopped if the player has marked since. A form that edits a name, a song or its sections first shows what the earlier try changed, as it would someone else's change, which takes one more press.
+**The page can't always tell a new request from another try.** That's when the very same New link, Undo, Rename, Start a quartet or staff's Invite is pressed next, or when a dialog that's still open is sent with other entries. If the earlier try was or may have been saved, that press is stopped. The page says that it did nothing and that another will work. That one is sent as a new request, so like any other it's refused if it no longer fits, as when the earlier try renumbered the bars. Undo isn't stopped if the player has marked since. A form that edits a name, a song or its sections first shows what the earlier try changed, as it would someone else's change, which takes one more press. "Send again" always makes a new mark.
 
 ## What's proved
 The proofs are about the server: what it saves, and what it answers from that. They take Stet's store and sign-in on trust, and src/saved.stet and src/following.stet have the words that they use. These gaps apply throughout:
@@ -24,7 +24,7 @@ The proofs are about the server: what it saves, and what it answers from that. T
 **Marks**
 - **A new range replaces a player's opinion on just the bars that it covers,** and doesn't show as "Try again". Their other bars, their other songs and everyone else's marks stay as they were. A bar has at most one opinion.
 - **A mark is accepted just when** the player sits in that chair, the song has those bars, and they haven't been renumbered since they were chosen.
-- **Undo takes back all of the player's latest mark or copy in that song,** once, and changes no bar outside it. If that mark or copy changed nothing, nor does Undo.
+- **Undo takes back all of the player's latest mark or copy in that song,** once, and changes no bar outside it, nor anyone else's marks. If that mark or copy changed nothing, Undo changes no bar.
 
 **Copying**
 - **Each bar of the repeat gets the opinion and the note that the matching bar had beforehand,** even if the two passages overlap. Where that bar is unmarked or shows as "Try again", the repeat's bar keeps what it had. The copies are saved as new marks. That they count as trying a handover is only tested.
@@ -81,7 +81,7 @@ Everything else, including accounts and all that the page shows.
 - src/notices.tests brings about ten kinds of notice on a player's song screen, on a touch screen in two sizes, and four at once in four sizes. The page has to fit, with the marking bar's controls and the links in view and uncovered.
 - src/section_names.tests gives sections of five lengths the widest names that are allowed. In five sizes of window, each has to stay over its own bars, and a tap has to select them.
 - src/lost_replies.tests loses each of 18 kinds of request, or its replies, and makes the same one an hour later. It has to be carried out, or stopped just once where that's listed above. test/request_ids.py fails if the page calls a mutation with nothing to tell a new request from an earlier one.
-- src/history.tests draws marks, copies, handovers, Take backs, Undos, insertions, cuts, Restores, lengths and sections. It compares the chart, the sections and "Passed on" with a model in which each bar has an id, and a mark counts just while its bar has the music that was tried.
+- src/history.tests draws marks, unmarkings, copies, handovers, Take backs, Undos, insertions, cuts, Restores, lengths and sections. It compares the chart, the sections and "Passed on" with a model in which each bar has an id, and a mark counts just while its bar has the music that was tried.
 - src/bar_changes.tests reads back a cut's confirmation and the list of changes, and src/old_numbers.tests renumbers the bars under an open screen, an open dialog and an unsaved mark.
 - Each race is tried at 8 or 11 distances between its calls, and in several orders at each: marks against each other, a mark against a handover, a Take back, a shortened song, an insertion or a Restore, a copy against a mark, an insertion or a Restore, two handovers or two cuts of the same bars, rivals for one chair, and a removal against another chair's link.
 - src/privacy.tests plays a scene with and without a song, an edit to one, a section, a rewrite, a cut or a mark, and compares all that a removed player and a link's holder are sent. It does the same for an invitation, where a seated player is an outsider too. src/access.tests does so for a mark, with a stranger, a site admin and a visitor. There the visitor also completes a password reset.

@@ -1,4 +1,5 @@
 # Reviews
+Each review describes the commit that it names. The bugs in these two have since been mended, as has Undo after a copy that changes nothing. The owner has kept their other points as they are.
 
 ## 2027-01-09, at 507913a
 Two bugs were found, both in the page. None was found in the server.
