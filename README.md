@@ -13,7 +13,7 @@ Create an account, with the code that `stet run` prints in place of mailing it, 
 ## After a bad connection
 If a request's replies are lost, the page says that it may or may not have been saved. Pressing again in its dialog saves it only once, and a later request is carried out even if it's just the same.
 
-**The page can't always tell a new request from another try.** That's when the very same New link, Undo, Rename, Start a quartet or staff's Invite is pressed next, or when a dialog that's still open is sent with other entries. If the earlier try was or may have been saved, that press is stopped. The page says that it did nothing and that another will work. That one is sent as a new request, so like any other it's refused if it no longer fits, as when the earlier try renumbered the bars. Undo isn't stopped if the player has marked since. A form that edits a name, a song or its sections first shows what the earlier try changed, as it would someone else's change, which takes one more press. "Send again" always makes a new mark.
+**The page can't always tell a new request from another try.** That's when New link, Undo, Rename, Start a quartet or the staff's Invite is pressed again without leaving the screen, or when a dialog that's still open is sent with other entries. If the earlier try was or may have been saved, that press is stopped. The page says that it did nothing and that another will work. That one is sent as a new request, so like any other it's refused if it no longer fits, as when the earlier try renumbered the bars. Undo isn't stopped if the player has marked since. A form that edits a name, a song or its sections first shows what the earlier try changed, as it would someone else's change, which takes one more press. "Send again" always makes a new mark.
 
 ## What's proved
 The proofs are about the server: what it saves, and what it answers from that. They take Stet's store and sign-in on trust, and src/saved.stet and src/following.stet have the words that they use. These gaps apply throughout:
