@@ -17,7 +17,7 @@ If a request's replies are lost, the page says that it may or may not have been 
 
 ## What's proved
 The proofs are about the server: what it saves, and what it answers from that. They take Stet's store and sign-in on trust, and src/saved.stet and src/following.stet have the words that they use. These gaps apply throughout:
-- The page is only tested, apart from one claim about order. That includes which bars it sends, and whether it's right when it says that something was saved. [REVIEWS.md](REVIEWS.md) has what reviews have found there.
+- The page is only tested, apart from one claim about order. That includes which bars it sends, and whether it's right when it says that something was saved.
 - Crashes, calls that are sent twice and the wording of a refusal are only tested. It isn't proved that a call never ends in an internal error.
 - For Undo, Take back, invitations, edits, deletions and removals, the proofs say what an accepted one does. That a good one is accepted is only tested.
 
