@@ -3,16 +3,14 @@ import server/scenarios { TestClient, anonymous, checkpoint }
 import server/two_worlds
 import ../share/parts { Part }
 import ./account { joined, mailed_code, signed_in }
-import ./copying { copying }
 import ./main { play }
-import ./marking { Rehearsal }
+import ./marking
 import ./people { invited }
-import ./players { seat }
+import ./players
 import ./quartets
-import ./renumbering
-import ./rewrites
-import ./songs { details_of }
+import ./rehearsal { Rehearsal, details_of, rehearse, seat }
 import ./reset
+import ./songs
 
 // This fails if a user can see or change what's another's, or use what's only for staff. It finds
 // each export by itself.
@@ -43,7 +41,7 @@ test "only staff can tell what a member's email address is" with scenarios {
     // two_worlds can't work out a copy, a Pass on or a Restore by itself.
     play_second_violin(bo, "bo")
     waltz = set_up_quartet(bo, "bo")
-    bo.send(rewrites.passing(waltz, :cello, :viola, 1, 2))
+    bo.send(waltz.passing(:cello, :viola, 1, 2))
     renumber_a_song(waltz, "bo")
   })
 }
@@ -51,7 +49,7 @@ test "only staff can tell what a member's email address is" with scenarios {
 test "a stranger or a site admin can't tell what a player has marked" with scenarios {
   set_time_limit(5m)
   two_worlds.run(play, worlds => {
-    (rehearsal, outsiders) = (marking.rehearse(32), [joined("mal"), signed_in("admin")])
+    (rehearsal, outsiders) = (rehearse(32), [joined("mal"), signed_in("admin")])
     (visitor, _) = (anonymous(), joined("rae"))
     _ = worlds.secretly(
       owner: rehearsal.player(:viola),
@@ -92,9 +90,9 @@ fn set_up_users(name: Str) -> Customer {
   play_second_violin(user, name)
 
   // Each of these works only once, so the test has the others try it first.
-  waltz.player(:cello).send(waltz.undoing(:cello))
-  user.send(rewrites.passing(waltz, :cello, :viola, 1, 2))
-  for part in [Part.viola, Part.cello] { waltz.player(part).send(copying(waltz, part, 3, 8, 17)) }
+  waltz.undo(:cello)
+  user.send(waltz.passing(:cello, :viola, 1, 2))
+  for part in [Part.viola, Part.cello] { waltz.player(part).send(waltz.copying(part, 3, 8, 17)) }
   renumber_a_song(waltz, name)
   Customer {
     people: [copy user, waltz.player(:viola), waltz.player(:cello)],
@@ -128,11 +126,11 @@ fn set_up_quartet(arranger: TestClient, name: Str) -> Rehearsal {
 fn renumber_a_song(waltz: Rehearsal, name: Str) {
   song_id = waltz.ann.send(Server.songs.add(waltz.quartet_id, details_of("{name} March", 16)))
   var march = Rehearsal { ..waltz, song_id }
-  _ = march.ann.send(renumbering.setting_sections(march, [(name, 5)]))
+  _ = march.ann.send(march.setting_sections([(name, 5)]))
   march.resize_song(20)
-  march.renumber(renumbering.inserting(march, 2, 3))
-  march.renumber(renumbering.cutting(march, 7, 8))
-  march.renumber(renumbering.restoring(march))
+  march.renumber(march.inserting(2, 3))
+  march.renumber(march.cutting(7, 8))
+  march.renumber(march.restoring())
 }
 
 // The first quartet has no chair to spare, so the arranger marks this part in another.
@@ -142,5 +140,5 @@ fn play_second_violin(arranger: TestClient, name: Str) {
   arranger.send(Server.players.take_chair(quartet_id, :second_violin))
   tango = Rehearsal { ann: arranger, players: List.filled(4, arranger), quartet_id, song_id }
   tango.mark(:second_violin, 5, 12, :idle, name)
-  arranger.send(copying(tango, :second_violin, 5, 12, 21))
+  arranger.send(tango.copying(:second_violin, 5, 12, 21))
 }

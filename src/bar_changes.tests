@@ -2,8 +2,7 @@
 import test_tabs { BrowserTab, css }
 import server/scenarios { becomes_true, wait }
 import ./main { play }
-import ./renumbering { cutting, inserting, lettered_canon, renumbered, section_starts }
-import ./rewrites { passing }
+import ./rehearsal { lettered_canon, renumbered }
 import ./song_screen { listed_handovers, strip_labels }
 
 fn listed_changes(tab: BrowserTab) -> List<Text> { tab.texts(css(".changes li > div")) }
@@ -96,7 +95,7 @@ test "a cut asks first, and says what will go" with scenarios, test_tabs {
     expect desk.count(css("dialog")) == 0
       and effects.starts_with("{canon.letters(:viola).size} bar")
     for name in ["B", "C"] {
-      expect section_starts(canon).contains(name) != effects.contains(" {name} ")
+      expect canon.section_starts().contains(name) != effects.contains(" {name} ")
     }
   })
 }
@@ -105,7 +104,7 @@ test "the arranger restores the latest cut, once, and everyone sees the list"
     with scenarios, test_tabs {
   play(() => {
     canon = lettered_canon()
-    canon.ann.send(passing(canon, :first_violin, :viola, 5, 12))
+    canon.ann.send(canon.passing(:first_violin, :viola, 5, 12))
     (desk, tab) =
       (canon.ann.open_tab(canon.address()), canon.player(:cello).open_tab(canon.address()))
     for last in ["6", "8"] {
@@ -129,8 +128,8 @@ test "the arranger restores the latest cut, once, and everyone sees the list"
 test "a split handover is one entry, with one Take back" with scenarios, test_tabs {
   play(() => {
     var canon = lettered_canon()
-    canon.ann.send(passing(canon, :first_violin, :viola, 5, 12))
-    canon.renumber(inserting(canon, 2, 9))
+    canon.ann.send(canon.passing(:first_violin, :viola, 5, 12))
+    canon.renumber(canon.inserting(2, 9))
     desk = canon.ann.open_tab(canon.address())
     expect desk.texts(css(".rewrites p")) == ["Bars 5–8 and 11–14, Violin I to Viola"]
     desk.click("Take back Bars 5–8 and 11–14, Violin I to Viola")
@@ -143,7 +142,7 @@ test "\"Title and length\" points to Insert and Cut, and a new length ends the o
     with scenarios, test_tabs {
   play(() => {
     var canon = lettered_canon()
-    canon.renumber(cutting(canon, 7, 10))
+    canon.renumber(canon.cutting(7, 10))
     desk = canon.ann.open_tab(canon.address())
     for (field, typed, offers) in [("Title", "Air", 1), ("Number of bars", "16", 0)] {
       for target in ["Edit", "Title and length…"] { desk.click(target) }
@@ -167,7 +166,7 @@ test "an insertion or a cut is refused if the bars are renumbered while it's bei
     desk = canon.ann.open_tab(canon.address())
     if stage is :inserting { fill_in_insertion(desk, "1", "5") } else { begin_cut(desk, "5", "6") }
     if stage is :cutting { desk.press("escape") }
-    canon.renumber(inserting(canon, 2, 1))
+    canon.renumber(canon.inserting(2, 1))
     wait(2s)
     desk.click(match stage {
       :inserting => "Insert"

@@ -3,10 +3,10 @@ import test_server
 import test_tabs { BrowserTab, css }
 import server/scenarios { becomes_true, kill, start, wait }
 import ./account { sign_in_by_form }
-import ./copying { in_place, marked, nothing_to_copy, outside, song_with_verses, verse }
+import ./copying { in_place, nothing_to_copy, outside }
 import ./main { play }
 import ./marking_bar { bar, mark_by_fields }
-import ./renumbering { inserting, renumbered }
+import ./rehearsal { renumbered, song_with_verses, verse }
 import ./song_screen { listed_handovers, strip_labels }
 
 const repeat_field = "The repeat begins at bar"
@@ -45,7 +45,7 @@ test "a player copies a section, and the arranger's screen follows" with scenari
       == ["4 bars Bars 3–6 Violin I to Viola", "4 bars Bars 19–22 Violin I to Viola"]
 
     tab.click("Undo")
-    expect marked(song) == verse
+    expect song.marked(:first_violin) == verse
   })
 }
 
@@ -63,7 +63,7 @@ test "a refused copy says why in its dialog, and another bar can be tried there"
       wait(1s)
       tab.type(repeat_field, to)
       tab.click("Copy")
-      expect tab.has_text(css("dialog"), why) and marked(song) == verse
+      expect tab.has_text(css("dialog"), why) and song.marked(:first_violin) == verse
     }
 
     wait(1s)
@@ -71,7 +71,7 @@ test "a refused copy says why in its dialog, and another bar can be tried there"
     tab.click("Copy")
     expect tab.is_visible("Bars 1–8 copied to 25–32.")
     expect tab.texts(css(".toast, #notices, .notices")) == []
-    expect marked(song) == verse + ["25-26 comfortable", "27-30 awkward High"]
+    expect song.marked(:first_violin) == verse + ["25-26 comfortable", "27-30 awkward High"]
   })
 }
 
@@ -82,7 +82,7 @@ test "keys in the dialog mark nothing, and leaving it keeps the selection"
     tab = song.player(:first_violin).open_tab(song.address())
     for target in [bar(3), "Copy to…"] { tab.click(target) }
     for key in ["i", "escape"] { tab.press_in("Cancel", key) }
-    expect marked(song) == verse and tab.count(css("dialog")) == 0
+    expect song.marked(:first_violin) == verse and tab.count(css("dialog")) == 0
 
     wait(1s)
     tab.click("Copy to…")
@@ -104,14 +104,14 @@ test "a copy that's open across a renumbering is refused, and can be made afresh
       tab.click("Copy")
     }
 
-    song.renumber(inserting(song, 2, 1))
+    song.renumber(song.inserting(2, 1))
     wait(2s)
     expect tab.has_text(css("dialog"), renumbered) == is_on_its_way
     for _ in 0..2 {
       wait(2s)
       tab.click("Copy")
       expect tab.has_text(css("dialog"), renumbered)
-      expect marked(song) == ["3-4 comfortable", "5-8 awkward High"]
+      expect song.marked(:first_violin) == ["3-4 comfortable", "5-8 awkward High"]
     }
 
     tab.click("Cancel")
@@ -135,7 +135,7 @@ test "a copy isn't offered while a mark is being saved" with scenarios, test_tab
     tab.click("Select Verse, bars 1–8")
     expect tab.is_disabled("Copy to…")
     expect becomes_true(5s, () => tab.is_enabled("Copy to…"))
-    expect marked(song) == verse + ["7-8 idle"]
+    expect song.marked(:first_violin) == verse + ["7-8 idle"]
   })
 }
 
@@ -149,9 +149,9 @@ test "a copy is made once, whatever the network does" with scenarios, test_tabs 
     tab.click("Copy")
     wait(45s)
     expect tab.is_visible("Bars 1–6 copied to 3–8.")
-    expect marked(song) == ["1-4 comfortable", "5-8 awkward High"]
+    expect song.marked(:first_violin) == ["1-4 comfortable", "5-8 awkward High"]
     tab.click("Undo")
-    expect marked(song) == verse
+    expect song.marked(:first_violin) == verse
   })
 }
 
@@ -186,14 +186,14 @@ test "a copy that fails says so in its dialog, and is tried again from there"
     if trouble is :lost_replies {
       expect tab.has_text(css("dialog"), "This may or may not have been saved.")
     } else {
-      expect marked(song) == verse
+      expect song.marked(:first_violin) == verse
     }
 
     tab.click("Copy")
     expect tab.is_visible("Bars 1–6 copied to 3–8.")
-    expect marked(song) == ["1-4 comfortable", "5-8 awkward High"]
+    expect song.marked(:first_violin) == ["1-4 comfortable", "5-8 awkward High"]
     tab.click("Undo")
-    expect marked(song) == verse
+    expect song.marked(:first_violin) == verse
   })
 }
 

@@ -4,14 +4,11 @@
 import server/scenarios
 import ../share/bars { Bars, between, cover }
 import ../share/parts { Part }
-import ./copying { copying }
 import ./handovers { by_brute_force, describe }
 import ./main { play }
-import ./marking { Rehearsal, rehearse }
+import ./marking
 import ./marks { Opinion }
-import ./players { chair, seat }
-import ./renumbering { cutting, inserting, restoring, section_starts, setting_sections }
-import ./rewrites { passing, taking_back }
+import ./rehearsal { Rehearsal, rehearse, seat }
 
 const bar_count = 4
 
@@ -85,7 +82,7 @@ fn Model.copy_marks(edit self, song: Rehearsal, part: Part, range: Bars, choice:
     if trial.music == @music(part, id) { copies.push((@ids[to - 1 + i], trial)) }
   }
 
-  call = copying(song, part, range.first, range.last, to)
+  call = song.copying(part, range.first, range.last, to)
   if to == range.first or to + range.count() - 1 > @length or copies.is_empty() {
     expect song.player(part).send(call) fails e and e.kind is :invalid
     return
@@ -100,7 +97,7 @@ fn Model.copy_marks(edit self, song: Rehearsal, part: Part, range: Bars, choice:
 
 fn Model.undo(edit self, song: Rehearsal, part: Part) {
   @trials[Int(part)] = @earlier[Int(part)].take() else return
-  song.player(part).send(song.undoing(part))
+  song.undo(part)
 }
 
 fn Model.pass_on(edit self, song: Rehearsal, choice: Int) {
@@ -108,7 +105,7 @@ fn Model.pass_on(edit self, song: Rehearsal, choice: Int) {
   if suggested.is_empty() { return }
   chosen = suggested[choice % suggested.size]
   (giver, receiver) = (chosen.giver, chosen.receiver)
-  song.ann.send(passing(song, giver, receiver, chosen.bars.first, chosen.bars.last))
+  song.ann.send(song.passing(giver, receiver, chosen.bars.first, chosen.bars.last))
   @passed_count += 1
   passage = Passage { number: @passed_count, giver, receiver, ids: @ids_of(chosen.bars) }
   @standing.insert(0, passage)  // "Passed on" has the newest first.
@@ -118,7 +115,7 @@ fn Model.take_back(edit self, song: Rehearsal, choice: Int) {
   listed = @listed()
   if listed.is_empty() { return }
   place = choice % listed.size
-  song.ann.send(taking_back(song, song.report().rewrites[place].rewrite.revision))
+  song.ann.send(song.taking_back(song.report().rewrites[place].rewrite.revision))
   @standing.retain(it => it.number != listed[place].number)
 }
 
@@ -128,7 +125,7 @@ fn Model.resize(edit self, song: Rehearsal, length: Int) {
 }
 
 fn Model.set_sections(edit self, song: Rehearsal, starts: [(Str, Int)]) {
-  _ = song.ann.send(setting_sections(song, starts))
+  _ = song.ann.send(song.setting_sections(starts))
   sections: List<Start> = starts.map(((name, first)) => (Text(name), @ids[first - 1]))
   if sections != @sections and edit @latest_cut is some(cut) { cut.sections = none }
   @sections = sections
@@ -140,7 +137,7 @@ fn Model.put_in(edit self, first: Int, ids: [Int]) {
 }
 
 fn Model.insert(edit self, song: Rehearsal, count: Int, before: Int) {
-  song.ann.send(inserting(song, count, before))
+  song.ann.send(song.inserting(count, before))
   ids = List.filled_by(count, i => @next_id + i)
   @next_id += count
   @put_in(before, ids)
@@ -148,7 +145,7 @@ fn Model.insert(edit self, song: Rehearsal, count: Int, before: Int) {
 
 fn Model.cut(edit self, song: Rehearsal, range: Bars) {
   if range.count() == @length { return }
-  song.ann.send(cutting(song, range.first, range.last))
+  song.ann.send(song.cutting(range.first, range.last))
   gone = @ids_of(range)
   var kept = List<Start>()
   for i, start in @sections {
@@ -166,7 +163,7 @@ fn Model.cut(edit self, song: Rehearsal, range: Bars) {
 
 fn Model.restore(edit self, song: Rehearsal) {
   cut = @latest_cut.take() else return
-  song.ann.send(restoring(song))
+  song.ann.send(song.restoring())
   @put_in(cut.first, cut.ids)
   if cut.sections is some(sections) { @sections = sections }
 }
@@ -193,7 +190,7 @@ fn Model.compare(self, song: Rehearsal) {
     for j in 1..ranges.size { expect ranges[j - 1].last + 1 < ranges[j].first }
   }
 
-  expect section_starts(song) == @sections.map(((name, id)) => "{name}{@number_of(id)}").join(" ")
+  expect song.section_starts() == @sections.map(((name, id)) => "{name}{@number_of(id)}").join(" ")
   expect report.open_cut == @latest_cut.map(it => between(it.first, it.first + it.ids.size - 1))
 }
 
@@ -232,8 +229,7 @@ test "a mark counts just while its bar has the music that the player tried" (tur
         some(:undo) => for anyone in Part.all { model.undo(canon, anyone) }
         some(:take_back) => model.take_back(canon, choice)
         some(:take_back_while_away) => {
-          player_id = chair(ann, quartet_id, part).player?.id else ""
-          ann.send(Server.players.remove(quartet_id, player_id))
+          ann.send(canon.removing(part))
           model.take_back(canon, choice)
           seat(ann, quartet_id, part, canon.player(part))
         }

@@ -1,19 +1,16 @@
 // A request is saved but its replies are lost, and later the same person makes another like it.
-import calls { Edit, Seen }
+import calls { Edit }
 import test_server
 import test_tabs { BrowserTab, css }
 import server/scenarios { Checkpoint, TestClient, checkpoint, wait }
 import ./account { joined, signed_in }
 import ./copy_dialog { begin_copy }
-import ./copying { marked, song_with_verses, verse }
 import ./main { play }
-import ./marking { Rehearsal }
 import ./marking_bar { mark_by_fields }
 import ./people { Person }
-import ./players { chair, seat }
+import ./players
 import ./quartets { Membership }
-import ./renumbering { passed_on, setting_sections }
-import ./rewrites { suggestions, taking_back }
+import ./rehearsal { Rehearsal, chair, id_of_player, seat, song_with_verses, verse }
 import ./songs { Report }
 
 pub fn click_with_replies_lost(tab: BrowserTab, target: Str) {
@@ -46,8 +43,7 @@ test "a later New link or Withdraw ends the chair's link" with scenarios, test_t
   play(() => {
     song = song_with_verses()
     Rehearsal { ann, quartet_id, .. } = song
-    cleo_id = chair(ann, quartet_id, :cello).player?.id else ""
-    song.player(:cello).send(Server.players.remove(quartet_id, cleo_id))
+    song.player(:cello).send(song.removing(:cello))
     desk = ann.open_tab(players_address(song))
     click_with_replies_lost(desk, "Invite a player for Cello")
     first = chair(ann, quartet_id, :cello).link?.code else panic("it was saved")
@@ -76,7 +72,7 @@ test "bars that were taken back can be passed on again" with scenarios, test_tab
     }
 
     for target in [pass_on, "I've passed it on"] { desk.click(target) }
-    expect passed_on(song).size == 1 and suggestions(song).is_empty()
+    expect song.passed_on().size == 1 and song.suggestions().is_empty()
   })
 }
 
@@ -87,9 +83,9 @@ test "a mark that's made again can be undone again" with scenarios, test_tabs {
     mark_by_fields(tab, "9", "12", "Awkward")
     click_with_replies_lost(tab, "Undo")
     mark_by_fields(tab, "9", "12", "Awkward")
-    expect marked(song) == verse + ["9-12 awkward"]
+    expect song.marked(:first_violin) == verse + ["9-12 awkward"]
     tab.click("Undo")
-    expect marked(song) == verse
+    expect song.marked(:first_violin) == verse
   })
 }
 
@@ -103,7 +99,8 @@ test "a copy that's begun afresh copies the marks as they are now" with scenario
     mark_by_fields(tab, "3", "6", "Comfortable")
     begin_copy(tab, 1, 8, "17")
     tab.click("Copy")
-    expect marked(song) == ["1-6 comfortable", "17-22 comfortable"] and suggestions(song).is_empty()
+    expect song.marked(:first_violin) == ["1-6 comfortable", "17-22 comfortable"]
+      and song.suggestions().is_empty()
   })
 }
 
@@ -163,22 +160,17 @@ fn Stage.open_tab(self, request: Request) -> BrowserTab {
 fn Stage.clear_for(self, request: Request) {
   song = @song
   Rehearsal { ann, quartet_id, .. } = song
-  sam_id = chair(ann, quartet_id, :second_violin).player?.id else ""
+  sam_id = id_of_player(ann, quartet_id, :second_violin)
   match request {
     :mark | :copy_marks => song.mark(:first_violin, 9, 32, none)
-    :pass_on => for it in song.report().rewrites {
-      ann.send(taking_back(song, it.rewrite.revision))
-    }
+    :pass_on => for it in song.report().rewrites { ann.send(song.taking_back(it.rewrite.revision)) }
     :edit_song => song.resize_song(32)
-    :set_sections => _ = ann.send(setting_sections(song, [("A", 1)]))
+    :set_sections => _ = ann.send(song.setting_sections([("A", 1)]))
     :remove => if chair(ann, quartet_id, :viola).player is none {
       seat(ann, quartet_id, :viola, song.player(:viola))
     }
     :take_chair | :invite | :new_link | :withdraw => {
-      if chair(ann, quartet_id, :cello).player is some(player) {
-        ann.send(Server.players.remove(quartet_id, player.id))
-      }
-
+      if chair(ann, quartet_id, :cello).player is not none { ann.send(song.removing(:cello)) }
       ann.send(Server.players.withdraw(quartet_id, :cello))
       if request is :new_link | :withdraw { ann.send(Server.players.invite(quartet_id, :cello)) }
     }
@@ -306,9 +298,10 @@ test "a request that's altered in its dialog is stopped once, and says that anot
     click_with_replies_lost(tab, "Copy")
     tab.type("The repeat begins at bar", "25")
     tab.click("Copy")
-    expect tab.has_text(css("dialog"), stopped) and marked(song) == verse + ["17-18 comfortable"]
+    expect tab.has_text(css("dialog"), stopped)
+      and song.marked(:first_violin) == verse + ["17-18 comfortable"]
     wait(1s)
     tab.click("Copy")
-    expect marked(song) == verse + ["17-18 comfortable", "25-26 comfortable"]
+    expect song.marked(:first_violin) == verse + ["17-18 comfortable", "25-26 comfortable"]
   })
 }

@@ -1,74 +1,11 @@
-import calls { Edit, ExportCall }
+import calls
 import tasks
-import server/scenarios { TestClient, kill, start, wait }
-import ../share/bars { between }
+import server/scenarios { kill, start, wait }
 import ./account { joined }
 import ./main { play }
-import ./players { ann_and_her_quartet, chair, seat }
-import ./song { Details }
-import ./songs { Report, details_of }
-
-// Ann's quartet with all four chairs filled, and one song, the Canon. Its calls are made as from a
-// screen that shows `numbering`.
-pub data Rehearsal {
-  ann: TestClient,
-  players: List<TestClient>,
-  quartet_id: Text,
-  song_id: Text,
-  numbering: Int = 0,
-}
-
-pub fn rehearse(bar_count: Int) -> Rehearsal {
-  (ann, quartet_id) = ann_and_her_quartet()
-  players = ["fay", "sam", "vi", "cleo"].map(name => joined(name))
-  for part in Part.all { seat(ann, quartet_id, part, players[Int(part)]) }
-  song_id = ann.send(Server.songs.add(quartet_id, details_of("Canon", bar_count)))
-  Rehearsal { ann, players, quartet_id, song_id }
-}
-
-pub fn Rehearsal.player(self, part: Part) -> TestClient { @players[Int(part)] }
-
-pub fn Rehearsal.marking(
-  self,
-  part: Part,
-  first: Int,
-  last: Int,
-  opinion: Opinion?,
-  note: Str = "",
-) -> ExportCall<()> {
-  Server.marking.mark(@quartet_id, @song_id, part, between(first, last), opinion, note, @numbering)
-}
-
-pub fn Rehearsal.mark(self, part: Part, first: Int, last: Int, opinion: Opinion?, note: Str = "") {
-  @player(part).send(@marking(part, first, last, opinion, note))
-}
-
-pub fn Rehearsal.address(self) -> Text { "/quartets/{@quartet_id}/songs/{@song_id}" }
-
-pub fn Rehearsal.report(self) -> Report { @ann.send(Server.songs.one(@quartet_id, @song_id)) }
-
-// The part's strip as the arranger gets it, with a letter for each bar.
-pub fn Rehearsal.letters(self, part: Part) -> Text {
-  stretches = copy @report().strips[Int(part)].stretches
-  stretches.map(it => it.shade.name[..1].repeat(it.bars.count())).join("").replace("u", ".")
-}
-
-pub fn Rehearsal.resizing(self, bar_count: Int) -> ExportCall<Details> {
-  change = Edit.of(@report().listing.details, details_of("Canon", bar_count))
-  Server.songs.update(@quartet_id, @song_id, change, @numbering)
-}
-
-pub fn Rehearsal.resize_song(self, bar_count: Int) { _ = @ann.send(@resizing(bar_count)) }
-
-// The arranger inserts, cuts or restores, and the screen catches up.
-pub fn Rehearsal.renumber(edit self, call: ExportCall<()>) {
-  @ann.send(call)
-  @numbering = @report().numbering
-}
-
-pub fn Rehearsal.undoing(self, part: Part) -> ExportCall<()> {
-  Server.marking.undo(@quartet_id, @song_id, part, Seen.of(@report().strips[Int(part)].stretches))
-}
+import ./players
+import ./rehearsal { Rehearsal, details_of, rehearse, seat }
+import ./songs
 
 test "a new range replaces just the bars it covers, in just that part and song" with scenarios {
   play(() => {
@@ -121,7 +58,7 @@ test "marks that Undo brings back past a shortened song's end stay hidden" with 
     canon.mark(:viola, 7, 8, :idle)
     canon.mark(:viola, 7, 8, none)
     canon.resize_song(5)
-    canon.player(:viola).send(canon.undoing(:viola))
+    canon.undo(:viola)
     expect canon.letters(:viola) == "....." and canon.report().handovers.is_empty()
     canon.resize_song(8)
     expect canon.letters(:viola) == "......ii"
@@ -133,7 +70,7 @@ test "a stand-in starts afresh, and the usual player's marks come back with them
     (canon, dee) = (rehearse(4), joined("dee"))
     Rehearsal { ann, quartet_id, .. } = canon
     canon.mark(:viola, 1, 4, :idle)
-    ann.send(Server.players.remove(quartet_id, chair(ann, quartet_id, :viola).player?.id else ""))
+    ann.send(canon.removing(:viola))
     expect canon.mark(:viola, 1, 1, :awkward) fails e and e.kind is :not_found
 
     dee_id = seat(ann, quartet_id, :viola, dee)
@@ -152,10 +89,9 @@ test "Undo takes back the latest change that the player has seen, once" with sce
     out_of_date = canon.undoing(:viola)
     canon.mark(:viola, 2, 3, :awkward)
     expect canon.player(:viola).send(out_of_date) fails e and e.code == "changed_elsewhere"
-    canon.player(:viola).send(canon.undoing(:viola))
+    canon.undo(:viola)
     expect canon.letters(:viola) == "iiii"
-    expect canon.player(:viola).send(canon.undoing(:viola)) fails e
-      and e.message == "There's nothing left to undo."
+    expect canon.undo(:viola) fails e and e.message == "There's nothing left to undo."
   })
 }
 

@@ -4,12 +4,11 @@ import server/scenarios { becomes_true, wait }
 import ../share/bars { Bars, between }
 import ../share/parts { Part }
 import ./account { sign_in_by_form }
-import ./copying { marked, song_with_verses, verse }
 import ./main { play }
-import ./marking { rehearse }
 import ./marks { Opinion }
+import ./rehearsal { details_of, rehearse, song_with_verses, verse }
 import ./song_screen { drawn_bars }
-import ./songs { details_of }
+import ./songs
 
 pub fn bar(number: Int) -> Text { css("[data-bar=\"{number}\"]") }
 
@@ -45,7 +44,7 @@ test "Undo after a mark that changes nothing changes no bar, and is used up"
     mark_by_fields(tab, "9", "12", "Awkward")
     mark_by_fields(tab, first, last, button)
     tab.click("Undo")
-    expect marked(song) == verse + ["9-12 awkward"] and tab.is_disabled("Undo")
+    expect song.marked(:first_violin) == verse + ["9-12 awkward"] and tab.is_disabled("Undo")
   })
 }
 

@@ -4,14 +4,11 @@ import test_tabs { BrowserTab, css }
 import server/scenarios { wait }
 import ../share/parts { Part }
 import ./copy_dialog { begin_copy }
-import ./copying { song_with_verses }
 import ./lost_replies { click_with_replies_lost }
 import ./main { play }
-import ./marking { Rehearsal }
 import ./marking_bar { covers_a_control, mark_by_fields }
-import ./players { chair }
-import ./renumbering { cutting }
-import ./rewrites { passing }
+import ./players
+import ./rehearsal { Rehearsal, song_with_verses }
 import ./song_screen { is_all_in_view, open_on_touch_screen }
 
 test "a refused Undo's notice covers no control" with scenarios, test_tabs {
@@ -20,7 +17,7 @@ test "a refused Undo's notice covers no control" with scenarios, test_tabs {
     song = song_with_verses()
     tab = song.player(:first_violin).open_tab(song.address())
     tab.resize(width, height)
-    song.ann.send(passing(song, :first_violin, :viola, 3, 6))
+    song.ann.send(song.passing(:first_violin, :viola, 3, 6))
     wait(1m)
     tab.tap("Undo")
     expect tab.has_text(css("body"), "this has changed since you opened it")
@@ -76,7 +73,7 @@ fn bring_about(cause: Cause, tab: BrowserTab, edit song: Rehearsal) {
       tab.click(if cause is :doubtful_copy { "Cancel" } else { "Copy" })
     }
     :doubtful_restore => {
-      song.renumber(cutting(song, 31, 32))
+      song.renumber(song.cutting(31, 32))
       wait(10s)
       click_with_replies_lost(tab, "Restore bars 31–32")
       song.numbering = song.report().numbering
@@ -119,7 +116,7 @@ fn bring_about(cause: Cause, tab: BrowserTab, edit song: Rehearsal) {
 fn screen_after(causes: [Cause], width: Int, height: Int) -> BrowserTab {
   var song = song_with_verses()
   Rehearsal { ann, quartet_id, .. } = copy song
-  ann.send(Server.players.remove(quartet_id, chair(ann, quartet_id, :cello).player?.id else ""))
+  ann.send(song.removing(:cello))
   ann.send(Server.players.take_chair(quartet_id, :cello))
   song.players[Int(Part.cello)] = ann
   song.mark(:cello, 1, 8, :idle)

@@ -3,7 +3,7 @@ import test_tabs { css }
 import server/scenarios { becomes_true, wait }
 import ./main { play }
 import ./marking_bar { bar, mark_by_fields }
-import ./renumbering { cutting, inserting, lettered_canon, renumbered }
+import ./rehearsal { lettered_canon, renumbered }
 
 test "an open screen clears its selected bars, and keeps its note" with scenarios, test_tabs {
   play(() => {
@@ -13,7 +13,7 @@ test "an open screen clears its selected bars, and keeps its note" with scenario
     tab.type("Note", "Shift")
     tab.click(css(".handovers .plain"))
     tab.click(bar(9))
-    canon.renumber(inserting(canon, 4, 9))
+    canon.renumber(canon.inserting(4, 9))
     expect becomes_true(2s, () => tab.is_visible("Any time · 20 bars"))
     expect tab.value("First bar") == "" and tab.value("Last bar") == ""
     expect tab.count(css(".selected, .picked")) == 0 and tab.value("Note") == "Shift"
@@ -35,7 +35,7 @@ test "typed bar numbers don't come back to a screen that has been renumbered"
     tab = canon.player(:cello).open_tab(canon.address())
     tab.type("First bar", "9")
     if reloads { tab.set_network(:offline) } else { tab.click("Players") }
-    canon.renumber(inserting(canon, 4, 1))
+    canon.renumber(canon.inserting(4, 1))
     if reloads {
       tab.set_network(:ok)
       tab.reload()
@@ -54,7 +54,7 @@ test "Undo works at the first press after a renumbering" with scenarios, test_ta
     var canon = lettered_canon()
     canon.mark(:viola, 1, 4, :awkward)
     tab = canon.player(:viola).open_tab(canon.address())
-    canon.renumber(inserting(canon, 2, 3))
+    canon.renumber(canon.inserting(2, 3))
     wait(2s)
     tab.click("Undo")
     expect canon.letters(:viola) == "ii..iiiiiiiiiiiiii"
@@ -71,8 +71,8 @@ test "a mark that's waiting or on offer ends as one notice, which can't be sent 
     tab.type("Note", "Shift")
     mark_by_fields(tab, "9", "12", "Awkward")
     wait(if is_on_offer { 40s } else { 2s })
-    canon.renumber(inserting(canon, 4, 1))
-    canon.renumber(cutting(canon, 17, 20))
+    canon.renumber(canon.inserting(4, 1))
+    canon.renumber(canon.cutting(17, 20))
     tab.set_network(:ok)
     wait(20s)
     if is_on_offer { tab.click("Send again") }
@@ -101,7 +101,7 @@ test "a dialog that was open across a renumbering is refused, however often it's
 
     for target in opening { desk.click(target) }
     desk.type(field, typed)
-    canon.renumber(inserting(canon, 1, 2))
+    canon.renumber(canon.inserting(1, 2))
     before = canon.report()
     expect becomes_true(2s, () => desk.has_text(css("dialog"), "renumbered since you opened this"))
     for _ in 0..3 {

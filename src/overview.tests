@@ -2,11 +2,10 @@
 import test_tabs { css }
 import server/scenarios
 import ./main { play }
-import ./marking { Rehearsal, rehearse }
-import ./rewrites { passing }
+import ./rehearsal { Rehearsal, details_of, rehearse }
 import ./song { Details }
 import ./song_screen { marked_canon }
-import ./songs { details_of }
+import ./songs
 
 // Adds an Air of 20 bars to the Canon of 40. Two of its bars have been passed on already.
 fn two_songs() -> Rehearsal {
@@ -15,7 +14,7 @@ fn two_songs() -> Rehearsal {
   air = Rehearsal { ..canon, song_id: air_id }
   air.mark(:viola, 1, 9, :awkward)
   air.mark(:cello, 2, 20, :idle)
-  air.ann.send(passing(air, :viola, :cello, 2, 3))
+  air.ann.send(air.passing(:viola, :cello, 2, 3))
   canon
 }
 

@@ -1,36 +1,10 @@
 import tasks
 import test_tabs { css, open_tab }
-import server/scenarios { TestClient, becomes_true, wait }
+import server/scenarios { becomes_true, wait }
 import ./account { join_by_form, joined, sign_in_by_form, signed_in }
 import ./main { play }
 import ./quartets
-
-pub fn chair(client: TestClient, quartet_id: Str, part: Part) -> Chair {
-  copy client.send(Server.quartets.one(quartet_id)).chairs[Int(part)]
-}
-
-// Makes an invitation, and returns its code.
-pub fn new_code(arranger: TestClient, quartet_id: Str, part: Part) -> Text {
-  arranger.send(Server.players.invite(quartet_id, part))
-  chair(arranger, quartet_id, part).link?.code else panic("it has just been made")
-}
-
-// Has the arranger invite a player, who accepts. Returns the player's id.
-pub fn seat(
-  arranger: TestClient,
-  quartet_id: Str,
-  part: Part,
-  player: TestClient,
-) -> ignorable Text {
-  _ = player.send(Server.players.accept(new_code(arranger, quartet_id, part)))
-  chair(arranger, quartet_id, part).player?.id else panic("they've just sat down")
-}
-
-pub fn ann_and_her_quartet() -> (TestClient, Text) {
-  ann = joined("ann")
-  id = ann.send(Server.quartets.start("Linden Quartet"))
-  (ann, id)
-}
+import ./rehearsal { ann_and_her_quartet, chair, id_of_player, new_code, seat }
 
 test "when three people accept one invitation at once, one gets the chair" with scenarios {
   gap = 1ms * each(0..8)  // between one call's start and the next's
@@ -135,7 +109,7 @@ test "giving up one's own chair ends no link, even for the arranger" with scenar
     ann.send(Server.players.take_chair(id, :first_violin))
     code = new_code(ann, id, :cello)
     vi.send(Server.players.remove(id, seat(ann, id, :viola, vi)))
-    ann.send(Server.players.remove(id, chair(ann, id, :first_violin).player?.id else ""))
+    ann.send(Server.players.remove(id, id_of_player(ann, id, :first_violin)))
     expect chair(ann, id, :first_violin).player is none
     expect joined("cy").send(Server.players.accept(code)) == id
   })

@@ -3,13 +3,8 @@
 import server/scenarios { Reply, TestClient, anonymous }
 import server/two_worlds
 import ./account { joined }
-import ./copying { copying }
 import ./main { play }
-import ./marking { Rehearsal }
-import ./players { ann_and_her_quartet, new_code, seat }
-import ./renumbering { cutting, restoring }
-import ./rewrites { passing }
-import ./songs { details_of }
+import ./rehearsal { Rehearsal, ann_and_her_quartet, details_of, new_code, seat }
 
 // Ann plays the second violin, and Vi the viola. Cleo played the cello until she was removed. Lou
 // has a link to that chair, and a quartet of his own.
@@ -41,12 +36,9 @@ fn save_secret(canon: Rehearsal, secret: Secret) -> Reply {
     :title => ann.post_call(
       Server.songs.update(quartet_id, song_id, Edit.of(details_of("Canon", 8), air), 0)
     )
-    :sections => {
-      change = Edit<List<Section>>.of([], [Section { id: 1, name: "A", first_bar: 3 }])
-      ann.post_call(Server.songs.set_sections(quartet_id, song_id, change, 0))
-    }
-    :rewrite => ann.post_call(passing(canon, :second_violin, :viola, 1, 4))
-    :cut => ann.post_call(cutting(canon, 3, 4))
+    :sections => ann.post_call(canon.setting_sections([("A", 3)]))
+    :rewrite => ann.post_call(canon.passing(:second_violin, :viola, 1, 4))
+    :cut => ann.post_call(canon.cutting(3, 4))
     :mark => ann.post_call(canon.marking(:second_violin, 1, 2, :idle, "Bored"))
   }
 }
@@ -61,9 +53,9 @@ fn ask_about(outsider: TestClient, canon: Rehearsal) {
     _ = outsider.post_call(Server.marking.can_undo(quartet_id, canon.song_id))
     for numbering in 0..2 {
       guess = Rehearsal { ..canon, quartet_id, numbering }
-      _ = outsider.post_call(restoring(guess))
-      _ = outsider.post_call(copying(guess, :cello, 1, 2, 5))
-      _ = outsider.post_call(passing(guess, :second_violin, :viola, 1, 2))
+      _ = outsider.post_call(guess.restoring())
+      _ = outsider.post_call(guess.copying(:cello, 1, 2, 5))
+      _ = outsider.post_call(guess.passing(:second_violin, :viola, 1, 2))
     }
   }
 }
@@ -95,6 +87,6 @@ test "only the arranger can tell what an invitation's code is, or that there is 
       dee.post_call(Server.quartets.start("Ash"))
     })
 
-    canon.player(:viola).send(canon.undoing(:viola))  // two_worlds doesn't get this far by itself.
+    canon.undo(:viola)  // two_worlds doesn't get this far by itself.
   })
 }

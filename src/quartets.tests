@@ -2,8 +2,7 @@ import test_tabs { css }
 import server/scenarios
 import ./account { joined }
 import ./main { play }
-import ./marking { rehearse }
-import ./players { new_code }
+import ./rehearsal { new_code, rehearse }
 
 test "someone starts a quartet, which nobody else sees" with scenarios, test_tabs {
   play(() => {

@@ -5,13 +5,10 @@ import tasks
 import server/scenarios { TestClient, wait }
 import ../share/parts { Part }
 import ./account { joined }
-import ./copying { copying }
 import ./main { play }
-import ./marking { Rehearsal, rehearse }
-import ./players { ann_and_her_quartet, chair, new_code, seat }
-import ./renumbering { cutting, inserting, restoring }
-import ./rewrites { passing, taking_back }
+import ./players
 import ./quartets
+import ./rehearsal { ann_and_her_quartet, chair, new_code, rehearse, seat }
 
 // How long the first call starts before the second, or after it if that's negative. A scene is only
 // tried in a few orders, and each of these gets its own. A call takes about 8 ms.
@@ -63,7 +60,7 @@ test "a mark that races a handover either stops it, or counts as trying it" with
     canon.mark(:viola, 1, 4, :idle)
     (is_passed, is_marked) = race(
       lead,
-      (canon.ann, passing(canon, :cello, :viola, 1, 4)),
+      (canon.ann, canon.passing(:cello, :viola, 1, 4)),
       (canon.player(:viola), canon.marking(:viola, 1, 2, :comfortable)),
     )
     expect is_marked
@@ -81,10 +78,10 @@ test "a mark that races Take back is set aside whole, or counts whole" with scen
     canon = rehearse(4)
     canon.mark(:cello, 1, 4, :awkward)
     canon.mark(:viola, 1, 4, :idle)
-    canon.ann.send(passing(canon, :cello, :viola, 1, 4))
+    canon.ann.send(canon.passing(:cello, :viola, 1, 4))
     expect race(
       lead,
-      (canon.ann, taking_back(canon, 1)),
+      (canon.ann, canon.taking_back(1)),
       (canon.player(:viola), canon.marking(:viola, 1, 2, :comfortable)),
     ) == (true, true)
     expect canon.letters(:viola) is "ttii" | "ccii"
@@ -100,8 +97,8 @@ test "the same bars aren't passed to two players at once" with scenarios {
     for part in [Part.viola, Part.cello] { canon.mark(part, 1, 4, :idle) }
     (to_viola, to_cello) = race(
       lead,
-      (canon.ann, passing(canon, :first_violin, :viola, 1, 4)),
-      (canon.ann, passing(canon, :first_violin, :cello, 1, 4)),
+      (canon.ann, canon.passing(:first_violin, :viola, 1, 4)),
+      (canon.ann, canon.passing(:first_violin, :cello, 1, 4)),
     )
     expect to_viola != to_cello
     expect canon.report().rewrites.map(it => it.rewrite.receiver)
@@ -133,10 +130,10 @@ test "a mark that races a renumbering stays with its music, or is refused" with 
   is_restore = each(false, true)
   play(() => {
     var canon = rehearse(6)
-    canon.renumber(cutting(canon, 2, 3))
+    canon.renumber(canon.cutting(2, 3))
     (is_renumbered, is_marked) = race(
       lead,
-      (canon.ann, if is_restore { restoring(canon) } else { inserting(canon, 2, 2) }),
+      (canon.ann, if is_restore { canon.restoring() } else { canon.inserting(2, 2) }),
       (canon.player(:viola), canon.marking(:viola, 1, 2, :idle)),
     )
     expect is_renumbered
@@ -156,7 +153,7 @@ test "a copy that races a mark from another device is made before it or after it
     vi = canon.player(:viola)
     expect race(
       lead,
-      (vi, copying(canon, :viola, 1, 3, 4)),
+      (vi, canon.copying(:viola, 1, 3, 4)),
       (vi, canon.marking(:viola, 3, 4, :idle)),
     ) == (true, true)
     both = canon.letters(:viola)
@@ -170,12 +167,12 @@ test "a copy that races a renumbering stays with its music, or is refused" with 
   is_restore = each(false, true)
   play(() => {
     var canon = rehearse(6)
-    canon.renumber(cutting(canon, 4, 5))
+    canon.renumber(canon.cutting(4, 5))
     canon.mark(:viola, 1, 2, :idle)
     (is_renumbered, is_copied) = race(
       lead,
-      (canon.ann, if is_restore { restoring(canon) } else { inserting(canon, 2, 4) }),
-      (canon.player(:viola), copying(canon, :viola, 1, 2, 3)),
+      (canon.ann, if is_restore { canon.restoring() } else { canon.inserting(2, 4) }),
+      (canon.player(:viola), canon.copying(:viola, 1, 2, 3)),
     )
     expect is_renumbered
     expect canon.letters(:viola) == (if is_copied { "iii..i" } else { "ii...." })
@@ -187,7 +184,7 @@ test "the same cut from two devices is made once" with scenarios {
   play(() => {
     canon = rehearse(6)
     canon.mark(:viola, 3, 4, :idle)
-    (one, other) = race(lead, (canon.ann, cutting(canon, 1, 2)), (canon.ann, cutting(canon, 1, 2)))
+    (one, other) = race(lead, (canon.ann, canon.cutting(1, 2)), (canon.ann, canon.cutting(1, 2)))
     expect one != other and canon.letters(:viola) == "ii.."
   })
 }

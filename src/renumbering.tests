@@ -1,64 +1,24 @@
-// The ticket's cases, as calls to the server.
-import calls { Edit, ExportCall }
+// The arranger inserts, cuts and restores bars, by calls to the server.
+import calls { Edit }
 import server/scenarios { kill, start }
-import ../share/bars { between, label_all }
 import ../share/parts { Part }
 import ./account { joined }
 import ./main { play }
-import ./marking { Rehearsal, rehearse }
 import ./numbering { change_of }
-import ./players { chair, seat }
-import ./rewrites { passing, suggestions, taking_back }
-import ./song { Section }
-import ./songs { Report, details_of }
-
-pub fn inserting(song: Rehearsal, count: Int, before: Bar?) -> ExportCall<()> {
-  Server.renumbering.insert(song.quartet_id, song.song_id, before, count, song.numbering)
-}
-
-pub fn cutting(song: Rehearsal, first: Int, last: Int) -> ExportCall<()> {
-  Server.renumbering.cut(song.quartet_id, song.song_id, between(first, last), song.numbering)
-}
-
-pub fn restoring(song: Rehearsal) -> ExportCall<()> {
-  Server.renumbering.restore(song.quartet_id, song.song_id, song.numbering)
-}
-
-// Each section is given as its name, which is a letter, and its first bar.
-pub fn setting_sections(song: Rehearsal, starts: [(Str, Int)]) -> ExportCall<List<Section>> {
-  sections = starts.map(((name, first_bar)) => Section { id: name[0], name, first_bar })
-  change = Edit.of(song.report().sections, sections)
-  Server.songs.set_sections(song.quartet_id, song.song_id, change, song.numbering)
-}
-
-pub fn section_starts(song: Rehearsal) -> Text {
-  song.report().sections.map(it => "{it.name}{it.first_bar}").join(" ")
-}
-
-pub fn passed_on(song: Rehearsal) -> List<Text> {
-  song.report().rewrites.map(it => label_all(it.rewrite.ranges))
-}
-
-// Where each of the ticket's cases starts.
-pub fn lettered_canon() -> Rehearsal {
-  canon = rehearse(16)
-  _ = canon.ann.send(setting_sections(canon, [("A", 1), ("B", 9), ("C", 13)]))
-  canon.mark(:first_violin, 5, 12, :awkward, "High")
-  canon.mark(:viola, 1, 16, :idle)
-  canon
-}
+import ./rehearsal { Rehearsal, details_of, lettered_canon, renumbered, seat }
+import ./songs { Report }
 
 test "inserted bars are unmarked, and the rest keep their marks, notes and sections"
     with scenarios {
   play(() => {
     var canon = lettered_canon()
-    canon.renumber(inserting(canon, 4, 9))
+    canon.renumber(canon.inserting(4, 9))
     for _ in 0..2 {
-      expect section_starts(canon) == "A1 B13 C17"
+      expect canon.section_starts() == "A1 B13 C17"
       expect canon.letters(:first_violin) == "....aaaa....aaaa...."
       expect canon.letters(:viola) == "iiiiiiii....iiiiiiii"
       expect canon.report().strips[0].stretches.map(it => it.note) == ["", "High", "", "High", ""]
-      expect suggestions(canon) == ["5-8 Vn I to Va", "13-16 Vn I to Va"]
+      expect canon.suggestions() == ["5-8 Vn I to Va", "13-16 Vn I to Va"]
       expect canon.report().changes == [change_of(:inserted, 9, 12)]
       kill()
       start([])
@@ -69,14 +29,14 @@ test "inserted bars are unmarked, and the rest keep their marks, notes and secti
 test "a handover that's split stays one, and Take back leaves the inserted bars" with scenarios {
   play(() => {
     var canon = lettered_canon()
-    canon.ann.send(passing(canon, :first_violin, :viola, 5, 12))
-    canon.renumber(inserting(canon, 2, 9))
-    expect passed_on(canon) == ["Bars 5–8 and 11–14"]
+    canon.ann.send(canon.passing(:first_violin, :viola, 5, 12))
+    canon.renumber(canon.inserting(2, 9))
+    expect canon.passed_on() == ["Bars 5–8 and 11–14"]
     canon.mark(:viola, 7, 12, :awkward)
     canon.mark(:cello, 1, 18, :idle)
-    canon.ann.send(taking_back(canon, 1))
+    canon.ann.send(canon.taking_back(1))
     expect canon.letters(:viola) == "iiiiiittaattiiiiii"
-    expect suggestions(canon) == [
+    expect canon.suggestions() == [
       "5-8 Vn I to Vc",
       "11-14 Vn I to Vc",
       "5-6 Vn I to Va",
@@ -84,9 +44,9 @@ test "a handover that's split stays one, and Take back leaves the inserted bars"
       "13-14 Vn I to Va",
     ]
 
-    canon.renumber(inserting(canon, 1, 1))
+    canon.renumber(canon.inserting(1, 1))
     expect canon.letters(:viola) == ".iiiiiittaattiiiiii"
-    expect suggestions(canon) == [
+    expect canon.suggestions() == [
       "6-9 Vn I to Vc",
       "12-15 Vn I to Vc",
       "6-7 Vn I to Va",
@@ -102,13 +62,13 @@ test "a former player's marks, their Undo and what's past the end all follow" wi
     Rehearsal { ann, quartet_id, .. } = copy canon
     vi = canon.player(:viola)
     canon.mark(:viola, 13, 16, :comfortable)
-    vi.send(Server.players.remove(quartet_id, chair(ann, quartet_id, :viola).player?.id else ""))
+    vi.send(canon.removing(:viola))
     canon.resize_song(12)
-    canon.renumber(inserting(canon, 2, 1))
-    canon.renumber(inserting(canon, 1, none))
+    canon.renumber(canon.inserting(2, 1))
+    canon.renumber(canon.inserting(1, none))
     expect canon.report().listing.details.bar_count == 15
     canon.resize_song(19)
-    expect section_starts(canon) == "A3 B11 C16"
+    expect canon.section_starts() == "A3 B11 C16"
     seat(ann, quartet_id, :viola, vi)
     expect canon.letters(:viola) == "..iiiiiiiiiiii.cccc"
     vi.send(canon.undoing(:viola))
@@ -122,19 +82,19 @@ test "an insertion has to fit, and only the arranger can make one" with scenario
     before = canon.report()
     too_long = "A song can have up to 999 bars, and this one has 16."
     for (call, message) in [
-      (inserting(canon, 0, 1), "Insert at least one bar."),
-      (inserting(canon, 984, 1), too_long),
-      (inserting(canon, Int.max_value(), none), too_long),
-      (inserting(canon, 1, 18), "This song ends at bar 16."),
+      (canon.inserting(0, 1), "Insert at least one bar."),
+      (canon.inserting(984, 1), too_long),
+      (canon.inserting(Int.max_value(), none), too_long),
+      (canon.inserting(1, 18), "This song ends at bar 16."),
     ] {
       expect canon.ann.send(call) fails e and e.message == message
     }
 
-    expect canon.player(:viola).send(inserting(canon, 1, 1)) fails e and e.kind is :forbidden
-    expect joined("mal").send(inserting(canon, 1, 1)) fails e and e.kind is :not_found
+    expect canon.player(:viola).send(canon.inserting(1, 1)) fails e and e.kind is :forbidden
+    expect joined("mal").send(canon.inserting(1, 1)) fails e and e.kind is :not_found
     expect canon.report() == before
 
-    canon.renumber(inserting(canon, 983, 1))
+    canon.renumber(canon.inserting(983, 1))
     expect canon.letters(:first_violin) == "{".".repeat(987)}aaaaaaaa...."
   })
 }
@@ -143,15 +103,15 @@ test "what's hidden is dropped for good once it's pushed past bar 999" with scen
   play(() => {
     var canon = lettered_canon()
     for (first, last) in [(7, 10), (12, 12)] {
-      canon.ann.send(passing(canon, :first_violin, :viola, first, last))
+      canon.ann.send(canon.passing(:first_violin, :viola, first, last))
     }
 
     canon.resize_song(4)
-    canon.renumber(inserting(canon, 990, 1))
-    expect section_starts(canon) == "A991 B999" and passed_on(canon) == ["Bars 997–999"]
-    canon.renumber(cutting(canon, 1, 990))
+    canon.renumber(canon.inserting(990, 1))
+    expect canon.section_starts() == "A991 B999" and canon.passed_on() == ["Bars 997–999"]
+    canon.renumber(canon.cutting(1, 990))
     canon.resize_song(16)
-    expect section_starts(canon) == "A1 B9" and passed_on(canon) == ["Bars 7–9"]
+    expect canon.section_starts() == "A1 B9" and canon.passed_on() == ["Bars 7–9"]
     expect canon.letters(:viola) == "iiiiiittt......."
   })
 }
@@ -163,15 +123,15 @@ const no_cut = "Only the latest cut can be restored, until the song's length nex
 test "a cut closes up the music, and a longer song doesn't bring it back" with scenarios {
   play(() => {
     var canon = lettered_canon()
-    canon.renumber(cutting(canon, 7, 10))
+    canon.renumber(canon.cutting(7, 10))
     expect canon.letters(:first_violin) == "....aaaa...."
       and canon.letters(:viola) == "i".repeat(12)
-    expect suggestions(canon) == ["5-8 Vn I to Va"] and section_starts(canon) == "A1 B7 C9"
+    expect canon.suggestions() == ["5-8 Vn I to Va"] and canon.section_starts() == "A1 B7 C9"
     for length in [16, 12] {
       canon.resize_song(length)
       expect canon.letters(:viola) == "iiiiiiiiiiii...."[..length]
-      expect canon.report().open_cut is none and section_starts(canon) == "A1 B7 C9"
-      expect canon.ann.send(restoring(canon)) fails e and e.message == no_cut
+      expect canon.report().open_cut is none and canon.section_starts() == "A1 B7 C9"
+      expect canon.ann.send(canon.restoring()) fails e and e.message == no_cut
     }
   })
 }
@@ -180,15 +140,15 @@ test "Restore brings back a section and its marks, and leaves later marks on the
     with scenarios {
   play(() => {
     var canon = lettered_canon()
-    canon.renumber(cutting(canon, 9, 12))
-    expect section_starts(canon) == "A1 C9"
+    canon.renumber(canon.cutting(9, 12))
+    expect canon.section_starts() == "A1 C9"
     canon.mark(:viola, 7, 10, :comfortable)
     kill()
     start([])
-    canon.renumber(restoring(canon))
-    expect section_starts(canon) == "A1 B9 C13" and canon.letters(:viola) == "iiiiiicciiiiccii"
-    expect suggestions(canon) == ["9-12 Vn I to Va", "5-6 Vn I to Va"]
-    canon.player(:viola).send(canon.undoing(:viola))
+    canon.renumber(canon.restoring())
+    expect canon.section_starts() == "A1 B9 C13" and canon.letters(:viola) == "iiiiiicciiiiccii"
+    expect canon.suggestions() == ["9-12 Vn I to Va", "5-6 Vn I to Va"]
+    canon.undo(:viola)
     expect canon.letters(:viola) == "i".repeat(16)
   })
 }
@@ -196,17 +156,17 @@ test "Restore brings back a section and its marks, and leaves later marks on the
 test "a cut trims a handover, and Restore puts back only the latest cut" with scenarios {
   play(() => {
     var canon = lettered_canon()
-    canon.ann.send(passing(canon, :first_violin, :viola, 5, 12))
-    canon.renumber(cutting(canon, 3, 6))
-    expect passed_on(canon) == ["Bars 3–8"]
-    canon.renumber(cutting(canon, 3, 8))
-    expect passed_on(canon) == [] and canon.letters(:viola) == "iiiiii"
-    canon.renumber(restoring(canon))
-    expect passed_on(canon) == ["Bars 3–8"]
+    canon.ann.send(canon.passing(:first_violin, :viola, 5, 12))
+    canon.renumber(canon.cutting(3, 6))
+    expect canon.passed_on() == ["Bars 3–8"]
+    canon.renumber(canon.cutting(3, 8))
+    expect canon.passed_on() == [] and canon.letters(:viola) == "iiiiii"
+    canon.renumber(canon.restoring())
+    expect canon.passed_on() == ["Bars 3–8"]
     expect canon.report().rewrites[0].yet_to_try == [Part.first_violin, Part.viola]
     expect canon.letters(:first_violin) == "..tttttt...."
       and canon.letters(:viola) == "iittttttiiii"
-    expect canon.ann.send(restoring(canon)) fails e and e.message == no_cut
+    expect canon.ann.send(canon.restoring()) fails e and e.message == no_cut
   })
 }
 
@@ -215,14 +175,14 @@ test "restored bars aren't in a later handover, but are in a later Take back" wi
     var canon = lettered_canon()
     canon.mark(:second_violin, 1, 16, :awkward)
     canon.mark(:cello, 1, 16, :idle)
-    canon.ann.send(passing(canon, :first_violin, :viola, 7, 8))
+    canon.ann.send(canon.passing(:first_violin, :viola, 7, 8))
     canon.mark(:viola, 7, 8, :awkward)
-    canon.renumber(cutting(canon, 7, 8))
-    canon.ann.send(passing(canon, :second_violin, :cello, 5, 8))
-    expect passed_on(canon) == ["Bars 5–8"]
-    canon.ann.send(taking_back(canon, 1))  // from a screen that still lists it
-    canon.renumber(restoring(canon))
-    expect passed_on(canon) == ["Bars 5–6 and 9–10"]
+    canon.renumber(canon.cutting(7, 8))
+    canon.ann.send(canon.passing(:second_violin, :cello, 5, 8))
+    expect canon.passed_on() == ["Bars 5–8"]
+    canon.ann.send(canon.taking_back(1))  // from a screen that still lists it
+    canon.renumber(canon.restoring())
+    expect canon.passed_on() == ["Bars 5–6 and 9–10"]
     expect canon.letters(:cello) == "iiiittiittiiiiii"
       and canon.letters(:viola) == "iiiiiittiiiiiiii"
     expect canon.letters(:first_violin) == "....aaaaaaaa...."
@@ -233,25 +193,25 @@ test "sections go back as they were at Restore, unless they've really been edite
   (b_start, restored) = each((7, "A1 B9 C13"), (6, "A1 B6 C13"), (8, "A1 B12 C13"))
   play(() => {
     var canon = lettered_canon()
-    canon.renumber(cutting(canon, 7, 10))
-    _ = canon.ann.send(setting_sections(canon, [("A", 1), ("B", b_start), ("C", 9)]))
-    expect section_starts(canon) == "A1 B{b_start} C9"
+    canon.renumber(canon.cutting(7, 10))
+    _ = canon.ann.send(canon.setting_sections([("A", 1), ("B", b_start), ("C", 9)]))
+    expect canon.section_starts() == "A1 B{b_start} C9"
     canon.resize_song(12)  // The length that it has isn't a change.
-    canon.renumber(restoring(canon))
-    expect section_starts(canon) == restored
+    canon.renumber(canon.restoring())
+    expect canon.section_starts() == restored
   })
 }
 
 test "restoring a cut straight away changes nothing but the list of changes" with scenarios {
   play(() => {
     var canon = lettered_canon()
-    canon.ann.send(passing(canon, :first_violin, :viola, 7, 10))
+    canon.ann.send(canon.passing(:first_violin, :viola, 7, 10))
     canon.resize_song(12)
     before = canon.report()
     for first in 1..=12 {
       for last in first..=min(12, first + 10) {
-        canon.renumber(cutting(canon, first, last))
-        canon.renumber(restoring(canon))
+        canon.renumber(canon.cutting(first, last))
+        canon.renumber(canon.restoring())
         expect Report { ..canon.report(), changes: [], numbering: 0 } == before
       }
     }
@@ -262,10 +222,10 @@ test "Undo reaches into a cut, but doesn't bring its marks back" with scenarios 
   play(() => {
     var canon = lettered_canon()
     canon.mark(:viola, 3, 6, :awkward)
-    canon.renumber(cutting(canon, 5, 8))
-    canon.player(:viola).send(canon.undoing(:viola))
+    canon.renumber(canon.cutting(5, 8))
+    canon.undo(:viola)
     expect canon.letters(:viola) == "i".repeat(12)
-    canon.renumber(restoring(canon))
+    canon.renumber(canon.restoring())
     expect canon.letters(:viola) == "i".repeat(16)
   })
 }
@@ -275,17 +235,17 @@ test "a cut has to leave a bar, and only the arranger can make or restore one" w
     var canon = lettered_canon()
     before = canon.report()
     for (call, message) in [
-      (cutting(canon, 1, 16), "A cut has to leave at least one bar."),
-      (cutting(canon, 15, 17), "This song ends at bar 16."),
-      (restoring(canon), no_cut),
+      (canon.cutting(1, 16), "A cut has to leave at least one bar."),
+      (canon.cutting(15, 17), "This song ends at bar 16."),
+      (canon.restoring(), no_cut),
     ] {
       expect canon.ann.send(call) fails e and e.message == message
     }
 
     expect canon.report() == before
-    canon.renumber(cutting(canon, 2, 2))
+    canon.renumber(canon.cutting(2, 2))
     (after, mal) = (canon.report(), joined("mal"))
-    for call in [cutting(canon, 1, 2), restoring(canon)] {
+    for call in [canon.cutting(1, 2), canon.restoring()] {
       expect canon.player(:viola).send(call) fails e and e.kind is :forbidden
       expect mal.send(call) fails e and e.kind is :not_found
     }
@@ -296,21 +256,19 @@ test "a cut has to leave a bar, and only the arranger can make or restore one" w
 
 // ## Old numbers
 
-pub const renumbered = "The bars have been renumbered, so check the chart and start again."
-
 test "nothing that was chosen before an insertion is saved, apart from a title" with scenarios {
   play(() => {
     var canon = lettered_canon()
     (stale, sections, resizing) =
-      (copy canon, setting_sections(canon, [("A", 2)]), canon.resizing(12))
-    canon.renumber(inserting(canon, 1, 1))
+      (copy canon, canon.setting_sections([("A", 2)]), canon.resizing(12))
+    canon.renumber(canon.inserting(1, 1))
     before = canon.report()
     expect stale.mark(:viola, 1, 2, :awkward) fails e and e.message == renumbered
-    for call in [passing(stale, :first_violin, :viola, 6, 8), inserting(stale, 1, 1)] {
+    for call in [stale.passing(:first_violin, :viola, 6, 8), stale.inserting(1, 1)] {
       expect canon.ann.send(call) fails e and e.message == renumbered
     }
 
-    for call in [sections, setting_sections(stale, [("A", 2)])] {
+    for call in [sections, stale.setting_sections([("A", 2)])] {
       expect canon.ann.send(call) fails e and e.message == renumbered
     }
 
@@ -329,14 +287,14 @@ test "old numbers are refused even when the song has its old length again" with 
   play(() => {
     var canon = lettered_canon()
     stale = copy canon
-    canon.renumber(inserting(canon, 4, 1))
-    canon.renumber(cutting(canon, 17, 20))
+    canon.renumber(canon.inserting(4, 1))
+    canon.renumber(canon.cutting(17, 20))
     before = canon.report()
-    expect suggestions(canon) == ["9-16 Vn I to Va"]
+    expect canon.suggestions() == ["9-16 Vn I to Va"]
     for call in [
-      cutting(stale, 1, 2),
-      restoring(stale),
-      passing(stale, :first_violin, :viola, 9, 12),
+      stale.cutting(1, 2),
+      stale.restoring(),
+      stale.passing(:first_violin, :viola, 9, 12),
     ] {
       expect canon.ann.send(call) fails e and e.message == renumbered
     }

@@ -1,28 +1,11 @@
-import calls { ExportCall }
 import test_tabs { css }
 import server/scenarios { becomes_true, kill, start }
 import ../share/bars { between }
 import ../share/parts { Part }
-import ./handovers { describe }
+import ./handovers
 import ./main { play }
-import ./marking { Rehearsal, rehearse }
-import ./players { chair, seat }
+import ./rehearsal { Rehearsal, rehearse, seat }
 import ./song_screen { listed_handovers, strip_labels }
-
-pub fn passing(
-  song: Rehearsal,
-  giver: Part,
-  receiver: Part,
-  first: Int,
-  last: Int,
-) -> ExportCall<()> {
-  handover = Handover { giver, receiver, bars: between(first, last) }
-  Server.rewrites.pass_on(song.quartet_id, song.song_id, handover, "", song.numbering)
-}
-
-pub fn taking_back(song: Rehearsal, revision: Int) -> ExportCall<()> {
-  Server.rewrites.take_back(song.quartet_id, song.song_id, revision)
-}
 
 // The first violin struggles in bars 1 to 8, while the viola and the cello are idle in 3 to 10.
 fn lopsided_canon() -> Rehearsal {
@@ -36,7 +19,7 @@ fn lopsided_canon() -> Rehearsal {
 test "passing bars on sets aside just those two players' marks on them" with scenarios {
   play(() => {
     canon = lopsided_canon()
-    canon.ann.send(passing(canon, :first_violin, :viola, 3, 6))
+    canon.ann.send(canon.passing(:first_violin, :viola, 3, 6))
     expect canon.letters(:first_violin) == "aattttaa.."
     expect canon.letters(:viola) == "..ttttiiii" and canon.letters(:cello) == "..iiiiiiii"
     expect canon.report().handovers.map(it => it.bars) == [between(7, 8), between(7, 8)]
@@ -54,13 +37,13 @@ test "passing bars on sets aside just those two players' marks on them" with sce
 test "bars can't be passed on twice, or once a player has changed their mind" with scenarios {
   play(() => {
     canon = lopsided_canon()
-    canon.ann.send(passing(canon, :first_violin, :viola, 3, 4))
+    canon.ann.send(canon.passing(:first_violin, :viola, 3, 4))
     canon.mark(:viola, 8, 8, :comfortable)
     for call in [
-      passing(canon, :first_violin, :viola, 3, 4),
-      passing(canon, :first_violin, :cello, 4, 5),
-      passing(canon, :first_violin, :viola, 5, 8),
-      passing(canon, :viola, :first_violin, 5, 6),
+      canon.passing(:first_violin, :viola, 3, 4),
+      canon.passing(:first_violin, :cello, 4, 5),
+      canon.passing(:first_violin, :viola, 5, 8),
+      canon.passing(:viola, :first_violin, 5, 6),
     ] {
       expect canon.ann.send(call) fails e and e.message.starts_with("Those bars aren't all in")
     }
@@ -70,11 +53,11 @@ test "bars can't be passed on twice, or once a player has changed their mind" wi
 test "a rewrite after one that was taken back still outdates every earlier mark" with scenarios {
   play(() => {
     canon = lopsided_canon()
-    canon.ann.send(passing(canon, :first_violin, :viola, 3, 4))
+    canon.ann.send(canon.passing(:first_violin, :viola, 3, 4))
     canon.mark(:viola, 5, 6, :idle)
-    canon.ann.send(taking_back(canon, 1))
-    canon.ann.send(passing(canon, :first_violin, :viola, 5, 6))
-    canon.ann.send(taking_back(canon, 1))  // An old screen.
+    canon.ann.send(canon.taking_back(1))
+    canon.ann.send(canon.passing(:first_violin, :viola, 5, 6))
+    canon.ann.send(canon.taking_back(1))  // An old screen.
     expect canon.letters(:viola) == "..iittiiii"
   })
 }
@@ -82,7 +65,7 @@ test "a rewrite after one that was taken back still outdates every earlier mark"
 test "a player can't pass bars on, or take that back" with scenarios {
   play(() => {
     canon = lopsided_canon()
-    for call in [passing(canon, :first_violin, :viola, 3, 4), taking_back(canon, 1)] {
+    for call in [canon.passing(:first_violin, :viola, 3, 4), canon.taking_back(1)] {
       expect canon.player(:viola).send(call) fails e and e.kind is :forbidden
     }
   })
@@ -122,23 +105,21 @@ fn rewritten_canon() -> Rehearsal {
   canon = rehearse(16)
   canon.mark(:first_violin, 1, 8, :awkward)
   canon.mark(:viola, 1, 8, :idle)
-  canon.ann.send(passing(canon, :first_violin, :viola, 1, 8))
+  canon.ann.send(canon.passing(:first_violin, :viola, 1, 8))
   canon
 }
-
-pub fn suggestions(song: Rehearsal) -> List<Text> { song.report().handovers.map(describe) }
 
 test "marks of a rewrite that's taken back have to be tried again" with scenarios {
   play(() => {
     canon = rewritten_canon()
     canon.mark(:first_violin, 1, 4, :idle)
     canon.mark(:viola, 1, 4, :awkward)
-    canon.ann.send(taking_back(canon, 1))
+    canon.ann.send(canon.taking_back(1))
     for _ in 0..2 {
-      expect suggestions(canon) == ["5-8 Vn I to Va"] and canon.report().rewrites.is_empty()
+      expect canon.suggestions() == ["5-8 Vn I to Va"] and canon.report().rewrites.is_empty()
       expect canon.letters(:first_violin) == "ttttaaaa........"
       expect canon.letters(:viola) == "ttttiiii........"
-      expect canon.ann.send(passing(canon, :viola, :first_violin, 1, 4)) fails e
+      expect canon.ann.send(canon.passing(:viola, :first_violin, 1, 4)) fails e
         and e.message.starts_with("Those bars aren't all in")
       kill()
       start([])
@@ -146,9 +127,9 @@ test "marks of a rewrite that's taken back have to be tried again" with scenario
 
     canon.mark(:first_violin, 1, 4, :awkward)
     canon.mark(:viola, 1, 4, :idle)
-    expect suggestions(canon) == ["1-8 Vn I to Va"]
-    canon.player(:viola).send(canon.undoing(:viola))
-    expect canon.letters(:viola) == "ttttiiii........" and suggestions(canon) == ["5-8 Vn I to Va"]
+    expect canon.suggestions() == ["1-8 Vn I to Va"]
+    canon.undo(:viola)
+    expect canon.letters(:viola) == "ttttiiii........" and canon.suggestions() == ["5-8 Vn I to Va"]
   })
 }
 
@@ -157,9 +138,9 @@ test "Take back leaves marks on other bars, and in other parts" with scenarios {
     canon = rewritten_canon()
     canon.mark(:viola, 7, 12, :awkward)
     canon.mark(:cello, 1, 16, :idle)
-    canon.ann.send(taking_back(canon, 1))
+    canon.ann.send(canon.taking_back(1))
     expect canon.letters(:viola) == "iiiiiittaaaa...." and canon.letters(:cello) == "i".repeat(16)
-    expect suggestions(canon) == ["1-8 Vn I to Vc", "1-6 Vn I to Va", "9-12 Va to Vc"]
+    expect canon.suggestions() == ["1-8 Vn I to Vc", "1-6 Vn I to Va", "9-12 Va to Vc"]
   })
 }
 
@@ -168,11 +149,11 @@ test "bars that were passed on twice are taken back one handover at a time" with
     canon = rewritten_canon()
     canon.mark(:viola, 1, 8, :awkward)
     canon.mark(:cello, 1, 8, :idle)
-    canon.ann.send(passing(canon, :viola, :cello, 1, 8))
-    canon.ann.send(taking_back(canon, 2))
-    expect suggestions(canon) == ["1-8 Va to Vc"]
-    canon.ann.send(taking_back(canon, 1))
-    expect canon.letters(:viola) == "tttttttt........" and suggestions(canon) == ["1-8 Vn I to Vc"]
+    canon.ann.send(canon.passing(:viola, :cello, 1, 8))
+    canon.ann.send(canon.taking_back(2))
+    expect canon.suggestions() == ["1-8 Va to Vc"]
+    canon.ann.send(canon.taking_back(1))
+    expect canon.letters(:viola) == "tttttttt........" and canon.suggestions() == ["1-8 Vn I to Vc"]
   })
 }
 
@@ -183,9 +164,9 @@ test "a mark that was hidden at Take back comes back as \"Try again\", without i
     canon = rewritten_canon()
     Rehearsal { ann, quartet_id, .. } = canon
     canon.mark(:viola, 5, 9, :awkward, "Leaps")
-    leaving = Server.players.remove(quartet_id, chair(ann, quartet_id, :viola).player?.id else "")
+    leaving = canon.removing(:viola)
     if is_away { canon.player(:viola).send(leaving) } else { canon.resize_song(4) }
-    ann.send(taking_back(canon, 1))
+    ann.send(canon.taking_back(1))
     if is_away {
       seat(ann, quartet_id, :viola, canon.player(:viola))
     } else {
@@ -202,9 +183,9 @@ test "a Take back that's sent again leaves the marks that were made since" with 
   play(() => {
     canon = rewritten_canon()
     canon.mark(:viola, 1, 4, :awkward)
-    canon.ann.send(taking_back(canon, 1))
+    canon.ann.send(canon.taking_back(1))
     canon.mark(:viola, 1, 2, :awkward)
-    canon.ann.send(taking_back(canon, 1))
+    canon.ann.send(canon.taking_back(1))
     expect canon.letters(:viola) == "aattiiii........"
   })
 }

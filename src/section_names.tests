@@ -1,20 +1,14 @@
 // Where the chart draws the sections' names.
-import calls { Edit }
 import test_tabs { BrowserTab, css }
 import server/scenarios
 import ../share/bars { between }
 import ./main { play }
-import ./marking { Rehearsal, rehearse }
-import ./song { Section }
+import ./rehearsal { Rehearsal, rehearse }
 import ./song_screen { is_all_in_view, open_on_touch_screen }
-import ./songs
 
-fn song_with(starts: [(Text, Int)]) -> Rehearsal {
+fn song_with(starts: [(Str, Int)]) -> Rehearsal {
   song = rehearse(32)
-  sections = starts.map(((name, first_bar)) => Section { id: first_bar, name, first_bar })
-  _ = song.ann.send(
-    Server.songs.set_sections(song.quartet_id, song.song_id, Edit.of([], sections), 0)
-  )
+  _ = song.ann.send(song.setting_sections(starts))
   song
 }
 
@@ -61,7 +55,7 @@ test "in any window, each name stays over its own section's bars, and selects th
   length = each(1, 2, 3, 5, 7)  // of each section, so that some begin on every bar of a line
   play(() => {
     song = song_with(
-      List.filled_by(32.ceil_div(length), i => (copy odd_names[i % odd_names.size], 1 + i * length))
+      List.filled_by(32.ceil_div(length), i => (odd_names[i % odd_names.size][..], 1 + i * length))
     )
     spans =
       song.report().sections.map(it => between(it.first_bar, min(it.first_bar + length - 1, 32)))

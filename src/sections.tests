@@ -3,7 +3,7 @@ import calls { Edit }
 import test_tabs { BrowserTab, css }
 import server/scenarios
 import ./main { play }
-import ./marking { rehearse }
+import ./rehearsal { rehearse }
 import ./song { Section }
 import ./songs
 
@@ -42,15 +42,7 @@ test "sections are put in order, and can't share a bar or begin too late"
 test "a player marks the whole song, and then one section" with scenarios, test_tabs {
   play(() => {
     canon = rehearse(16)
-    sections = [("A", 3), ("B", 7), ("C", 15)].map(((name, first_bar)) => Section {
-      id: first_bar,
-      name,
-      first_bar,
-    })
-
-    _ = canon.ann.send(
-      Server.songs.set_sections(canon.quartet_id, canon.song_id, Edit.of([], sections), 0)
-    )
+    _ = canon.ann.send(canon.setting_sections([("A", 3), ("B", 7), ("C", 15)]))
     canon.resize_song(10)
 
     tab = canon.player(:cello).open_tab(canon.address())

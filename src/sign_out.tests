@@ -2,10 +2,9 @@
 import test_tabs { BrowserTab, css }
 import server/scenarios { wait }
 import ./account { sign_in_by_form }
-import ./copying { marked, song_with_verses, verse }
 import ./main { play }
 import ./marking_bar { mark_by_fields }
-import ./renumbering { inserting }
+import ./rehearsal { song_with_verses, verse }
 
 const warning = "Your unsaved marks will be lost."
 
@@ -30,7 +29,7 @@ test "a player who is warned of an unsaved mark stays to send it" with scenarios
     choose_sign_out(tab)
     expect tab.has_text(css("body"), warning)
     for target in ["Cancel", "Send again"] { tab.click(target) }
-    expect marked(song) == verse + ["9-12 awkward Shift"]
+    expect song.marked(:first_violin) == verse + ["9-12 awkward Shift"]
     choose_sign_out(tab)
     expect tab.is_visible("Create an account")
   })
@@ -66,7 +65,7 @@ test "Sign out asks just when a mark is on offer, and never claims to send one" 
         :sent_again => tab.click(newest_toast("Send again"))
         :dismissed => tab.click(newest_toast("×"))
         :renumbered => {
-          song.renumber(inserting(song, 1, none))
+          song.renumber(song.inserting(1, none))
           tab.click(newest_toast("Send again"))
         }
         :reloaded => {
@@ -149,6 +148,7 @@ test "a mark that's still on its way is saved before the player is signed out"
     choose_sign_out(tab)
     if has_offer { tab.click(css("dialog .danger")) }
     wait(5s)
-    expect tab.is_visible("Create an account") and marked(song) == verse + ["31-32 idle"]
+    expect tab.is_visible("Create an account")
+      and song.marked(:first_violin) == verse + ["31-32 idle"]
   })
 }

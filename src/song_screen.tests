@@ -3,7 +3,7 @@ import test_tabs { BrowserTab, css }
 import server/scenarios { becomes_true }
 import ../share/parts { Part }
 import ./main { play }
-import ./marking { Rehearsal, rehearse }
+import ./rehearsal { Rehearsal, rehearse }
 
 // The Canon has 40 bars, so it takes two lines in a wide window.
 pub fn marked_canon() -> Rehearsal {

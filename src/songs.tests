@@ -2,9 +2,7 @@ import test_tabs { BrowserTab, css }
 import server/scenarios
 import ./account { joined }
 import ./main { play }
-import ./players { ann_and_her_quartet, seat }
-
-pub fn details_of(title: Str, bar_count: Int) -> Details { Details { title, bar_count } }
+import ./rehearsal { ann_and_her_quartet, details_of, seat }
 
 test "a player can read the songs, but can't add, edit or delete one" with scenarios, test_tabs {
   play(() => {

@@ -2,8 +2,8 @@
 // would notice if a rule were weakened or removed.
 import ../share/bars { between }
 import ./marks { Remark, marks_from }
+import ./rehearsal { details_of }
 import ./song { Section }
-import ./songs { details_of }
 
 // Ann arranges for the quartet "q", where Vi plays the viola. There's an invitation for the cello,
 // and one for the first violin that has expired.
