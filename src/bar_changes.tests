@@ -3,7 +3,7 @@ import test_tabs { BrowserTab, css }
 import server/scenarios { becomes_true, wait }
 import ./main { play }
 import ./rehearsal { lettered_canon, renumbered }
-import ./song_screen { listed_handovers, strip_labels }
+import ./screens { listed_handovers, strip_labels }
 
 fn listed_changes(tab: BrowserTab) -> List<Text> { tab.texts(css(".changes li > div")) }
 

@@ -1,21 +1,13 @@
 // A player copies their marks through the page.
 import test_server
-import test_tabs { BrowserTab, css }
+import test_tabs { css }
 import server/scenarios { becomes_true, kill, start, wait }
 import ./account { sign_in_by_form }
 import ./copying { in_place, nothing_to_copy, outside }
 import ./main { play }
-import ./marking_bar { bar, mark_by_fields }
 import ./rehearsal { renumbered, song_with_verses, verse }
-import ./song_screen { listed_handovers, strip_labels }
-
-const repeat_field = "The repeat begins at bar"
-
-pub fn begin_copy(tab: BrowserTab, first: Int, last: Int, to: Str) {
-  tab.type("First bar", "{first}")
-  tab.type("Last bar", "{last}")
-  tab.click("Copy to…")
-  tab.type(repeat_field, to)
+import ./screens {
+  any_notice, bar, begin_copy, listed_handovers, mark_by_fields, repeat_field, strip_labels,
 }
 
 test "a player copies a section, and the arranger's screen follows" with scenarios, test_tabs {
@@ -30,7 +22,7 @@ test "a player copies a section, and the arranger's screen follows" with scenari
     tab.type(repeat_field, "17")
     tab.press("enter")
     expect tab.is_visible("Bars 1–8 copied to 17–24.") and tab.count(css("dialog, .selected")) == 0
-    expect tab.value("Note") == "Later" and tab.texts(css(".toast, #notices, .notices")) == []
+    expect tab.value("Note") == "Later" and tab.texts(css(any_notice)) == []
     expect strip_labels(tab, :first_violin) == [
       "Violin I, bars 1–2: comfortable",
       "Violin I, bars 3–6: awkward. “High”",
@@ -70,7 +62,7 @@ test "a refused copy says why in its dialog, and another bar can be tried there"
     tab.type(repeat_field, "25")
     tab.click("Copy")
     expect tab.is_visible("Bars 1–8 copied to 25–32.")
-    expect tab.texts(css(".toast, #notices, .notices")) == []
+    expect tab.texts(css(any_notice)) == []
     expect song.marked(:first_violin) == verse + ["25-26 comfortable", "27-30 awkward High"]
   })
 }

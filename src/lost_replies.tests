@@ -4,22 +4,13 @@ import test_server
 import test_tabs { BrowserTab, css }
 import server/scenarios { Checkpoint, TestClient, checkpoint, wait }
 import ./account { joined, signed_in }
-import ./copy_dialog { begin_copy }
 import ./main { play }
-import ./marking_bar { mark_by_fields }
 import ./people { Person }
 import ./players
 import ./quartets { Membership }
 import ./rehearsal { Rehearsal, chair, id_of_player, seat, song_with_verses, verse }
+import ./screens { begin_copy, click_with_replies_lost, mark_by_fields, repeat_field }
 import ./songs { Report }
-
-pub fn click_with_replies_lost(tab: BrowserTab, target: Str) {
-  tab.set_network(:lost_reply(test_server.every_time))
-  tab.click(target)
-  wait(1m)
-  tab.set_network(:ok)
-  wait(10s)
-}
 
 fn players_address(song: Rehearsal) -> Text { "/quartets/{song.quartet_id}/players" }
 
@@ -296,7 +287,7 @@ test "a request that's altered in its dialog is stopped once, and says that anot
     tab = song.player(:first_violin).open_tab(song.address())
     begin_copy(tab, 1, 2, "17")
     click_with_replies_lost(tab, "Copy")
-    tab.type("The repeat begins at bar", "25")
+    tab.type(repeat_field, "25")
     tab.click("Copy")
     expect tab.has_text(css("dialog"), stopped)
       and song.marked(:first_violin) == verse + ["17-18 comfortable"]

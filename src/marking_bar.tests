@@ -7,16 +7,8 @@ import ./account { sign_in_by_form }
 import ./main { play }
 import ./marks { Opinion }
 import ./rehearsal { details_of, rehearse, song_with_verses, verse }
-import ./song_screen { drawn_bars }
+import ./screens { bar, covers_a_control, drawn_bars, mark_by_fields, stet_notice }
 import ./songs
-
-pub fn bar(number: Int) -> Text { css("[data-bar=\"{number}\"]") }
-
-pub fn mark_by_fields(tab: BrowserTab, first: Str, last: Str, opinion: Str) {
-  tab.type("First bar", first)
-  tab.type("Last bar", last)
-  tab.click(opinion)
-}
 
 test "a player types a range and a note, unmarks a bar, and undoes that" with scenarios, test_tabs {
   play(() => {
@@ -164,12 +156,6 @@ test "a mark that an outage stops is named, and can be sent again" with scenario
   })
 }
 
-pub fn covers_a_control(tab: BrowserTab) -> Bool {
-  controls = tab.bounding_boxes(css(".hint button, .fields > *, .opinions button, nav a"))
-  notices = tab.bounding_boxes(css(".toasts, #notices, .messages"))
-  notices.any(notice => controls.any(control => control.overlaps(notice)))
-}
-
 test "on a phone, a player goes on marking with three marks on offer" with scenarios, test_tabs {
   play(() => {
     canon = rehearse(16)
@@ -240,7 +226,7 @@ test "whatever goes wrong, each mark is either saved or offered again with its n
 
     // Each has that one notice, and the page adds none of its own.
     expect tab.count(css(".toast")) == marks.size - saved.count(it => it.shade is :awkward)
-    expect tab.texts(css("#notices, .notices")) == []
+    expect tab.texts(css(stet_notice)) == []
 
     canon.resize_song(8)
     for _ in 0..tab.count(css(".toast")) {

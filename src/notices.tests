@@ -3,13 +3,13 @@ import test_server
 import test_tabs { BrowserTab, css }
 import server/scenarios { wait }
 import ../share/parts { Part }
-import ./copy_dialog { begin_copy }
-import ./lost_replies { click_with_replies_lost }
 import ./main { play }
-import ./marking_bar { covers_a_control, mark_by_fields }
 import ./players
 import ./rehearsal { Rehearsal, song_with_verses }
-import ./song_screen { is_all_in_view, open_on_touch_screen }
+import ./screens {
+  any_notice, begin_copy, click_with_replies_lost, covers_a_control, is_all_in_view, links,
+  mark_by_fields, marking_controls, open_on_touch_screen, put_on_offer, stet_notice,
+}
 
 test "a refused Undo's notice covers no control" with scenarios, test_tabs {
   (width, height) = each((390, 800), (320, 568), (640, 360))
@@ -79,7 +79,7 @@ fn bring_about(cause: Cause, tab: BrowserTab, edit song: Rehearsal) {
       song.numbering = song.report().numbering
     }
     :error_from_another_screen | :toast_from_another_screen => {
-      tab.click(css("nav a", text: "Players"))
+      tab.click(css(links, text: "Players"))
       if cause is :toast_from_another_screen {
         tab.click("Rename")
       } else {
@@ -96,14 +96,7 @@ fn bring_about(cause: Cause, tab: BrowserTab, edit song: Rehearsal) {
       tab.set_network(:ok)
       wait(15s)
     }
-    :offer => {
-      tab.set_network(:offline)
-      tab.type("Note", "W".repeat(140))
-      mark_by_fields(tab, "9", "", "Idle")
-      wait(40s)
-      tab.set_network(:ok)
-      wait(10s)
-    }
+    :offer => put_on_offer(tab, "9", "", "Idle", "W".repeat(140))
     :outage => {
       tab.set_network(:offline)
       mark_by_fields(tab, "10", "", "Idle")
@@ -126,17 +119,14 @@ fn screen_after(causes: [Cause], width: Int, height: Int) -> BrowserTab {
   tab
 }
 
-const any_notice = ".toast, #notices > *, .notices > *"
-const controls = ".hint button, .fields > *, .opinions button"
-
 fn expect_to_fit(tab: BrowserTab, width: Int, height: Int) {
   expect tab.count(css(any_notice)) > 0 and not covers_a_control(tab)
   expect not tab.overflows_horizontally(css("html, .toasts, .marking, {any_notice}"))
-  expect is_all_in_view(tab, "{controls}, nav a", width, height)
+  expect is_all_in_view(tab, "{marking_controls}, {links}", width, height)
 
   // Nor may notices push the controls under the links, or be hidden by the top bar.
   frame = tab.bounding_boxes(css(".shell > header, nav"))
-  for box in tab.bounding_boxes(css("{controls}, .marking > :first-child")) {
+  for box in tab.bounding_boxes(css("{marking_controls}, .marking > :first-child")) {
     expect not frame.any(it => it.overlaps(box))
   }
 }
@@ -162,7 +152,7 @@ test "with several notices at once, each can still be reached" with scenarios, t
     expect_to_fit(tab, width, height)
     for notice in ["[role=alert]:nth-child(2)", "[role=alert]", "[role=status]"] {
       wait(1s)
-      tab.tap(css(":is(.notices, #notices) > {notice} button"))
+      tab.tap(css("{stet_notice}{notice} button"))
     }
 
     tab.tap("Send again")

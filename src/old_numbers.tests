@@ -2,8 +2,8 @@
 import test_tabs { css }
 import server/scenarios { becomes_true, wait }
 import ./main { play }
-import ./marking_bar { bar, mark_by_fields }
 import ./rehearsal { lettered_canon, renumbered }
+import ./screens { any_notice, bar, mark_by_fields }
 
 test "an open screen clears its selected bars, and keeps its note" with scenarios, test_tabs {
   play(() => {
@@ -18,7 +18,7 @@ test "an open screen clears its selected bars, and keeps its note" with scenario
     expect tab.value("First bar") == "" and tab.value("Last bar") == ""
     expect tab.count(css(".selected, .picked")) == 0 and tab.value("Note") == "Shift"
     expect tab.is_visible("Press a range's first and last bars in your strip.")
-    expect tab.texts(css(".toast, #notices, .notices")) == []
+    expect tab.texts(css(any_notice)) == []
 
     wait(1s)
     for target in [bar(13), "Awkward"] { tab.click(target) }
@@ -76,7 +76,7 @@ test "a mark that's waiting or on offer ends as one notice, which can't be sent 
     tab.set_network(:ok)
     wait(20s)
     if is_on_offer { tab.click("Send again") }
-    expect tab.texts(css(".toast, #notices, .notices"))
+    expect tab.texts(css(any_notice))
       == ["Not saved in Canon. Bars 9–12: awkward. “Shift” {renumbered} ×"]
     expect not tab.is_visible("Send again") and canon.letters(:cello) == ".".repeat(16)
 

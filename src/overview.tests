@@ -2,9 +2,9 @@
 import test_tabs { css }
 import server/scenarios
 import ./main { play }
-import ./rehearsal { Rehearsal, details_of, rehearse }
+import ./rehearsal { Rehearsal, details_of, marked_canon, rehearse }
+import ./screens { links }
 import ./song { Details }
-import ./song_screen { marked_canon }
 import ./songs
 
 // Adds an Air of 20 bars to the Canon of 40. Two of its bars have been passed on already.
@@ -60,7 +60,7 @@ test "handovers from all the songs are listed longest first" with scenarios, tes
   play(() => {
     canon = two_songs()
     desk = canon.ann.open_tab("/quartets/{canon.quartet_id}")
-    desk.click(css("nav a", text: "Handovers"))
+    desk.click(css(links, text: "Handovers"))
     expect desk.texts(css("tbody tr")) == [
       "Canon Bars 29–38 Violin I Viola 10 bars",
       "Air Bars 4–9 Viola Cello 6 bars",

@@ -79,6 +79,19 @@ pub fn lettered_canon() -> Rehearsal {
   canon
 }
 
+// The Canon has 40 bars, so it takes two lines in a wide window.
+pub fn marked_canon() -> Rehearsal {
+  canon = rehearse(40)
+  canon.mark(:first_violin, 1, 40, :comfortable)
+  canon.mark(:first_violin, 5, 10, :awkward, "Octave leaps")
+  canon.mark(:first_violin, 25, 38, :awkward)
+  canon.mark(:second_violin, 10, 12, :idle)
+  canon.mark(:viola, 1, 8, :idle, "Just drones")
+  canon.mark(:viola, 29, 40, :idle)
+  canon.mark(:cello, 1, 24, :comfortable)
+  canon
+}
+
 // The first violin has marked part of the first verse, and none of its repeat.
 pub fn song_with_verses() -> Rehearsal {
   song = rehearse(32)

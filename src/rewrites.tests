@@ -5,7 +5,7 @@ import ../share/parts { Part }
 import ./handovers
 import ./main { play }
 import ./rehearsal { Rehearsal, rehearse, seat }
-import ./song_screen { listed_handovers, strip_labels }
+import ./screens { listed_handovers, strip_labels }
 
 // The first violin struggles in bars 1 to 8, while the viola and the cello are idle in 3 to 10.
 fn lopsided_canon() -> Rehearsal {

@@ -4,7 +4,7 @@ import server/scenarios
 import ../share/bars { between }
 import ./main { play }
 import ./rehearsal { Rehearsal, rehearse }
-import ./song_screen { is_all_in_view, open_on_touch_screen }
+import ./screens { is_all_in_view, links, open_on_touch_screen }
 
 fn song_with(starts: [(Str, Int)]) -> Rehearsal {
   song = rehearse(32)
@@ -24,7 +24,7 @@ test "a long name on a line's last bar doesn't widen a phone's page" with scenar
     tab = song.player(:first_violin).open_tab(song.address())
     tab.resize(width, height)
     expect not tab.overflows_horizontally(css("html"))
-    expect is_all_in_view(tab, ".opinions button, nav a", width, height)
+    expect is_all_in_view(tab, ".opinions button, {links}", width, height)
   })
 }
 

@@ -3,8 +3,8 @@ import test_tabs { BrowserTab, css }
 import server/scenarios { wait }
 import ./account { sign_in_by_form }
 import ./main { play }
-import ./marking_bar { mark_by_fields }
 import ./rehearsal { song_with_verses, verse }
+import ./screens { links, mark_by_fields, put_on_offer }
 
 const warning = "Your unsaved marks will be lost."
 
@@ -12,20 +12,11 @@ fn choose_sign_out(tab: BrowserTab) {
   for target in ["Your account", "Sign out"] { tab.click(target) }
 }
 
-fn put_on_offer(tab: BrowserTab, first: Int, note: Str) {
-  tab.set_network(:offline)
-  tab.type("Note", note)
-  mark_by_fields(tab, "{first}", "{first + 3}", "Awkward")
-  wait(40s)
-  tab.set_network(:ok)
-  wait(10s)
-}
-
 test "a player who is warned of an unsaved mark stays to send it" with scenarios, test_tabs {
   play(() => {
     song = song_with_verses()
     tab = song.player(:first_violin).open_tab(song.address())
-    put_on_offer(tab, 9, "Shift")
+    put_on_offer(tab, "9", "12", "Awkward", "Shift")
     choose_sign_out(tab)
     expect tab.has_text(css("body"), warning)
     for target in ["Cancel", "Send again"] { tab.click(target) }
@@ -59,7 +50,7 @@ test "Sign out asks just when a mark is on offer, and never claims to send one" 
         continue
       }
 
-      put_on_offer(tab, 9 + 4 * i, "Shift")
+      put_on_offer(tab, "{9 + 4 * i}", "{12 + 4 * i}", "Awkward", "Shift")
       match fate {
         :saved | :on_offer => offers += 1
         :sent_again => tab.click(newest_toast("Send again"))
@@ -78,9 +69,9 @@ test "Sign out asks just when a mark is on offer, and never claims to send one" 
     }
 
     match place {
-      :songs => tab.click(css("nav a", text: "Songs"))
-      :handovers => tab.click(css("nav a", text: "Handovers"))
-      :players => tab.click(css("nav a", text: "Players"))
+      :songs => tab.click(css(links, text: "Songs"))
+      :handovers => tab.click(css(links, text: "Handovers"))
+      :players => tab.click(css(links, text: "Players"))
       :home => tab.click(css(".brand"))
       :song => {}
     }
@@ -120,7 +111,7 @@ test "Sign out asks about another tab's offer, for as long as that has it"
     song = song_with_verses()
     fay = song.player(:first_violin)
     tab = fay.open_tab(song.address())
-    put_on_offer(tab, 9, "Shift")
+    put_on_offer(tab, "9", "12", "Awkward", "Shift")
     match ending {
       :left_open => {}
       :sent_again => tab.click("Send again")
@@ -142,7 +133,7 @@ test "a mark that's still on its way is saved before the player is signed out"
   play(() => {
     song = song_with_verses()
     tab = song.player(:first_violin).open_tab(song.address())
-    if has_offer { put_on_offer(tab, 9, "Shift") }
+    if has_offer { put_on_offer(tab, "9", "12", "Awkward", "Shift") }
     tab.set_network(:late_request(1500ms))
     mark_by_fields(tab, "31", "32", "Idle")
     choose_sign_out(tab)
