@@ -64,7 +64,7 @@ None.
 ### Copying
 - "Copy to…" gives each bar of a repeat the opinion and the note that the matching bar of the selection had just before. Where that bar is unmarked or shows as "Try again", the repeat's bar keeps what it had. The repeat may come before the selection or overlap it.
 - Copies are ordinary marks, and aren't tied to the originals. So those outside a handover's bars still count after its Take back.
-- A copy is refused if the repeat wouldn't lie wholly within the song, if it begins where the selection does, or if there's nothing to copy. Its dialog says why it failed, and can't be closed while it's on its way. One that's saved clears the selection, keeps any typed note, and says, for example, "Bars 1–8 copied to 17–24."
+- A copy is refused if the repeat wouldn't lie wholly within the song, if it begins where the selection does, or if there's nothing to copy. Its dialog says why it failed. While it's on its way, only Cancel closes that, and only after 30 seconds. One that's saved clears the selection, keeps any typed note, and says, for example, "Bars 1–8 copied to 17–24."
 
 ### Passing on and taking back
 - Each idle player gets a suggestion, whatever their instrument, and passing the bars to one withdraws the others'.

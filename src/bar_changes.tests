@@ -2,8 +2,8 @@
 import test_tabs { BrowserTab, css }
 import server/scenarios { becomes_true, wait }
 import ./main { play }
-import ./rehearsal { lettered_canon, renumbered }
-import ./screens { listed_handovers, strip_labels }
+import ./rehearsal { lettered_canon, renumbered, song_with_verses }
+import ./screens { click_and_lose_touch, listed_handovers, strip_labels }
 
 fn listed_changes(tab: BrowserTab) -> List<Text> { tab.texts(css(".changes li > div")) }
 
@@ -175,6 +175,43 @@ test "an insertion or a cut is refused if the bars are renumbered while it's bei
     })
 
     expect desk.is_visible(renumbered) and canon.report().changes.size == 1
+  })
+}
+
+test "a dialog that's opened again starts afresh, in the new numbers" with scenarios, test_tabs {
+  play(() => {
+    var song = song_with_verses()
+    desk = song.ann.open_tab(song.address())
+    fill_in_insertion(desk, "4", "")
+    for target in ["At the end, after bar 32", "Cancel"] { desk.click(target) }
+    song.renumber(song.inserting(2, 1))
+    wait(2s)
+    for target in ["Edit", "Insert bars…"] { desk.click(target) }
+    expect desk.value("How many bars") == "" and not desk.is_checked("At the end, after bar 34")
+    expect not desk.has_text(css("dialog"), "renumbered")
+
+    desk.type("How many bars", "1")
+    desk.type("Before bar", "7")
+    desk.click("Insert")
+    expect song.report().listing.details.bar_count == 35
+    expect song.report().sections.map(it => it.first_bar) == [3, 12, 20]
+    expect song.suggestions() == ["5-6 Vn I to Va", "8-9 Vn I to Va"]
+  })
+}
+
+test "a late reply to an insertion doesn't close a dialog that has been opened since"
+    with scenarios, test_tabs {
+  play(() => {
+    canon = lettered_canon()
+    desk = canon.ann.open_tab(canon.address())
+    fill_in_insertion(desk, "1", "5")
+    click_and_lose_touch(desk, "Insert")
+    wait(40s)  // Until 30 seconds have passed, its dialog can't be closed.
+    desk.press("escape")
+    for target in ["Edit", "Cut bars…"] { desk.click(target) }
+    desk.set_network(:ok)
+    wait(1m)
+    expect listed_changes(desk).size == 1 and desk.texts(css("dialog h2")) == ["Cut bars"]
   })
 }
 

@@ -7,7 +7,8 @@ import ./copying { in_place, nothing_to_copy, outside }
 import ./main { play }
 import ./rehearsal { renumbered, song_with_verses, verse }
 import ./screens {
-  any_notice, bar, begin_copy, listed_handovers, mark_by_fields, repeat_field, strip_labels,
+  any_notice, bar, begin_copy, click_and_lose_touch, listed_handovers, mark_by_fields, repeat_field,
+  strip_labels,
 }
 
 test "a player copies a section, and the arranger's screen follows" with scenarios, test_tabs {
@@ -144,6 +145,24 @@ test "a copy is made once, whatever the network does" with scenarios, test_tabs 
     expect song.marked(:first_violin) == ["1-4 comfortable", "5-8 awkward High"]
     tab.click("Undo")
     expect song.marked(:first_violin) == verse
+  })
+}
+
+test "Escape never closes a copy that's on its way, and Cancel only does after 30 seconds"
+    with scenarios, test_tabs {
+  play(() => {
+    song = song_with_verses()
+    tab = song.player(:first_violin).open_tab(song.address())
+    begin_copy(tab, 1, 8, "17")
+    click_and_lose_touch(tab, "Copy")
+    tab.click("Cancel")
+    wait(40s)
+    tab.press("escape")
+    expect tab.is_visible("Copy bars 1–8")
+    tab.click("Cancel")
+    expect not tab.is_visible("Copy bars 1–8")
+    tab.set_network(:ok)
+    expect becomes_true(1m, () => tab.is_visible("Bars 1–8 copied to 17–24."))
   })
 }
 

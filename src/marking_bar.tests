@@ -7,7 +7,7 @@ import ./account { sign_in_by_form }
 import ./main { play }
 import ./marks { Opinion }
 import ./rehearsal { details_of, rehearse, song_with_verses, verse }
-import ./screens { bar, covers_a_control, drawn_bars, mark_by_fields, stet_notice }
+import ./screens { any_notice, bar, click_with_replies_lost, covers_a_control, drawn_bars, listed_handovers, mark_by_fields, put_on_offer, stet_notice }
 import ./songs
 
 test "a player types a range and a note, unmarks a bar, and undoes that" with scenarios, test_tabs {
@@ -37,6 +37,38 @@ test "Undo after a mark that changes nothing changes no bar, and is used up"
     mark_by_fields(tab, first, last, button)
     tab.click("Undo")
     expect song.marked(:first_violin) == verse + ["9-12 awkward"] and tab.is_disabled("Undo")
+  })
+}
+
+test "neighboring ranges are joined, whatever spaces were typed round a note"
+    with scenarios, test_tabs {
+  play(() => {
+    song = song_with_verses()
+    tab = song.player(:first_violin).open_tab(song.address())
+    tab.type("Note", "  High ")
+    mark_by_fields(tab, "7", "8", "Awkward")
+    expect tab.texts(css(".notes li")) == ["High Violin I · Bars 3–8 · Awkward"]
+    tab.type("Note", "Low")
+    mark_by_fields(tab, "9", "10", "Awkward")
+    expect listed_handovers(tab) == ["8 bars Bars 3–10 Violin I to Viola"]
+  })
+}
+
+test "an Undo that's refused after a handover works at the next press" with scenarios, test_tabs {
+  play(() => {
+    song = song_with_verses()
+    tab = song.player(:first_violin).open_tab(song.address())
+    song.ann.send(song.passing(:first_violin, :viola, 3, 4))
+    wait(1m)
+    before = song.report()
+    tab.click("Undo")
+    expect tab.has_text(css(stet_notice), "this has changed since you opened it")
+    expect song.report() == before
+
+    wait(1s)
+    tab.click("Undo")
+    expect song.marked(:first_violin) == ["1-2 comfortable"] and song.suggestions().is_empty()
+    expect tab.texts(css(".rewrites li")) == ["Bars 3–4, Violin I to Viola Waiting for Viola"]
   })
 }
 
@@ -153,6 +185,33 @@ test "a mark that an outage stops is named, and can be sent again" with scenario
     expect canon.letters(:viola) == "aa..ii.." and not tab.is_visible("Send again")
     expect tab.texts(css(".notes li"))
       == ["High C Viola · Bars 1–2 · Awkward", "Bored Viola · Bars 5–6 · Idle"]
+  })
+}
+
+test "a mark that had arrived and is sent again is a second change" with scenarios, test_tabs {
+  play(() => {
+    song = song_with_verses()
+    tab = song.player(:first_violin).open_tab(song.address())
+    tab.type("First bar", "9")
+    tab.type("Last bar", "12")
+    click_with_replies_lost(tab, "Awkward")
+    expect tab.texts(css(any_notice)) is [notice] and notice.starts_with("Perhaps not saved")
+    for target in ["Send again", "Undo"] { tab.click(target) }
+    expect song.marked(:first_violin) == verse + ["9-12 awkward"] and tab.is_disabled("Undo")
+  })
+}
+
+test "a mark that's sent again is the newest, and the one that Undo takes back"
+    with scenarios, test_tabs {
+  play(() => {
+    song = song_with_verses()
+    tab = song.player(:first_violin).open_tab(song.address())
+    put_on_offer(tab, "9", "12", "Awkward", "")
+    mark_by_fields(tab, "11", "14", "Comfortable")
+    tab.click("Send again")
+    expect song.marked(:first_violin) == verse + ["9-12 awkward", "13-14 comfortable"]
+    tab.click("Undo")
+    expect song.marked(:first_violin) == verse + ["11-14 comfortable"]
   })
 }
 

@@ -5,7 +5,7 @@ import ../share/parts { Part }
 import ./account { joined }
 import ./main { play }
 import ./numbering { change_of }
-import ./rehearsal { Rehearsal, details_of, lettered_canon, renumbered, seat }
+import ./rehearsal { Rehearsal, details_of, lettered_canon, renumbered, seat, song_with_verses, verse }
 import ./songs { Report }
 
 test "inserted bars are unmarked, and the rest keep their marks, notes and sections"
@@ -186,6 +186,38 @@ test "restored bars aren't in a later handover, but are in a later Take back" wi
     expect canon.letters(:cello) == "iiiittiittiiiiii"
       and canon.letters(:viola) == "iiiiiittiiiiiiii"
     expect canon.letters(:first_violin) == "....aaaaaaaa...."
+  })
+}
+
+test "a handover and a mark that span a cut leave its bars as they were" with scenarios {
+  play(() => {
+    var song = song_with_verses()
+    song.renumber(song.cutting(5, 12))
+    song.ann.send(song.passing(:first_violin, :viola, 3, 4))
+    song.mark(:first_violin, 4, 5, :idle)
+    song.renumber(song.restoring())
+    expect song.marked(:first_violin)
+      == ["1-2 comfortable", "3-3 try_again", "4-4 idle", "5-6 awkward High", "13-13 idle"]
+    expect song.passed_on() == ["Bars 3–4"] and song.suggestions() == ["5-6 Vn I to Va"]
+    song.undo(:first_violin)
+    expect song.marked(:first_violin) == ["1-2 comfortable", "3-4 try_again", "5-6 awkward High"]
+  })
+}
+
+test "a new title during a cut keeps the sections and the Take back inside it" with scenarios {
+  play(() => {
+    var song = song_with_verses()
+    song.ann.send(song.passing(:first_violin, :viola, 3, 6))
+    song.mark(:viola, 3, 6, :awkward)
+    song.ann.send(song.taking_back(1))
+    song.renumber(song.cutting(1, 8))
+    renaming = Edit.of(details_of("Canon", 24), details_of("Air", 24))
+    _ = song.ann.send(Server.songs.update(song.quartet_id, song.song_id, renaming, song.numbering))
+    song.renumber(song.restoring())
+    expect song.report().listing.details == details_of("Air", 32)
+    expect song.report().sections.map(it => it.first_bar) == [1, 9, 17]
+    expect song.marked(:first_violin) == verse and song.suggestions().is_empty()
+    expect song.marked(:viola) == ["1-2 idle", "3-6 try_again", "7-32 idle"]
   })
 }
 

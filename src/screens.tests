@@ -64,6 +64,14 @@ pub fn click_with_replies_lost(tab: BrowserTab, target: Str) {
   wait(10s)
 }
 
+// The request is saved, and the tab goes offline before it has heard so.
+pub fn click_and_lose_touch(tab: BrowserTab, target: Str) {
+  tab.set_network(:lost_reply(test_server.every_time))
+  tab.click(target)
+  wait(1s)
+  tab.set_network(:offline)
+}
+
 // ## What's shown
 
 pub fn listed_handovers(tab: BrowserTab) -> List<Text> { tab.texts(css(".handovers .plain")) }
