@@ -7,7 +7,10 @@ import ./account { sign_in_by_form }
 import ./main { play }
 import ./marks { Opinion }
 import ./rehearsal { details_of, rehearse, song_with_verses, verse }
-import ./screens { any_notice, bar, click_with_replies_lost, covers_a_control, drawn_bars, listed_handovers, mark_by_fields, put_on_offer, stet_notice }
+import ./screens {
+  any_notice, bar, click_with_replies_lost, covers_a_control, drawn_bars, listed_handovers,
+  mark_by_fields, put_on_offer, stet_notice,
+}
 import ./songs
 
 test "a player types a range and a note, unmarks a bar, and undoes that" with scenarios, test_tabs {

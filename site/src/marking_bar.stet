@@ -1,16 +1,16 @@
 // The bar at the foot of a song's screen, with which a player marks their own part.
-import calls { CallError }
+import calls
 import icons { Icon }
 import notices { Notices }
 import widgets/shortcuts { Command }
-import widgets/toasts
-import ../../share/bars { Bars, renumbered_code }
-import ../../share/parts { Part }
+import ../../share/bars { Bars }
 import ../../share/requests { new_request }
 import ../../src/marking
 import ../../src/marks { Note, Opinion }
 import ../../src/songs { Listing, Strip }
 import ./copy_dialog { CopyDialog, Passage }
+import ./last_saved
+import ./mark_queue { Entry }
 import ./selecting { bar_selection }
 
 type Shortcut = mark(Opinion) | deselect
@@ -21,58 +21,6 @@ const commands: List<Command<Shortcut>> = [
   Command { id: :mark(:idle), label: "Idle", keys: "i" },
   Command { id: :deselect, label: "Deselect", keys: "escape" },
 ]
-
-// What the player said with one press. With no opinion, they're unmarking the bars.
-data Entry {
-  quartet_id: Text,
-  song: Listing,
-  part: Part,
-  range: Bars,
-  numbering: Int,
-  opinion: Opinion?,
-  note: Note,
-}
-
-fn Entry.summary(self) -> Text { "{@range.label()}: {@opinion?.name else "unmarked"}." }
-
-// It has all that they said, since they may be at another range or another song by now.
-fn failure_text(entry: Entry, error: CallError) -> Text {
-  outcome = if error.kind is :uncertain { "Perhaps not saved" } else { "Not saved" }
-  quote = if entry.note.is_blank() { "" } else { " “{entry.note}”" }
-  "{outcome} in {entry.song.details.title}. {entry.summary()}{quote} {error.message}"
-}
-
-// A song's id and numbering, and what was last saved in it.
-var last_saved: (Text, Int, Text)? = none
-
-// This is outside the view, or Stet would show a failure too once the player had left the song.
-action save(entry: Entry) {
-  queue if running
-
-  // This parts the call from the press. Otherwise Stet takes it for a save of the fields, and if it
-  // fails, quotes what they had in a second notice.
-  await sleep(0s)
-  Entry { quartet_id, song, part, range, numbering, opinion, note } = entry
-  await Server.marking.mark(
-    quartet_id, song.id, part, range, opinion, note, numbering,
-  ) catch error {
-    offer_again(entry, error)
-    return
-  }
-
-  @last_saved = (song.id, numbering, entry.summary())
-}
-
-pub action offer_again(entry: Entry, error: CallError) {
-  overlap if running
-
-  text = failure_text(entry, error)
-  if error.code == renumbered_code {
-    toasts.show(text, kind: :error, duration: 0s)  // Sending it again could never work.
-  } else if await toasts.show_with_button(text, "Send again", kind: :error, duration: 0s) {
-    save(entry)
-  }
-}
 
 // It goes round the chart, which is its `children`, so that it hears the keys pressed there.
 pub view Marking(
@@ -89,7 +37,7 @@ pub view Marking(
   var note = ""
   var copying: Passage? = none
 
-  task start_afresh { @last_saved = none }
+  task start_afresh { last_saved.forget() }
 
   fn mark(opinion: Opinion?) {
     range = selection.range else return
@@ -97,8 +45,10 @@ pub view Marking(
 
     // The player may begin their next range before this one has been saved.
     selection.clear()
-    (@note, @last_saved) = ("", none)
-    save(Entry { quartet_id, song, part: strip.part, range, numbering, opinion, note: typed })
+    @note = ""
+    last_saved.forget()
+    entry = Entry { quartet_id, song, part: strip.part, range, numbering, opinion, note: typed }
+    mark_queue.save(entry)
   }
 
   fn begin_copy() {
@@ -110,7 +60,7 @@ pub view Marking(
     selection.clear()
     @copying = none
     summary = "{passage.range.label()} copied to {repeat.numbers()}."
-    @last_saved = (song.id, passage.numbering, summary)
+    last_saved.record(song.id, passage.numbering, summary)
   }
 
   fn hint() -> Text {
@@ -120,14 +70,9 @@ pub view Marking(
     }
 
     if not selection.is_empty { return "Enter a range of bars from 1 to {@bar_count}." }
-    if save.running { return "Saving…" }
-    if @last_saved is some((song_id, saved_in, summary))
-        and song_id == song.id
-        and saved_in == numbering {
-      return summary
-    }
-
-    "Press a range's first and last bars in your strip."
+    if mark_queue.is_saving { return "Saving…" }
+    last_saved.summary_in(song.id, numbering)
+      else "Press a range's first and last bars in your strip."
   }
 
   <div
@@ -158,8 +103,8 @@ pub view Marking(
           quartet_id={quartet_id}
           song_id={song.id}
           strip={strip}
-          is_ready={can_undo and not save.running}
-          on.undo={@last_saved = (song.id, numbering, "Your last change has been undone.")}
+          is_ready={can_undo and not mark_queue.is_saving}
+          on.undo={last_saved.record(song.id, numbering, "Your last change has been undone.")}
         />
       </div>
       <div class="fields">
@@ -188,7 +133,7 @@ pub view Marking(
         // Until a mark has been saved, the player can't see what they would be copying.
         <button
           class="ghost"
-          disabled={selection.range is none or save.running}
+          disabled={selection.range is none or mark_queue.is_saving}
           on.click={begin_copy()}
         >
           "Copy to…"
