@@ -1,4 +1,5 @@
 @import "stet/look";
+@import "./notices.css";
 
 /* The red of a varnished fiddle, with the warm grays of manuscript paper. */
 @palette { color: #7c2d46; gray: warm }
@@ -42,27 +43,3 @@ fieldset[name=code] { display: contents }
 
 .swatch { display: inline-block; flex: none; width: 1.1rem; height: 0.8rem; border-radius: 3px; print-color-adjust: exact }
 .chip[class*="shade-"] { display: inline-block; padding: 0.05rem 0.45rem; border-radius: 4px; background-image: none; font-weight: 500 }
-
-/* Marks that weren't saved are offered in toasts, which stay. However many there are, they scroll. */
-.toasts:has([data-kind=error]) { max-height: var(--offers-height, calc(100dvh - 12rem)); overflow-y: auto; overscroll-behavior: contain }
-.toast { overflow-wrap: anywhere }
-
-/* Here the marking bar reaches the toasts' corner. So they go along the top, and the page makes room. */
-@media screen and (width < 60rem) {
-  :root:is(:has(.toast[data-kind=error]), :has(.marking):has(.toast)) { --toasts-place: 0.5rem 1rem auto auto; --offers-height: 5rem; --top-bar-position: relative; scroll-padding-top: var(--offers-height) }
-  :root:has(.toast[data-kind=error] ~ [data-kind=error]) { --offers-height: min(9rem, 25dvh) }
-  :root:has(.toast[data-kind=error] ~ [data-kind=error] ~ [data-kind=error]) { --offers-height: min(13rem, 25dvh) }
-  .shell { padding-top: var(--offers-height, 0) }
-  .shell > header { position: var(--top-bar-position, sticky) }
-  .toasts { --toasts-inset: var(--toasts-place, auto 1rem 1rem auto) }
-  .toasts:has([data-kind=error]) { --toasts-inset: 0 0 auto; box-sizing: border-box; width: auto; max-width: none; height: var(--offers-height); padding: 0.25rem 0.5rem; background: var(--background) }
-  .toast[data-kind=error] { align-items: start; gap: 0.4rem; margin: 0 0 0.25rem; padding: 0.3rem 0.5rem; box-shadow: none; font-size: 0.8rem; line-height: 1.2 }
-}
-
-/* Stet's errors and messages, which the marking bar and its dialog draw. */
-:root:has(.marking [role=alert]) { scroll-padding-top: var(--offers-height, 4rem) }
-.marking [role=alert] { color: var(--destructive) }
-.marking .notices > * { padding-block: 0.1rem }
-:is(.marking, .copying) .notices { font-size: 0.8rem; line-height: 1.2; overflow-wrap: anywhere }
-:is(.marking, .copying) .notices > * { display: flex; align-items: center; justify-content: space-between; gap: 0.5rem; margin: 0 }
-:is(.marking, .copying) .notices button { flex: none; min-height: 1.75rem; padding: 0 0.4rem; border: 0; background: none; box-shadow: none; font-size: inherit }

@@ -5,7 +5,9 @@ import ../share/parts { Part }
 import ./account { joined }
 import ./main { play }
 import ./numbering { change_of }
-import ./rehearsal { Rehearsal, details_of, lettered_canon, renumbered, seat, song_with_verses, verse }
+import ./rehearsal {
+  Rehearsal, details_of, lettered_canon, renumbered, seat, song_with_verses, verse,
+}
 import ./songs { Report }
 
 test "inserted bars are unmarked, and the rest keep their marks, notes and sections"

@@ -1,3 +1,4 @@
+/* The bar's notices are styled with all the others, in site/notices.css. */
 .marking { position: sticky; bottom: 0.75rem; z-index: 5; display: flex; flex-wrap: wrap; gap: 0.5rem 0.75rem; padding: 0.6rem 0.75rem 0.75rem; border: 1px solid var(--border); border-radius: calc(var(--radius) * 1.5); background: var(--popover); box-shadow: 0 4px 20px #0002 }
 .hint { flex: 1 0 100%; display: flex; align-items: center; gap: 0.6rem }
 .hint strong { font: italic 600 1.05rem var(--font-heading); color: var(--primary-text); white-space: nowrap }
@@ -8,10 +9,6 @@
 .fields button { flex: none; padding-inline: 0.4rem }
 .opinions { flex: 1 1 auto; display: flex; gap: 0.35rem }
 .opinions button { flex: 1 1 auto; background-image: none }
-
-/* However many notices there are, they scroll, and leave room for the controls, the links and the toasts. */
-.messages { flex: 1 0 100%; min-width: 0; max-height: clamp(2rem, 100dvh - 14.5rem - var(--offers-height, 0px), 25dvh); overflow-y: auto }
-.messages:not(:has(.notices)) { display: none }
 
 /* The margin cancels most of the gap, and lets the bar rise above the chart's top. Otherwise, in a short window, notices would push it under the links. */
 .stack { gap: 12.75rem }

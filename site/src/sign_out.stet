@@ -19,8 +19,7 @@ task tell_other_tabs {
 }
 
 fn any_tab_has_offers() -> Bool {
-  mark_queue.has_offers
-    or Storage.keys(:local).any(it => it.starts_with(offer_key_prefix))
+  mark_queue.has_offers or Storage.keys(:local).any(it => it.starts_with(offer_key_prefix))
 }
 
 pub fn sign_out() {
