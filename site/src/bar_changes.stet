@@ -5,6 +5,7 @@ import ../../share/bars { Bar, Bars, renumbered_message }
 import ../../src/numbering { BarChange }
 import ../../src/renumbering
 import ../../src/songs { Report }
+import ./form_dialog { FormDialog }
 import ./layout { Field }
 import ./old_numbers { OldNumbersAlert }
 import ./strip_chart { spans_of }
@@ -21,33 +22,27 @@ pub view InsertDialog(quartet_id: Text, report: Report, on.close) {
     await on.close()
   }
 
-  <dialog.Dialog aria-label="Insert bars" on.close={on.close()}>
-    <form on.submit={save(form)}>
-      <hgroup>
-        <h2>"Insert bars"</h2>
-        <p>"The new bars are unmarked, and everyone's marks move along with their music."</p>
-      </hgroup>
-      <OldNumbersAlert opened_in={@opened_in} numbering={report.numbering}/>
-      <div class="columns" style.--column-width="7rem">
-        <Field label="How many bars" name="count" inputmode="numeric" required autofocus/>
-        <Field
-          label="Before bar"
-          name="before_bar"
-          inputmode="numeric"
-          required
-          disabled={@is_at_end}
-        />
-      </div>
-      <label>
-        <input type="checkbox" checked={edit @is_at_end}/>
-        "At the end, after bar {report.listing.details.bar_count}"
-      </label>
-      <footer>
-        <button type="button" on.click={on.close()}>"Cancel"</button>
-        <button class="primary">"Insert"</button>
-      </footer>
-    </form>
-  </dialog.Dialog>
+  <FormDialog label="Insert bars" accept="Insert" on.submit={save(form)} on.close={on.close()}>
+    <hgroup>
+      <h2>"Insert bars"</h2>
+      <p>"The new bars are unmarked, and everyone's marks move along with their music."</p>
+    </hgroup>
+    <OldNumbersAlert opened_in={@opened_in} numbering={report.numbering}/>
+    <div class="columns" style.--column-width="7rem">
+      <Field label="How many bars" name="count" inputmode="numeric" required autofocus/>
+      <Field
+        label="Before bar"
+        name="before_bar"
+        inputmode="numeric"
+        required
+        disabled={@is_at_end}
+      />
+    </div>
+    <label>
+      <input type="checkbox" checked={edit @is_at_end}/>
+      "At the end, after bar {report.listing.details.bar_count}"
+    </label>
+  </FormDialog>
 }
 
 pub view CutDialog(quartet_id: Text, report: Report, on.close) {
@@ -77,25 +72,19 @@ pub view CutDialog(quartet_id: Text, report: Report, on.close) {
     }
   }
 
-  <dialog.Dialog aria-label="Cut bars" on.close={on.close()}>
-    <form on.submit={save(form)}>
-      <hgroup>
-        <h2>"Cut bars"</h2>
-        <p>
-          "The other bars keep their marks. You can restore the cut until the song's length next changes."
-        </p>
-      </hgroup>
-      <OldNumbersAlert opened_in={@opened_in} numbering={report.numbering}/>
-      <div class="columns" style.--column-width="7rem">
-        <Field label="From bar" name="first" inputmode="numeric" required autofocus/>
-        <Field label="To bar" name="last" inputmode="numeric" required/>
-      </div>
-      <footer>
-        <button type="button" on.click={on.close()}>"Cancel"</button>
-        <button class="primary">"Cut…"</button>
-      </footer>
-    </form>
-  </dialog.Dialog>
+  <FormDialog label="Cut bars" accept="Cut…" on.submit={save(form)} on.close={on.close()}>
+    <hgroup>
+      <h2>"Cut bars"</h2>
+      <p>
+        "The other bars keep their marks. You can restore the cut until the song's length next changes."
+      </p>
+    </hgroup>
+    <OldNumbersAlert opened_in={@opened_in} numbering={report.numbering}/>
+    <div class="columns" style.--column-width="7rem">
+      <Field label="From bar" name="first" inputmode="numeric" required autofocus/>
+      <Field label="To bar" name="last" inputmode="numeric" required/>
+    </div>
+  </FormDialog>
 }
 
 // What the arranger is told before they confirm a cut.

@@ -1,10 +1,10 @@
 // The dialog in which a player copies their marks to where the music repeats.
 import notices { Notices }
-import widgets/dialog
 import ../../share/bars { Bars }
 import ../../share/parts { Part }
 import ../../share/requests { new_request }
 import ../../src/marking
+import ./form_dialog { FormDialog }
 import ./layout { Field }
 import ./old_numbers { OldNumbersAlert }
 
@@ -26,26 +26,27 @@ pub view CopyDialog(passage: Passage, numbering: Int, on.copied: Bars, on.close)
   }
 
   // Closing it wouldn't stop a copy that's on its way, and a failure has to be shown here.
-  <dialog.Dialog aria-label="Copy marks" on.close={if not save.running { on.close() }}>
-    <form class="copying" on.submit={save(form)}>
-      <hgroup>
-        <h2>"Copy {passage.range.label().lower_ascii()}"</h2>
-        <p>"The repeat gets your opinions and notes. Unmarked and “Try again” bars are skipped."</p>
-      </hgroup>
-      <OldNumbersAlert opened_in={passage.numbering} numbering={numbering}/>
-      <Field
-        label="The repeat begins at bar"
-        name="to"
-        inputmode="numeric"
-        autocomplete="off"
-        required
-        autofocus
-      />
-      <Notices status class="notices"/>
-      <footer>
-        <button type="button" on.click={on.close()}>"Cancel"</button>
-        <button class="primary">"Copy"</button>
-      </footer>
-    </form>
-  </dialog.Dialog>
+  <FormDialog
+    label="Copy marks"
+    accept="Copy"
+    dismissible={not save.running}
+    class="copying"
+    on.submit={save(form)}
+    on.close={on.close()}
+  >
+    <hgroup>
+      <h2>"Copy {passage.range.label().lower_ascii()}"</h2>
+      <p>"The repeat gets your opinions and notes. Unmarked and “Try again” bars are skipped."</p>
+    </hgroup>
+    <OldNumbersAlert opened_in={passage.numbering} numbering={numbering}/>
+    <Field
+      label="The repeat begins at bar"
+      name="to"
+      inputmode="numeric"
+      autocomplete="off"
+      required
+      autofocus
+    />
+    <Notices status class="notices"/>
+  </FormDialog>
 }

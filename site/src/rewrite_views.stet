@@ -9,6 +9,7 @@ import ../../src/marks { Note }
 import ../../src/quartets { Membership }
 import ../../src/rewrites
 import ../../src/songs { Report }
+import ./form_dialog { FormDialog }
 import ./layout { Field }
 import ./old_numbers { OldNumbersAlert }
 
@@ -36,38 +37,31 @@ pub view PassOnDialog(
     await on.close()
   }
 
-  <dialog.Dialog aria-label="Pass on" on.close={on.close()}>
-    <form on.submit={save(form)}>
-      <hgroup>
-        <h2>"From the {handover.giver.in_words} to the {handover.receiver.in_words}"</h2>
-        <p>
-          "Once you've changed the parts, record it here. Both players will be asked to try these bars again."
-        </p>
-      </hgroup>
-      <OldNumbersAlert opened_in={@opened_in} numbering={numbering}/>
-      <div class="columns" style.--column-width="7rem">
-        <Field
-          label="From bar"
-          name="first"
-          inputmode="numeric"
-          value="{handover.bars.first}"
-          required
-        />
-        <Field
-          label="To bar"
-          name="last"
-          inputmode="numeric"
-          value="{handover.bars.last}"
-          required
-        />
-      </div>
-      <Field label="Note to the players" name="note" maxlength="140" autocomplete="off" autofocus/>
-      <footer>
-        <button type="button" on.click={on.close()}>"Cancel"</button>
-        <button class="primary">"I've passed it on"</button>
-      </footer>
-    </form>
-  </dialog.Dialog>
+  <FormDialog
+    label="Pass on"
+    accept="I've passed it on"
+    on.submit={save(form)}
+    on.close={on.close()}
+  >
+    <hgroup>
+      <h2>"From the {handover.giver.in_words} to the {handover.receiver.in_words}"</h2>
+      <p>
+        "Once you've changed the parts, record it here. Both players will be asked to try these bars again."
+      </p>
+    </hgroup>
+    <OldNumbersAlert opened_in={@opened_in} numbering={numbering}/>
+    <div class="columns" style.--column-width="7rem">
+      <Field
+        label="From bar"
+        name="first"
+        inputmode="numeric"
+        value="{handover.bars.first}"
+        required
+      />
+      <Field label="To bar" name="last" inputmode="numeric" value="{handover.bars.last}" required/>
+    </div>
+    <Field label="Note to the players" name="note" maxlength="140" autocomplete="off" autofocus/>
+  </FormDialog>
 }
 
 pub view RewriteList(quartet: Membership, report: Report) {

@@ -1,10 +1,10 @@
 // The dialog in which the arranger names a song's sections.
 import editing { Draft }
 import icons { Icon }
-import widgets/dialog
 import ../../share/requests { new_request }
 import ../../src/song { Section }
 import ../../src/songs
+import ./form_dialog { FormDialog }
 import ./old_numbers { OldNumbersAlert }
 
 pub view SectionsDialog(
@@ -18,64 +18,61 @@ pub view SectionsDialog(
   var opened_in = numbering
   var request = new_request()
 
-  <dialog.Dialog aria-label="Sections" on.close={on.close()}>
-    <form
-      edits={edit @draft}
-      key={song_id}
-      on.submit={
-        await Server.songs.set_sections(quartet_id, song_id, form, @opened_in, @request)
-        on.close()
-      }
-    >
-      <hgroup>
-        <h2>"Sections"</h2>
-        <p>
-          "Add the rehearsal letters from the parts, or names such as Chorus. A player can then select a whole section at once."
-        </p>
-      </hgroup>
-      <OldNumbersAlert opened_in={@opened_in} numbering={numbering}/>
-      if not @draft.is_empty() {
-        <div class="section-row headings" aria-hidden="true">
-          <span>"Name"</span><span>"First bar"</span>
+  <FormDialog
+    label="Sections"
+    accept="Save"
+    edits={edit @draft}
+    key={song_id}
+    on.submit={
+      await Server.songs.set_sections(quartet_id, song_id, form, @opened_in, @request)
+      on.close()
+    }
+    on.close={on.close()}
+  >
+    <hgroup>
+      <h2>"Sections"</h2>
+      <p>
+        "Add the rehearsal letters from the parts, or names such as Chorus. A player can then select a whole section at once."
+      </p>
+    </hgroup>
+    <OldNumbersAlert opened_in={@opened_in} numbering={numbering}/>
+    if not @draft.is_empty() {
+      <div class="section-row headings" aria-hidden="true">
+        <span>"Name"</span><span>"First bar"</span>
+      </div>
+    }
+    for i, row in @draft {
+      <div class="section-row">
+        <div>
+          <input
+            aria-label="Name of section {i + 1}"
+            value={edit @draft[i].name}
+            required
+            autofocus={row.name.text().is_empty()}
+          />
         </div>
-      }
-      for i, row in @draft {
-        <div class="section-row">
-          <div>
-            <input
-              aria-label="Name of section {i + 1}"
-              value={edit @draft[i].name}
-              required
-              autofocus={row.name.text().is_empty()}
-            />
-          </div>
-          <div>
-            <input
-              aria-label="First bar of section {i + 1}"
-              inputmode="numeric"
-              value={edit @draft[i].first_bar}
-              required
-            />
-          </div>
-          <button
-            type="button"
-            class="icon ghost"
-            aria-label="Remove section {i + 1}"
-            on.click={_ = @draft.remove(i)}
-          >
-            <Icon name={icons.x}/>
-          </button>
+        <div>
+          <input
+            aria-label="First bar of section {i + 1}"
+            inputmode="numeric"
+            value={edit @draft[i].first_bar}
+            required
+          />
         </div>
-      }
-      <div>
-        <button type="button" on.click={@draft.add().id.set(Random.below(1 << 50))}>
-          <Icon name={icons.plus}/>"Add a section"
+        <button
+          type="button"
+          class="icon ghost"
+          aria-label="Remove section {i + 1}"
+          on.click={_ = @draft.remove(i)}
+        >
+          <Icon name={icons.x}/>
         </button>
       </div>
-      <footer>
-        <button type="button" on.click={on.close()}>"Cancel"</button>
-        <button class="primary">"Save"</button>
-      </footer>
-    </form>
-  </dialog.Dialog>
+    }
+    <div>
+      <button type="button" on.click={@draft.add().id.set(Random.below(1 << 50))}>
+        <Icon name={icons.plus}/>"Add a section"
+      </button>
+    </div>
+  </FormDialog>
 }

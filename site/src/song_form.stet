@@ -1,10 +1,10 @@
 // The dialogs in which the arranger adds a song or edits one.
 import editing { Draft }
-import widgets/dialog
 import ../../share/occasions { Occasion }
 import ../../share/requests { new_request }
 import ../../src/song { Details }
 import ../../src/songs { Listing }
+import ./form_dialog { FormDialog }
 import ./layout { Field }
 import ./old_numbers { OldNumbersAlert }
 
@@ -12,23 +12,20 @@ pub view NewSongDialog(quartet_id: Text, on.close) {
   var draft = Draft<Details>.blank()
   var request = new_request()
 
-  <dialog.Dialog aria-label="New song" on.close={on.close()}>
-    <form
-      edits={edit @draft}
-      key={1}
-      on.submit={
-        _ = await Server.songs.add(quartet_id, form, _request: @request)
-        on.close()
-      }
-    >
-      <h2>"New song"</h2>
-      <SongFields song={edit @draft}/>
-      <footer>
-        <button type="button" on.click={on.close()}>"Cancel"</button>
-        <button class="primary">"Add"</button>
-      </footer>
-    </form>
-  </dialog.Dialog>
+  <FormDialog
+    label="New song"
+    accept="Add"
+    edits={edit @draft}
+    key={1}
+    on.submit={
+      _ = await Server.songs.add(quartet_id, form, _request: @request)
+      on.close()
+    }
+    on.close={on.close()}
+  >
+    <h2>"New song"</h2>
+    <SongFields song={edit @draft}/>
+  </FormDialog>
 }
 
 pub view EditSongDialog(quartet_id: Text, listing: Listing, numbering: Int, on.close) {
@@ -36,32 +33,29 @@ pub view EditSongDialog(quartet_id: Text, listing: Listing, numbering: Int, on.c
   var opened_in = numbering
   var request = new_request()
 
-  <dialog.Dialog aria-label="Edit the song" on.close={on.close()}>
-    <form
-      edits={edit @draft}
-      key={listing.id}
-      on.submit={
-        await Server.songs.update(quartet_id, listing.id, form, @opened_in, @request)
-        on.close()
-      }
-    >
-      <h2>"Edit the song"</h2>
-      <OldNumbersAlert opened_in={@opened_in} numbering={numbering}/>
-      <SongFields song={edit @draft}/>
-      <p class="muted">
-        "The length changes at the song's end. For changes elsewhere, use Insert bars or Cut bars in the Edit menu."
+  <FormDialog
+    label="Edit the song"
+    accept="Save"
+    edits={edit @draft}
+    key={listing.id}
+    on.submit={
+      await Server.songs.update(quartet_id, listing.id, form, @opened_in, @request)
+      on.close()
+    }
+    on.close={on.close()}
+  >
+    <h2>"Edit the song"</h2>
+    <OldNumbersAlert opened_in={@opened_in} numbering={numbering}/>
+    <SongFields song={edit @draft}/>
+    <p class="muted">
+      "The length changes at the song's end. For changes elsewhere, use Insert bars or Cut bars in the Edit menu."
+    </p>
+    if @draft.bar_count.value() is some(count) and count < listing.details.bar_count {
+      <p class="alert warning">
+        "Any marks after bar {count} will be hidden. They come back if you lengthen the song again."
       </p>
-      if @draft.bar_count.value() is some(count) and count < listing.details.bar_count {
-        <p class="alert warning">
-          "Any marks after bar {count} will be hidden. They come back if you lengthen the song again."
-        </p>
-      }
-      <footer>
-        <button type="button" on.click={on.close()}>"Cancel"</button>
-        <button class="primary">"Save"</button>
-      </footer>
-    </form>
-  </dialog.Dialog>
+    }
+  </FormDialog>
 }
 
 view SongFields(edit song: Draft<Details>) {
