@@ -7,18 +7,20 @@ import ../../src/renumbering
 import ../../src/songs { Report }
 import ./form_dialog { FormDialog }
 import ./layout { Field }
-import ./old_numbers { OldNumbersAlert }
+import ./old_numbers { OldNumbersAlert, dialog_numbering }
 import ./strip_chart { spans_of }
 
 pub view InsertDialog(quartet_id: Text, report: Report, on.close) {
-  var opened_in = report.numbering
+  live numbers = dialog_numbering(report.numbering)
   var is_at_end = false
 
   action save(count: Bar, before_bar: Bar?) {
     skip if running
 
     place = if @is_at_end { none } else { before_bar }
-    await Server.renumbering.insert(quartet_id, report.listing.id, place, count, @opened_in)
+    await Server.renumbering.insert(
+      quartet_id, report.listing.id, place, count, @numbers.at_opening,
+    )
     await on.close()
   }
 
@@ -27,7 +29,7 @@ pub view InsertDialog(quartet_id: Text, report: Report, on.close) {
       <h2>"Insert bars"</h2>
       <p>"The new bars are unmarked, and everyone's marks move along with their music."</p>
     </hgroup>
-    <OldNumbersAlert opened_in={@opened_in} numbering={report.numbering}/>
+    <OldNumbersAlert numbers={@numbers}/>
     <div class="columns" style.--column-width="7rem">
       <Field label="How many bars" name="count" inputmode="numeric" required autofocus/>
       <Field
@@ -46,14 +48,14 @@ pub view InsertDialog(quartet_id: Text, report: Report, on.close) {
 }
 
 pub view CutDialog(quartet_id: Text, report: Report, on.close) {
-  var opened_in = report.numbering
+  live numbers = dialog_numbering(report.numbering)
 
   // The server checks these too, but a cut that can't be made shouldn't be asked about.
   action save(first: Bar, last: Bar) {
     skip if running
 
     length = report.listing.details.bar_count
-    if report.numbering != @opened_in { fail calls.invalid(renumbered_message) }
+    if @numbers.is_old { fail calls.invalid(renumbered_message) }
     if not (first <= last <= length) {
       fail calls.invalid("Choose a range from bar 1 to bar {length}.")
     }
@@ -67,7 +69,7 @@ pub view CutDialog(quartet_id: Text, report: Report, on.close) {
       accept: "Cut",
       is_destructive: true,
     ) {
-      await Server.renumbering.cut(quartet_id, report.listing.id, range, @opened_in)
+      await Server.renumbering.cut(quartet_id, report.listing.id, range, @numbers.at_opening)
       await on.close()
     }
   }
@@ -79,7 +81,7 @@ pub view CutDialog(quartet_id: Text, report: Report, on.close) {
         "The other bars keep their marks. You can restore the cut until the song's length next changes."
       </p>
     </hgroup>
-    <OldNumbersAlert opened_in={@opened_in} numbering={report.numbering}/>
+    <OldNumbersAlert numbers={@numbers}/>
     <div class="columns" style.--column-width="7rem">
       <Field label="From bar" name="first" inputmode="numeric" required autofocus/>
       <Field label="To bar" name="last" inputmode="numeric" required/>
@@ -128,13 +130,16 @@ pub view BarChangeList(quartet_id: Text, report: Report, may_restore: Bool) {
       </hgroup>
       <ul class="list changes" tabindex="-1">
         for i, change in reverse report.changes key i {
+          is_latest = i == report.changes.size - 1
           <li>
             <div>{describe(change)}</div>
-            if may_restore and i + 1 == report.numbering and report.open_cut is some(cut) {
+            if may_restore and is_latest and report.open_cut is some(cut) {
               <button
                 class="small"
                 aria-label="Restore {cut.label().lower_ascii()}"
-                on.click={await Server.renumbering.restore(quartet_id, report.listing.id, i + 1)}
+                on.click={
+                  await Server.renumbering.restore(quartet_id, report.listing.id, report.numbering)
+                }
               >
                 "Restore"
               </button>

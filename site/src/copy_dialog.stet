@@ -5,24 +5,27 @@ import ../../share/parts { Part }
 import ../../share/requests { new_request }
 import ../../src/marking
 import ./form_dialog { FormDialog }
+import ./last_saved
 import ./layout { Field }
-import ./old_numbers { OldNumbersAlert }
+import ./old_numbers { OldNumbersAlert, dialog_numbering }
 
 // The selected bars, as they were when the player pressed "Copy to…".
-pub data Passage { quartet_id: Text, song_id: Text, part: Part, range: Bars, numbering: Int }
+pub data CopySource { quartet_id: Text, song_id: Text, part: Part, range: Bars }
 
-// `on.copied` is sent the repeat's bars.
-pub view CopyDialog(passage: Passage, numbering: Int, on.copied: Bars, on.close) {
+pub view CopyDialog(source: CopySource, numbering: Int, on.copied, on.close) {
+  live numbers = dialog_numbering(numbering)
   var request = new_request()
 
   action save(to: Int) {
     skip if running
 
-    Passage { quartet_id, song_id, part, range, .. } = passage
+    CopySource { quartet_id, song_id, part, range } = source
     await Server.marking.copy_marks(
-      quartet_id, song_id, part, range, to, passage.numbering, @request,
+      quartet_id, song_id, part, range, to, @numbers.at_opening, @request,
     )
-    await on.copied(range.starting_at(to))
+    summary = "{range.label()} copied to {range.starting_at(to).numbers()}."
+    last_saved.record(song_id, @numbers.at_opening, summary)
+    await on.copied()
   }
 
   // Closing it wouldn't stop a copy that's on its way, and a failure has to be shown here.
@@ -35,10 +38,10 @@ pub view CopyDialog(passage: Passage, numbering: Int, on.copied: Bars, on.close)
     on.close={on.close()}
   >
     <hgroup>
-      <h2>"Copy {passage.range.label().lower_ascii()}"</h2>
+      <h2>"Copy {source.range.label().lower_ascii()}"</h2>
       <p>"The repeat gets your opinions and notes. Unmarked and “Try again” bars are skipped."</p>
     </hgroup>
-    <OldNumbersAlert opened_in={passage.numbering} numbering={numbering}/>
+    <OldNumbersAlert numbers={@numbers}/>
     <Field
       label="The repeat begins at bar"
       name="to"

@@ -38,6 +38,8 @@ fn own_place(membership: Membership) -> Text {
 }
 
 view NewQuartetForm() {
+  // The key says that it's always for the same thing, so that Stet puts a typed name back after a
+  // reload even if the quartets beside it have changed.
   <form
     class="new-quartet card"
     key={1}

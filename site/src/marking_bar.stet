@@ -3,12 +3,12 @@ import calls
 import icons { Icon }
 import notices { Notices }
 import widgets/shortcuts { Command }
-import ../../share/bars { Bars }
+import ../../share/bars
 import ../../share/requests { new_request }
 import ../../src/marking
 import ../../src/marks { Note, Opinion }
 import ../../src/songs { Listing, Strip }
-import ./copy_dialog { CopyDialog, Passage }
+import ./copy_dialog { CopyDialog, CopySource }
 import ./last_saved
 import ./mark_queue { Entry }
 import ./selecting { bar_selection }
@@ -35,7 +35,7 @@ pub view Marking(
   live bar_count = song.details.bar_count
   var listener = shortcuts.Listener()
   var note = ""
-  var copying: Passage? = none
+  var copying: CopySource? = none
 
   task start_afresh { last_saved.forget() }
 
@@ -53,14 +53,12 @@ pub view Marking(
 
   fn begin_copy() {
     range = selection.range else return
-    @copying = Passage { quartet_id, song_id: song.id, part: strip.part, range, numbering }
+    @copying = CopySource { quartet_id, song_id: song.id, part: strip.part, range }
   }
 
-  fn finish_copy(passage: Passage, repeat: Bars) {
+  fn finish_copy() {
     selection.clear()
     @copying = none
-    summary = "{passage.range.label()} copied to {repeat.numbers()}."
-    last_saved.record(song.id, passage.numbering, summary)
   }
 
   fn hint() -> Text {
@@ -161,11 +159,11 @@ pub view Marking(
   </div>
 
   // This is outside the chart's box, so that a key pressed in it marks nothing.
-  if @copying is some(passage) {
+  if @copying is some(source) {
     <CopyDialog
-      passage={passage}
+      source={source}
       numbering={numbering}
-      on.copied={finish_copy(passage, value)}
+      on.copied={finish_copy()}
       on.close={@copying = none}
     />
   }

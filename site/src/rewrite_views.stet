@@ -11,7 +11,7 @@ import ../../src/rewrites
 import ../../src/songs { Report }
 import ./form_dialog { FormDialog }
 import ./layout { Field }
-import ./old_numbers { OldNumbersAlert }
+import ./old_numbers { OldNumbersAlert, dialog_numbering }
 
 // The arranger may pass on just some of the suggested bars, such as a whole phrase.
 pub view PassOnDialog(
@@ -21,7 +21,7 @@ pub view PassOnDialog(
   numbering: Int,
   on.close,
 ) {
-  var opened_in = numbering
+  live numbers = dialog_numbering(numbering)
   var request = new_request()
 
   action save(first: Bar, last: Bar, note: Note) {
@@ -33,7 +33,7 @@ pub view PassOnDialog(
     }
 
     chosen = Handover { ..handover, bars: bars.between(first, last) }
-    await Server.rewrites.pass_on(quartet_id, song_id, chosen, note, @opened_in, @request)
+    await Server.rewrites.pass_on(quartet_id, song_id, chosen, note, @numbers.at_opening, @request)
     await on.close()
   }
 
@@ -49,7 +49,7 @@ pub view PassOnDialog(
         "Once you've changed the parts, record it here. Both players will be asked to try these bars again."
       </p>
     </hgroup>
-    <OldNumbersAlert opened_in={@opened_in} numbering={numbering}/>
+    <OldNumbersAlert numbers={@numbers}/>
     <div class="columns" style.--column-width="7rem">
       <Field
         label="From bar"

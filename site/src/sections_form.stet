@@ -1,11 +1,12 @@
 // The dialog in which the arranger names a song's sections.
 import editing { Draft }
 import icons { Icon }
+import ../../share/ids { random_id }
 import ../../share/requests { new_request }
 import ../../src/song { Section }
 import ../../src/songs
 import ./form_dialog { FormDialog }
-import ./old_numbers { OldNumbersAlert }
+import ./old_numbers { OldNumbersAlert, dialog_numbering }
 
 pub view SectionsDialog(
   quartet_id: Text,
@@ -15,7 +16,7 @@ pub view SectionsDialog(
   on.close,
 ) {
   var draft = Draft.of(sections)
-  var opened_in = numbering
+  live numbers = dialog_numbering(numbering)
   var request = new_request()
 
   <FormDialog
@@ -24,7 +25,7 @@ pub view SectionsDialog(
     edits={edit @draft}
     key={song_id}
     on.submit={
-      await Server.songs.set_sections(quartet_id, song_id, form, @opened_in, @request)
+      await Server.songs.set_sections(quartet_id, song_id, form, @numbers.at_opening, @request)
       on.close()
     }
     on.close={on.close()}
@@ -35,7 +36,7 @@ pub view SectionsDialog(
         "Add the rehearsal letters from the parts, or names such as Chorus. A player can then select a whole section at once."
       </p>
     </hgroup>
-    <OldNumbersAlert opened_in={@opened_in} numbering={numbering}/>
+    <OldNumbersAlert numbers={@numbers}/>
     if not @draft.is_empty() {
       <div class="section-row headings" aria-hidden="true">
         <span>"Name"</span><span>"First bar"</span>
@@ -70,7 +71,7 @@ pub view SectionsDialog(
       </div>
     }
     <div>
-      <button type="button" on.click={@draft.add().id.set(Random.below(1 << 50))}>
+      <button type="button" on.click={@draft.add().id.set(random_id())}>
         <Icon name={icons.plus}/>"Add a section"
       </button>
     </div>

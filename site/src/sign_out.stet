@@ -1,5 +1,6 @@
 // Signing out ends every tab, and loses any marks that they have on offer.
 import widgets/dialog
+import ../../share/ids { random_id }
 import ./mark_queue
 
 const offer_key_prefix = "has-offers/"
@@ -8,7 +9,7 @@ const offer_key_prefix = "has-offers/"
 task tell_other_tabs {
   run while mark_queue.has_offers
 
-  own_key = "{offer_key_prefix}{Random.below(1 << 50)}"
+  own_key = "{offer_key_prefix}{random_id()}"
   on_exit(() => { _ = Storage.set(:local, own_key, none) })
   loop {
     _ = Storage.set(:local, own_key, "")

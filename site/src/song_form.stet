@@ -6,12 +6,13 @@ import ../../src/song { Details }
 import ../../src/songs { Listing }
 import ./form_dialog { FormDialog }
 import ./layout { Field }
-import ./old_numbers { OldNumbersAlert }
+import ./old_numbers { OldNumbersAlert, dialog_numbering }
 
 pub view NewSongDialog(quartet_id: Text, on.close) {
   var draft = Draft<Details>.blank()
   var request = new_request()
 
+  // A form that edits has to give its record's key. A new song has none yet, so any constant does.
   <FormDialog
     label="New song"
     accept="Add"
@@ -30,7 +31,7 @@ pub view NewSongDialog(quartet_id: Text, on.close) {
 
 pub view EditSongDialog(quartet_id: Text, listing: Listing, numbering: Int, on.close) {
   var draft = Draft.of(listing.details)
-  var opened_in = numbering
+  live numbers = dialog_numbering(numbering)
   var request = new_request()
 
   <FormDialog
@@ -39,13 +40,13 @@ pub view EditSongDialog(quartet_id: Text, listing: Listing, numbering: Int, on.c
     edits={edit @draft}
     key={listing.id}
     on.submit={
-      await Server.songs.update(quartet_id, listing.id, form, @opened_in, @request)
+      await Server.songs.update(quartet_id, listing.id, form, @numbers.at_opening, @request)
       on.close()
     }
     on.close={on.close()}
   >
     <h2>"Edit the song"</h2>
-    <OldNumbersAlert opened_in={@opened_in} numbering={numbering}/>
+    <OldNumbersAlert numbers={@numbers}/>
     <SongFields song={edit @draft}/>
     <p class="muted">
       "The length changes at the song's end. For changes elsewhere, use Insert bars or Cut bars in the Edit menu."

@@ -9,12 +9,16 @@ import ./bar_changes { CutDialog, InsertDialog }
 import ./sections_form { SectionsDialog }
 import ./song_form { EditSongDialog }
 
+type SongDialog = details | insert | cut | sections
+
 pub view SongMenu(quartet_id: Text, report: Report) {
   live decision = calls.deciding_on(report.listing)
-  var is_editing = false
-  var is_inserting = false
-  var is_cutting = false
-  var is_editing_sections = false
+  var open: SongDialog? = none
+
+  // A save can be answered after its dialog has been closed, and another opened.
+  fn close(finished: SongDialog) {
+    if @open == finished { @open = none }
+  }
 
   action delete() {
     skip if running
@@ -32,33 +36,32 @@ pub view SongMenu(quartet_id: Text, report: Report) {
       <Icon name={icons.pencil}/>
       "Edit"
     }
-    <menus.MenuItem on.click={@is_editing = true}>"Title and length…"</menus.MenuItem>
-    <menus.MenuItem on.click={@is_inserting = true}>"Insert bars…"</menus.MenuItem>
-    <menus.MenuItem on.click={@is_cutting = true}>"Cut bars…"</menus.MenuItem>
-    <menus.MenuItem on.click={@is_editing_sections = true}>"Sections…"</menus.MenuItem>
+    <menus.MenuItem on.click={@open = :details}>"Title and length…"</menus.MenuItem>
+    <menus.MenuItem on.click={@open = :insert}>"Insert bars…"</menus.MenuItem>
+    <menus.MenuItem on.click={@open = :cut}>"Cut bars…"</menus.MenuItem>
+    <menus.MenuItem on.click={@open = :sections}>"Sections…"</menus.MenuItem>
     <menus.MenuItem on.click={delete()}>"Delete the song…"</menus.MenuItem>
   </menus.Menu>
-  if @is_editing {
-    <EditSongDialog
+  match @open {
+    some(:details) => <EditSongDialog
       quartet_id={quartet_id}
       listing={report.listing}
       numbering={report.numbering}
-      on.close={@is_editing = false}
+      on.close={close(:details)}
     />
-  }
-  if @is_inserting {
-    <InsertDialog quartet_id={quartet_id} report={report} on.close={@is_inserting = false}/>
-  }
-  if @is_cutting {
-    <CutDialog quartet_id={quartet_id} report={report} on.close={@is_cutting = false}/>
-  }
-  if @is_editing_sections {
-    <SectionsDialog
+    some(:insert) => <InsertDialog
+      quartet_id={quartet_id}
+      report={report}
+      on.close={close(:insert)}
+    />
+    some(:cut) => <CutDialog quartet_id={quartet_id} report={report} on.close={close(:cut)}/>
+    some(:sections) => <SectionsDialog
       quartet_id={quartet_id}
       song_id={report.listing.id}
       sections={report.sections}
       numbering={report.numbering}
-      on.close={@is_editing_sections = false}
+      on.close={close(:sections)}
     />
+    none => {}
   }
 }
