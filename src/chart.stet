@@ -1,10 +1,10 @@
 // The four players' opinions of one song, lined up bar by bar.
-import ../share/bars { Bar, Bars, cover }
+import ../share/bars { Bar, Bars }
 import ../share/parts { Part }
 import ../share/shades { Shade }
 import ./marks { Marks, Opinion, Remark }
+import ./rewrite { Reversal, Rewrite }
 import ./runs { runs_of }
-import ./song { Reversal, Rewrite }
 
 // `marks` has those of whoever plays each part, in score order.
 pub data Chart {
@@ -122,19 +122,15 @@ fn Chart.look(self, part: Part, bar: Int) -> (Shade, Text) {
   (shade, if shade is :try_again { "" } else { @marks_of(part).at(bar)?.note else "" })
 }
 
-fn changes(rewrite: Rewrite, part: Part, bar: Int) -> Bool {
-  (part == rewrite.giver or part == rewrite.receiver) and cover(rewrite.ranges, bar)
-}
-
 // Whether the player said this about the bar before the rewrite changed it.
 fn outdates(rewrite: Rewrite, part: Part, bar: Int, remark: Remark) -> Bool {
-  remark.revision < rewrite.revision and changes(rewrite, part, bar)
+  remark.revision < rewrite.revision and rewrite.covers(part, bar)
 }
 
 // Whether the player said this about the rewritten bar, before that was taken back.
 fn sets_aside(reversal: Reversal, part: Part, bar: Int, remark: Remark) -> Bool {
   reversal.rewrite.revision <= remark.revision < reversal.revision
-    and changes(reversal.rewrite, part, bar)
+    and reversal.rewrite.covers(part, bar)
 }
 
 // Whether the rewrite changed this bar of the part after it was marked.

@@ -4,7 +4,8 @@ import ../share/parts { Part }
 import ./chart { Chart, is_outdated }
 import ./marks { Remark }
 import ./numbering { BarChange, traced }
-import ./song { Rewrite, Song }
+import ./rewrite { Rewrite }
+import ./song { Song }
 import ./state { Feedback }
 
 // Whether the bar that was `from` is now `to`, for any marks that could have been saved, such as a

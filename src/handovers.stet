@@ -5,6 +5,7 @@ import ../share/parts { Part }
 import ./chart { Chart, has_marked, is_outdated }
 import ./runs { runs_of }
 
+// A suggestion. Once it has been passed on, it's saved as a `Rewrite`.
 pub data Handover { giver: Part, receiver: Part, bars: Bars }
 
 spec fn is_passable(chart: Chart, giver: Part, receiver: Part, bar: Int) -> Bool {

@@ -17,7 +17,8 @@ type EarlyBar = Int where 1 <= it <= bar_count
 // `music` has the numbers of the handovers that had changed this bar of the part.
 data Trial { opinion: Opinion, note: Text, music: List<Int> }
 
-data Passage { number: Int, giver: Part, receiver: Part, ids: List<Int> }
+// A handover that has been passed on.
+data Passed { number: Int, giver: Part, receiver: Part, ids: List<Int> }
 
 // A section's name, and its first bar's id.
 type Start = (Text, Int)
@@ -33,7 +34,7 @@ data Model {
   next_id: Int = 200,
   trials: List<Map<Int, Trial>> = List.filled(4, Map()),
   earlier: List<Map<Int, Trial>?> = List.filled(4, none),
-  standing: List<Passage> = [],
+  standing: List<Passed> = [],
   passed_count: Int = 0,
   sections: List<Start> = [],
   latest_cut: Cut? = none,
@@ -59,7 +60,7 @@ fn Model.looks(self, part: Part) -> List<(Text, Text)> {
 }
 
 // What's in "Passed on".
-fn Model.listed(self) -> List<Passage> { @standing.filter(it => it.ids.any(id => @ids.has(id))) }
+fn Model.listed(self) -> List<Passed> { @standing.filter(it => it.ids.any(id => @ids.has(id))) }
 
 fn Model.mark(edit self, song: Rehearsal, part: Part, range: Bars, opinion: Opinion?, note: Str) {
   song.mark(part, range.first, range.last, opinion, note)
@@ -107,8 +108,8 @@ fn Model.pass_on(edit self, song: Rehearsal, choice: Int) {
   (giver, receiver) = (chosen.giver, chosen.receiver)
   song.ann.send(song.passing(giver, receiver, chosen.bars.first, chosen.bars.last))
   @passed_count += 1
-  passage = Passage { number: @passed_count, giver, receiver, ids: @ids_of(chosen.bars) }
-  @standing.insert(0, passage)  // "Passed on" has the newest first.
+  passed = Passed { number: @passed_count, giver, receiver, ids: @ids_of(chosen.bars) }
+  @standing.insert(0, passed)  // "Passed on" has the newest first.
 }
 
 fn Model.take_back(edit self, song: Rehearsal, choice: Int) {
@@ -184,9 +185,9 @@ fn Model.compare(self, song: Rehearsal) {
   }
 
   expect report.rewrites.size == @listed().size
-  for i, passage in @listed() {
+  for i, passed in @listed() {
     ranges = report.rewrites[i].rewrite.ranges
-    for place, id in @ids { expect cover(ranges, place + 1) == passage.ids.has(id) }
+    for place, id in @ids { expect cover(ranges, place + 1) == passed.ids.has(id) }
     for j in 1..ranges.size { expect ranges[j - 1].last + 1 < ranges[j].first }
   }
 

@@ -110,7 +110,11 @@ pub fn Marks.overlaid(self, remarks: [Remark?]) -> Marks {
     prove result.say(mark.bars.first, mark.remark)
   }
 
-  marks_of(List.filled_by(max_bars, i => if remarks[i] is none { @at(i + 1) } else { remarks[i] }))
+  from_remarks(List.filled_by(max_bars, i => if remarks[i] is none {
+    @at(i + 1)
+  } else {
+    remarks[i]
+  }))
 }
 
 // The marks, on the numbers that their music has after these changes.
@@ -132,11 +136,11 @@ pub fn Marks.renumbered(self, changes: [BarChange]) -> Marks {
   if changes.is_empty() or @list.is_empty() { return self }
 
   // This goes by bars, since moving each mark at each change is slow after many changes.
-  marks_of(List.filled_by(max_bars, i => @at(try number_before(changes, i + 1))))
+  from_remarks(List.filled_by(max_bars, i => @at(try number_before(changes, i + 1))))
 }
 
 // `remarks` has an item for each bar, starting with bar 1.
-fn marks_of(remarks: [Remark?]) -> Marks {
+fn from_remarks(remarks: [Remark?]) -> Marks {
   require remarks.size <= max_bars
   claim never panics
   claim every bar: Int {

@@ -6,6 +6,10 @@ pub type ChangeKind = inserted | inserted_at_end | cut | restored
 // `bars` are the ones that came or went, in the numbers of that time.
 pub data BarChange { kind: ChangeKind, bars: Bars }
 
+pub fn cut_of(bars: Bars) -> BarChange { BarChange { kind: :cut, bars } }
+
+pub fn restore_of(bars: Bars) -> BarChange { BarChange { kind: :restored, bars } }
+
 // The number that a bar had just before the change. A bar that the change brought had none, and
 // nor had one that it pulled in from beyond the last possible bar.
 pub fn BarChange.former_number(self, bar: Bar) -> Bar? {

@@ -11,7 +11,8 @@ import ./players
 import ./quartets
 import ./renumbering
 import ./rewrites
-import ./song { Details, Section }
+import ./section { Section }
+import ./song { Details }
 import ./songs { Listing }
 import ./state { QuartetName, State }
 

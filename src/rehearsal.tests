@@ -12,7 +12,8 @@ import ./players { Chair }
 import ./quartets
 import ./renumbering
 import ./rewrites
-import ./song { Details, Section }
+import ./section { Section }
+import ./song { Details }
 import ./songs { Report }
 
 // ## A quartet and its chairs

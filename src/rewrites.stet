@@ -8,8 +8,8 @@ import ./access
 import ./chart { Chart, is_changed_by, is_outdated }
 import ./handovers { Handover }
 import ./marks { Note }
+import ./rewrite { Reversal, Rewrite }
 import ./saved { arranges, is_saved_chart, no_mark_is_ahead, saved_song }
-import ./song { Reversal, Rewrite }
 import ./songs
 import ./state { State }
 

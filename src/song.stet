@@ -1,11 +1,14 @@
-// A song, as the arranger has described it.
+// A song as it's saved, and how its bars are inserted, cut and restored. What that does to a
+// section is in section.stet, and to a handover that was passed on in rewrite.stet.
 import server/store
 import ../share/bars { Bar, Bars, cover, max_bars }
 import ../share/occasions { Occasion }
 import ../share/parts { Part }
-import ./following { has_rewrites_after, is_rewrite_after }
+import ./following { has_rewrites_after }
 import ./marks { Note }
-import ./numbering { BarChange }
+import ./numbering { BarChange, cut_of, restore_of }
+import ./rewrite { Reversal, Rewrite }
+import ./section { Section, after_cut, after_insertion, are_in_order, hides_no_section }
 
 pub type Title = Text
   where not it.is_blank() and it.char_count() <= 100, "Enter a title of up to 100 characters."
@@ -19,38 +22,6 @@ pub data Details {
   bar_count: Bar,
 }
 
-pub type SectionName = Text
-  where not it.is_blank() and it.char_count() <= 16, "Enter a name of up to 16 characters."
-
-// A rehearsal letter, or a name such as "Chorus". It lasts until the next section begins.
-pub data Section { key id: Int, name: SectionName, first_bar: Bar }
-
-// The arranger has passed these bars from one part to another, which made this revision. They
-// were one range then, but an insertion can split it, and a cut can leave none.
-pub data Rewrite { key revision: Int, giver: Part, receiver: Part, ranges: List<Bars>, note: Note }
-
-pub Rewrite is store.Row {
-  version = 2
-  fn upgrade(take old: RewriteV1) -> Rewrite {
-    Rewrite {
-      revision: old.revision,
-      giver: old.giver,
-      receiver: old.receiver,
-      ranges: [old.bars],
-      note: old.note,
-    }
-  }
-}
-
-// This is how a rewrite was saved before bars could be inserted.
-data RewriteV1 { revision: Int, giver: Part, receiver: Part, bars: Bars, note: Note }
-
-pub RewriteV1 is store.Row
-
-// The arranger has taken this rewrite back, which made this revision. So the marks that were made
-// while it stood have its own revision or a later one, but not yet this.
-pub data Reversal { rewrite: Rewrite, revision: Int }
-
 // `revision` goes up with each rewrite and reversal and never goes back, so it orders them and the
 // marks.
 //
@@ -63,7 +34,7 @@ pub type Song {
   pub readonly revision: Int = 0,
   pub readonly rewrites: List<Rewrite> = [],
   pub readonly reversals: List<Reversal> = [],
-  pub readonly changes: List<BarChange> = [],  // oldest first
+  pub readonly changes: List<BarChange> = [],  // each insertion, cut and Restore, oldest first
   pub readonly open_cut: Bars? = none,
 }
   // Neither is ahead of the song, or a fresh mark would still show as "Try again".
@@ -99,8 +70,8 @@ pub fn Song.saved_numbering(self) -> Size {
 
 // The number that this bar is saved under.
 pub spec fn Song.saved_number(self, bar: Bar) -> Bar? {
-  bars = @open_cut else return bar
-  BarChange { kind: :cut, bars }.former_number(bar)
+  cut = @open_cut else return bar
+  cut_of(cut).former_number(bar)
 }
 
 // The same for a range, in which an open cut may lie between two bars.
@@ -114,7 +85,7 @@ pub fn Song.saved_ranges(self, bars: Bars) -> List<Bars> {
   }
 
   cut = @open_cut else return [bars]
-  BarChange { kind: :restored, bars: cut }.move([bars])
+  restore_of(cut).move([bars])
 }
 
 // The bar that's saved under this number, unless an open cut hides it.
@@ -122,7 +93,7 @@ pub fn Song.current_number(self, saved: Bar) -> Bar? {
   claim every bar: Bar { (result == bar) == (@saved_number(bar) == saved) }
 
   cut = @open_cut else return saved
-  BarChange { kind: :restored, bars: cut }.former_number(saved)
+  restore_of(cut).former_number(saved)
 }
 
 // Adds bars, which get these numbers.
@@ -148,24 +119,23 @@ pub fn Song.insert(edit self, added: Bars) {
 
 pub fn Song.cut(edit self, bars: Bars) {
   require bars.last <= @details.bar_count and bars.count() < @details.bar_count
-  claim has_rewrites_after(old self, self, BarChange { kind: :cut, bars })
+  claim has_rewrites_after(old self, self, cut_of(bars))
   claim hides_no_section(old self, self)
 
   @close_cut()
   @open_cut = bars
   @details.bar_count -= bars.count()
-  @changes.push(BarChange { kind: :cut, bars })
+  @changes.push(cut_of(bars))
 }
 
 pub fn Song.restore(edit self) {
   require @open_cut is not none
-  claim old @open_cut is some(cut)
-    and has_rewrites_after(self, old self, BarChange { kind: :cut, bars: cut })
+  claim old @open_cut is some(cut) and has_rewrites_after(self, old self, cut_of(cut))
   claim hides_no_section(old self, self)
 
   bars = @open_cut.take() else panic("the caller has checked that there's a cut")
   @details.bar_count += bars.count()
-  @changes.push(BarChange { kind: :restored, bars })
+  @changes.push(restore_of(bars))
 }
 
 // Takes an open cut's bars out for good.
@@ -181,27 +151,16 @@ pub fn Song.current_rewrites(self) -> List<Rewrite> {
   claim never panics
   claim every rewrite in result { rewrite.revision <= @revision }
 
-  bars = @open_cut else return @rewrites
-  @rewrites.map(rewrite => rewrite.after(BarChange { kind: :cut, bars }))
+  cut = @open_cut else return @rewrites
+  @rewrites.map(rewrite => rewrite.after(cut_of(cut)))
 }
 
 pub fn Song.current_reversals(self) -> List<Reversal> {
   claim never panics
   claim every reversal in result { reversal.revision <= @revision }
 
-  bars = @open_cut else return @reversals
-  @reversals.map(reversal => reversal.after(BarChange { kind: :cut, bars }))
-}
-
-fn Rewrite.after(self, change: BarChange) -> Rewrite {
-  claim never panics
-  claim is_rewrite_after(self, result, change)
-
-  Rewrite { ..self, ranges: change.move(@ranges) }
-}
-
-fn Reversal.after(self, change: BarChange) -> Reversal {
-  Reversal { ..self, rewrite: @rewrite.after(change) }
+  cut = @open_cut else return @reversals
+  @reversals.map(reversal => reversal.after(cut_of(cut)))
 }
 
 // Records that the arranger has passed these bars on, as the next revision.
@@ -247,76 +206,11 @@ pub fn Song.current_sections(self) -> List<Section> {
   }
 
   cut = @open_cut else return @sections
-  @sections.filter_map(section => {
-    if section.first_bar < cut.first { return section }
-    if section.first_bar > cut.last {
-      return Section { ..section, first_bar: section.first_bar - cut.count() }
-    }
-
-    // It goes, unless it lasts into the bar after the cut.
-    if cut.first > @details.bar_count { return none }
-    if @sections.any(next => section.first_bar < next.first_bar <= cut.last + 1) { return none }
-    Section { ..section, first_bar: cut.first }
-  })
+  after_cut(@sections, cut, @details.bar_count)
 }
 
 // Sections that are edited during an open cut will move at Restore as they would for an insertion.
 pub fn Song.set_sections(edit self, sections: List<Section>) {
   if sections == @current_sections() { return }
   @sections = if @open_cut is some(cut) { after_insertion(sections, cut) } else { sections }
-}
-
-// Bars that are added just before a section belong to the one before it.
-fn after_insertion(sections: [Section], added: Bars) -> List<Section> {
-  claim if are_in_order(sections) { are_in_order(result) }
-
-  sections.filter_map(section => {
-    if section.first_bar < added.first { return section }
-    Section { ..section, first_bar: try Bar.of(section.first_bar + added.count()) }
-  })
-}
-
-// Whether the sections are in order, and share neither a bar nor an id.
-pub fn are_in_order(sections: [Section]) -> Bool {
-  claim result == (every i in 0..sections.size {
-    every j in 0..i {
-      sections[j].first_bar < sections[i].first_bar and sections[j].id != sections[i].id
-    }
-  })
-
-  for i, section in sections {
-    for earlier in sections[..i] {
-      if earlier.first_bar >= section.first_bar or earlier.id == section.id { return false }
-    }
-  }
-
-  true
-}
-
-// Whether each section that begins past the song's end did so before.
-pub fn hides_no_section(was: Song, now: Song) -> Bool {
-  earlier = was.current_sections()
-  now.current_sections().all(section => {
-    section.first_bar <= now.details.bar_count
-      or earlier.any(it => it.id == section.id and it.first_bar > was.details.bar_count)
-  })
-}
-
-// Whether the sections are in order, begin within the song, and share neither a bar nor an id.
-pub fn are_sound(sections: [Section], bar_count: Int) -> Bool {
-  claim result == (every i in 0..sections.size {
-    sections[i].first_bar <= bar_count
-      and (every j in 0..i {
-        sections[j].first_bar < sections[i].first_bar and sections[j].id != sections[i].id
-      })
-  })
-
-  are_in_order(sections) and sections.all(section => section.first_bar <= bar_count)
-}
-
-test "a rewrite that an earlier release saved has its one range" {
-  range = bars.between(5, 12)
-  saved = RewriteV1 { revision: 3, giver: :cello, receiver: :viola, bars: range, note: "Up" }
-  expect Rewrite.upgrade(saved)
-    == Rewrite { revision: 3, giver: :cello, receiver: :viola, ranges: [range], note: "Up" }
 }

@@ -9,8 +9,10 @@ import ./access { Viewer }
 import ./chart { Chart, Stretch, is_strip_of }
 import ./handovers { Handover }
 import ./numbering { BarChange }
+import ./rewrite { Rewrite }
 import ./saved { is_saved_chart, saved_song }
-import ./song { Details, Rewrite, Section, Song, are_sound }
+import ./section { Section, are_sound }
+import ./song { Details, Song }
 import ./state { FeedbackKey, State }
 
 pub data Listing { key id: Text, details: Details }

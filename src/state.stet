@@ -8,9 +8,11 @@ import ../share/bars { max_bars }
 import ../share/parts { Part }
 import ./marks { Marks, Remark }
 import ./numbering { traced }
+import ./rewrite
 import ./roles { Role }
 import ./saved
-import ./song { Rewrite, Song, are_in_order, are_sound, hides_no_section }
+import ./section { are_in_order, are_sound, hides_no_section }
+import ./song { Song }
 
 // A form shows the message that follows each `where`.
 pub type UserName = Text
@@ -226,7 +228,9 @@ pub State is saved_state.Stored {
       is_renumbered = now.saved_numbering() != was.saved_numbering()
       now.rewrites.all(it => {
         it.revision > was.revision
-          or was.rewrites.any(earlier => earlier == it or (is_renumbered and is_moved(earlier, it)))
+          or was.rewrites.any(
+            earlier => earlier == it or (is_renumbered and it.is_same_but_for_bars(earlier))
+          )
       })
     })
 
@@ -316,13 +320,6 @@ pub State is saved_state.Stored {
       saved.no_mark_is_ahead(after)
     }
   }
-}
-
-// Whether it's the same handover, whatever its bars are now.
-fn is_moved(earlier: Rewrite, later: Rewrite) -> Bool {
-  (earlier.revision, earlier.giver, earlier.receiver)
-      == (later.revision, later.giver, later.receiver)
-    and earlier.note == later.note
 }
 
 fn State.is_arranger(self, quartet_id: Str, user_id: Str) -> Bool {

@@ -3,7 +3,7 @@
 import ../share/bars { between }
 import ./marks { Remark, marks_from }
 import ./rehearsal { details_of }
-import ./song { Section }
+import ./section { Section }
 
 // Ann arranges for the quartet "q", where Vi plays the viola. There's an invitation for the cello,
 // and one for the first violin that has expired.

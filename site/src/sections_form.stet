@@ -3,7 +3,7 @@ import editing { Draft }
 import icons { Icon }
 import ../../share/ids { random_id }
 import ../../share/requests { new_request }
-import ../../src/song { Section }
+import ../../src/section { Section }
 import ../../src/songs
 import ./form_dialog { FormDialog }
 import ./old_numbers { OldNumbersAlert, dialog_numbering }

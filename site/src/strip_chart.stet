@@ -4,7 +4,7 @@ import ../../share/parts { Part }
 import ../../share/shades { Shade }
 import ../../src/chart { Stretch }
 import ../../src/handovers { Handover }
-import ../../src/song { Section }
+import ../../src/section { Section }
 import ../../src/songs { Report, Strip }
 import ./selecting { bar_selection }
 

@@ -4,7 +4,7 @@ import test_tabs { BrowserTab, css }
 import server/scenarios
 import ./main { play }
 import ./rehearsal { rehearse }
-import ./song { Section }
+import ./section { Section }
 import ./songs
 
 fn add_row(tab: BrowserTab, row: Int, name: Str, first_bar: Str) {
