@@ -4,9 +4,10 @@ import calls
 import server/backend { User }
 import server/private_rows { Private, Reader }
 import ../share/parts { Part }
+import ./feedback { Feedback }
 import ./saved { is_empty_chair, plays, saved_feedback, saved_song }
 import ./song { Song }
-import ./state { Feedback, FeedbackKey, Invitation, Quartet, State }
+import ./state { FeedbackKey, Invitation, Quartet, State }
 
 // Someone who belongs to a quartet, as its arranger, as a player or as both. Only this module can
 // make one, so an export can't skip the check.

@@ -2,11 +2,11 @@
 import ../share/bars { Bar, Bars, cover, max_bars }
 import ../share/parts { Part }
 import ./chart { Chart, is_outdated }
+import ./feedback { Feedback }
 import ./marks { Remark }
 import ./numbering { BarChange, traced }
 import ./rewrite { Rewrite }
 import ./song { Song }
-import ./state { Feedback }
 
 // Whether the bar that was `from` is now `to`, for any marks that could have been saved, such as a
 // former player's or those that Undo would bring back, and for each handover and Take back.

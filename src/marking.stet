@@ -7,12 +7,13 @@ import ../share/parts { Part }
 import ../share/requests { RequestId }
 import ./access { Viewer }
 import ./chart { Chart, Stretch, is_outdated }
+import ./feedback { Feedback }
 import ./following
 import ./marks { Note, Opinion, Remark }
 import ./saved { is_saved_chart, plays, saved_feedback, saved_song }
 import ./song { Song }
 import ./songs
-import ./state { Feedback, FeedbackKey, State }
+import ./state { FeedbackKey, State }
 
 // Whether all else is as it was, including the player's other songs and everyone else's marks.
 spec fn changes_only(before: State, after: State, own: FeedbackKey) -> Bool {

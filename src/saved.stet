@@ -2,8 +2,9 @@
 import server/private_rows
 import ../share/parts { Part }
 import ./chart { Chart }
+import ./feedback { Feedback }
 import ./song { Song }
-import ./state { Feedback, FeedbackKey, State }
+import ./state { FeedbackKey, State }
 
 pub spec fn saved_song(db: State, quartet_id: Str, song_id: Str) -> Song? {
   row = try db.songs.row((quartet_id, song_id))

@@ -1,7 +1,7 @@
-// These tests break each rule in `State.rules` on purpose. The mutations never do, so nothing else
+// These tests break each rule in rules.stet on purpose. The mutations never do, so nothing else
 // would notice if a rule were weakened or removed.
 import ../share/bars { between }
-import ./marks { Remark, marks_from }
+import ./marks { Marks, Remark, marks_from }
 import ./rehearsal { details_of }
 import ./section { Section }
 
