@@ -1,5 +1,6 @@
 // A player's saved row of marks for one song, and how it's read after the bars are renumbered.
 import ../share/bars { max_bars }
+import ./following { hides_just_the_cut }
 import ./marks { Marks, Remark }
 import ./numbering { traced }
 import ./song { Song }
@@ -39,6 +40,19 @@ pub fn Feedback.marks_to_save(self, song: Song) -> Marks {
   claim terminates
 
   @marks.renumbered(song.changes[@numbering..song.saved_numbering()])
+}
+
+// The row after a mark or a copy, which is one change for Undo. `change` is given the marks as they
+// would be saved now.
+pub fn Feedback.changed(self, song: Song, change: fn(Marks) -> Marks) -> Feedback {
+  require @numbering <= song.saved_numbering()
+  claim hides_just_the_cut(song, self) and hides_just_the_cut(song, result)
+
+  earlier = @marks_to_save(song)
+  row = Feedback { marks: change(earlier), earlier, numbering: song.saved_numbering() }
+  proof following.cut_hides_marks(song, self)
+  proof following.cut_hides_marks(song, row)
+  row
 }
 
 // Whether the song has reached the row's numbering, and the revision of every mark, including those

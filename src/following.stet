@@ -145,19 +145,27 @@ proof fn traces_one_more(earlier: [BarChange], later: [BarChange], change: BarCh
   prove later[..later.size - 1] == earlier
 }
 
-// What a player is shown is what would be saved, without the bars of an open cut.
-pub proof fn cut_hides_marks(song: Song, row: Feedback) {
-  claim every bar: Bar {
-    if row.numbering <= song.saved_numbering() {
-      to_save = song.changes[row.numbering..song.saved_numbering()]
-      if song.saved_number(bar) is some(saved) {
-        traced(song.changes[row.numbering..], bar) == traced(to_save, saved)
-      } else {
-        traced(song.changes[row.numbering..], bar) is none
-      }
+// Whether what a player is shown is what would be saved, without the bars of an open cut.
+pub spec fn hides_just_the_cut(song: Song, row: Feedback) -> Bool {
+  every bar: Bar { traces_as_saved(song, row, bar) }
+}
+
+spec fn traces_as_saved(song: Song, row: Feedback, bar: Bar) -> Bool {
+  if row.numbering <= song.saved_numbering() {
+    to_save = song.changes[row.numbering..song.saved_numbering()]
+    if song.saved_number(bar) is some(saved) {
+      traced(song.changes[row.numbering..], bar) == traced(to_save, saved)
+    } else {
+      traced(song.changes[row.numbering..], bar) is none
     }
-  } by {
-    if song.open_cut is some(bars) {
+  }
+}
+
+pub proof fn cut_hides_marks(song: Song, row: Feedback) {
+  claim hides_just_the_cut(song, row)
+
+  prove every bar: Bar { traces_as_saved(song, row, bar) } by {
+    if row.numbering <= song.saved_numbering() and song.open_cut is some(bars) {
       earlier = song.changes[row.numbering..song.saved_numbering()]
       traces_one_more(earlier, song.changes[row.numbering..], BarChange { kind: :cut, bars }, bar)
     }

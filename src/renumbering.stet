@@ -56,7 +56,7 @@ export mutation insert(
   songs.check_numbering(song, numbering)
   length = song.details.bar_count
   first: Int = before else length + 1
-  if first > length + 1 { fail calls.invalid("This song ends at bar {length}.") }
+  songs.check_reaches(song, first - 1)  // New bars can follow the last.
   if count < 1 { fail calls.invalid("Insert at least one bar.") }
   if count > max_bars - length {
     fail calls.invalid("A song can have up to {max_bars} bars, and this one has {length}.")
@@ -95,9 +95,11 @@ export mutation cut(
   arranger = access.arranger(db, user, quartet_id)
   var song = arranger.song(db, song_id)
   songs.check_numbering(song, numbering)
-  length = song.details.bar_count
-  if range.last > length { fail calls.invalid("This song ends at bar {length}.") }
-  if range.count() == length { fail calls.invalid("A cut has to leave at least one bar.") }
+  songs.check_reaches(song, range.last)
+  if range.count() == song.details.bar_count {
+    fail calls.invalid("A cut has to leave at least one bar.")
+  }
+
   spec unchanged = song
   song.cut(range)
   proof following.cut_closes_up(unchanged, song, range)

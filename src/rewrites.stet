@@ -74,12 +74,6 @@ export mutation pass_on(
   var song = arranger.song(db, song_id)
   songs.check_numbering(song, numbering)
   song_chart = songs.chart_of(db, arranger, song_id, song)
-  prove every other: Chart {
-    if is_saved_chart(db, quartet_id, song_id, other) { other == song_chart }
-  } by {
-    saved.charts_agree(db, quartet_id, song_id, other, song_chart)
-  }
-
   if not handovers.is_possible(song_chart, handover) {
     fail calls.invalid(
       "Those bars aren't all in a suggested handover. The marks may have changed, so check the chart."

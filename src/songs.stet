@@ -59,6 +59,11 @@ spec fn is_drawn_from(song_chart: Chart, shown: Report) -> Bool {
 pub fn chart_of(db: State, viewer: Viewer, song_id: Str, song: Song) -> Chart {
   proved require saved_song(db, viewer.quartet_id, song_id) == song
   claim is_saved_chart(db, viewer.quartet_id, song_id, result)
+  claim every other: Chart {
+    if is_saved_chart(db, viewer.quartet_id, song_id, other) { other == result }
+  } by {
+    saved.charts_agree(db, viewer.quartet_id, song_id, other, result)
+  }
 
   Chart {
     bar_count: song.details.bar_count,
@@ -147,6 +152,11 @@ pub fn check_numbering(song: Song, numbering: Int) {
   if numbering != song.numbering() {
     fail calls.invalid(renumbered_message).with_code(renumbered_code)
   }
+}
+
+pub fn check_reaches(song: Song, bar: Int) {
+  length = song.details.bar_count
+  if bar > length { fail calls.invalid("This song ends at bar {length}.") }
 }
 
 // Whether the song's bars haven't been inserted, cut or restored since they had this numbering.
