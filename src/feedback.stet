@@ -46,7 +46,10 @@ pub fn Feedback.marks_to_save(self, song: Song) -> Marks {
 // would be saved now.
 pub fn Feedback.changed(self, song: Song, change: fn(Marks) -> Marks) -> Feedback {
   require @numbering <= song.saved_numbering()
-  claim hides_just_the_cut(song, self) and hides_just_the_cut(song, result)
+  claim result.earlier == @marks_to_save(song)
+    and result.numbering == song.saved_numbering()
+    and hides_just_the_cut(song, self)
+    and hides_just_the_cut(song, result)
 
   earlier = @marks_to_save(song)
   row = Feedback { marks: change(earlier), earlier, numbering: song.saved_numbering() }

@@ -72,7 +72,7 @@ export mutation mark(
 
   claim if succeeds { keeps_cut_bars(old db, db, own) }
   claim if succeeds { undo_goes_back(old db, db, own) }
-  claim if succeeds { undo_stays_within(db, own, bars.first, bars.last) }
+  claim if succeeds { undo_stays_within(old db, db, own, bars.first, bars.last) }
   claim changes_only(old db, db, own)
 
   player = access.player(db, user, quartet_id, part)
@@ -154,7 +154,7 @@ export mutation copy_marks(
 
   claim if succeeds { keeps_cut_bars(old db, db, own) }
   claim if succeeds { undo_goes_back(old db, db, own) }
-  claim if succeeds { undo_stays_within(db, own, to, repeat_end) }
+  claim if succeeds { undo_stays_within(old db, db, own, to, repeat_end) }
   claim if fails { identical(db, old db) }
   claim changes_only(old db, db, own)
 

@@ -42,9 +42,15 @@ pub spec fn undo_goes_back(before: State, after: State, own: OwnMarks) -> Bool {
 }
 
 // Whether there's something to undo, and that can't cost the player a mark outside this range.
-pub spec fn undo_stays_within(db: State, own: OwnMarks, first: Int, last: Int) -> Bool {
-  song = saved_song(db, own.quartet_id, own.song_id) else return false
-  row = own.row(db)
+pub spec fn undo_stays_within(
+  before: State,
+  after: State,
+  own: OwnMarks,
+  first: Int,
+  last: Int,
+) -> Bool {
+  song = saved_song(before, own.quartet_id, own.song_id) else return false
+  row = own.row(after)
   row.earlier is some(earlier)
     and (every bar: Int {
       every said: Remark {

@@ -177,8 +177,12 @@ pub fn check_no_mark_is_ahead(before: State, after: State, edit checks: Checks) 
   none_ahead = after.feedback.all_changes(before.feedback, (key, _, new_row) => {
     (quartet_id, song_id, _, _) = key
     row = new_row else return true
-    song = after.songs.get((quartet_id, song_id)) else return false
-    open(row).is_up_to(open(song))
+    stored = after.songs.get((quartet_id, song_id)) else return false
+
+    // With `open` here, it isn't proved that a release starts only on rows that keep this rule.
+    song = stored.read(private_rows.read_as(stored.owner)) else return false
+    said = row.read(private_rows.read_as(row.owner)) else return false
+    said.is_up_to(song)
   })
 
   checks.guard_rule("no mark is ahead of its song", none_ahead)
