@@ -1,95 +1,58 @@
 # Give the Viola a Turn
 
-Feedback on a wedding quartet's arrangements, bar by bar. The arranger lists the songs, and sends each player a link to their chair. After a rehearsal, the players mark ranges of their own parts as awkward, comfortable or idle, and copy those marks to where the music repeats. A strip chart lines up the four opinions, beside a list of the stretches that could pass from a struggling player to an idle one, longest first. When the arranger records that they've passed one on, both players are asked to try those bars again. When a song has to fit the aisle, the arranger inserts or cuts bars, and the feedback follows its music.
+This web app helps someone who arranges music for a wedding string quartet. After a rehearsal, each player marks ranges of bars in their own part as awkward, comfortable or idle. The app lines up the four opinions in a chart, and suggests *handovers*, which are stretches that could pass from a struggling player to an idle one.
 
-    stet run --watch    # serves it at http://127.0.0.1:8081, and needs Node 22.15 or later
-    stet test           # runs the tests, some of which need Chromium
-    stet prove          # proves the claims
+When the arranger records that they've passed a stretch on, both players' marks on it show as "Try again". The arranger can also take a handover back, and insert, cut or restore bars. Players can copy their marks to a repeat.
 
-Create an account, with the code that `stet run` prints in place of mailing it, and start a quartet. To see a handover, take one chair yourself, and open another's link in a private window.
+## Try it
+You need Stet, and Node 22.15 or later. Start the server from this folder:
 
-[NOTES.md](NOTES.md) has the rules and the open questions. In src/, start with marks.stet and handovers.stet for the idea, state.stet and song.stet for what's saved, and access.stet for who may do what. The page is in site/.
+    stet run --watch
+
+1. Open http://127.0.0.1:8081, and press **Create an account**. Enter `ann@example.com`, the name `Ann` and the password `a-long-password`, and press **Join**. The server prints a code in place of mailing it. Enter that, and press **Join** again.
+2. Enter `Linden Quartet` as the quartet's name, and press **Start a quartet**.
+3. Under Violin I, press **I play this**. Under Viola, press **Invite a player**, and copy the link.
+4. Go to **Songs**, and press **Add a song**. Enter the title `Canon` and `32` bars, and press **Add**.
+5. Open **Canon**. In the bar below the chart, enter the range from `3` to `6`, and press **Awkward**.
+6. Open the link in a private window. Create an account for `vi@example.com` as in step 1, and press **Take the chair**.
+7. In that window, open **Canon**, press **All bars**, and then press **Idle**.
+
+Both windows now suggest a handover of 4 bars: **Bars 3–6, Violin I to Viola**.
+
+## What's proved
+`stet prove` proves these things of the server, for every input. It takes Stet's store and sign-in on trust, and doesn't prove that a call never ends in an internal error.
+
+- **Only a player can change their own saved marks,** though the arranger can cut their bars or delete the song. Only the arranger can change the quartet or its songs, invite a player or remove another, and a removal ends all of the quartet's links. Nobody else sits down without using up an invitation.
+- **A new range replaces a player's opinion on just the bars that it covers.** A copy gives the repeat what the selection had, skipping bars that are unmarked or show as "Try again", and changes nothing outside the repeat.
+- **Undo takes back all of the player's latest mark or copy,** once, and changes no bar outside it.
+- **A song's chart has the marks of whoever sits in each chair now,** on the bars' present numbers.
+- **A song's suggestions have just the bars that one player marked awkward and the receiver marked idle,** apart from those that show as "Try again". Each is as long as it can be, none is listed twice, and the longest comes first.
+- **After Pass on, both players are asked to try those bars again.** After Take back, the marks that they made there while the handover stood no longer count.
+- **Inserting, cutting and restoring keep marks and handovers with their music,** as far as bar 999. Restoring a cut straight away puts everything back as it was. Bars that were chosen before one of those changes are refused.
+- **Editing a song or its sections leaves everyone's saved marks.** Sections that are edited are in order and within the song. A deleted song or quartet leaves no rows in the store, though its log and backups aren't erased.
+- **A mark, a copy, a Pass on, an insertion, a cut or a Restore is accepted just when it should be,** by who sends it and whether it fits the song.
+- **Someone outside a quartet is refused as if it didn't exist,** by each call that's listed in src/privacy.stet. An invitation's link shows nothing of the songs, and a quartet's links are listed only for its arranger.
+
+Every save also checks that a chair has at most one player, and that only staff set someone else's name.
+
+## What's only tested
+`stet test --scripts` runs the tests, some of which need Chromium. Nothing else is proved, and these are the main things that rest on tests alone:
+
+- The page is only tested, including what it draws, which bars it sends, how it fits a phone, and whether it's right when it says that something was saved.
+- So are accounts, crashes, lost replies, people acting at the same moment, and speed with 200 songs or 999 bars.
+- The proofs say what an accepted Undo, Take back, invitation, edit, deletion or removal does. That a good one is accepted is only tested.
+- The order of the songs, the rows of "Passed on" and of the list across all songs, and where sections go when bars move are only tested.
+- That src/privacy.stet lists every call which names a quartet is only tested, as is that no other reply gives a secret away.
 
 ## After a bad connection
 If a request's replies are lost, the page says that it may or may not have been saved. Pressing again in its dialog saves it only once, and a later request is carried out even if it's just the same.
 
 **The page can't always tell a new request from another try.** That's when New link, Undo, Rename, Start a quartet or the staff's Invite is pressed again without leaving the screen, or when a dialog that's still open is sent with other entries. If the earlier try was or may have been saved, that press is stopped. The page says that it did nothing and that another will work. That one is sent as a new request, so like any other it's refused if it no longer fits, as when the earlier try renumbered the bars. Undo isn't stopped if the player has marked since. A form that edits a name, a song or its sections first shows what the earlier try changed, as it would someone else's change, which takes one more press. "Send again" always makes a new mark.
 
-## What's proved
-The proofs are about the server: what it saves, and what it answers from that. They take Stet's store and sign-in on trust, and src/saved.stet and src/following.stet have the words that they use. These gaps apply throughout:
-- The page is only tested, apart from one claim about order. That includes which bars it sends, and whether it's right when it says that something was saved.
-- Crashes, calls that are sent twice and the wording of a refusal are only tested. It isn't proved that a call never ends in an internal error.
-- For Undo, Take back, invitations, edits, deletions and removals, the proofs say what an accepted one does. That a good one is accepted is only tested.
+## Working on it
+[NOTES.md](NOTES.md) has the rules in full, and [AGENTS.md](AGENTS.md) says where things are in the code.
 
-**Marks**
-- **A new range replaces a player's opinion on just the bars that it covers,** and doesn't show as "Try again". Their other bars, their other songs and everyone else's marks stay as they were. A bar has at most one opinion.
-- **A mark is accepted just when** the player sits in that chair, the song has those bars, and they haven't been renumbered since they were chosen.
-- **Undo takes back all of the player's latest mark or copy in that song,** once, and changes no bar outside it, nor anyone else's marks. If that mark or copy changed nothing, Undo changes no bar.
-
-**Copying**
-- **Each bar of the repeat gets the opinion and the note that the matching bar had beforehand,** even if the two passages overlap. Where that bar is unmarked or shows as "Try again", the repeat's bar keeps what it had. The copies are saved as new marks. That they count as trying a handover is only tested.
-- **A copy changes only that player's own marks, and only within the repeat.** It unmarks no bar, and leaves alone the marks past the song's end or in a cut that can be restored. A refused copy changes nothing.
-- **A copy is accepted just when** the player sits in that chair, the bars haven't been renumbered, both passages lie within the song and begin at different bars, and there's something to copy.
-
-**The chart and the handovers**
-- **Each strip shows the marks and notes of whoever sits in that chair now,** on the bars' present numbers, from the first bar to the last. A mark shows as "Try again", without its note, if its bar has since been passed to or from that part, or if it was made there under a handover that has been taken back. An empty chair shows no marks.
-- **Everyone in the quartet can read each song's chart,** and the list of songs leaves none out. Its order is only tested.
-- **A suggested handover has only bars that its giver marked awkward and its receiver marked idle,** within the song, where neither mark shows as "Try again". No such bar is left out, each stretch is as long as it can be, and none is listed twice.
-- **A song's handovers come longest first,** then by their first bar, and then in score order. The list across all songs is sorted by length too. What's in its rows, and the order of its ties, are only tested.
-- **Pass on is accepted just when** the arranger sends it for bars that are still suggested and haven't been renumbered. Both players are then asked to try every one of them again. Just that handover is recorded, and the earlier ones stay. Working out whom it's waiting for is proved, but what "Passed on" lists is only tested.
-- **After Take back, the marks that the giver and the receiver made on those bars while the handover stood show as "Try again".** Copies of them on other bars still count. Nobody's saved marks change, the other handovers stay, and later handovers and edits don't erase the Take back. That it also catches a mark which Undo, a returning player or a longer song brings back is only tested.
-
-**Inserting, cutting and restoring**
-- **Every bar that remains keeps its marks and notes, its handovers and Take backs, and whether it shows as "Try again",** at its new number. That includes a former player's marks, what Undo would bring back and what's past the song's end, as far as bar 999. Nobody's Undo is used up.
-- **Inserted bars have no marks and are in no handover.**
-- **Restored bars come back with the marks and handovers that were kept for them,** which a mark or a copy made in the meantime doesn't touch. That lengthening or Undo never brings a cut bar back is only tested.
-- **Restoring a cut straight away leaves the length, the sections, the handovers and every bar's marks as they were.** Where sections go at other times is only tested.
-- **An insertion, a cut or a Restore is accepted just when** the arranger sends it, the bars haven't been renumbered since it was chosen, and it fits the song. There can be up to 999 bars, a cut has to leave one, and Restore needs a cut that's still on offer. Restore, an insertion or a new length ends that offer, and another cut replaces it.
-- **Each of the three renumbers the bars,** so a mark, a copy, a Pass on, sections or a new length that were chosen before it are refused.
-
-**The arranger's other changes**
-- **Editing a song's details or its sections leaves everyone's saved marks and the handovers that were passed on,** even if it shortens the song. It isn't proved that editing the details leaves the sections and Take backs inside a cut that can be restored. That what's saved is what was typed is only tested.
-- **Deleting a song leaves every other song and its marks.**
-- **Removing a player empties their chair and no other, and withdrawing a chair's link deletes it.** Removing another player ends that quartet's links and no others. Leaving, or removing someone who has gone, ends none.
-
-**For every change,** including any kind that's added later. Each save checks these again.
-- **Players can change only their own marks,** and only for the part that they play. Nobody else can edit what they've saved. The arranger can still remove marks for good by cutting their bars, pushing hidden ones past bar 999, or deleting the song or the quartet. Shortening the song or removing the player hides them.
-- **Only the arranger can change the quartet or its songs,** make an invitation or remove another player.
-- **Removing another player leaves the quartet with no link.** That a later link never repeats an old code is left to Stet's ids.
-- **Nobody is seated by someone else,** and anyone but the arranger uses up an unexpired invitation for that chair. That they need its own code is proved only of today's way to accept one.
-- **A new handover counts as later than every mark, handover and Take back so far,** which "Try again" rests on.
-- **A song's list of insertions, cuts and Restores is only added to.**
-- **Sections that are edited are in order and within the song,** and no two begin at the same bar. Shortening the song can leave some past its end. Renumbering keeps them in order, and puts no other past the end.
-- **A deleted song or quartet leaves none of its data in the store.** The store's log and its backups aren't erased.
-
-**Privacy**
-- **Someone outside a quartet is refused just as if it didn't exist.** That includes a former player, and someone who only holds a link. It covers the 23 calls that name a quartet, which are listed in src/privacy.stet. That none is missing from that list is only tested.
-- **What a link shows doesn't depend on any song or mark.**
-- **A person's list of quartets has only their own,** and only the arranger is sent the chairs' links, there or in a single quartet. That the list has all of theirs, with the right players, is only tested.
-- **A call can only read saved songs and marks through one check,** which passes just for that quartet's arranger and players.
-- That no other reply gives a secret away, such as one about the outsider's own quartet, is only tested. Nothing covers how long a reply takes.
-
-## What's checked as it runs
-Every save checks that a chair has at most one player, and that only staff set someone else's name. A new release doesn't start on saved rows in which a mark is ahead of its song.
-
-## What's only tested
-Everything else, including accounts and all that the page shows.
-- Scenes read back the lists, the figures and where the chart draws each range. They also cover screens that are out of date, lost replies, crashes, expired links and strangers who call the server directly.
-- src/marking_bar.tests draws a player's presses, notes and Undos over a slow connection, and compares what's saved with what they meant. After an outage, a refusal or an ended session, each mark has to be saved or offered again, in one notice. In four sizes of window, with one offer or nine, no notice may cover the marking bar's controls or the links. A mark that's waiting or on offer is lost if its tab is closed.
-- src/sign_out.tests draws what became of a player's marks, and signs out from five screens and from another tab. It has to ask just when a mark is on offer, and then send none of those.
-- src/copy_dialog.tests copies through the page, across a renumbering, an outage, lost replies and an ended session. In three sizes of phone, the marking bar has to be no taller than it was without "Copy to…".
-- src/notices.tests brings about ten kinds of notice on a player's song screen, on a touch screen in two sizes, and four at once in four sizes. The page has to fit, with the marking bar's controls and the links in view and uncovered.
-- src/section_names.tests gives sections of five lengths the widest names that are allowed. In five sizes of window, each has to stay over its own bars, and a tap has to select them.
-- src/lost_replies.tests loses each of 18 kinds of request, or its replies, and makes the same one an hour later. It has to be carried out, or stopped just once where that's listed above. test/request_ids.py fails if the page calls a mutation with nothing to tell a new request from an earlier one.
-- src/history.tests draws marks, unmarkings, copies, handovers, Take backs, Undos, insertions, cuts, Restores, lengths and sections. It compares the chart, the sections and "Passed on" with a model in which each bar has an id, and a mark counts just while its bar has the music that was tried.
-- src/bar_changes.tests reads back a cut's confirmation and the list of changes, and src/old_numbers.tests renumbers the bars under an open screen, an open dialog and an unsaved mark.
-- Each race is tried at 8 or 11 distances between its calls, and in several orders at each: marks against each other, a mark against a handover, a Take back, a shortened song, an insertion or a Restore, a copy against a mark, an insertion or a Restore, two handovers or two cuts of the same bars, rivals for one chair, and a removal against another chair's link.
-- src/privacy.tests plays a scene with and without a song, an edit to one, a section, a rewrite, a cut or a mark, and compares all that a removed player and a link's holder are sent. It does the same for an invitation, where a seated player is an outsider too. src/access.tests does so for a mark, with a stranger, a site admin and a visitor. There the visitor also completes a password reset.
-- test/large.py runs the built server with 200 songs and one of 999 bars, and checks that 2,000 rewrites don't make that song much slower to read, whether they stand or have been taken back. Nor do 500 insertions and cuts. It then copies 998 of that song's bars.
-- test/addresses.py fails if a screen takes anything from its path or its query that isn't listed as harmless, since a proxy logs those.
-
-## Stet's parts
-The page uses the look, data_table, dialog, toasts, menus, tooltips, shortcuts, icons and avatar. The chart is drawn by hand, since there's no part for charts. These might have fitted, and were left:
+The page uses Stet's look, data_table, dialog, toasts, menus, tooltips, shortcuts, icons and avatar. The chart is drawn by hand, since there's no part for charts. These might have fitted, and were left:
 - range_slider, since a thumb can't find one bar among hundreds, and players select on the chart itself.
 - zoomable, since the chart wraps like a score and needs no panning.
 - sortable, since the order of the wedding day puts the songs in order. Its drag helper moves things, and doesn't select a range.
