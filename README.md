@@ -22,23 +22,24 @@ Both windows now suggest a handover of 4 bars: **Bars 3–6, Violin I to Viola**
 ## What's proved
 `stet prove` proves these things of the server, for every input. It takes Stet's store and sign-in on trust, and doesn't prove that a call never ends in an internal error.
 
-- **Only a player can change their own saved marks,** though the arranger can cut their bars or delete the song. Only the arranger can change the quartet or its songs, invite a player or remove another, and a removal ends all of the quartet's links. Nobody else sits down without using up an invitation.
+- **Only a player can edit their saved marks,** though the arranger can remove some, as by cutting their bars or deleting the song.
+- **Only the arranger can change the quartet or its songs,** invite a player or remove another. Removing another ends all of the quartet's links, and anyone but the arranger has to use up an invitation to take a chair.
 - **A new range replaces a player's opinion on just the bars that it covers.** A copy gives the repeat what the selection had, skipping bars that are unmarked or show as "Try again", and changes nothing outside the repeat.
 - **Undo takes back all of the player's latest mark or copy,** once, and changes no bar outside it.
 - **A song's chart has the marks of whoever sits in each chair now,** on the bars' present numbers.
 - **A song's suggestions have just the bars that one player marked awkward and the receiver marked idle,** apart from those that show as "Try again". Each is as long as it can be, none is listed twice, and the longest comes first.
 - **After Pass on, both players are asked to try those bars again.** After Take back, the marks that they made there while the handover stood no longer count.
-- **Inserting, cutting and restoring keep marks and handovers with their music,** as far as bar 999. Restoring a cut straight away puts everything back as it was. Bars that were chosen before one of those changes are refused.
+- **Inserting, cutting and restoring keep marks and handovers with their music,** as far as bar 999. Restoring a cut straight away leaves the length, the sections, the handovers and the marks as they were. Bars that were chosen before one of those changes are refused.
 - **Editing a song or its sections leaves everyone's saved marks.** Sections that are edited are in order and within the song. A deleted song or quartet leaves no rows in the store, though its log and backups aren't erased.
-- **A mark, a copy, a Pass on, an insertion, a cut or a Restore is accepted just when it should be,** by who sends it and whether it fits the song.
+- **A mark, a copy, a Pass on, an insertion, a cut or a Restore is accepted just when** the right person sends it, in the song's present numbers, and it fits the song as it is then.
 - **Someone outside a quartet is refused as if it didn't exist,** by each call that's listed in src/privacy.stet. An invitation's link shows nothing of the songs, and a quartet's links are listed only for its arranger.
 
 Every save also checks that a chair has at most one player, and that only staff set someone else's name.
 
 ## What's only tested
-`stet test --scripts` runs the tests, some of which need Chromium. Nothing else is proved, and these are the main things that rest on tests alone:
+`stet test --scripts` runs the tests, some of which need Chromium. These are the main things that rest on tests alone.
 
-- The page is only tested, including what it draws, which bars it sends, how it fits a phone, and whether it's right when it says that something was saved.
+- The page is only tested, apart from one claim about order. That includes what it draws, which bars it sends, how it fits a phone, and whether it's right when it says that something was saved.
 - So are accounts, crashes, lost replies, people acting at the same moment, and speed with 200 songs or 999 bars.
 - The proofs say what an accepted Undo, Take back, invitation, edit, deletion or removal does. That a good one is accepted is only tested.
 - The order of the songs, the rows of "Passed on" and of the list across all songs, and where sections go when bars move are only tested.

@@ -157,7 +157,8 @@ pub fn check_deletions(before: State, after: State, edit checks: Checks) {
 }
 
 pub fn check_history(before: State, after: State, edit checks: Checks) {
-  // With the next check, this makes a new rewrite newer than every mark, as "Try again" needs.
+  // With `check_no_mark_is_ahead`, this makes a new rewrite newer than every mark, as "Try again"
+  // needs.
   never_back = all_edited_songs(before, after, (was, now) => now.revision >= was.revision)
   kept_revisions = checks.keeps_rule("a song's revision never goes back", never_back)
   proved require kept_revisions
